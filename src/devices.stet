@@ -1,0 +1,51 @@
+// The routes for the lab's device profiles.
+import error
+import json { Json }
+import server/http { Request, Response }
+import server/verbs { Verbs }
+import ./access { LabStaff }
+import ./language
+import ./names { Label }
+import ./profile { Dpi, Hardware, OsVersion, Processors, Profile }
+import ./state { database }
+
+pub fn add_routes(edit router: http.Router<Text>) { router.write("PUT /devices/:name", register) }
+
+type LanguageList = List<Text> where 1 <= it.size <= 32, "must list 1 to 32 languages"
+
+data NewProfile is Json {
+  processors: Processors,
+  density: Dpi,
+  languages: LanguageList,
+  os_version: OsVersion,
+  hardware: Hardware = [],
+}
+
+data DeviceView is Json {
+  name: Text,
+  processors: List<Text>,
+  density: Int,
+  languages: List<Text>,
+  os_version: Int,
+  hardware: List<Text>,
+}
+
+fn view(name: Str, device: Profile) -> DeviceView {
+  Profile { processors, density, languages, os_version, hardware } = device
+  DeviceView { name, processors, density, languages, os_version, hardware }
+}
+
+fn register(staff: LabStaff, request: Request, name: Str, new: NewProfile) -> Response {
+  key = error.check_field("name", Label.of(name), "must be 1 to 100 letters, digits or . _ -")
+  NewProfile { processors, density, os_version, hardware, .. } = new
+  languages = new.languages.map(tag => {
+    error.check_field("languages", language.parse(tag), "must be tags such as en or pt-BR")
+  })
+
+  device = Profile { processors, density, languages, os_version, hardware }
+  database.write(request, staff.caller, (state, _) => {
+    is_new = not state.devices.has(key)
+    state.devices.put(key, device)
+    http.json_of(if is_new { 201 } else { 200 }, view(key, device))
+  })
+}

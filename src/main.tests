@@ -1,0 +1,44 @@
+// These tests run the real server on a simulated network, disk and clock.
+import server/scenarios { anonymous }
+import ./lab { machine, pixel, signed_in, staff, tester }
+
+with scenarios
+
+fn with_server(scene: fn()) { scenarios.run(main, settings: lab.token_settings, scene) }
+
+test "lab staff register a device, and replace its profile" {
+  with_server(() => {
+    added = staff().put("/devices/pixel", pixel)
+    expect added.status() == 201 and added.json_at("languages") == `["en-gb","fr"]`
+    replaced = staff().put("/devices/pixel", pixel.replace("34", "35"))
+    expect replaced.status() == 200 and replaced.int_at("os_version") == 35
+  })
+}
+
+test "nobody else registers a device" {
+  with_server(() => {
+    for stranger in [anonymous(), signed_in("eve")] {
+      expect stranger.put("/devices/pixel", pixel).status() == 401
+    }
+
+    for other in [machine(), tester()] { expect other.put("/devices/pixel", pixel).status() == 403 }
+  })
+}
+
+test "a bad profile is refused, and the field is named" {
+  with_server(() => {
+    for (good, bad, field) in [
+      (`["arm64","armv7"]`, "[]", "processors"),
+      ("armv7", "ARMv7", "processors[1]"),
+      ("420", "0", "density"),
+      ("en-GB", "English", "languages"),
+      (`["en-GB","fr"]`, "[]", "languages"),
+      ("34", "-1", "os_version"),
+    ] {
+      reply = staff().put("/devices/pixel", pixel.replace(good, bad))
+      expect reply.status() == 400 and reply.text_at("field") == field
+    }
+
+    expect staff().put("/devices/my%20pixel", pixel).text_at("field") == "name"
+  })
+}
