@@ -1,15 +1,21 @@
 // The routes for the lab's device profiles.
 import error
 import json { Json }
-import server/http { Request, Response }
+import server/http { Request, Response, SignedIn }
 import server/verbs { Verbs }
 import ./access { LabStaff }
 import ./language
 import ./names { Label }
+import ./paging { PageSize }
 import ./profile { Dpi, Hardware, OsVersion, Processors, Profile }
 import ./state { database }
 
-pub fn add_routes(edit router: http.Router<Text>) { router.write("PUT /devices/:name", register) }
+pub fn add_routes(edit router: http.Router<Text>) {
+  router.read("GET /devices", list)
+  router.read("GET /devices/:name", show)
+  router.write("PUT /devices/:name", register)
+  router.write("DELETE /devices/:name", remove)
+}
 
 type LanguageList = List<Text> where 1 <= it.size <= 32, "must list 1 to 32 languages"
 
@@ -47,5 +53,29 @@ fn register(staff: LabStaff, request: Request, name: Str, new: NewProfile) -> Re
     is_new = not state.devices.has(key)
     state.devices.put(key, device)
     http.json_of(if is_new { 201 } else { 200 }, view(key, device))
+  })
+}
+
+data Wanted is http.Query { from: Text = "", limit: PageSize = paging.default_size }
+
+data DeviceList { devices: List<DeviceView>, next: Text? }
+DeviceList is Json { writes_null = true }
+
+fn list(_: SignedIn<Text>, request: Request, wanted: Wanted) -> DeviceList {
+  database.read(request, state => {
+    page = state.devices.all().page(wanted.from, wanted.limit, (name, row) => some(view(name, row)))
+    DeviceList { devices: page.items, next: page.next }
+  })
+}
+
+fn show(_: SignedIn<Text>, request: Request, name: Label) -> DeviceView {
+  database.read(request, state => view(name, state.device(name)))
+}
+
+fn remove(staff: LabStaff, request: Request, name: Label) -> Response {
+  database.write(request, staff.caller, (state, _) => {
+    _ = state.device(name)
+    state.devices.remove(name)
+    http.empty(204)
   })
 }

@@ -1,5 +1,5 @@
 // These tests run the real server on a simulated network, disk and clock.
-import server/scenarios { anonymous }
+import server/scenarios { anonymous, kill, start }
 import ./lab { machine, pixel, signed_in, staff, tester }
 
 with scenarios
@@ -40,5 +40,25 @@ test "a bad profile is refused, and the field is named" {
     }
 
     expect staff().put("/devices/my%20pixel", pixel).text_at("field") == "name"
+  })
+}
+
+test "devices are listed in pages, outlast a crash, and can be removed" {
+  with_server(() => {
+    for name in ["c", "a", "b"] { expect staff().put("/devices/{name}", pixel).status() == 201 }
+    kill()
+    start([])
+
+    first = tester().get("/devices?limit=2")
+    expect first.int_at("devices.size") == 2 and first.text_at("devices.0.name") == "a"
+    second = tester().get("/devices?limit=2&from={first.text_at("next")}")
+    expect second.text_at("devices.0.name") == "c" and second.json_at("next") == "null"
+    expect tester().get("/devices/b").int_at("density") == 420
+    expect anonymous().get("/devices").status() == 401
+
+    expect tester().delete("/devices/b").status() == 403
+    expect staff().delete("/devices/b").status() == 204
+    expect staff().delete("/devices/b").status() == 404
+    expect tester().get("/devices/b").status() == 404
   })
 }

@@ -1,4 +1,5 @@
 // The stored data, and the rules that every change to it has to follow.
+import error
 import server/saved_state { Tx }
 import server/store
 import ./access
@@ -13,6 +14,10 @@ pub type State {
 pub State is store.Tables
 
 pub const database = saved_state.Database<State>.new()
+
+pub fn State.device(self, name: Str) -> Profile {
+  @devices.get(name) else fail error.not_found("there's no such device")
+}
 
 pub State is saved_state.Stored {
   fn rules(before: State, after: State, edit tx: Tx) {

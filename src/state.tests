@@ -1,0 +1,37 @@
+// These tests break each rule in `State.rules` on purpose. The routes never do, so nothing else
+// would notice if a rule were weakened or removed.
+import ./access { build_machine_role, lab_staff_role, tester_role }
+
+fn phone() -> Profile {
+  Profile { processors: ["arm64"], density: 320, languages: ["en"], os_version: 30 }
+}
+
+fn sample() -> State {
+  var state = State {}
+  state.devices.put("phone", phone())
+  state
+}
+
+// Returns whether the rules let someone in this role make this edit to the sample.
+fn is_allowed(role: Int, make_edit: fn(edit State)) -> Bool {
+  before = sample()
+  var after = copy before, tx = saved_state.fake_tx("someone", Moment.epoch(), role)
+  make_edit(edit after)
+  saved_state.run_rules(before, after, edit tx)
+  tx.broken_rule is none
+}
+
+test "only lab staff change devices" {
+  role = each(tester_role, build_machine_role, lab_staff_role)
+  expect is_allowed(role, state => state.devices.remove("phone")) == (role == lab_staff_role)
+  expect is_allowed(role, state => state.devices.put("new", phone())) == (role == lab_staff_role)
+}
+
+test "the lab has at most 2,000 devices" {
+  total = each(2_000, 2_001)
+  is_kept = is_allowed(lab_staff_role, state => {
+    for i in 1..total { state.devices.put("{i}", phone()) }
+  })
+
+  expect is_kept == (total == 2_000)
+}
