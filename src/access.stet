@@ -54,3 +54,13 @@ pub LabStaff is verbs.Caller<Text> {
     LabStaff { caller: by }
   }
 }
+
+pub check BuildMachine { pub readonly caller: SignedIn<Text> }
+
+pub BuildMachine is verbs.Caller<Text> {
+  checks = ["build machine"]
+  fn admit(take by: SignedIn<Text>, _given: (), edit _tx: verbs.NoDatabase) -> BuildMachine {
+    if by.role != build_machine_role { fail error.forbidden("only a build machine may do this") }
+    BuildMachine { caller: by }
+  }
+}

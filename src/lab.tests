@@ -19,3 +19,9 @@ pub const pixel = """
   \{"processors":["arm64","armv7"],"density":420,"languages":["en-GB","fr"],"os_version":34,
    "hardware":["camera"]}
   """
+
+// Starts a build of the app "maps", and returns its path.
+pub fn new_build(version: Str) -> Text {
+  created = machine().post("/builds", "\{\"app\":\"maps\",\"version\":\"{version}\"}")
+  "/builds/{created.text_at("id")}"
+}

@@ -8,10 +8,12 @@ import server/config
 import server/http
 import server/saved_state
 import ./access
+import ./builds
 import ./devices
 import ./state { database }
 
 fn add_routes(edit router: http.Router<Text>) {
+  builds.add_routes(edit router)
   devices.add_routes(edit router)
   router.health("/healthz", () => true)
 }

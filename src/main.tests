@@ -1,6 +1,7 @@
 // These tests run the real server on a simulated network, disk and clock.
+import tasks
 import server/scenarios { anonymous, kill, start }
-import ./lab { machine, pixel, signed_in, staff, tester }
+import ./lab { machine, new_build, pixel, signed_in, staff, tester }
 
 with scenarios
 
@@ -60,5 +61,32 @@ test "devices are listed in pages, outlast a crash, and can be removed" {
     expect staff().delete("/devices/b").status() == 204
     expect staff().delete("/devices/b").status() == 404
     expect tester().get("/devices/b").status() == 404
+  })
+}
+
+test "builds are listed newest first, and found by app and version" {
+  with_server(() => {
+    (first, second) = (new_build("1.0"), new_build("1.1"))
+    expect machine().post("/builds", `{"app":"mail","version":"1.0"}`).status() == 201
+    expect tester().get(second).text_at("version") == "1.1"
+
+    maps = tester().get("/builds?app=maps")
+    expect maps.int_at("builds.size") == 2 and maps.text_at("builds.0.version") == "1.1"
+    found = tester().get("/builds?app=maps&version=1.0")
+    expect found.int_at("builds.size") == 1 and "/builds/{found.text_at("builds.0.id")}" == first
+
+    expect machine().delete(first).status() == 204
+    expect tester().get(first).status() == 404 and machine().delete(first).status() == 404
+    expect new_build("1.0") != first  // A link to the old build can't lead to the new one.
+  })
+}
+
+test "when two machines start the same version, only one build is made" {
+  with_server(() => {
+    statuses = simulate(only: [], () => {
+      tasks.map_index(2, _ => machine().post("/builds", `{"app":"maps","version":"1"}`).status())
+    })
+
+    expect statuses.sorted() == [201, 409]
   })
 }

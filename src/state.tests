@@ -6,9 +6,12 @@ fn phone() -> Profile {
   Profile { processors: ["arm64"], density: 320, languages: ["en"], os_version: 30 }
 }
 
+fn draft(version: Label) -> Build { Build { app: "maps", version, created_at: Moment.epoch() } }
+
 fn sample() -> State {
   var state = State {}
   state.devices.put("phone", phone())
+  state.builds.put("draft", draft("1"))
   state
 }
 
@@ -34,4 +37,21 @@ test "the lab has at most 2,000 devices" {
   })
 
   expect is_kept == (total == 2_000)
+}
+
+test "only build machines change builds" {
+  role = each(tester_role, build_machine_role, lab_staff_role)
+  is_machine = role == build_machine_role
+  expect is_allowed(role, state => state.builds.remove("draft")) == is_machine
+  expect is_allowed(role, state => state.builds.put("new", draft("new"))) == is_machine
+}
+
+test "there are at most 100,000 builds" {
+  set_time_limit(120s)
+  total = each(100_000, 100_001)
+  is_kept = is_allowed(build_machine_role, state => {
+    for i in state.builds.size()..total { state.builds.put("{i}", draft("v{i}")) }
+  })
+
+  expect is_kept == (total == 100_000)
 }

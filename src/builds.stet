@@ -1,0 +1,76 @@
+// The routes for builds.
+import error
+import json { Json }
+import server/http { Request, Response, SignedIn }
+import server/verbs { Verbs }
+import ./access { BuildMachine }
+import ./names { Label }
+import ./paging { PageSize }
+import ./state { database, Build }
+
+pub fn add_routes(edit router: http.Router<Text>) {
+  router.read("GET /builds", list)
+  router.read("GET /builds/:id", show)
+  router.write("POST /builds", create)
+  router.write("DELETE /builds/:id", remove)
+}
+
+data BuildView { id: Text, app: Text, version: Text, created_at: Moment }
+BuildView is Json { writes_null = true }
+
+fn view(id: Str, build: Build) -> BuildView {
+  Build { app, version, created_at } = build
+  BuildView { id, app, version, created_at }
+}
+
+data Wanted is http.Query {
+  app: Label?,
+  version: Label?,
+  from: Text = "",
+  limit: PageSize = paging.default_size,
+}
+
+fn Wanted.matches(self, build: Build) -> Bool {
+  (@app is none or @app == build.app) and (@version is none or @version == build.version)
+}
+
+data BuildList { builds: List<BuildView>, next: Text? }
+BuildList is Json { writes_null = true }
+
+// The newest is first. A filter can scan, because there are at most `max_builds` rows.
+fn list(_: SignedIn<Text>, request: Request, wanted: Wanted) -> BuildList {
+  database.read(request, state => {
+    page = state.builds.all().reversed().page(wanted.from, wanted.limit, (id, build) => {
+      if wanted.matches(build) { some(view(id, build)) } else { none }
+    })
+
+    BuildList { builds: page.items, next: page.next }
+  })
+}
+
+fn show(_: SignedIn<Text>, request: Request, id: Str) -> BuildView {
+  database.read(request, state => view(id, state.build(id)))
+}
+
+data NewBuild is Json { app: Label, version: Label }
+
+fn create(machine: BuildMachine, request: Request, new: NewBuild) -> Response {
+  database.write(request, machine.caller, (state, tx) => {
+    id = tx.new_id()
+    build = Build { app: new.app, version: new.version, created_at: tx.now }
+    if state.builds.has_conflict(id, build) {
+      fail error.conflict("the app already has a build with that version", code: "version_taken")
+    }
+
+    state.builds.insert(id, build)
+    http.json_of(201, view(id, build))
+  })
+}
+
+fn remove(machine: BuildMachine, request: Request, id: Str) -> Response {
+  database.write(request, machine.caller, (state, _) => {
+    _ = state.build(id)
+    state.builds.remove(id)
+    http.empty(204)
+  })
+}
