@@ -69,8 +69,7 @@ fn create(machine: BuildMachine, request: Request, new: NewBuild) -> Response {
 
 fn remove(machine: BuildMachine, request: Request, id: Str) -> Response {
   database.write(request, machine.caller, (state, _) => {
-    _ = state.build(id)
-    state.builds.remove(id)
+    state.remove_build(id)
     http.empty(204)
   })
 }

@@ -1,5 +1,5 @@
 // The people and the steps that the scenes share.
-import server/scenarios { TestClient, as_user }
+import server/scenarios { Reply, TestClient, as_user }
 
 pub const token_settings: List<Text> = [
   "BUILD_TOKENS=ci:[REDACTED]",
@@ -24,4 +24,10 @@ pub const pixel = """
 pub fn new_build(version: Str) -> Text {
   created = machine().post("/builds", "\{\"app\":\"maps\",\"version\":\"{version}\"}")
   "/builds/{created.text_at("id")}"
+}
+
+// Uploads a piece, such as "x86.apk?processor=x86". Its contents name it and its build.
+pub fn upload(build: Str, name_and_query: Str) -> Reply {
+  path = "{build}/pieces/{name_and_query}"
+  machine().put(path, "bytes of {path.cut('?').0}", :text)
 }

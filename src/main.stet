@@ -4,17 +4,22 @@
 import cores
 import settings
 import system
+import server/attachments
 import server/config
 import server/http
 import server/saved_state
 import ./access
 import ./builds
 import ./devices
+import ./pieces
 import ./state { database }
+
+const max_build_bytes = 32 << 30
 
 fn add_routes(edit router: http.Router<Text>) {
   builds.add_routes(edit router)
   devices.add_routes(edit router)
+  pieces.add_routes(edit router)
   router.health("/healthz", () => true)
 }
 
@@ -24,10 +29,11 @@ fn main() {
   port = settings.port("PORT") else 8080
   tokens = access.tokens_from_env()
   http_config = http.Config { max_body: 65_536 }
+  files = attachments.Options { max_bytes_per_owner: max_build_bytes }
 
   // Check the settings first, since opening the data may upgrade it, and that can't be undone.
   http_config.validate(host)
-  with saved_state.Store = database.open() {
+  with saved_state.Store = database.open(saved_state.Options { files }) {
     cores.each(config.core_count(port), _ => {
       http.serve(
         host,

@@ -1,7 +1,9 @@
 // These tests run the real server on a simulated network, disk and clock.
+import codec
+import sha256
 import tasks
-import server/scenarios { anonymous, kill, start }
-import ./lab { machine, new_build, pixel, signed_in, staff, tester }
+import server/scenarios { anonymous, kill, power_loss, start }
+import ./lab { machine, new_build, pixel, signed_in, staff, tester, upload }
 
 with scenarios
 
@@ -88,5 +90,68 @@ test "when two machines start the same version, only one build is made" {
     })
 
     expect statuses.sorted() == [201, 409]
+  })
+}
+
+test "a piece is kept byte for byte through a power loss, and goes with its build" {
+  with_server(() => {
+    (build, contents) = (new_build("1"), List.filled_by(1_000, i => u8(i % 256)))
+    path = "{build}/pieces/base.apk"
+    hash = codec.hex(sha256.sha256(contents))
+    added =
+      machine().call_with_bytes("PUT", "{path}?min_os=26&needs=processor&sha256={hash}", contents)
+    expect added.status() == 201 and added.text_at("url") == path and added.int_at("size") == 1_000
+    expect added.text_at("sha256") == hash and added.json_at("needs") == `["processor"]`
+
+    power_loss()
+    start([])
+    expect tester().get(path).bytes() == contents
+    expect anonymous().get(path).status() == 401
+    expect machine().delete(build).status() == 204
+    expect tester().get(path).status() == 404 and upload(build, "base.apk").status() == 404
+  })
+}
+
+test "a piece can be sent again by its name, but two names can't fill one slot" {
+  with_server(() => {
+    build = new_build("1")
+    for conditions in ["", "processor=x86", "density=320", "language=pt-BR", "module=ar"] {
+      name = "p{conditions.size}-{conditions.first_bytes(1)}"
+      expect upload(build, "{name}?{conditions}").status() == 201
+      expect upload(build, "{name}?{conditions}").status() == 200
+      expect upload(build, "other?{conditions}").text_at("error") == "slot_taken"
+    }
+
+    expect upload(build, "other?min_os=30").text_at("error") == "slot_taken"
+    expect upload(build, "other?language=PT_br").text_at("error") == "slot_taken"
+    expect upload(new_build("2"), "other").status() == 201
+  })
+}
+
+test "a piece with doubtful conditions or contents is refused" {
+  with_server(() => {
+    build = new_build("1")
+    for conditions in [
+      "procesor=x86",
+      "processor=",
+      "language=",
+      "min_os=",
+      "module=",
+      "hardware=",
+      "module=Base",
+      "processor=x86&processor=arm64",
+      "processor=x86&density=320",
+      "language=fr&min_os=30",
+      "language=French",
+      "density=0",
+      "needs=luck",
+      "sha256=00",
+    ] {
+      expect upload(build, "a.apk?{conditions}").status() == 400
+    }
+
+    expect upload(build, ".hidden").status() == 400
+    expect machine().put("{build}/pieces/a.apk", "", :text).text_at("error") == "empty_piece"
+    expect tester().get("{build}/pieces/a.apk").status() == 404
   })
 }

@@ -1,13 +1,17 @@
 // The stored data, and the rules that every change to it has to follow.
 import error
+import server/attachments
 import server/saved_state { Tx }
 import server/store
 import ./access
-import ./names { Label }
+import ./names { Keyword, Label }
+import ./piece { Target }
 import ./profile { Profile }
 
 pub const max_builds = 100_000
 pub const max_devices = 2_000
+pub const max_pieces = 5_000  // in one build
+pub const max_modules = 200   // in one build
 
 pub data Build { app: Label, version: Label, created_at: Moment }
 pub data BuildIndexes { version: store.Index<(Text, Text)> }
@@ -18,9 +22,25 @@ BuildIndexes is store.Indexes<Text, Build> {
   }
 }
 
+pub data StoredPiece { module: Keyword, target: Target, file: attachments.File }
+
+pub data PieceIndexes {
+  slot: store.Index<(Text, Text, Text)>,  // by build, module and slot
+  main: store.Index<Text>,                // just the main pieces, by build
+}
+
+PieceIndexes is store.Indexes<(Text, Text), StoredPiece> {
+  fn add_keys(edit self, key: (Text, Text), stored: StoredPiece) {
+    @slot.add_unique((key.0, stored.module, stored.target.slot()))
+    if stored.target is :main(_) { @main.add(key.0) }
+  }
+}
+
 pub type State {
   pub builds: store.Table<Text, Build, store.InMemory, BuildIndexes> = store.Table(),  // by id
-  pub devices: store.Table<Text, Profile> = store.Table(),                             // by name
+  // by the build's id and the piece's name
+  pub pieces: store.Table<(Text, Text), StoredPiece, store.InMemory, PieceIndexes> = store.Table(),
+  pub devices: store.Table<Text, Profile> = store.Table(),  // by name
 }
 
 pub State is store.Tables
@@ -35,19 +55,66 @@ pub fn State.device(self, name: Str) -> Profile {
   @devices.get(name) else fail error.not_found("there's no such device")
 }
 
+pub fn State.piece(self, build_id: Str, name: Str) -> StoredPiece {
+  _ = @build(build_id)
+  @pieces.get((build_id, name)) else fail error.not_found("the build has no such piece")
+}
+
+// Adds a piece, or replaces the one that has its name.
+pub fn State.put_piece(edit self, build_id: Str, name: Label, take stored: StoredPiece) {
+  _ = @build(build_id)
+  if @pieces.has_conflict((build_id, name), stored) {
+    fail error.conflict(
+      "the module already has a piece for that, by another name",
+      code: "slot_taken",
+    )
+  }
+
+  @pieces.put((build_id, name), stored)
+}
+
+pub fn State.remove_build(edit self, id: Str) {
+  _ = @build(id)
+  _ = @pieces.remove_range(:under(id))
+  @builds.remove(id)
+}
+
 pub State is saved_state.Stored {
+  keeps_files = true
+
   fn rules(before: State, after: State, edit tx: Tx) {
     // A new table won't compile until it's listed here.
-    State { builds, devices } = after
+    State { builds, pieces, devices } = after
 
     is_machine = tx.role == access.build_machine_role
     by_machine = builds.all_changes(before.builds, (_, _, _) => is_machine)
+      and pieces.all_changes(before.pieces, (_, _, _) => is_machine)
     tx.guard_rule("only build machines change builds", by_machine)
 
     tx.guard_rule(
       "there's a limited number of builds",
       builds.size() <= max_builds,
       message: "There are too many builds. Delete some old ones.",
+    )
+
+    has_build = pieces.all_changes(
+      before.pieces,
+      ((id, _), _, new) => new is none or builds.has(id),
+    )
+      and builds.all_changes(
+        before.builds,
+        (id, _, new) => new is not none or pieces.count_under(id) == 0,
+      )
+    tx.guard_rule("every piece belongs to a build", has_build)
+
+    within_limits = pieces.all_changes(before.pieces, ((id, _), _, _) => {
+      pieces.count_under(id) <= max_pieces and pieces.count_by(it => it.main, id) <= max_modules
+    })
+
+    tx.guard_rule(
+      "a build has a limited number of pieces and modules",
+      within_limits,
+      message: "The build has as many pieces or modules as it may.",
     )
 
     by_lab_staff =

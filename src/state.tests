@@ -8,10 +8,17 @@ fn phone() -> Profile {
 
 fn draft(version: Label) -> Build { Build { app: "maps", version, created_at: Moment.epoch() } }
 
+fn stored(module: Keyword, target: Target) -> StoredPiece {
+  StoredPiece { module, target, file: attachments.fake_file() }
+}
+
+fn x86() -> StoredPiece { stored("base", :processor("x86")) }
+
 fn sample() -> State {
   var state = State {}
   state.devices.put("phone", phone())
   state.builds.put("draft", draft("1"))
+  state.pieces.put(("draft", "x86"), x86())
   state
 }
 
@@ -42,7 +49,8 @@ test "the lab has at most 2,000 devices" {
 test "only build machines change builds" {
   role = each(tester_role, build_machine_role, lab_staff_role)
   is_machine = role == build_machine_role
-  expect is_allowed(role, state => state.builds.remove("draft")) == is_machine
+  expect is_allowed(role, state => state.builds.put("draft", draft("renamed"))) == is_machine
+  expect is_allowed(role, state => state.pieces.remove(("draft", "x86"))) == is_machine
   expect is_allowed(role, state => state.builds.put("new", draft("new"))) == is_machine
 }
 
@@ -54,4 +62,27 @@ test "there are at most 100,000 builds" {
   })
 
   expect is_kept == (total == 100_000)
+}
+
+test "every piece belongs to a build" {
+  expect not is_allowed(build_machine_role, state => state.pieces.put(("none", "x86"), x86()))
+  expect not is_allowed(build_machine_role, state => state.builds.remove("draft"))
+  expect is_allowed(build_machine_role, state => state.remove_build("draft") catch _ {})
+}
+
+test "a build has at most 5,000 pieces and 200 modules" {
+  excess = each(0, 1)
+  pieces_kept = is_allowed(build_machine_role, state => {
+    for dpi in 1..5_000 + excess {
+      state.pieces.put(("draft", "{dpi}"), stored("base", :density(dpi)))
+    }
+  })
+
+  modules_kept = is_allowed(build_machine_role, state => {
+    for i in 0..200 + excess {
+      state.pieces.put(("draft", "{i}"), stored("m{i}", :main(piece.Conditions {})))
+    }
+  })
+
+  expect pieces_kept == (excess == 0) and modules_kept == (excess == 0)
 }

@@ -1,0 +1,149 @@
+// The routes for a build's pieces.
+import error
+import json { Json }
+import server/attachments
+import server/http { Request, Response, SignedIn }
+import server/rules
+import server/verbs { Verbs }
+import ./access { BuildMachine }
+import ./language
+import ./names { Keyword, Label }
+import ./piece { Conditions, Kind, NeededHardware, Target }
+import ./profile { Dpi, OsVersion }
+import ./query
+import ./state { database, StoredPiece }
+
+const max_piece_bytes = 4 << 30
+
+pub fn add_routes(edit router: http.Router<Text>) {
+  router.with(http.Options { max_body: max_piece_bytes, stream_body: true }, group => {
+    group.write_stream("PUT /builds/:id/pieces/:name", upload)
+  })
+
+  router.stream("GET /builds/:id/pieces/:name", download)
+}
+
+pub data PieceView is Json {
+  name: Text,
+  module: Text,
+  processor: Text? = none,
+  density: Int? = none,
+  language: Text? = none,
+  min_os: Int? = none,
+  hardware: List<Text>? = none,
+  needs: List<Kind>? = none,
+  size: Int,
+  sha256: Text,
+  url: Text,
+}
+
+pub fn view(build_id: Str, name: Str, stored: StoredPiece) -> PieceView {
+  common = PieceView {
+    name,
+    module: stored.module,
+    size: stored.file.blob.size,
+    sha256: stored.file.sha256,
+    url: "/builds/{build_id}/pieces/{name}",
+  }
+
+  match stored.target {
+    :main(Conditions { min_os, hardware, needs }) => PieceView { ..common, min_os, hardware, needs }
+    :processor(processor) => PieceView { ..common, processor }
+    :density(density) => PieceView { ..common, density }
+    :language(tag) => PieceView { ..common, language: tag }
+  }
+}
+
+data Upload {
+  module: Keyword = piece.base_module,
+  processor: Keyword?,
+  density: Dpi?,
+  language: Text?,
+  min_os: OsVersion?,
+  hardware: NeededHardware = [],
+  needs: List<Kind> = [],
+  sha256: Text?,
+}
+
+// An empty value, as from a script's unset variable, mustn't pass for one that was left out.
+Upload is http.Query { null_is_none = false }
+
+const upload_names: [Str] = [
+  "module", "processor", "density", "language", "min_os", "hardware", "needs", "sha256",
+]
+
+fn Upload.target(self) -> Target {
+  var named = List<Target>()
+  if @processor is some(name) { named.push(:processor(name)) }
+  if @density is some(dpi) { named.push(:density(dpi)) }
+  if @language is some(tag) {
+    parsed = error.check_field("language", language.parse(tag), "must be a tag such as en or pt-BR")
+    named.push(:language(parsed))
+  }
+
+  if named.is_empty() {
+    needs = Kind.all.filter(kind => @needs.has(kind))
+    return :main(Conditions { min_os: @min_os else 1, hardware: @hardware, needs })
+  }
+
+  error.check(named.size == 1, "give only one of processor, density and language")
+  has_conditions = @min_os is not none or not @hardware.is_empty() or not @needs.is_empty()
+  error.check(not has_conditions, "min_os, hardware and needs belong on the module's main piece")
+  named[0]
+}
+
+fn upload(
+  machine: BuildMachine,
+  edit out: http.Stream,
+  request: Request,
+  id: Str,
+  name: Str,
+  sent: Upload,
+) {
+  query.refuse_unknown_names(request, upload_names)
+  label = error.check_field("name", Label.of(name), "must be 1 to 100 letters, digits or . _ -")
+  target = sent.target()
+  attachments.receive(
+    request,
+    rules.caller(machine.caller),
+    database.upload_folder(),
+    max_piece_bytes,
+    edit out,
+    database,
+    // Each build has a quota of its own.
+    (state, _) => {
+      _ = state.build(id)
+      id
+    },
+    (state, _, file) => {
+      check_contents(file, sent.sha256)
+      stored = StoredPiece { module: sent.module, target, file }
+      is_new = not state.pieces.has((id, label))
+      state.put_piece(id, label, stored)
+      http.json_of(if is_new { 201 } else { 200 }, view(id, label, stored))
+    },
+  )
+}
+
+fn check_contents(file: attachments.File, sha256: Str?) {
+  error.check(file.blob.size > 0, "the piece is empty", "empty_piece")
+  if sha256 is some(expected) {
+    error.check(
+      expected.lower_ascii() == file.sha256,
+      "the piece has another sha256",
+      "wrong_sha256",
+    )
+  }
+}
+
+fn download(_: SignedIn<Text>, edit out: http.Stream, request: Request, id: Str, name: Label) {
+  file = database.read(request, state => state.piece(id, name).file)
+  attachments.send(
+    request,
+    database.upload_folder(),
+    file,
+    "application/octet-stream",
+    name,
+    edit out,
+  )
+}
