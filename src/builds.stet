@@ -12,15 +12,16 @@ pub fn add_routes(edit router: http.Router<Text>) {
   router.read("GET /builds", list)
   router.read("GET /builds/:id", show)
   router.write("POST /builds", create)
+  router.write("POST /builds/:id/publish", publish)
   router.write("DELETE /builds/:id", remove)
 }
 
-data BuildView { id: Text, app: Text, version: Text, created_at: Moment }
+data BuildView { id: Text, app: Text, version: Text, created_at: Moment, published_at: Moment? }
 BuildView is Json { writes_null = true }
 
 fn view(id: Str, build: Build) -> BuildView {
-  Build { app, version, created_at } = build
-  BuildView { id, app, version, created_at }
+  Build { app, version, created_at, published_at } = build
+  BuildView { id, app, version, created_at, published_at }
 }
 
 data Wanted is http.Query {
@@ -64,6 +65,19 @@ fn create(machine: BuildMachine, request: Request, new: NewBuild) -> Response {
 
     state.builds.insert(id, build)
     http.json_of(201, view(id, build))
+  })
+}
+
+// Publishing again changes nothing, so a machine can retry.
+fn publish(machine: BuildMachine, request: Request, id: Str) -> Response {
+  database.write(request, machine.caller, (state, tx) => {
+    var build = state.build(id)
+    if not build.is_published() {
+      build.published_at = tx.now
+      state.builds.put(id, build)
+    }
+
+    http.json_of(200, view(id, build))
   })
 }
 

@@ -31,3 +31,10 @@ pub fn upload(build: Str, name_and_query: Str) -> Reply {
   path = "{build}/pieces/{name_and_query}"
   machine().put(path, "bytes of {path.cut('?').0}", :text)
 }
+
+pub fn publish(build: Str) -> Reply { machine().post("{build}/publish", "") }
+
+// The names in a reply's list of pieces.
+pub fn names_in(reply: Reply) -> List<Text> {
+  List.filled_by(reply.int_at("pieces.size"), i => reply.text_at("pieces.{i}.name"))
+}

@@ -2,8 +2,8 @@
 import codec
 import sha256
 import tasks
-import server/scenarios { anonymous, kill, power_loss, start }
-import ./lab { machine, new_build, pixel, signed_in, staff, tester, upload }
+import server/scenarios { anonymous, kill, power_loss, start, wait }
+import ./lab { machine, names_in, new_build, pixel, publish, signed_in, staff, tester, upload }
 
 with scenarios
 
@@ -153,5 +153,73 @@ test "a piece with doubtful conditions or contents is refused" {
     expect upload(build, ".hidden").status() == 400
     expect machine().put("{build}/pieces/a.apk", "", :text).text_at("error") == "empty_piece"
     expect tester().get("{build}/pieces/a.apk").status() == 404
+  })
+}
+
+test "a draft's pieces can change, and a published build's can't" {
+  with_server(() => {
+    build = new_build("1")
+    for name in ["base.apk", "fr.apk?language=fr", "de.apk?language=de"] { _ = upload(build, name) }
+    expect machine().delete("{build}/pieces/de.apk").status() == 204
+    expect machine().delete("{build}/pieces/de.apk").status() == 404
+    expect tester().get(build).json_at("published_at") == "null"
+
+    published_at = publish(build).text_at("published_at")
+    wait(1h)
+    expect publish(build).text_at("published_at") == published_at
+    expect upload(build, "base.apk").text_at("error") == "published"
+    expect upload(build, "de.apk?language=de").text_at("error") == "published"
+    expect machine().delete("{build}/pieces/fr.apk").text_at("error") == "published"
+    expect names_in(tester().get("{build}/pieces")) == ["base.apk", "fr.apk"]
+    expect machine().delete(build).status() == 204
+  })
+}
+
+test "an upload that's still arriving when the build is published is refused" {
+  with_server(() => {
+    build = new_build("1")
+    _ = upload(build, "base.apk")
+    replies = tasks.map_index(2, i => {
+      if i == 0 {
+        return machine().with_slow_body(10s).put("{build}/pieces/base.apk", "late", :text)
+      }
+
+      wait(2s)
+      publish(build)
+    })
+
+    expect replies[0].text_at("error") == "published" and replies[1].status() == 200
+    expect tester().get("{build}/pieces/base.apk").body == "bytes of {build}/pieces/base.apk"
+  })
+}
+
+test "when several machines send a base at once, only one is kept" {
+  with_server(() => {
+    build = new_build("1")
+    statuses = simulate(only: [], () => tasks.map_index(3, i => upload(build, "{i}.apk").status()))
+    expect statuses.sorted() == [201, 409, 409]
+    expect tester().get("{build}/pieces").int_at("pieces.size") == 1
+  })
+}
+
+// This runs many times, each with a different fault: a crash, a power loss, a full disk or a failed
+// sync, at each write and sync in turn.
+test "whatever fails, an acknowledged piece is kept, and no piece is cut short" {
+  set_time_limit(120s)
+  with_server(() => {
+    (build, sent) = (new_build("1"), ["0.apk", "1.apk?language=fr"])
+    replies = simulate(() => tasks.map_index(2, i => upload(build, sent[i])))
+    kept = names_in(tester().get("{build}/pieces"))
+    for i, reply in replies {
+      if reply.end is :status(201) { expect kept.has("{i}.apk") }
+    }
+
+    for name in kept {
+      expect tester().get("{build}/pieces/{name}").body == "bytes of {build}/pieces/{name}"
+    }
+
+    for i, name in sent {
+      if not kept.has("{i}.apk") { expect upload(build, name).status() == 201 }
+    }
   })
 }

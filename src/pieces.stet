@@ -20,6 +20,8 @@ pub fn add_routes(edit router: http.Router<Text>) {
     group.write_stream("PUT /builds/:id/pieces/:name", upload)
   })
 
+  router.read("GET /builds/:id/pieces", list)
+  router.write("DELETE /builds/:id/pieces/:name", remove)
   router.stream("GET /builds/:id/pieces/:name", download)
 }
 
@@ -112,7 +114,7 @@ fn upload(
     database,
     // Each build has a quota of its own.
     (state, _) => {
-      _ = state.build(id)
+      state.check_is_draft(id)
       id
     },
     (state, _, file) => {
@@ -146,4 +148,23 @@ fn download(_: SignedIn<Text>, edit out: http.Stream, request: Request, id: Str,
     name,
     edit out,
   )
+}
+
+data PieceList is Json { pieces: List<PieceView> }
+
+fn list(_: SignedIn<Text>, request: Request, id: Str) -> PieceList {
+  database.read(request, state => {
+    _ = state.build(id)
+    rows = state.pieces.all().under(id).to_list()
+    PieceList { pieces: rows.map((((_, name), stored)) => view(id, name, stored)) }
+  })
+}
+
+fn remove(machine: BuildMachine, request: Request, id: Str, name: Label) -> Response {
+  database.write(request, machine.caller, (state, _) => {
+    state.check_is_draft(id)
+    _ = state.piece(id, name)
+    state.pieces.remove((id, name))
+    http.empty(204)
+  })
 }

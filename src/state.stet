@@ -13,7 +13,11 @@ pub const max_devices = 2_000
 pub const max_pieces = 5_000  // in one build
 pub const max_modules = 200   // in one build
 
-pub data Build { app: Label, version: Label, created_at: Moment }
+pub data Build { app: Label, version: Label, created_at: Moment, published_at: Moment? = none }
+
+// Until then it's a draft, whose pieces may still be arriving.
+pub fn Build.is_published(self) -> Bool { @published_at is not none }
+
 pub data BuildIndexes { version: store.Index<(Text, Text)> }
 
 BuildIndexes is store.Indexes<Text, Build> {
@@ -51,6 +55,13 @@ pub fn State.build(self, id: Str) -> Build {
   @builds.get(id) else fail error.not_found("there's no such build")
 }
 
+// Fails unless the build's pieces may still change.
+pub fn State.check_is_draft(self, id: Str) {
+  if @build(id).is_published() {
+    fail error.conflict("a published build can't be changed", code: "published")
+  }
+}
+
 pub fn State.device(self, name: Str) -> Profile {
   @devices.get(name) else fail error.not_found("there's no such device")
 }
@@ -62,7 +73,7 @@ pub fn State.piece(self, build_id: Str, name: Str) -> StoredPiece {
 
 // Adds a piece, or replaces the one that has its name.
 pub fn State.put_piece(edit self, build_id: Str, name: Label, take stored: StoredPiece) {
-  _ = @build(build_id)
+  @check_is_draft(build_id)
   if @pieces.has_conflict((build_id, name), stored) {
     fail error.conflict(
       "the module already has a piece for that, by another name",
@@ -106,6 +117,16 @@ pub State is saved_state.Stored {
         (id, _, new) => new is not none or pieces.count_under(id) == 0,
       )
     tx.guard_rule("every piece belongs to a build", has_build)
+
+    // A published build can only be deleted, and then whole.
+    is_frozen = builds.all_changes(before.builds, (_, was, new) => {
+      new is none or was?.published_at is none or new == was
+    })
+      and pieces.all_changes(before.pieces, ((id, _), _, _) => {
+        before.builds.get(id)?.published_at is none or not builds.has(id)
+      })
+
+    tx.guard_rule("a published build never changes", is_frozen)
 
     within_limits = pieces.all_changes(before.pieces, ((id, _), _, _) => {
       pieces.count_under(id) <= max_pieces and pieces.count_by(it => it.main, id) <= max_modules

@@ -19,6 +19,8 @@ fn sample() -> State {
   state.devices.put("phone", phone())
   state.builds.put("draft", draft("1"))
   state.pieces.put(("draft", "x86"), x86())
+  state.builds.put("done", Build { ..draft("2"), published_at: Moment.epoch() })
+  state.pieces.put(("done", "x86"), x86())
   state
 }
 
@@ -85,4 +87,13 @@ test "a build has at most 5,000 pieces and 200 modules" {
   })
 
   expect pieces_kept == (excess == 0) and modules_kept == (excess == 0)
+}
+
+test "a published build never changes" {
+  (role, arm) = (build_machine_role, stored("base", :processor("arm64")))
+  expect not is_allowed(role, state => state.pieces.put(("done", "arm"), arm))
+  expect not is_allowed(role, state => state.pieces.put(("done", "x86"), arm))
+  expect not is_allowed(role, state => state.pieces.remove(("done", "x86")))
+  expect not is_allowed(role, state => state.builds.put("done", draft("2")))
+  expect is_allowed(role, state => state.remove_build("done") catch _ {})
 }
