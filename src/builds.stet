@@ -6,6 +6,7 @@ import server/verbs { Verbs }
 import ./access { BuildMachine }
 import ./names { Label }
 import ./paging { PageSize }
+import ./refusal
 import ./state { database, Build }
 
 pub fn add_routes(edit router: http.Router<Text>) {
@@ -73,6 +74,11 @@ fn publish(machine: BuildMachine, request: Request, id: Str) -> Response {
   database.write(request, machine.caller, (state, tx) => {
     var build = state.build(id)
     if not build.is_published() {
+      gaps = state.catalog(id).gaps()
+      if not gaps.is_empty() {
+        return refusal.respond("incomplete", "the build is missing some pieces", gaps)
+      }
+
       build.published_at = tx.now
       state.builds.put(id, build)
     }

@@ -223,3 +223,18 @@ test "whatever fails, an acknowledged piece is kept, and no piece is cut short" 
     }
   })
 }
+
+test "a build isn't published until it has the pieces that it says it needs" {
+  with_server(() => {
+    build = new_build("1")
+    refused = publish(build)
+    expect refused.status() == 409 and refused.text_at("error") == "incomplete"
+    expect refused.json_at("reasons")
+      == `[{"module":"base","code":"no_main_piece","message":"base has no main piece"}]`
+
+    _ = upload(build, "base.apk?needs=processor")
+    expect publish(build).text_at("reasons.0.code") == "no_needed_piece"
+    expect upload(build, "x86.apk?processor=x86").status() == 201
+    expect publish(build).status() == 200
+  })
+}

@@ -28,6 +28,16 @@ pub data Conditions {
   needs: List<Kind> = [],
 }
 
+// Returns none for a main piece.
+pub fn Target.kind(self) -> Kind? {
+  match self {
+    :main(_) => none
+    :processor(_) => :processor
+    :density(_) => :density
+    :language(_) => :language
+  }
+}
+
 // Says what a piece is for. No two pieces of one module may have the same slot.
 pub fn Target.slot(self) -> Text {
   match self {

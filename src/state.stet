@@ -4,8 +4,9 @@ import server/attachments
 import server/saved_state { Tx }
 import server/store
 import ./access
+import ./catalog { Catalog }
 import ./names { Keyword, Label }
-import ./piece { Target }
+import ./piece { Piece, Target }
 import ./profile { Profile }
 
 pub const max_builds = 100_000
@@ -69,6 +70,11 @@ pub fn State.device(self, name: Str) -> Profile {
 pub fn State.piece(self, build_id: Str, name: Str) -> StoredPiece {
   _ = @build(build_id)
   @pieces.get((build_id, name)) else fail error.not_found("the build has no such piece")
+}
+
+pub fn State.catalog(self, build_id: Str) -> Catalog {
+  rows = @pieces.all().under(build_id).to_list()
+  Catalog(rows.map((((_, name), row)) => Piece { name, module: row.module, target: row.target }))
 }
 
 // Adds a piece, or replaces the one that has its name.

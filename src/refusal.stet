@@ -1,0 +1,12 @@
+// An error response that explains itself.
+import json { Json }
+import server/http { Response }
+import ./reason { Reason, ReasonView }
+
+// This has the fields of every other error, and the reasons too.
+data Refusal is Json { error: Text, message: Text, reasons: List<ReasonView> }
+
+pub fn respond(code: Str, message: Str, reasons: [Reason]) -> Response {
+  views = reasons.map(reason => reason.view())
+  http.json(409, json.encode(Refusal { error: code, message, reasons: views }))
+}

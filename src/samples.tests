@@ -1,0 +1,24 @@
+// Short ways to write pieces in tests.
+import ./language { Language }
+import ./names { Keyword }
+import ./piece { Conditions, Piece }
+import ./profile { Dpi }
+import ./reason { Reason }
+
+pub fn main_piece(module: Keyword, conditions: Conditions = Conditions {}) -> Piece {
+  Piece { name: module, module, target: :main(conditions) }
+}
+
+pub fn code(module: Keyword, processor: Keyword) -> Piece {
+  Piece { name: "{module}.{processor}", module, target: :processor(processor) }
+}
+
+pub fn art(module: Keyword, dpi: Dpi) -> Piece {
+  Piece { name: "{module}.{dpi}", module, target: :density(dpi) }
+}
+
+pub fn words(module: Keyword, tag: Language) -> Piece {
+  Piece { name: "{module}.{tag}", module, target: :language(tag) }
+}
+
+pub fn messages(reasons: [Reason]) -> List<Text> { reasons.map(reason => reason.view().message) }
