@@ -5,9 +5,9 @@ import server/http { Request, Response, SignedIn }
 import server/verbs { Verbs }
 import ./access { LabStaff }
 import ./language
-import ./names { Label }
+import ./names { Keyword, Label }
 import ./paging { PageSize }
-import ./profile { Dpi, Hardware, OsVersion, Processors, Profile }
+import ./profile { Dpi, OsVersion, Processors, Profile }
 import ./state { database }
 
 pub fn add_routes(edit router: http.Router<Text>) {
@@ -18,6 +18,7 @@ pub fn add_routes(edit router: http.Router<Text>) {
 }
 
 type LanguageList = List<Text> where 1 <= it.size <= 32, "must list 1 to 32 languages"
+type Hardware = List<Keyword> where it.size <= 500, "must list at most 500 names"
 
 data NewProfile is Json {
   processors: Processors,
@@ -38,7 +39,7 @@ data DeviceView is Json {
 
 fn view(name: Str, device: Profile) -> DeviceView {
   Profile { processors, density, languages, os_version, hardware } = device
-  DeviceView { name, processors, density, languages, os_version, hardware }
+  DeviceView { name, processors, density, languages, os_version, hardware: hardware.keys() }
 }
 
 fn register(staff: LabStaff, request: Request, name: Str, new: NewProfile) -> Response {
@@ -48,7 +49,7 @@ fn register(staff: LabStaff, request: Request, name: Str, new: NewProfile) -> Re
     error.check_field("languages", language.parse(tag), "must be tags such as en or pt-BR")
   })
 
-  device = Profile { processors, density, languages, os_version, hardware }
+  device = Profile { processors, density, languages, os_version, hardware: Set.of(hardware) }
   database.write(request, staff.caller, (state, _) => {
     is_new = not state.devices.has(key)
     state.devices.put(key, device)

@@ -6,6 +6,12 @@ pub type Language = Text where is_tag(it)
 // Reads a tag in any case, with dashes or underscores, as in "pt-BR" or "pt_BR".
 pub fn parse(text: Str) -> Language? { Language.of(text.lower_ascii().replace("_", "-")) }
 
+// Returns true if a piece in the language `offered` suits someone who uses `used`. It does if it's
+// the same one or a wider one, as "pt" is for "pt-br".
+pub fn covers(offered: Language, used: Language) -> Bool {
+  used.starts_with(offered) and (used.size == offered.size or used[offered.size] == '-')
+}
+
 fn is_tag(text: Str) -> Bool {
   primary = text.cut('-').0
   text.size <= 35
@@ -21,3 +27,5 @@ fn is_subtag(text: Str) -> Bool {
 expect parse(each("pt-BR", "pt_BR", "PT-br")) == "pt-br"
 expect parse(each("fil", "es-419", "zh-Hant-TW")) is not none
 expect parse(each("", "e", "english", "en-", "-en", "en--gb", "en gb", "12")) is none
+expect covers(each("zh", "zh-hant", "zh-hant-tw"), "zh-hant-tw")
+expect not covers("fi", "fil") and not covers("pt-br", "pt") and not covers("pt-pt", "pt-br")

@@ -9,12 +9,11 @@ pub type Dpi = Int where 1 <= it <= 10_000
 pub type OsVersion = Int where it >= 1
 
 pub type Processors = List<Keyword> where 1 <= it.size <= 16, "must list 1 to 16 processor types"
-pub type Hardware = List<Keyword> where it.size <= 500, "must list at most 500 names"
 
 pub data Profile {
   processors: Processors,  // The most preferred is first.
   density: Dpi,
   languages: List<Language>,
   os_version: OsVersion,
-  hardware: Hardware = [],
+  hardware: Set<Keyword> = Set(),
 }

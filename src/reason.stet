@@ -2,10 +2,17 @@
 import json { Json }
 import ./names { Keyword }
 import ./piece { Kind }
+import ./profile { OsVersion }
 
 pub data Reason { module: Keyword, cause: Cause }
 
-pub type Cause = no_main_piece | no_needed_piece(Kind)
+pub type Cause =
+  | no_main_piece
+  | no_needed_piece(Kind)
+  | no_hardware(Keyword)
+  | os_too_old(OsVersion)
+  | no_language
+  | no_code_for(Keyword)
 
 pub data ReasonView is Json { module: Text, code: Text, message: Text }
 
@@ -14,6 +21,10 @@ pub fn Reason.view(self) -> ReasonView {
     :no_main_piece => ("no_main_piece", "has no main piece")
     :no_needed_piece(kind) =>
       ("no_needed_piece", "needs a {kind.name} piece, and the build has none")
+    :no_hardware(name) => ("no_hardware", "needs {name}, which the device lacks")
+    :os_too_old(version) => ("os_too_old", "needs OS version {version} or later")
+    :no_language => ("no_language", "has none of the device's languages")
+    :no_code_for(processor) => ("no_code", "has no code for {processor}")
   }
 
   ReasonView { module: @module, code, message: "{@module} {message}" }

@@ -1,8 +1,8 @@
-// Short ways to write pieces in tests.
+// Short ways to write pieces and devices in tests.
 import ./language { Language }
 import ./names { Keyword }
 import ./piece { Conditions, Piece }
-import ./profile { Dpi }
+import ./profile { Dpi, Profile }
 import ./reason { Reason }
 
 pub fn main_piece(module: Keyword, conditions: Conditions = Conditions {}) -> Piece {
@@ -20,5 +20,17 @@ pub fn art(module: Keyword, dpi: Dpi) -> Piece {
 pub fn words(module: Keyword, tag: Language) -> Piece {
   Piece { name: "{module}.{tag}", module, target: :language(tag) }
 }
+
+pub fn phone() -> Profile {
+  Profile {
+    processors: ["arm64", "armv7"],
+    density: 320,
+    languages: ["en-gb"],
+    os_version: 30,
+    hardware: Set.of<Keyword>(["camera"]),
+  }
+}
+
+pub fn names_of(pieces: [Piece]) -> List<Text> { pieces.map(piece => piece.name) }
 
 pub fn messages(reasons: [Reason]) -> List<Text> { reasons.map(reason => reason.view().message) }

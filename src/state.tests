@@ -1,10 +1,7 @@
 // These tests break each rule in `State.rules` on purpose. The routes never do, so nothing else
 // would notice if a rule were weakened or removed.
 import ./access { build_machine_role, lab_staff_role, tester_role }
-
-fn phone() -> Profile {
-  Profile { processors: ["arm64"], density: 320, languages: ["en"], os_version: 30 }
-}
+import ./samples { phone }
 
 fn draft(version: Label) -> Build { Build { app: "maps", version, created_at: Moment.epoch() } }
 
