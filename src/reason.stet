@@ -13,6 +13,7 @@ pub type Cause =
   | os_too_old(OsVersion)
   | no_language
   | no_code_for(Keyword)
+  | unwanted
 
 pub data ReasonView is Json { module: Text, code: Text, message: Text }
 
@@ -25,6 +26,7 @@ pub fn Reason.view(self) -> ReasonView {
     :os_too_old(version) => ("os_too_old", "needs OS version {version} or later")
     :no_language => ("no_language", "has none of the device's languages")
     :no_code_for(processor) => ("no_code", "has no code for {processor}")
+    :unwanted => ("unwanted", "was left out on request")
   }
 
   ReasonView { module: @module, code, message: "{@module} {message}" }

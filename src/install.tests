@@ -1,0 +1,64 @@
+import ./piece { Conditions }
+import ./samples { code, main_piece, messages, names_of, phone, words }
+
+// The phone prefers arm64 to armv7.
+fn installed(pieces: [Piece], unwanted: [Keyword] = []) -> Install {
+  :ready(install) = plan(Catalog(pieces), phone(), unwanted) else panic("it was refused")
+  install
+}
+
+fn explanation(pieces: [Piece]) -> List<Text> {
+  :refused(reasons) = plan(Catalog(pieces), phone()) else panic("it wasn't refused")
+  messages(reasons)
+}
+
+fn native(module: Keyword, processors: [Keyword]) -> List<Piece> {
+  [main_piece(module)] + processors.map(processor => code(module, processor))
+}
+
+test "the device's order of processors decides, and not the build's" {
+  install = installed(native("base", ["x86", "armv7", "arm64"]))
+  expect install.processor == "arm64" and names_of(install.pieces) == ["base", "base.arm64"]
+}
+
+test "a build with no native code names no processor" {
+  expect installed([main_piece("base")]).processor is none
+}
+
+test "one feature that has only 32-bit code makes the whole install 32-bit" {
+  pieces = native("base", ["arm64", "armv7"]) + native("ar", ["armv7"])
+  expect names_of(installed(pieces).pieces) == ["base", "base.armv7", "ar", "ar.armv7"]
+
+  without = installed(pieces, ["ar"])
+  expect names_of(without.pieces) == ["base", "base.arm64"]
+  expect messages(without.left_out) == ["ar was left out on request"]
+}
+
+test "a feature that doesn't fit is left out whole, and has no say in the processor" {
+  pay = [
+    main_piece("pay", Conditions { hardware: ["nfc"] }),
+    code("pay", "armv7"),
+    words("pay", "en"),
+  ]
+  install = installed(native("base", ["arm64", "armv7"]) + pay)
+  expect names_of(install.pieces) == ["base", "base.arm64"]
+  expect messages(install.left_out) == ["pay needs nfc, which the device lacks"]
+}
+
+test "a feature that shares no processor with the base doesn't stop the base" {
+  install = installed(native("base", ["arm64"]) + native("ar", ["armv7"]))
+  expect names_of(install.pieces) == ["base", "base.arm64"]
+  expect messages(install.left_out) == ["ar has no code for arm64"]
+}
+
+test "features that share no processor are explained, and never mixed" {
+  pieces = native("base", []) + native("ar", ["armv7"]) + native("video", ["arm64"])
+  expect explanation(pieces) == ["ar has no code for arm64", "video has no code for armv7"]
+  expect installed(pieces, ["video"]).processor == "armv7"
+}
+
+test "a missing piece of the base is explained" {
+  expect explanation([main_piece("ar")]) == ["base has no main piece"]
+  expect explanation(native("base", ["x86"]))
+    == ["base has no code for arm64", "base has no code for armv7"]
+}
