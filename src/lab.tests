@@ -38,3 +38,29 @@ pub fn publish(build: Str) -> Reply { machine().post("{build}/publish", "") }
 pub fn names_in(reply: Reply) -> List<Text> {
   List.filled_by(reply.int_at("pieces.size"), i => reply.text_at("pieces.{i}.name"))
 }
+
+// Uploads a whole build, and returns its path. The feature "ar" needs a camera, and is 32-bit.
+pub fn maps_draft(version: Str) -> Text {
+  build = new_build(version)
+  for piece in [
+    "base.apk?min_os=26&needs=processor&needs=density",
+    "arm64.apk?processor=arm64",
+    "armv7.apk?processor=armv7",
+    "xhdpi.apk?density=320",
+    "xxhdpi.apk?density=480",
+    "de.apk?language=de",
+    "fr.apk?language=fr",
+    "ar.apk?module=ar&hardware=camera",
+    "ar-armv7.apk?module=ar&processor=armv7",
+  ] {
+    expect upload(build, piece).status() == 201
+  }
+
+  build
+}
+
+pub fn maps_build(version: Str) -> Text {
+  build = maps_draft(version)
+  expect publish(build).status() == 200
+  build
+}

@@ -11,6 +11,7 @@ import server/saved_state
 import ./access
 import ./builds
 import ./devices
+import ./downloads
 import ./pieces
 import ./state { database }
 
@@ -19,6 +20,7 @@ const max_build_bytes = 32 << 30
 fn add_routes(edit router: http.Router<Text>) {
   builds.add_routes(edit router)
   devices.add_routes(edit router)
+  downloads.add_routes(edit router)
   pieces.add_routes(edit router)
   router.health("/healthz", () => true)
 }

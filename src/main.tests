@@ -3,7 +3,10 @@ import codec
 import sha256
 import tasks
 import server/scenarios { anonymous, kill, power_loss, start, wait }
-import ./lab { machine, names_in, new_build, pixel, publish, signed_in, staff, tester, upload }
+import ./lab {
+  machine, maps_build, maps_draft, names_in, new_build, pixel, publish, signed_in, staff, tester,
+  upload,
+}
 
 with scenarios
 
@@ -236,5 +239,64 @@ test "a build isn't published until it has the pieces that it says it needs" {
     expect publish(build).text_at("reasons.0.code") == "no_needed_piece"
     expect upload(build, "x86.apk?processor=x86").status() == 201
     expect publish(build).status() == 200
+  })
+}
+
+test "a download list has the pieces that fit, and all are from the chosen build" {
+  with_server(() => {
+    _ = staff().put("/devices/pixel", pixel)
+    for build in [maps_build("1"), maps_build("2")] {
+      list = tester().get("{build}/installs/pixel")
+      names = names_in(list)
+      expect names == ["base.apk", "armv7.apk", "xxhdpi.apk", "fr.apk", "ar.apk", "ar-armv7.apk"]
+      expect list.text_at("processor") == "armv7" and list.json_at("left_out") == "[]"
+
+      var total = 0
+      for i, name in names {
+        contents = tester().get(list.text_at("pieces.{i}.url")).body
+        expect contents == "bytes of {build}/pieces/{name}"
+        expect list.text_at("pieces.{i}.sha256") == codec.hex(sha256.sha256(contents))
+        total += contents.size
+      }
+
+      expect list.int_at("total_size") == total
+    }
+  })
+}
+
+test "a tester can leave out a feature, but not the base" {
+  with_server(() => {
+    _ = staff().put("/devices/pixel", pixel)
+    path = "{maps_build("1")}/installs/pixel"
+    list = tester().get("{path}?without=ar")
+    expect names_in(list) == ["base.apk", "arm64.apk", "xxhdpi.apk", "fr.apk"]
+    expect list.text_at("left_out.0.module") == "ar"
+      and list.text_at("left_out.0.code") == "unwanted"
+    for wrong in ["without=base", "without=vr", "witout=ar"] {
+      expect tester().get("{path}?{wrong}").status() == 400
+    }
+  })
+}
+
+test "a device that can't run a build gets an explanation and no pieces" {
+  with_server(() => {
+    _ = staff().put(
+      "/devices/old",
+      `{"processors":["x86"],"density":160,"languages":["de"],"os_version":25}`,
+    )
+    refused = tester().get("{maps_build("1")}/installs/old")
+    expect refused.status() == 409 and refused.text_at("error") == "cannot_install"
+    expect refused.text_at("reasons.0.message") == "base needs OS version 26 or later"
+    expect refused.text_at("reasons.1.message") == "base has no code for x86"
+    expect not refused.contains(".apk")
+  })
+}
+
+test "there's no list for a draft, or for a build or a device that isn't there" {
+  with_server(() => {
+    _ = staff().put("/devices/pixel", pixel)
+    expect tester().get("{maps_draft("1")}/installs/pixel").text_at("error") == "not_published"
+    expect tester().get("{maps_build("2")}/installs/nokia").status() == 404
+    expect tester().get("/builds/none/installs/pixel").status() == 404
   })
 }
