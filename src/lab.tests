@@ -35,8 +35,8 @@ pub fn upload(build: Str, name_and_query: Str) -> Reply {
 pub fn publish(build: Str) -> Reply { machine().post("{build}/publish", "") }
 
 // The names in a reply's list of pieces.
-pub fn names_in(reply: Reply) -> List<Text> {
-  List.filled_by(reply.int_at("pieces.size"), i => reply.text_at("pieces.{i}.name"))
+pub fn names_in(reply: Reply, list: Str = "pieces") -> List<Text> {
+  List.filled_by(reply.int_at("{list}.size"), i => reply.text_at("{list}.{i}.name"))
 }
 
 // Uploads a whole build, and returns its path. The feature "ar" needs a camera, and is 32-bit.

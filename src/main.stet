@@ -13,6 +13,7 @@ import ./builds
 import ./devices
 import ./downloads
 import ./pieces
+import ./reports
 import ./state { database }
 
 const max_build_bytes = 32 << 30
@@ -22,6 +23,7 @@ fn add_routes(edit router: http.Router<Text>) {
   devices.add_routes(edit router)
   downloads.add_routes(edit router)
   pieces.add_routes(edit router)
+  reports.add_routes(edit router)
   router.health("/healthz", () => true)
 }
 

@@ -300,3 +300,24 @@ test "there's no list for a draft, or for a build or a device that isn't there" 
     expect tester().get("/builds/none/installs/pixel").status() == 404
   })
 }
+
+test "a report covers the lab as it is now" {
+  with_server(() => {
+    build = maps_draft("1")
+    for name in ["a", "b"] { _ = staff().put("/devices/{name}", pixel) }
+    _ = staff().put("/devices/old", pixel.replace("34", "25"))
+
+    report = tester().get("{build}/report")
+    expect report.json_at("is_published") == "false" and report.int_at("device_count") == 3
+    expect report.int_at("cannot_run.size") == 1 and report.text_at("cannot_run.0.device") == "old"
+    expect report.text_at("cannot_run.0.reasons.0.code") == "os_too_old"
+    expect report.json_at("identical_installs") == `[["a","b"]]`
+    expect names_in(report, "unused_pieces") == ["arm64.apk", "de.apk", "xhdpi.apk"]
+
+    _ = staff().put("/devices/b", pixel.replace("fr", "de"))
+    later = tester().get("{build}/report")
+    expect later.json_at("identical_installs") == "[]"
+    expect names_in(later, "unused_pieces") == ["arm64.apk", "xhdpi.apk"]
+    expect tester().get("/builds/none/report").status() == 404
+  })
+}
