@@ -2,6 +2,8 @@
 import codec
 import sha256
 import tasks
+import server/access_test { Customer }
+import server/request_search
 import server/scenarios { anonymous, kill, power_loss, start, wait }
 import ./lab {
   machine, maps_build, maps_draft, names_in, new_build, pixel, publish, signed_in, staff, tester,
@@ -320,4 +322,33 @@ test "a report covers the lab as it is now" {
     expect names_in(later, "unused_pieces") == ["arm64.apk", "xhdpi.apk"]
     expect tester().get("/builds/none/report").status() == 404
   })
+}
+
+// Leaves a published build, a draft and a device, so that each route has something to work on.
+fn set_up_lab(name: Str) -> Customer {
+  _ = staff().put("/devices/{name}", pixel)
+  (build, draft) = (maps_build("{name}-1"), maps_draft("{name}-2"))
+  _ = tester().get("{build}/installs/{name}")
+  _ = tester().get("{build}/pieces/base.apk")
+  _ = machine().delete("{draft}/pieces/de.apk")
+  Customer {
+    people: [machine(), staff(), tester()],
+    refused: [
+      (tester(), "POST PUT PATCH DELETE /*"),
+      (machine(), "POST PUT PATCH DELETE /devices/*"),
+      (staff(), "POST PUT PATCH DELETE /builds/*"),
+    ],
+  }
+}
+
+// This finds each route by itself, including any that's added later. The whole lab shares its data.
+test "each route refuses strangers, and those whose job it isn't" {
+  set_time_limit(5m)
+  access_test.run(with_server, set_up_lab, [:shared("/*")])
+}
+
+// This sends thousands of generated requests, and fails if one breaks a rule in state.stet, causes
+// a panic or gets a 500.
+test "no sequence of requests breaks a rule" (seed: request_search.Seed) {
+  request_search.run(with_server, seed, set_up_lab)
 }
