@@ -1,0 +1,109 @@
+// Runs the built server with the largest build and the largest lab that it accepts, kills it, and
+// checks the answers that it gives once it has started again.
+import error
+import exec
+import json
+import settings
+import tasks
+import web
+
+const device_count = 2_000
+const module_count = 200
+const pieces_per_module = 25  // a main one, 16 processor types, 2 densities and 6 languages
+const large_piece_bytes = 64 << 20
+
+fn start() -> exec.Child {
+  program = settings.program("PROGRAM") else panic("PROGRAM isn't set")
+  options = exec.Start {
+    output: :pipe,
+    error: :default,
+    overrides: exec.any_environment(),
+    settings: [
+      exec.EnvVar { name: "BUILD_TOKENS", value: "ci:ci-token-for-tests-only" },
+      exec.EnvVar { name: "LAB_TOKENS", value: "lena:lena-token-for-tests-only" },
+      exec.EnvVar { name: "TESTER_TOKENS", value: "tom:tom-token-for-tests-only" },
+    ],
+  }
+
+  :started(server) = exec.start(program, options) else panic("the server didn't start")
+  if Exec.stream(server, :output)?.next() is none { panic("the server didn't start") }
+  server
+}
+
+fn client(name: Str) -> web.Client {
+  url = settings.url("URL") else panic("URL isn't set")
+  auth = web.bearer_from_secret("{name}-token-for-tests-only", url)
+  web.Client { site: web.site(url), auth, timeout: 60s }
+}
+
+fn put(api: web.Client, path: Url, content_type: Str, body: [u8]) {
+  _ = api.request(path, web.Request { method: "PUT", body: :bytes(content_type, body) })
+}
+
+fn upload_piece(machine: web.Client, build: Str, number: Int) {
+  (m, n) = (number / pieces_per_module, number % pieces_per_module)
+  module = if m == 0 { "base" } else { "feature{m}" }
+
+  // The last feature has only the devices' last choice of processor, so each has to be tried.
+  maker = if m == module_count - 1 and n < 16 { "other" } else { "cpu" }
+  piece: Url = "/builds/{build}/pieces/{module}-{n}.apk?module={module}"
+  path = match n {
+    0 => piece.add_query_param("hardware", "sensor499")
+    1..=16 => piece.add_query_param("processor", "{maker}{n - 1}")
+    17..=18 => piece.add_query_param("density", "{n * 20}")
+    else => piece.add_query_param("language", "en-v{n - 19}")
+  }
+
+  body = List.filled(if number == 0 { large_piece_bytes } else { 100 }, u8(number % 256))
+  put(machine, path, "application/octet-stream", body)
+}
+
+// Each device has the longest lists that it may. Its number picks one of 64 sets of languages.
+fn register_device(staff: web.Client, number: Int) {
+  languages =
+    List.filled_by(32, i => if i < 6 and ((number >> i) & 1) == 1 { "en-v{i}" } else { "en-x{i}" })
+  profile = json.object()
+    .put("processors", List.filled_by(16, i => "cpu{i}"))
+    .put("density", 320)
+    .put("languages", languages)
+    .put("os_version", 34)
+    .put("hardware", List.filled_by(500, i => "sensor{i}"))
+  put(staff, "/devices/d{number}", "application/json", profile.finish())
+}
+
+fn check(holds: Bool, what: LogLine) {
+  if not holds { fail error.other(what) }
+}
+
+fn main() {
+  var server = start()
+  (machine, staff, tester) = (client("ci"), client("lena"), client("tom"))
+  created = machine.post("/builds", :json(`{"app":"maps","version":"1"}`)).json()
+  build = created.at("id").text()
+  tasks.each_index(module_count * pieces_per_module, 16, i => upload_piece(machine, build, i))
+  tasks.each_index(device_count, 16, i => register_device(staff, i))
+  _ = machine.post("/builds/{build}/publish", :empty)
+
+  _ = exec.stop(server, :kill, 0s)
+  server = start()
+
+  // This device has all six languages, so each module gives it nine pieces.
+  list = tester.get("/builds/{build}/installs/d63").json()
+  check(list.at("processor").text() == "cpu15", "the processor is wrong")
+  check(list.at("pieces").items().count() == module_count * 9, "the list is wrong")
+
+  base =
+    tester.request("/builds/{build}/pieces/base-0.apk", web.Request { max_body: large_piece_bytes })
+  check(base.body.size == large_piece_bytes, "the large piece is cut short")
+
+  began = Clock.monotonic()
+  report = tester.get("/builds/{build}/report").json()
+  Console.print("the report took {Clock.monotonic() - began}")
+  check(report.at("identical_installs").items().count() == 64, "the groups are wrong")
+  check(
+    report.at("unused_pieces").items().count() == module_count * 16,
+    "the unused pieces are wrong",
+  )
+  check(report.at("cannot_run").items().count() == 0, "a device can't run the build")
+  check(exec.stop(server, :term, 10s) is :exited(0), "the server didn't stop cleanly")
+}
