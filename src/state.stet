@@ -31,13 +31,13 @@ pub data StoredPiece { module: Keyword, target: Target, file: attachments.File }
 
 pub data PieceIndexes {
   slot: store.Index<(Text, Text, Text)>,  // by build, module and slot
-  main: store.Index<Text>,                // just the main pieces, by build
+  module: store.Index<(Text, Text)>,      // by build and module
 }
 
 PieceIndexes is store.Indexes<(Text, Text), StoredPiece> {
   fn add_keys(edit self, key: (Text, Text), stored: StoredPiece) {
     @slot.add_unique((key.0, stored.module, stored.target.slot()))
-    if stored.target is :main(_) { @main.add(key.0) }
+    @module.add((key.0, stored.module))
   }
 }
 
@@ -75,6 +75,12 @@ pub fn State.piece(self, build_id: Str, name: Str) -> StoredPiece {
 pub fn State.catalog(self, build_id: Str) -> Catalog {
   rows = @pieces.all().under(build_id).to_list()
   Catalog(rows.map((((_, name), row)) => Piece { name, module: row.module, target: row.target }))
+}
+
+fn State.module_count(self, build_id: Str) -> Size {
+  var modules = Set<Text>()
+  for row in @pieces.all().under(build_id) { modules.add(row.value().module) }
+  modules.size
 }
 
 // Adds a piece, or replaces the one that has its name.
@@ -134,8 +140,11 @@ pub State is saved_state.Stored {
 
     tx.guard_rule("a published build never changes", is_frozen)
 
-    within_limits = pieces.all_changes(before.pieces, ((id, _), _, _) => {
-      pieces.count_under(id) <= max_pieces and pieces.count_by(it => it.main, id) <= max_modules
+    // Counting the modules takes a scan, so it's left until a piece is the first in its module.
+    within_limits = pieces.all_changes(before.pieces, ((id, _), _, new) => {
+      stored = new else return true
+      is_known = before.pieces.count_by(it => it.module, (id, stored.module)) > 0
+      pieces.count_under(id) <= max_pieces and (is_known or after.module_count(id) <= max_modules)
     })
 
     tx.guard_rule(

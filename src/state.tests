@@ -78,8 +78,9 @@ test "a build has at most 5,000 pieces and 200 modules" {
   })
 
   modules_kept = is_allowed(build_machine_role, state => {
-    for i in 0..200 + excess {
-      state.pieces.put(("draft", "{i}"), stored("m{i}", :main(piece.Conditions {})))
+    // The sample has a base. A module counts even if it has no main piece.
+    for i in 1..200 + excess {
+      state.pieces.put(("draft", "{i}"), stored("m{i}", :density(320)))
     }
   })
 
