@@ -14,7 +14,9 @@ pub fn add_routes(edit router: http.Router<Text>) {
   router.read("GET /builds/:id", show)
   router.write("POST /builds", create)
   router.write("POST /builds/:id/publish", publish)
-  router.write("DELETE /builds/:id", remove)
+
+  // This removes all of a build's pieces in one change, so that nobody sees part of a build.
+  router.with(http.Options { cpu: 5s }, group => group.write("DELETE /builds/:id", remove))
 }
 
 data BuildView { id: Text, app: Text, version: Text, created_at: Moment, published_at: Moment? }

@@ -8,7 +8,7 @@ import ./names { Keyword }
 import ./piece { Conditions, Kind, Piece }
 import ./profile { Dpi, Profile }
 import ./report
-import ./samples { art, code, main_piece, names_of, words }
+import ./samples { art, code, lab_of, main_piece, names_of, words }
 
 const modules: List<Keyword> = ["base", "ar", "pay", "video"]
 const processors: List<Keyword> = ["arm64", "armv7", "x86"]
@@ -138,7 +138,7 @@ test "installs agree with the plain version" (seed: u32) {
 test "reports agree with the plain version" (seed: u32) {
   var rng = random.new(seed), lab = List<(Text, Profile)>()
   build = random_build(edit rng)
-  for i in 0..rng.below(20) { lab.push(("d{i}", random_device(edit rng))) }
+  for i in 0..rng.below(20) { lab.push(("d{i.zero_pad(2)}", random_device(edit rng))) }
   installs = lab.map(((name, device)) => (name, expected_install(build, device, [])))
 
   var unable = List<Text>(), groups = List<List<Text>>(), unused = names_of(build)
@@ -153,7 +153,7 @@ test "reports agree with the plain version" (seed: u32) {
     if alike.size > 1 { groups.push_unique(alike) }
   }
 
-  found = report.survey(Catalog(build), lab)
+  found = report.survey(Catalog(build), lab_of(lab))
   expect found.cannot_run.map(each => each.device) == unable
   expect found.unused_pieces.sorted() == unused.sorted()
   expect found.identical_installs == groups

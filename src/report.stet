@@ -1,4 +1,5 @@
 // How one build fares across the whole lab.
+import server/store
 import ./catalog { Catalog }
 import ./install
 import ./piece { Piece }
@@ -17,14 +18,15 @@ pub data Report {
 }
 
 // Plans each device's install just as its download list does, with no feature turned off.
-pub fn survey(catalog: Catalog, devices: [(Text, Profile)]) -> Report {
+pub fn survey(catalog: Catalog, devices: store.Table<Text, Profile>) -> Report {
   all_pieces = catalog.base.pieces + catalog.features.flat_map(feature => feature.pieces)
   var positions = Map<Text, Size>()
   for at, piece in all_pieces { positions[piece.name] = at }
 
   var cannot_run = List<Unable>(), groups = Map<List<Bool>, List<Text>>()
-  for (name, profile) in devices {
-    match install.plan(catalog, profile) {
+  for row in devices.all() {
+    name = row.key()
+    match install.plan(catalog, row.value()) {
       :ready(ready) => groups.get_or_insert(marks(ready.pieces, positions), []).push(name)
       :refused(reasons) => {
         shown = reasons.first_items(max_reasons_shown)

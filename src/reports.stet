@@ -7,7 +7,10 @@ import ./reason { ReasonView }
 import ./report
 import ./state { database }
 
-pub fn add_routes(edit router: http.Router<Text>) { router.read("GET /builds/:id/report", show) }
+pub fn add_routes(edit router: http.Router<Text>) {
+  // The largest build and lab take a few seconds, which is past a request's usual share of the CPU.
+  router.with(http.Options { slow: :finish }, group => group.read("GET /builds/:id/report", show))
+}
 
 data UnableView { device: Text, reasons: List<ReasonView>, reason_count: Int }
 
@@ -24,7 +27,7 @@ data ReportView is Json {
 fn show(_: SignedIn<Text>, request: Request, id: Str) -> ReportView {
   database.read(request, state => {
     build = state.build(id)
-    found = report.survey(state.catalog(id), state.devices.all().to_list())
+    found = report.survey(state.catalog(id), state.devices)
     ReportView {
       build: id,
       is_published: build.is_published(),

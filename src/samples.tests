@@ -1,4 +1,5 @@
 // Short ways to write pieces and devices in tests.
+import server/store
 import ./language { Language }
 import ./names { Keyword }
 import ./piece { Conditions, Piece }
@@ -29,6 +30,12 @@ pub fn phone() -> Profile {
     os_version: 30,
     hardware: Set.of<Keyword>(["camera"]),
   }
+}
+
+pub fn lab_of(devices: [(Text, Profile)]) -> store.Table<Text, Profile> {
+  var lab = store.Table<Text, Profile>()
+  for (name, device) in devices { lab.put(name, device) }
+  lab
 }
 
 pub fn names_of(pieces: [Piece]) -> List<Text> { pieces.map(piece => piece.name) }

@@ -105,5 +105,6 @@ fn main() {
     "the unused pieces are wrong",
   )
   check(report.at("cannot_run").items().count() == 0, "a device can't run the build")
+  _ = machine.request("/builds/{build}", web.Request { method: "DELETE" })
   check(exec.stop(server, :term, 10s) is :exited(0), "the server didn't stop cleanly")
 }
