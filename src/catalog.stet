@@ -2,13 +2,27 @@
 import ./names { Keyword }
 import ./piece { Conditions, Kind, Piece, base_module }
 import ./reason { Reason }
+import ./terms
 
 pub type Module { pub readonly name: Keyword, pub readonly pieces: List<Piece> }
+  claim every piece in @pieces { piece.module == @name }
 
 // There's always a base module, though it has no pieces until some are uploaded.
 pub type Catalog { pub readonly base: Module, pub readonly features: List<Module> }
+  claim @base.name == base_module
+  claim every feature in @features { feature.name != base_module }
 
 pub fn Catalog.new(pieces: [Piece]) -> Catalog {
+  // No piece is added, and none is lost.
+  claim identical(result.base.pieces, pieces.filter(piece => piece.module == base_module))
+  claim every feature in result.features {
+    identical(feature.pieces, pieces.filter(piece => piece.module == feature.name))
+  }
+
+  claim every piece in pieces {
+    piece.module == base_module or any feature in result.features { feature.name == piece.module }
+  }
+
   var features = List<Module>()
   for name, group in pieces.group_by(piece => piece.module) {
     if name != base_module { features.push(Module { name, pieces: group }) }
@@ -20,10 +34,15 @@ pub fn Catalog.new(pieces: [Piece]) -> Catalog {
 
 // The pieces that are missing whatever the device is.
 pub fn Catalog.gaps(self) -> List<Reason> {
+  claim result.is_empty()
+    == (terms.is_whole(@base) and every feature in @features { terms.is_whole(feature) })
+
   @base.gaps() + @features.flat_map(feature => feature.gaps())
 }
 
 pub fn Module.gaps(self) -> List<Reason> {
+  claim result.is_empty() == terms.is_whole(self)
+
   conditions = @conditions() else return [Reason { module: @name, cause: :no_main_piece }]
   missing = conditions.needs.filter(kind => not @has_kind(kind))
   missing.map(kind => Reason { module: @name, cause: :no_needed_piece(kind) })
@@ -31,11 +50,15 @@ pub fn Module.gaps(self) -> List<Reason> {
 
 // Returns none if the module has no main piece.
 pub fn Module.conditions(self) -> Conditions? {
+  claim result == terms.conditions_of(self)
+
   main = try @pieces.first_where(piece => piece.target is :main(_))
   :main(conditions) = main.target else panic("that piece was just found to be a main one")
   conditions
 }
 
 pub fn Module.has_kind(self, kind: Kind) -> Bool {
+  claim result == terms.has_kind(@pieces, kind)
+
   @pieces.any(piece => piece.target.kind() == kind)
 }

@@ -1,0 +1,93 @@
+// The terms that the claims about installs use. They're written from the rules in README.md, and
+// call none of the code that they judge.
+import ./catalog { Module }
+import ./piece { Conditions, Kind, Piece }
+import ./profile { Profile }
+
+pub spec fn is_main(piece: Piece) -> Bool { piece.target is :main(_) }
+
+pub spec fn is_of_kind(piece: Piece, kind: Kind) -> Bool {
+  match kind {
+    :processor => piece.target is :processor(_)
+    :density => piece.target is :density(_)
+    :language => piece.target is :language(_)
+  }
+}
+
+pub spec fn has_kind(pieces: [Piece], kind: Kind) -> Bool {
+  any piece in pieces { is_of_kind(piece, kind) }
+}
+
+pub spec fn targets(piece: Piece, processor: Str) -> Bool {
+  piece.target is :processor(name) and name == processor
+}
+
+// The module has code for this processor, or has no native code at all.
+pub spec fn runs(module: Module, processor: Str) -> Bool {
+  not has_kind(module.pieces, :processor)
+    or any piece in module.pieces { targets(piece, processor) }
+}
+
+// The piece is in one of the device's languages, or a wider one.
+pub spec fn speaks(device: Profile, piece: Piece) -> Bool {
+  piece.target is :language(tag) and any used in device.languages {
+    used.starts_with(tag) and (used.size == tag.size or used[tag.size] == '-')
+  }
+}
+
+// No density suits the screen better than this piece's: none is nearer from above, and if the piece
+// is below the screen's, none is higher.
+pub spec fn is_best_density(rivals: [Piece], piece: Piece, screen: Int) -> Bool {
+  piece.target is :density(dpi) and every other in rivals {
+    if other.target is :density(rival) {
+      not (screen <= rival < dpi) and not (dpi < screen and dpi < rival)
+    }
+  }
+}
+
+pub spec fn conditions_of(module: Module) -> Conditions? {
+  main = try module.pieces.first_where(piece => is_main(piece))
+  :main(conditions) = main.target else return none
+  conditions
+}
+
+// The module has its main piece, and a piece of each kind that it needs.
+pub spec fn is_whole(module: Module) -> Bool {
+  conditions_of(module) is some(asked)
+    and every kind in asked.needs { has_kind(module.pieces, kind) }
+}
+
+pub spec fn meets(device: Profile, module: Module, asked: Conditions) -> Bool {
+  device.os_version >= asked.min_os
+    and (every name in asked.hardware { device.hardware.has(name) })
+    and (not asked.needs.has(:language) or any piece in module.pieces { speaks(device, piece) })
+}
+
+// Leaving processors aside, the module can work on the device.
+pub spec fn suits(module: Module, device: Profile) -> Bool {
+  is_whole(module) and conditions_of(module) is some(asked) and meets(device, module, asked)
+}
+
+// The piece is right for a device that's held to this processor.
+pub spec fn fits(module: Module, piece: Piece, device: Profile, processor: Str) -> Bool {
+  is_main(piece)
+    or targets(piece, processor)
+    or speaks(device, piece)
+    or is_best_density(module.pieces, piece, device.density)
+}
+
+// The list has all that the device should get of the module: its main piece, code and a density if
+// it has any, and every language that the device uses.
+pub spec fn has_all_of(list: [Piece], module: Module, device: Profile) -> Bool {
+  (any piece in list { piece.module == module.name and is_main(piece) })
+    and has_one_if_offered(list, module, :processor)
+    and has_one_if_offered(list, module, :density)
+    and every piece in module.pieces {
+      if speaks(device, piece) { list.has(piece) }
+    }
+}
+
+pub spec fn has_one_if_offered(list: [Piece], module: Module, kind: Kind) -> Bool {
+  not has_kind(module.pieces, kind)
+    or any piece in list { piece.module == module.name and is_of_kind(piece, kind) }
+}
