@@ -49,9 +49,7 @@ pub fn runs_on(module: Module, processor: Keyword) -> Bool {
 // Returns the module's main piece, its code for the processor, its best density, and all of its
 // languages that the device uses.
 pub fn pieces_for(module: Module, device: Profile, processor: Keyword) -> List<Piece> {
-  claim every piece in result {
-    module.pieces.has(piece) and terms.fits(module, piece, device, processor)
-  }
+  claim every piece in result { terms.offers(module, piece, device, processor) }
 
   claim if terms.is_whole(module) { result.count(piece => terms.is_main(piece)) == 1 }
   claim if terms.is_whole(module) and terms.runs(module, processor) {

@@ -2,9 +2,10 @@
 import ./catalog { Catalog, Module }
 import ./fit
 import ./names { Keyword }
-import ./piece { Piece }
+import ./piece { Piece, base_module }
 import ./profile { Profile }
 import ./reason { Reason }
+import ./terms
 
 // A refusal has no pieces, so there's no way to return part of a list.
 pub type Outcome = ready(Install) | refused(List<Reason>)
@@ -18,10 +19,78 @@ pub data Install {
 // The install has the base, and every feature that can work beside it on this device, apart from
 // those that are `unwanted`.
 pub fn plan(catalog: Catalog, device: Profile, unwanted: [Keyword] = []) -> Outcome {
+  spec best = terms.best_processor(catalog, device, unwanted)
+
+  // A device is refused just when the base doesn't suit it or no processor will do, and is told
+  // why.
+  claim (result is :ready(_)) == (terms.suits(catalog.base, device) and best is not none)
+  claim if result is :refused(reasons) { not reasons.is_empty() }
+
+  // There's exactly one base.
+  claim if result is :ready(install) { install.pieces.count(piece => terms.is_base(piece)) == 1 }
+
+  // All native code is for the best processor, which is the one that the install names.
+  claim if result is :ready(install) {
+    every piece in install.pieces {
+      if piece.target is :processor(name) { best == name and install.processor == name }
+    }
+  }
+
+  // Each piece fits the device, and is the base's or an included feature's.
+  claim if result is :ready(install) and best is some(processor) {
+    every piece in install.pieces {
+      terms.offers(catalog.base, piece, device, processor) or any feature in catalog.features {
+        terms.is_included(feature, catalog.base, device, unwanted)
+          and terms.offers(feature, piece, device, processor)
+      }
+    }
+  }
+
+  // No list is partial.
+  claim if result is :ready(install) {
+    terms.has_all_of(install.pieces, catalog.base, device) and every feature in catalog.features {
+      if terms.is_included(feature, catalog.base, device, unwanted) {
+        terms.has_all_of(install.pieces, feature, device)
+      }
+    }
+  }
+
   base_obstacles = fit.obstacles(catalog.base, device, device.processors)
   if not base_obstacles.is_empty() { return :refused(base_obstacles) }
 
   usable = device.processors.filter(processor => fit.runs_on(catalog.base, processor))
+  (features, left_out) = choose_features(catalog, device, usable, unwanted)
+  prove every processor in device.processors {
+    terms.is_fully_available(processor, catalog, device, unwanted)
+      == terms.all_run(catalog.base, features, processor)
+  }
+
+  chosen = choose_processor(catalog.base, features, device)
+  prove chosen == best
+  processor = chosen else return :refused(disagreements(features, usable))
+  pieces = gather(catalog.base, features, device, processor)
+  has_code = pieces.any(piece => piece.target is :processor(_))
+  :ready(Install { processor: if has_code { processor } else { none }, pieces, left_out })
+}
+
+// Returns the features to install, and the reasons for leaving out the others. `usable` is the
+// device's processors that the base runs on.
+fn choose_features(
+  catalog: Catalog,
+  device: Profile,
+  usable: [Keyword],
+  unwanted: [Keyword],
+) -> (List<read Module>, List<Reason>) {
+  proved require not usable.is_empty()
+  proved require identical(usable, device.processors.filter(each => terms.runs(catalog.base, each)))
+  claim every feature in result.0 {
+    catalog.features.has(feature) and terms.is_included(feature, catalog.base, device, unwanted)
+  }
+
+  claim every feature in catalog.features {
+    if terms.is_included(feature, catalog.base, device, unwanted) { result.0.has(feature) }
+  }
+
   var features = List<read Module>(), left_out = List<Reason>()
   for feature in catalog.features {
     reasons: List<Reason> = if unwanted.has(feature.name) {
@@ -30,20 +99,53 @@ pub fn plan(catalog: Catalog, device: Profile, unwanted: [Keyword] = []) -> Outc
       fit.obstacles(feature, device, usable)
     }
 
+    prove reasons.is_empty() == terms.is_included(feature, catalog.base, device, unwanted)
     if reasons.is_empty() { features.push(feature) } else { left_out.append(reasons) }
   }
 
-  processor = usable.first_where(each => features.all(feature => fit.runs_on(feature, each)))
-    else return :refused(disagreements(features, usable))
+  (features, left_out)
+}
 
-  var pieces = fit.pieces_for(catalog.base, device, processor)
+fn choose_processor(base: Module, features: [read Module], device: Profile) -> Keyword? {
+  claim result == device.processors.first_where(each => terms.all_run(base, features, each))
+
+  device.processors.first_where(processor => {
+    fit.runs_on(base, processor) and features.all(feature => fit.runs_on(feature, processor))
+  })
+}
+
+fn gather(
+  base: Module,
+  features: [read Module],
+  device: Profile,
+  processor: Keyword,
+) -> List<Piece> {
+  proved require base.name == base_module and terms.is_whole(base)
+  proved require every feature in features {
+    feature.name != base_module and terms.is_whole(feature)
+  }
+
+  proved require terms.all_run(base, features, processor)
+  claim result.count(piece => terms.is_base(piece)) == 1
+  claim every piece in result {
+    terms.offers(base, piece, device, processor)
+      or any feature in features { terms.offers(feature, piece, device, processor) }
+  }
+
+  claim terms.has_all_of(result, base, device)
+  claim every feature in features { terms.has_all_of(result, feature, device) }
+
+  var pieces = fit.pieces_for(base, device, processor)
   for feature in features { pieces.append(fit.pieces_for(feature, device, processor)) }
-  has_code = pieces.any(piece => piece.target is :processor(_))
-  :ready(Install { processor: if has_code { processor } else { none }, pieces, left_out })
+  pieces
 }
 
 // Says which features rule out each processor type.
 fn disagreements(features: [read Module], processors: [Keyword]) -> List<Reason> {
+  claim result.is_empty() == every processor in processors {
+    every feature in features { terms.runs(feature, processor) }
+  }
+
   var reasons = List<Reason>()
   for processor in processors {
     for feature in features {

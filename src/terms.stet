@@ -1,7 +1,8 @@
 // The terms that the claims about installs use. They're written from the rules in README.md, and
 // call none of the code that they judge.
-import ./catalog { Module }
-import ./piece { Conditions, Kind, Piece }
+import ./catalog { Catalog, Module }
+import ./names { Keyword }
+import ./piece { Conditions, Kind, Piece, base_module }
 import ./profile { Profile }
 
 pub spec fn is_main(piece: Piece) -> Bool { piece.target is :main(_) }
@@ -68,12 +69,13 @@ pub spec fn suits(module: Module, device: Profile) -> Bool {
   is_whole(module) and conditions_of(module) is some(asked) and meets(device, module, asked)
 }
 
-// The piece is right for a device that's held to this processor.
-pub spec fn fits(module: Module, piece: Piece, device: Profile, processor: Str) -> Bool {
-  is_main(piece)
+// The piece is the module's, and is right for a device that's held to this processor.
+pub spec fn offers(module: Module, piece: Piece, device: Profile, processor: Str) -> Bool {
+  is_right = is_main(piece)
     or targets(piece, processor)
     or speaks(device, piece)
     or is_best_density(module.pieces, piece, device.density)
+  module.pieces.has(piece) and is_right
 }
 
 // The list has all that the device should get of the module: its main piece, code and a density if
@@ -90,4 +92,41 @@ pub spec fn has_all_of(list: [Piece], module: Module, device: Profile) -> Bool {
 pub spec fn has_one_if_offered(list: [Piece], module: Module, kind: Kind) -> Bool {
   not has_kind(module.pieces, kind)
     or any piece in list { piece.module == module.name and is_of_kind(piece, kind) }
+}
+
+pub spec fn is_base(piece: Piece) -> Bool { piece.module == base_module and is_main(piece) }
+
+// The tester wants the feature, and it can work beside the base on this device.
+pub spec fn is_included(
+  feature: Module,
+  base: Module,
+  device: Profile,
+  unwanted: [Keyword],
+) -> Bool {
+  not unwanted.has(feature.name)
+    and suits(feature, device)
+    and any processor in device.processors { runs(base, processor) and runs(feature, processor) }
+}
+
+// The base and every included feature can run on this processor.
+pub spec fn is_fully_available(
+  processor: Str,
+  catalog: Catalog,
+  device: Profile,
+  unwanted: [Keyword],
+) -> Bool {
+  runs(catalog.base, processor) and every feature in catalog.features {
+    if is_included(feature, catalog.base, device, unwanted) { runs(feature, processor) }
+  }
+}
+
+// The device's most preferred processor among those that are fully available.
+pub spec fn best_processor(catalog: Catalog, device: Profile, unwanted: [Keyword]) -> Keyword? {
+  device.processors.first_where(
+    processor => is_fully_available(processor, catalog, device, unwanted)
+  )
+}
+
+pub spec fn all_run(base: Module, features: [read Module], processor: Str) -> Bool {
+  runs(base, processor) and every feature in features { runs(feature, processor) }
 }
