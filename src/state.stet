@@ -72,9 +72,24 @@ pub fn State.piece(self, build_id: Str, name: Str) -> StoredPiece {
   @pieces.get((build_id, name)) else fail error.not_found("the build has no such piece")
 }
 
-pub fn State.catalog(self, build_id: Str) -> Catalog {
+pub fn State.catalog(self, build_id: Str) -> Catalog { Catalog(@pieces_of(build_id)) }
+
+fn State.pieces_of(self, build_id: Str) -> List<Piece> {
+  // These are the build's own pieces, and all of them.
+  claim every piece in result {
+    @pieces.row((build_id, piece.name)) is some(row)
+      and row.module == piece.module
+      and row.target == piece.target
+  }
+
+  claim every name: Text {
+    if @pieces.row((build_id, name)) is not none {
+      any piece in result { piece.name == name }
+    }
+  }
+
   rows = @pieces.all().under(build_id).to_list()
-  Catalog(rows.map((((_, name), row)) => Piece { name, module: row.module, target: row.target }))
+  rows.map((((_, name), row)) => Piece { name, module: row.module, target: row.target })
 }
 
 fn State.module_count(self, build_id: Str) -> Size {
@@ -120,25 +135,26 @@ pub State is saved_state.Stored {
       message: "There are too many builds. Delete some old ones.",
     )
 
-    has_build = pieces.all_changes(
-      before.pieces,
-      ((id, _), _, new) => new is none or builds.has(id),
-    )
-      and builds.all_changes(
-        before.builds,
-        (id, _, new) => new is not none or pieces.count_under(id) == 0,
-      )
-    tx.guard_rule("every piece belongs to a build", has_build)
+    build_exists =
+      pieces.all_changes(before.pieces, ((id, _), _, new) => { new is none or builds.has(id) })
+
+    none_left = builds.all_changes(before.builds, (id, _, new) => {
+      new is not none or pieces.count_under(id) == 0
+    })
+
+    tx.guard_rule("every piece belongs to a build", build_exists and none_left)
 
     // A published build can only be deleted, and then whole.
-    is_frozen = builds.all_changes(before.builds, (_, was, new) => {
+    same_build = builds.all_changes(before.builds, (_, was, new) => {
       new is none or was?.published_at is none or new == was
     })
-      and pieces.all_changes(before.pieces, ((id, _), _, _) => {
-        before.builds.get(id)?.published_at is none or not builds.has(id)
-      })
 
-    tx.guard_rule("a published build never changes", is_frozen)
+    same_pieces = pieces.all_changes(before.pieces, ((id, _), _, _) => {
+      before.builds.get(id)?.published_at is none or not builds.has(id)
+    })
+
+    kept_frozen = tx.keeps_rule("a published build never changes", same_build and same_pieces)
+    proved require kept_frozen
 
     // Counting the modules takes a scan, so it's left until a piece is the first in its module.
     within_limits = pieces.all_changes(before.pieces, ((id, _), _, new) => {
