@@ -352,3 +352,16 @@ test "each route refuses strangers, and those whose job it isn't" {
 test "no sequence of requests breaks a rule" (seed: request_search.Seed) {
   request_search.run(with_server, seed, set_up_lab)
 }
+
+test "the server won't start if one name or token has two jobs" {
+  scenarios.run(main, autostart: false, settings: lab.token_settings, () => {
+    for clash in [
+      "BUILD_TOKENS=ci:tom-token-for-tests-only",
+      "BUILD_TOKENS=lena:another-token-for-tests",
+      "LAB_TOKENS=lena:tom-token-for-tests-only",
+    ] {
+      ended = scenarios.run_command(clash)
+      expect ended.exit_code == 2 and ended.stderr.contains("shares a name or a token")
+    }
+  })
+}
