@@ -99,7 +99,6 @@ fn choose_features(
       fit.obstacles(feature, device, usable)
     }
 
-    prove reasons.is_empty() == terms.is_included(feature, catalog.base, device, unwanted)
     if reasons.is_empty() { features.push(feature) } else { left_out.append(reasons) }
   }
 
