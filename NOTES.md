@@ -22,3 +22,25 @@
 5. I get just the pieces that fit my device's hardware and languages.
 6. The reports agree with the lists that the devices would really get.
 7. Only build machines change builds, and only lab staff change devices.
+
+## Other rules
+- The limits are 2,000 devices, 100,000 builds, and in one build 5,000 pieces and 200 modules (409).
+  A piece may have 4 GiB (413), and a build 32 GiB (403). Nothing is deleted by itself.
+- A device lists 1 to 16 processor types, 1 to 32 languages and up to 500 kinds of hardware, and its
+  density is 1 to 10,000. A main piece asks for up to 16 kinds of hardware.
+- A name has 1 to 100 letters, digits, dots, dashes or underscores, and starts with a letter or digit.
+  Those of processor types, hardware and modules have no capitals, and have to match exactly. No
+  processor type is taken to run another's code, so a profile lists all that the device can run.
+- A language tag may be in any case and use `_`, and is shown in lower case. A device that lists only
+  `pt` doesn't get `pt-BR`, and one that lists `zh-TW` doesn't get `zh-Hant`.
+- A main piece is taken to have no native code. A piece has at most one of processor, density and
+  language.
+- An empty piece is refused. So is an upload or a request for a list whose query has an unknown name,
+  and a `without` that isn't one of the build's features.
+- An upload that's still arriving when its build is published is refused, so publish only after every
+  upload has been answered. Publishing again changes nothing.
+- A deleted build's version can be used again, but its id can't, so old links get 404.
+- A report uses the devices as they are now, with no feature turned off, and works on a draft too.
+  Devices that can't run the build receive nothing, and are in no group of identical installs. It
+  shows up to 10 reasons for each, and `reason_count`.
+- The server won't start unless all three lists of tokens are set, and no name or token is in two.

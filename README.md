@@ -2,3 +2,107 @@
 
 An HTTP service that stores an app build as separate pieces, and gives each lab device just the ones
 that fit its hardware and languages.
+
+## Running it
+`stet build` writes the program to tmp/main. Give it a list of `name:token` pairs, separated by
+commas, for each kind of caller. Use long random tokens in place of these.
+
+    export BUILD_TOKENS=ci:[REDACTED]
+    export LAB_TOKENS=lena:[REDACTED]
+    export TESTER_TOKENS=tom:[REDACTED]
+    tmp/main
+
+It listens on `HOST` and `PORT` (127.0.0.1:8080), and keeps its data in `DATA` (data/). If callers
+reach it by a host name, list that in `HOSTS`. It speaks plain HTTP, so put TLS in front of it.
+
+## An example
+    url=http://127.0.0.1:8080
+    ci='Authorization: Bearer [REDACTED]'
+    lab='Authorization: Bearer [REDACTED]'
+    tester='Authorization: Bearer [REDACTED]'
+
+    # Lab staff register a device. Its most preferred processor type is first.
+    curl -X PUT $url/devices/pixel -H "$lab" --json '{"processors": ["arm64-v8a", "armeabi-v7a"],
+      "density": 420, "languages": ["fr-CA", "en"], "os_version": 34, "hardware": ["camera"]}'
+
+    # A build machine starts a build, uploads its pieces, and publishes it.
+    id=$(curl $url/builds -H "$ci" --json '{"app": "maps", "version": "1.0"}' | cut -d'"' -f4)
+    upload() { echo "sample bytes" | curl -T - "$url/builds/$id/pieces/$1" -H "$ci"; }
+    upload 'base.apk?min_os=26&needs=processor'
+    upload 'arm64.apk?processor=arm64-v8a'
+    upload 'armv7.apk?processor=armeabi-v7a'
+    upload 'xxhdpi.apk?density=480'
+    upload 'fr.apk?language=fr'
+    upload 'pay.apk?module=pay&hardware=nfc'
+    curl -X POST $url/builds/$id/publish -H "$ci"
+
+    # A tester gets the list (base, arm64, xxhdpi and fr), a piece, and the report.
+    curl $url/builds/$id/installs/pixel -H "$tester"
+    curl $url/builds/$id/pieces/base.apk -H "$tester"
+    curl $url/builds/$id/report -H "$tester"
+
+## Routes
+| Route | Who | What it does |
+|-|-|-|
+| `PUT /devices/NAME`, `DELETE /devices/NAME` | lab staff | Registers, replaces or removes a profile |
+| `GET /devices`, `GET /devices/NAME` | any token | Lists devices, or shows one |
+| `POST /builds` | build machine | Starts a draft. An app can have one build of each version |
+| `PUT /builds/ID/pieces/NAME`, `DELETE` the same | build machine | Uploads, replaces or removes a draft's piece |
+| `POST /builds/ID/publish` | build machine | Freezes the build, unless a module lacks its main piece or one that it `needs` |
+| `DELETE /builds/ID` | build machine | Deletes a build with all of its pieces |
+| `GET /builds?app=&version=`, `GET /builds/ID` | any token | Lists builds, newest first, or shows one |
+| `GET /builds/ID/pieces`, `GET /builds/ID/pieces/NAME` | any token | Lists the pieces, or downloads one |
+| `GET /builds/ID/installs/DEVICE?without=FEATURE` | any token | Gives the download list of a published build |
+| `GET /builds/ID/report` | any token | Gives `cannot_run`, `unused_pieces` and `identical_installs` |
+| `GET /healthz` | anyone | Says that the server is up |
+
+The lists of devices and builds come in pages: pass `limit` (up to 200), and the last page's `next`
+as `from`. An error is `{"error": CODE, "message": TEXT}`. A download list has `processor`,
+`total_size`, `left_out`, and `pieces`, each with its `url`, `size` and `sha256`. In its place, a
+device that can't run the build gets a 409:
+
+    {"error": "cannot_install", "message": "the device can't run this build",
+     "reasons": [{"module": "base", "code": "no_code", "message": "base has no code for x86"}]}
+
+## A piece's conditions
+A build has a base module and any number of optional features. Each module has one main piece, and
+at most one piece for each processor type, density and language. An upload's query says which it is.
+
+| Name | Meaning |
+|-|-|
+| `module` | The feature that the piece belongs to, or `base`, which is the default |
+| `processor`, `density` or `language` | What the piece is for, as in `x86_64`, `480` (dpi) or `pt-BR`. A piece with none of these is the main one |
+| `min_os`, `hardware` | On a main piece: the OS version and the hardware that the whole module asks for |
+| `needs` | On a main piece: `processor`, `density` or `language`, if the module can't work without such a piece |
+| `sha256` | If it's given, the upload has to match it |
+
+`hardware`, `needs` and `without` can be repeated.
+
+## How a list is chosen
+1. The base has to suit the device, or there's an explanation and no list.
+2. A feature is included if it suits the device, shares one of the device's processor types with
+   the base, and isn't named in `without`. Any other is left out whole, and `left_out` says why.
+3. The processor type is the device's first that every included module with native code has a piece
+   for. If there's none, there's an explanation and no list.
+4. Each included module gives its main piece, its code for that processor, and one density: the
+   lowest that's at least the screen's, or else the highest. It also gives each of the device's
+   languages, and wider ones, so `pt-BR` gets `pt-BR` and `pt`.
+
+## What's proved, and what's tested
+These are proved of the code that chooses a list, for every build and device:
+- A list has exactly one base.
+- All its native code is for one processor type, the device's most preferred that's fully available.
+- Each piece on it belongs to an included module and fits the device, and no included module lacks
+  its main piece, its code, a density or one of its languages that the device uses.
+- A device is refused just when steps 1 or 3 say so, and then with at least one reason.
+
+Taking the store's word for its tables, it's also proved that the pieces to choose from are those of
+the chosen build, and that no route changes a published build, short of deleting it.
+
+These are checked on every change: only build machines change builds, only lab staff change devices,
+no module has two pieces for the same thing, and the limits in NOTES.md hold.
+
+These are only tested: the report, which is compared with a plain version on random labs; that no
+piece is listed twice; what the reasons say; reading requests and writing a list as JSON with its
+links; sign-in; and that uploads outlast crashes and races. test/largest.stet runs the largest build
+and lab through the built server.
