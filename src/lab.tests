@@ -39,6 +39,11 @@ pub fn names_in(reply: Reply, list: Str = "pieces") -> List<Text> {
   List.filled_by(reply.int_at("{list}.size"), i => reply.text_at("{list}.{i}.name"))
 }
 
+// The messages in a reply's list of reasons.
+pub fn messages_in(reply: Reply, list: Str) -> List<Text> {
+  List.filled_by(reply.int_at("{list}.size"), i => reply.text_at("{list}.{i}.message"))
+}
+
 // Uploads a whole build, and returns its path. The feature "ar" needs a camera, and is 32-bit.
 pub fn maps_draft(version: Str) -> Text {
   build = new_build(version)

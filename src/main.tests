@@ -1,13 +1,14 @@
 // These tests run the real server on a simulated network, disk and clock.
 import codec
+import json
 import sha256
 import tasks
 import server/access_test { Customer }
 import server/request_search
 import server/scenarios { anonymous, kill, power_loss, start, wait }
 import ./lab {
-  machine, maps_build, maps_draft, names_in, new_build, pixel, publish, signed_in, staff, tester,
-  upload,
+  machine, maps_build, maps_draft, messages_in, names_in, new_build, pixel, publish, signed_in,
+  staff, tester, upload,
 }
 
 with scenarios
@@ -280,6 +281,55 @@ test "a tester can leave out a feature, but not the base" {
   })
 }
 
+test "a module goes only to a device that has all of its hardware" {
+  with_server(() => {
+    build = new_build("1")
+    _ = upload(build, "base.apk")
+    added = upload(build, "pay.apk?module=pay&hardware=camera&hardware=nfc&hardware=gps")
+    expect added.json_at("hardware") == `["camera","nfc","gps"]`
+    _ = publish(build)
+
+    kinds = ["camera", "nfc", "gps"]
+    for lacking in ["camera", "nfc", "gps", "nothing"] {
+      present = json.encode(kinds.filter(kind => kind != lacking))
+      _ = staff().put("/devices/pixel", pixel.replace(`["camera"]`, present))
+      list = tester().get("{build}/installs/pixel")
+      if lacking == "nothing" {
+        expect names_in(list) == ["base.apk", "pay.apk"] and list.json_at("left_out") == "[]"
+      } else {
+        expect names_in(list) == ["base.apk"]
+        expect messages_in(list, "left_out") == ["pay needs {lacking}, which the device lacks"]
+      }
+    }
+  })
+}
+
+test "a list heeds every `without`, and gives every reason for what it leaves out" {
+  with_server(() => {
+    _ = staff().put("/devices/pixel", pixel)
+    build = maps_draft("1")
+    _ = upload(build, "chat.apk?module=chat")
+    _ = upload(build, "pay.apk?module=pay&hardware=nfc&hardware=gps&min_os=35")
+    _ = upload(build, "video.apk?module=video")
+    _ = publish(build)
+
+    list = tester().get("{build}/installs/pixel?without=video&without=ar&without=video")
+    expect names_in(list) == ["base.apk", "arm64.apk", "xxhdpi.apk", "fr.apk", "chat.apk"]
+    expect messages_in(list, "left_out") == [
+      "ar was left out on request",
+      "pay needs nfc, which the device lacks",
+      "pay needs gps, which the device lacks",
+      "pay needs OS version 35 or later",
+      "video was left out on request",
+    ]
+
+    expect tester().get("{build}/installs/pixel?without=ar&without=vr").text_at("error")
+      == "no_such_feature"
+    expect tester().get("{build}/installs/pixel?without=ar&witout=chat").text_at("error")
+      == "unknown_name"
+  })
+}
+
 test "a device that can't run a build gets an explanation and no pieces" {
   with_server(() => {
     _ = staff().put(
@@ -321,6 +371,23 @@ test "a report covers the lab as it is now" {
     expect later.json_at("identical_installs") == "[]"
     expect names_in(later, "unused_pieces") == ["arm64.apk", "xhdpi.apk"]
     expect tester().get("/builds/none/report").status() == 404
+  })
+}
+
+test "a report shows a device's first ten reasons, and counts all that its list gives" {
+  with_server(() => {
+    _ = staff().put("/devices/pixel", pixel)
+    for count in [9, 10, 11, 16] {
+      (build, sensors) = (new_build("{count}"), List.filled_by(count, i => "sensor{i}"))
+      _ = upload(build, "base.apk?hardware={sensors.join("&hardware=")}")
+      _ = publish(build)
+
+      reasons = sensors.map(sensor => "base needs {sensor}, which the device lacks")
+      expect messages_in(tester().get("{build}/installs/pixel"), "reasons") == reasons
+      report = tester().get("{build}/report")
+      expect messages_in(report, "cannot_run.0.reasons") == reasons.first_items(10)
+      expect report.int_at("cannot_run.0.reason_count") == count
+    }
   })
 }
 
