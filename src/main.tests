@@ -162,6 +162,34 @@ test "a piece with doubtful conditions or contents is refused" {
   })
 }
 
+// Sends just the head of an upload, on a connection that stays open. Returns the refusal, or none
+// if the server is waiting for the bytes.
+fn announce(build: Str, name: Str, size: Int) -> Int? {
+  head = "PUT {build}/pieces/{name} HTTP/1.1\r\nhost: 127.0.0.1\r\ncontent-length: {size}\r\n"
+    + "authorization: Bearer [REDACTED]\r\n\r\n"
+  scenarios.main_host().edit_disk(disk => disk.free_bytes = 100 << 30)  // It starts with only 1 GB.
+  :status(status) = scenarios.write("{build} {name}", head, 1s)[0].end else return none
+  status
+}
+
+test "a piece may have 4 GiB, and no more" {
+  with_server(() => {
+    build = new_build("1")
+    expect announce(build, "largest.apk", 4 << 30) is none
+    expect announce(build, "too-large.apk", (4 << 30) + 1) == 413
+  })
+}
+
+// The quota also limits the uploads that are still arriving, so this needn't send 32 GiB.
+test "each build has a quota of 32 GiB" {
+  with_server(() => {
+    for build in [new_build("1"), new_build("2")] {
+      for i in 0..8 { expect announce(build, "{i}.apk", 4 << 30) is none }
+      expect announce(build, "one-more.apk", 1) == 503
+    }
+  })
+}
+
 test "a draft's pieces can change, and a published build's can't" {
   with_server(() => {
     build = new_build("1")
