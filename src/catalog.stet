@@ -36,12 +36,17 @@ pub fn Catalog.new(pieces: [Piece]) -> Catalog {
 pub fn Catalog.gaps(self) -> List<Reason> {
   claim result.is_empty()
     == (terms.is_whole(@base) and every feature in @features { terms.is_whole(feature) })
+  claim every reason: Reason {
+    result.has(reason)
+      == (terms.is_gap(reason, @base) or any feature in @features { terms.is_gap(reason, feature) })
+  }
 
   @base.gaps() + @features.flat_map(feature => feature.gaps())
 }
 
 pub fn Module.gaps(self) -> List<Reason> {
   claim result.is_empty() == terms.is_whole(self)
+  claim every reason: Reason { result.has(reason) == terms.is_gap(reason, self) }
 
   conditions = @conditions() else return [Reason { module: @name, cause: :no_main_piece }]
   missing = conditions.needs.filter(kind => not @has_kind(kind))

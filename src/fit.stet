@@ -13,6 +13,9 @@ pub fn obstacles(module: Module, device: Profile, processors: [Keyword]) -> List
   claim result.is_empty()
     == (terms.suits(module, device)
       and any processor in processors { terms.runs(module, processor) })
+  claim every reason: Reason {
+    result.has(reason) == terms.is_obstacle(reason, module, device, processors)
+  }
 
   var causes = unmet_conditions(module, device)
   if not processors.any(processor => runs_on(module, processor)) {
@@ -26,6 +29,8 @@ fn unmet_conditions(module: Module, device: Profile) -> List<Cause> {
   claim if terms.conditions_of(module) is some(asked) {
     result.is_empty() == terms.meets(device, module, asked)
   }
+
+  claim every cause: Cause { result.has(cause) == terms.is_unmet(cause, module, device) }
 
   conditions = module.conditions() else return []
   lacking = conditions.hardware.filter(name => not device.hardware.has(name))

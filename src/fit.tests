@@ -37,6 +37,12 @@ test "every obstacle is named" {
   ]
 }
 
+test "each kind of hardware that's lacking is named" {
+  module = base_of([main_piece("base", Conditions { hardware: ["nfc", "camera", "gps"] })])
+  expect messages(obstacles(module, phone(), ["arm64"]))
+    == ["base needs nfc, which the device lacks", "base needs gps, which the device lacks"]
+}
+
 test "a device that just meets the conditions has no obstacles" {
   conditions = Conditions { min_os: 30, hardware: ["camera"], needs: [:language] }
   module = base_of([main_piece("base", conditions), code("base", "armv7"), words("base", "en")])

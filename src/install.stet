@@ -26,6 +26,30 @@ pub fn plan(catalog: Catalog, device: Profile, unwanted: [Keyword] = []) -> Outc
   claim (result is :ready(_)) == (terms.suits(catalog.base, device) and best is not none)
   claim if result is :refused(reasons) { not reasons.is_empty() }
 
+  // A refusal names all that's missing, and nothing that isn't.
+  claim if result is :refused(reasons) {
+    every reason: Reason {
+      reasons.has(reason) == terms.is_refused_for(reason, catalog, device, unwanted)
+    }
+  }
+
+  // So does a list, of each feature that it leaves out.
+  claim if result is :ready(install) {
+    every reason: Reason {
+      install.left_out.has(reason) == any feature in catalog.features {
+        terms.is_left_out_for(reason, feature, catalog.base, device, unwanted)
+      }
+    }
+  }
+
+  // No feature goes missing without a word.
+  claim if result is :ready(install) {
+    every feature in catalog.features {
+      terms.is_included(feature, catalog.base, device, unwanted)
+        or any reason in install.left_out { reason.module == feature.name }
+    }
+  }
+
   // There's exactly one base.
   claim if result is :ready(install) { install.pieces.count(piece => terms.is_base(piece)) == 1 }
 
@@ -91,14 +115,31 @@ fn choose_features(
     if terms.is_included(feature, catalog.base, device, unwanted) { result.0.has(feature) }
   }
 
+  claim every feature in catalog.features {
+    terms.is_included(feature, catalog.base, device, unwanted)
+      or any reason in result.1 { reason.module == feature.name }
+  }
+
+  claim every reason: Reason {
+    result.1.has(reason) == any feature in catalog.features {
+      terms.is_left_out_for(reason, feature, catalog.base, device, unwanted)
+    }
+  }
+
   var features = List<read Module>(), left_out = List<Reason>()
-  for feature in catalog.features {
+  for at, feature in catalog.features {
+    invariant every earlier in catalog.features[..at] {
+      terms.is_included(earlier, catalog.base, device, unwanted)
+        or any reason in left_out { reason.module == earlier.name }
+    }
+
     reasons: List<Reason> = if unwanted.has(feature.name) {
       [Reason { module: feature.name, cause: :unwanted }]
     } else {
       fit.obstacles(feature, device, usable)
     }
 
+    prove if reasons.first() is some(first) { reasons.has(first) and first.module == feature.name }
     if reasons.is_empty() { features.push(feature) } else { left_out.append(reasons) }
   }
 
@@ -143,6 +184,10 @@ fn gather(
 fn disagreements(features: [read Module], processors: [Keyword]) -> List<Reason> {
   claim result.is_empty() == every processor in processors {
     every feature in features { terms.runs(feature, processor) }
+  }
+
+  claim every reason: Reason {
+    result.has(reason) == any feature in features { terms.rules_out(reason, feature, processors) }
   }
 
   var reasons = List<Reason>()

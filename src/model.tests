@@ -8,7 +8,7 @@ import ./names { Keyword }
 import ./piece { Conditions, Kind, Piece }
 import ./profile { Dpi, Profile }
 import ./report
-import ./samples { art, code, lab_of, main_piece, names_of, words }
+import ./samples { art, code, lab_of, main_piece, messages, names_of, words }
 
 const modules: List<Keyword> = ["base", "ar", "pay", "video"]
 const processors: List<Keyword> = ["arm64", "armv7", "x86"]
@@ -57,6 +57,10 @@ fn random_device(edit rng: random.Rng) -> Profile {
   }
 }
 
+fn uses_language(device: Profile, tag: Str) -> Bool {
+  device.languages.any(used => used == tag or used.cut('-').0 == tag)
+}
+
 // The names of a module's pieces for a device that's held to one processor, or none if it won't
 // work.
 fn module_with(build: [Piece], module: Str, device: Profile, processor: Str) -> List<Text>? {
@@ -76,7 +80,7 @@ fn module_with(build: [Piece], module: Str, device: Profile, processor: Str) -> 
         }
       }
       :density(dpi) => dpis.push(dpi)
-      :language(tag) => if device.languages.any(used => used == tag or used.cut('-').0 == tag) {
+      :language(tag) => if uses_language(device, tag) {
         names.push(piece.name)
         got.push(:language)
       }
@@ -96,22 +100,98 @@ fn module_with(build: [Piece], module: Str, device: Profile, processor: Str) -> 
   if works { names } else { none }
 }
 
-// The sorted names of an install's pieces, or none if there's no install.
-fn expected_install(build: [Piece], device: Profile, unwanted: [Keyword]) -> List<Text>? {
-  included = modules.filter(module => {
-    module == "base"
-      or (not unwanted.has(module) and device.processors.any(processor => {
-        module_with(build, "base", device, processor) is not none
-          and module_with(build, module, device, processor) is not none
-      }))
-  })
-
-  for processor in device.processors {
-    parts = included.filter_map(module => module_with(build, module, device, processor))
-    if parts.size == included.size { return parts.flat_map(part => part).sorted() }
+// What a module lacks on a device, leaving processors aside, in the words that a tester reads.
+fn lacks(build: [Piece], module: Str, device: Profile) -> List<Text> {
+  var wanted: Conditions? = none, kinds = List<Kind>(), has_language = false
+  for piece in build.filter(each => each.module == module) {
+    match piece.target {
+      :main(conditions) => wanted = conditions
+      :processor(_) => kinds.push(:processor)
+      :density(_) => kinds.push(:density)
+      :language(tag) => {
+        kinds.push(:language)
+        if uses_language(device, tag) { has_language = true }
+      }
+    }
   }
 
-  none
+  asked = wanted else return ["{module} has no main piece"]
+  var found = List<Text>()
+  for kind in asked.needs {
+    if not kinds.has(kind) {
+      found.push("{module} needs a {kind.name} piece, and the build has none")
+    }
+  }
+
+  for name in asked.hardware {
+    if not device.hardware.has(name) { found.push("{module} needs {name}, which the device lacks") }
+  }
+
+  if asked.min_os > device.os_version {
+    found.push("{module} needs OS version {asked.min_os} or later")
+  }
+
+  if asked.needs.has(:language) and not has_language {
+    found.push("{module} has none of the device's languages")
+  }
+
+  found
+}
+
+// Those of the processors that a module has no code for, if it has any code.
+fn missing_code(build: [Piece], module: Str, tried: [Keyword]) -> List<Keyword> {
+  var offered = List<Keyword>()
+  for piece in build {
+    if piece.module == module and piece.target is :processor(name) { offered.push(name) }
+  }
+
+  if offered.is_empty() { [] } else { tried.filter(name => not offered.has(name)) }
+}
+
+// Why a module works with none of these processors.
+fn complaints(build: [Piece], module: Str, device: Profile, tried: [Keyword]) -> List<Text> {
+  missing = missing_code(build, module, tried)
+  no_code = missing.map(name => "{module} has no code for {name}")
+  lacks(build, module, device) + no_code.filter(_ => missing.size == tried.size)
+}
+
+// Both lists are sorted. `pieces` is none if there's no install, and then `reasons` says why.
+// Otherwise they're the reasons for leaving features out.
+data Answer { pieces: List<Text>?, reasons: List<Text> }
+
+fn expected_answer(build: [Piece], device: Profile, unwanted: [Keyword]) -> Answer {
+  usable =
+    device.processors.filter(processor => module_with(build, "base", device, processor) is not none)
+  if usable.is_empty() {
+    return Answer {
+      pieces: none,
+      reasons: complaints(build, "base", device, device.processors).sorted(),
+    }
+  }
+
+  var included = List<Keyword>(), left_out = List<Text>()
+  for module in modules.filter(each => build.any(piece => piece.module == each)) {
+    if unwanted.has(module) {
+      left_out.push("{module} was left out on request")
+    } else if usable.any(processor => module_with(build, module, device, processor) is not none) {
+      included.push(module)
+    } else {
+      left_out.append(complaints(build, module, device, usable))
+    }
+  }
+
+  for processor in usable {
+    parts = included.filter_map(module => module_with(build, module, device, processor))
+    if parts.size == included.size {
+      return Answer { pieces: parts.flat_map(part => part).sorted(), reasons: left_out.sorted() }
+    }
+  }
+
+  clashes = included.flat_map(module => {
+    missing_code(build, module, usable).map(name => "{module} has no code for {name}")
+  })
+
+  Answer { pieces: none, reasons: clashes.sorted() }
 }
 
 test "installs agree with the plain version" (seed: u32) {
@@ -119,11 +199,15 @@ test "installs agree with the plain version" (seed: u32) {
   for _ in 0..50 {
     (build, device) = (random_build(edit rng), random_device(edit rng))
     unwanted = some_of(edit rng, modules[1..], 15)
-    expected = expected_install(build, device, unwanted)
+    expected = expected_answer(build, device, unwanted)
     match install.plan(Catalog(build), device, unwanted) {
-      :refused(reasons) => expect expected is none and not reasons.is_empty()
+      :refused(reasons) => {
+        expect expected.pieces is none and not reasons.is_empty()
+        expect messages(reasons).sorted() == expected.reasons
+      }
       :ready(ready) => {
-        expect names_of(ready.pieces).sorted() == expected
+        expect names_of(ready.pieces).sorted() == expected.pieces
+        expect messages(ready.left_out).sorted() == expected.reasons
 
         // Each module of the build is either installed or accounted for.
         for piece in build {
@@ -139,7 +223,7 @@ test "reports agree with the plain version" (seed: u32) {
   var rng = random.new(seed), lab = List<(Text, Profile)>()
   build = random_build(edit rng)
   for i in 0..rng.below(20) { lab.push(("d{i.zero_pad(2)}", random_device(edit rng))) }
-  installs = lab.map(((name, device)) => (name, expected_install(build, device, [])))
+  installs = lab.map(((name, device)) => (name, expected_answer(build, device, []).pieces))
 
   var unable = List<Text>(), groups = List<List<Text>>(), unused = names_of(build)
   for (name, expected) in installs {

@@ -4,6 +4,7 @@ import ./catalog { Catalog, Module }
 import ./names { Keyword }
 import ./piece { Conditions, Kind, Piece, base_module }
 import ./profile { Profile }
+import ./reason { Cause, Reason }
 
 pub spec fn is_main(piece: Piece) -> Bool { piece.target is :main(_) }
 
@@ -129,4 +130,86 @@ pub spec fn best_processor(catalog: Catalog, device: Profile, unwanted: [Keyword
 
 pub spec fn all_run(base: Module, features: [read Module], processor: Str) -> Bool {
   runs(base, processor) and every feature in features { runs(feature, processor) }
+}
+
+// The reason names a piece that the module is missing, whatever the device is.
+pub spec fn is_gap(reason: Reason, module: Module) -> Bool {
+  reason.module == module.name and match reason.cause {
+    :no_main_piece => conditions_of(module) is none
+    :no_needed_piece(kind) => conditions_of(module) is some(asked)
+      and asked.needs.has(kind)
+      and not has_kind(module.pieces, kind)
+    else => false
+  }
+}
+
+// The cause names something that the module asks for, and that the device doesn't have.
+pub spec fn is_unmet(cause: Cause, module: Module, device: Profile) -> Bool {
+  conditions_of(module) is some(asked) and match cause {
+    :no_hardware(name) => asked.hardware.has(name) and not device.hardware.has(name)
+    :os_too_old(version) => version == asked.min_os and device.os_version < version
+    :no_language => asked.needs.has(:language)
+      and not any piece in module.pieces { speaks(device, piece) }
+    else => false
+  }
+}
+
+// The reason is one that keeps the module off a device that may use any of these processors.
+pub spec fn is_obstacle(
+  reason: Reason,
+  module: Module,
+  device: Profile,
+  processors: [Keyword],
+) -> Bool {
+  lacks_code = reason.cause is :no_code_for(name)
+    and processors.has(name)
+    and every processor in processors { not runs(module, processor) }
+  is_gap(reason, module)
+    or (reason.module == module.name and (is_unmet(reason.cause, module, device) or lacks_code))
+}
+
+// The device's processors that the base runs on.
+pub spec fn usable_processors(base: Module, device: Profile) -> [Keyword] {
+  device.processors.filter(processor => runs(base, processor))
+}
+
+// The reason is one for leaving the feature out. If the tester asked for that, it's the only one.
+pub spec fn is_left_out_for(
+  reason: Reason,
+  feature: Module,
+  base: Module,
+  device: Profile,
+  unwanted: [Keyword],
+) -> Bool {
+  if unwanted.has(feature.name) {
+    reason.module == feature.name and reason.cause is :unwanted
+  } else {
+    is_obstacle(reason, feature, device, usable_processors(base, device))
+  }
+}
+
+// The reason is that the feature has no code for one of these processors.
+pub spec fn rules_out(reason: Reason, feature: Module, processors: [Keyword]) -> Bool {
+  reason.module == feature.name
+    and reason.cause is :no_code_for(name)
+    and processors.has(name)
+    and not runs(feature, name)
+}
+
+// The reason is one for giving the device no list. If the base can't work there, it's one of the
+// base's obstacles. Otherwise it names an included feature, and a processor that it rules out.
+pub spec fn is_refused_for(
+  reason: Reason,
+  catalog: Catalog,
+  device: Profile,
+  unwanted: [Keyword],
+) -> Bool {
+  usable = usable_processors(catalog.base, device)
+  if not suits(catalog.base, device) or usable.is_empty() {
+    is_obstacle(reason, catalog.base, device, device.processors)
+  } else {
+    any feature in catalog.features {
+      is_included(feature, catalog.base, device, unwanted) and rules_out(reason, feature, usable)
+    }
+  }
 }
