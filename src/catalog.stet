@@ -6,13 +6,17 @@ import ./terms
 
 pub type Module { pub readonly name: Keyword, pub readonly pieces: List<Piece> }
   claim every piece in @pieces { piece.module == @name }
+  claim terms.has_no_repeats(@pieces)
 
 // There's always a base module, though it has no pieces until some are uploaded.
 pub type Catalog { pub readonly base: Module, pub readonly features: List<Module> }
   claim @base.name == base_module
   claim every feature in @features { feature.name != base_module }
+  claim @features.all_distinct(each => each.name)
 
 pub fn Catalog.new(pieces: [Piece]) -> Catalog {
+  proved require terms.has_no_repeats(pieces)
+
   // No piece is added, and none is lost.
   claim identical(result.base.pieces, pieces.filter(piece => piece.module == base_module))
   claim every feature in result.features {
@@ -24,12 +28,25 @@ pub fn Catalog.new(pieces: [Piece]) -> Catalog {
   }
 
   var features = List<Module>()
-  for name, group in pieces.group_by(piece => piece.module) {
+  groups = pieces.group_by(piece => piece.module)
+  for name, group in groups {
+    invariant every feature in features { not _rest.has(feature.name) }
+    invariant features.all_distinct(each => each.name)
+
     if name != base_module { features.push(Module { name, pieces: group }) }
   }
 
   base = Module { name: base_module, pieces: pieces.filter(piece => piece.module == base_module) }
-  Catalog { base, features: features.sorted_by(feature => feature.name[..]) }
+  prove every piece in pieces {
+    piece.module == base_module or any feature in features { feature.name == piece.module }
+  }
+
+  prove features.all_distinct(each => each.name)
+  spec unsorted = features
+  sorted = features.sorted_by(feature => feature.name[..])
+  prove every feature in unsorted { sorted.has(feature) }
+  proof permutation_distinct(sorted, unsorted, each => each.name)
+  Catalog { base, features: sorted }
 }
 
 // The pieces that are missing whatever the device is.

@@ -55,6 +55,7 @@ pub fn runs_on(module: Module, processor: Keyword) -> Bool {
 // languages that the device uses.
 pub fn pieces_for(module: Module, device: Profile, processor: Keyword) -> List<Piece> {
   claim every piece in result { terms.offers(module, piece, device, processor) }
+  claim terms.has_no_rivals(result, module.name) and terms.has_no_repeats(result)
 
   claim if terms.is_whole(module) { result.count(piece => terms.is_main(piece)) == 1 }
   claim if terms.is_whole(module) and terms.runs(module, processor) {

@@ -53,6 +53,13 @@ pub fn plan(catalog: Catalog, device: Profile, unwanted: [Keyword] = []) -> Outc
   // There's exactly one base.
   claim if result is :ready(install) { install.pieces.count(piece => terms.is_base(piece)) == 1 }
 
+  // No module gives two main pieces, two pieces of code or two densities, and no piece comes twice.
+  claim if result is :ready(install) {
+    every module: Keyword { terms.has_no_rivals(install.pieces, module) }
+  }
+
+  claim if result is :ready(install) { terms.has_no_repeats(install.pieces) }
+
   // All native code is for the best processor, which is the one that the install names.
   claim if result is :ready(install) {
     every piece in install.pieces {
@@ -107,6 +114,8 @@ fn choose_features(
 ) -> (List<read Module>, List<Reason>) {
   proved require not usable.is_empty()
   proved require identical(usable, device.processors.filter(each => terms.runs(catalog.base, each)))
+  claim result.0.all_distinct(each => each.name)
+
   claim every feature in result.0 {
     catalog.features.has(feature) and terms.is_included(feature, catalog.base, device, unwanted)
   }
@@ -165,7 +174,11 @@ fn gather(
     feature.name != base_module and terms.is_whole(feature)
   }
 
+  proved require features.all_distinct(each => each.name)
+
   proved require terms.all_run(base, features, processor)
+  claim every module: Keyword { terms.has_no_rivals(result, module) }
+  claim terms.has_no_repeats(result)
   claim result.count(piece => terms.is_base(piece)) == 1
   claim every piece in result {
     terms.offers(base, piece, device, processor)
@@ -176,8 +189,40 @@ fn gather(
   claim every feature in features { terms.has_all_of(result, feature, device) }
 
   var pieces = fit.pieces_for(base, device, processor)
-  for feature in features { pieces.append(fit.pieces_for(feature, device, processor)) }
+  for at, feature in features {
+    invariant every piece in pieces {
+      piece.module == base_module or any i in 0..at { features[i].name == piece.module }
+    }
+
+    invariant pieces.count(piece => terms.is_base(piece)) == 1
+    invariant every module: Keyword { terms.has_no_rivals(pieces, module) }
+    invariant terms.has_no_repeats(pieces)
+    invariant every piece in pieces {
+      terms.offers(base, piece, device, processor)
+        or any each in features { terms.offers(each, piece, device, processor) }
+    }
+
+    invariant terms.has_all_of(pieces, base, device)
+    invariant every i in 0..at { terms.has_all_of(pieces, features[i], device) }
+
+    added = fit.pieces_for(feature, device, processor)
+    proof joining_a_new_module(pieces, added, feature.name)
+    pieces.append(added)
+  }
+
   pieces
+}
+
+// Modules have no pieces in common, so another module's can't be rivals or repeats.
+proof fn joining_a_new_module(list: [Piece], added: [Piece], name: Keyword) {
+  require every piece in list { piece.module != name }
+  require every piece in added { piece.module == name }
+  require every module: Keyword { terms.has_no_rivals(list, module) }
+  require terms.has_no_rivals(added, name)
+    and terms.has_no_repeats(list)
+    and terms.has_no_repeats(added)
+  claim every module: Keyword { terms.has_no_rivals(list + added, module) }
+  claim terms.has_no_repeats(list + added)
 }
 
 // Says which features rule out each processor type.

@@ -8,6 +8,7 @@ import ./catalog { Catalog }
 import ./names { Keyword, Label }
 import ./piece { Piece, Target }
 import ./profile { Profile }
+import ./terms
 
 pub const max_builds = 100_000
 pub const max_devices = 2_000
@@ -87,6 +88,8 @@ fn State.pieces_of(self, build_id: Str) -> List<Piece> {
       any piece in result { piece.name == name }
     }
   }
+
+  claim terms.has_no_repeats(result)
 
   rows = @pieces.all().under(build_id).to_list()
   rows.map((((_, name), row)) => Piece { name, module: row.module, target: row.target })

@@ -95,6 +95,20 @@ pub spec fn has_one_if_offered(list: [Piece], module: Module, kind: Kind) -> Boo
     or any piece in list { piece.module == module.name and is_of_kind(piece, kind) }
 }
 
+// The list has at most one main piece, one piece of code and one density of the module by this
+// name.
+pub spec fn has_no_rivals(list: [Piece], module: Str) -> Bool {
+  list.count(piece => piece.module == module and is_main(piece)) <= 1
+    and list.count(piece => piece.module == module and is_of_kind(piece, :processor)) <= 1
+    and list.count(piece => piece.module == module and is_of_kind(piece, :density)) <= 1
+}
+
+pub spec fn has_no_repeats(list: [Piece]) -> Bool {
+  every j in 0..list.size {
+    every i in 0..j { list[i] != list[j] }
+  }
+}
+
 pub spec fn is_base(piece: Piece) -> Bool { piece.module == base_module and is_main(piece) }
 
 // The tester wants the feature, and it can work beside the base on this device.
