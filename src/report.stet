@@ -1,10 +1,14 @@
 // How one build fares across the whole lab.
-import server/store
+part proofs/report
+
 import ./catalog { Catalog }
 import ./install
 import ./piece { Piece }
 import ./profile { Profile }
 import ./reason { Reason }
+import ./report_terms {
+  Lab, are_alike, can_run, get_the_same, has_piece, is_refused, is_unused, receives,
+}
 
 // One device can have thousands of reasons. Its own download list gives them all.
 const max_reasons_shown = 10
@@ -17,17 +21,115 @@ pub data Report {
   identical_installs: List<List<Text>>,  // Each group has two devices or more.
 }
 
-// Plans each device's install just as its download list does, with no feature turned off.
-pub fn survey(catalog: Catalog, devices: store.Table<Text, Profile>) -> Report {
-  all_pieces = catalog.base.pieces + catalog.features.flat_map(feature => feature.pieces)
-  var positions = Map<Text, Size>()
-  for at, piece in all_pieces { positions[piece.name] = at }
+// Numbers the build's pieces, by name.
+type Positions = Map<Text, Size>
 
-  var cannot_run = List<Unable>(), groups = Map<List<Bool>, List<Text>>()
-  for row in devices.all() {
+// The devices that can run the build, by whether they get each of its pieces. That takes far less
+// memory than the pieces' names.
+type Groups = Map<List<Bool>, List<Text>>
+
+// Plans each device's install just as its download list does, with no feature turned off.
+pub fn survey(catalog: Catalog, lab: Lab) -> Report {
+  // `cannot_run` has just the devices that are refused a list, with their reasons.
+  claim every unable in result.cannot_run {
+    is_refused(catalog, lab, unable.device, unable.reasons, unable.reason_count)
+  }
+
+  claim every name: Text {
+    if lab.row(name) is some(device) and not can_run(catalog, device) {
+      any unable in result.cannot_run { unable.device == name }
+    }
+  }
+
+  // `unused_pieces` has just the build's pieces that are on no device's list.
+  claim every piece: Text {
+    result.unused_pieces.has(piece) == is_unused(catalog, lab, piece)
+  }
+
+  // Two devices share a group just when their lists have the same pieces.
+  claim every group in result.identical_installs {
+    group.size >= 2 and group.all_distinct(name => name)
+  }
+
+  claim every group in result.identical_installs {
+    every a in group {
+      every b in group { are_alike(catalog, lab, a, b) }
+    }
+  }
+
+  claim every a: Text {
+    every b: Text {
+      if a != b and are_alike(catalog, lab, a, b) {
+        any group in result.identical_installs { group.has(a) and group.has(b) }
+      }
+    }
+  }
+
+  positions = positions_of(catalog)
+  (cannot_run, groups) = sort_devices(catalog, lab, positions)
+  proof groups_show_what_is_unused(groups, positions, catalog, lab)
+  proof groups_show_who_is_alike(groups, positions, catalog, lab)
+  identical_installs = groups.values().filter(group => group.size >= 2)
+  Report { cannot_run, unused_pieces: unmarked(positions, groups), identical_installs }
+}
+
+fn positions_of(catalog: Catalog) -> Positions {
+  claim numbers_pieces(result, catalog)
+
+  all_pieces = catalog.base.pieces + catalog.features.flat_map(feature => feature.pieces)
+  var positions = Positions()
+  for at, piece in all_pieces {
+    invariant is_numbered(positions)
+    invariant every name: Text {
+      positions.has(name) == any each in all_pieces[..at] { each.name == name }
+    }
+
+    if not positions.has(piece.name) { positions[piece.name] = positions.size }
+  }
+
+  positions
+}
+
+// Returns the devices that can't run the build, and the groups of the others.
+fn sort_devices(catalog: Catalog, lab: Lab, positions: Positions) -> (List<Unable>, Groups) {
+  proved require is_numbered(positions)
+  claim every unable in result.0 {
+    is_refused(catalog, lab, unable.device, unable.reasons, unable.reason_count)
+  }
+
+  claim every name: Text {
+    if lab.row(name) is some(device) and not can_run(catalog, device) {
+      any unable in result.0 { unable.device == name }
+    }
+  }
+
+  claim are_sound(result.1, positions, catalog, lab) and are_complete(result.1, catalog, lab)
+  claim every _, group in result.1 { group.all_distinct(name => name) }
+
+  var cannot_run = List<Unable>(), groups = Groups()
+  for row in lab.all() {
+    invariant every unable in cannot_run {
+      is_refused(catalog, lab, unable.device, unable.reasons, unable.reason_count)
+    }
+
+    invariant are_sound(groups, positions, catalog, lab)
+    invariant every _, group in groups {
+      group.all_distinct(name => name) and every name in group { not _rest.rows_left().has(name) }
+    }
+
+    invariant every name: Text {
+      if lab.row(name) is some(device) and not _rest.rows_left().has(name) {
+        if can_run(catalog, device) {
+          is_grouped(groups, name)
+        } else {
+          any unable in cannot_run { unable.device == name }
+        }
+      }
+    }
+
     name = row.key()
     match install.plan(catalog, row.value()) {
-      :ready(ready) => groups.get_or_insert(marks(ready.pieces, positions), []).push(name)
+      :ready(ready) => groups.get_or_insert(marks_of(ready.pieces, positions), []).push(name)
       :refused(reasons) => {
         shown = reasons.first_items(max_reasons_shown)
         cannot_run.push(Unable { device: name, reasons: shown, reason_count: reasons.size })
@@ -35,22 +137,33 @@ pub fn survey(catalog: Catalog, devices: store.Table<Text, Profile>) -> Report {
     }
   }
 
-  var unused_pieces = List<Text>()
-  for name, at in positions {
-    if not groups.any((is_received, _) => is_received[at]) { unused_pieces.push(name) }
-  }
-
-  identical_installs = groups.values().filter(group => group.size >= 2)
-  Report { cannot_run, unused_pieces, identical_installs }
+  (cannot_run, groups)
 }
 
-// Says whether an install has each of the build's pieces. That takes far less memory than its
-// names.
-fn marks(pieces: [Piece], positions: Map<Text, Size>) -> List<Bool> {
+// Says whether an install has each of the build's pieces.
+fn marks_of(pieces: [Piece], positions: Positions) -> List<Bool> {
+  proved require is_numbered(positions)
+  claim result.size == positions.size
+  claim every at, entry in positions.entry_list() {
+    result[at] == any piece in pieces { piece.name == entry.key }
+  }
+
   var is_received = List.filled(positions.size, false)
   for piece in pieces {
     is_received[positions.get(piece.name) else panic("the piece is from this build")] = true
   }
 
   is_received
+}
+
+// Returns the names of the pieces that no group gets.
+fn unmarked(positions: Positions, groups: Groups) -> List<Text> {
+  claim every name: Text { result.has(name) == is_unmarked(name, positions, groups) }
+
+  var names = List<Text>()
+  for name, at in positions {
+    if not groups.any((is_received, _) => is_received[at]) { names.push(name) }
+  }
+
+  names
 }

@@ -1,0 +1,124 @@
+// Why the marks that a report keeps for each group say as much as the devices' lists do.
+part of report
+
+spec fn is_numbered(positions: Positions) -> Bool {
+  every at, entry in positions.entry_list() { entry.value == at }
+}
+
+spec fn numbers_pieces(positions: Positions, catalog: Catalog) -> Bool {
+  is_numbered(positions) and every name: Text { positions.has(name) == has_piece(catalog, name) }
+}
+
+// The device gets a list, and the marks say which pieces are on it.
+spec fn describes(marks: [Bool], positions: Positions, catalog: Catalog, device: Profile) -> Bool {
+  can_run(catalog, device)
+    and marks.size == positions.size
+    and every at, entry in positions.entry_list() {
+      marks[at] == receives(catalog, device, entry.key)
+    }
+}
+
+// Each group has devices, and its marks describe them all.
+spec fn are_sound(groups: Groups, positions: Positions, catalog: Catalog, lab: Lab) -> Bool {
+  every marks, group in groups {
+    not group.is_empty() and every name in group {
+      lab.row(name) is some(device) and describes(marks, positions, catalog, device)
+    }
+  }
+}
+
+spec fn is_grouped(groups: Groups, name: Text) -> Bool {
+  any _, group in groups { group.has(name) }
+}
+
+// Each device that gets a list is in a group.
+spec fn are_complete(groups: Groups, catalog: Catalog, lab: Lab) -> Bool {
+  every name: Text {
+    if lab.row(name) is some(device) and can_run(catalog, device) { is_grouped(groups, name) }
+  }
+}
+
+spec fn is_unmarked(name: Text, positions: Positions, groups: Groups) -> Bool {
+  positions.get(name) is some(at) and every marks, _ in groups { marks.get(at) != true }
+}
+
+proof fn lists_have_only_the_builds_pieces(catalog: Catalog, device: Profile) {
+  claim every name: Text {
+    if receives(catalog, device, name) { has_piece(catalog, name) }
+  }
+}
+
+proof fn equal_marks_mean_equal_lists(
+  catalog: Catalog,
+  positions: Positions,
+  a: Profile,
+  a_marks: [Bool],
+  b: Profile,
+  b_marks: [Bool],
+) {
+  require numbers_pieces(positions, catalog)
+  require describes(a_marks, positions, catalog, a) and describes(b_marks, positions, catalog, b)
+  claim (a_marks == b_marks) == get_the_same(catalog, a, b)
+
+  lists_have_only_the_builds_pieces(catalog, a)
+  lists_have_only_the_builds_pieces(catalog, b)
+}
+
+proof fn groups_show_what_is_unused(
+  groups: Groups,
+  positions: Positions,
+  catalog: Catalog,
+  lab: Lab,
+) {
+  require numbers_pieces(positions, catalog)
+  require are_sound(groups, positions, catalog, lab) and are_complete(groups, catalog, lab)
+  claim every piece: Text {
+    is_unmarked(piece, positions, groups) == is_unused(catalog, lab, piece)
+  }
+}
+
+proof fn groups_show_who_is_alike(
+  groups: Groups,
+  positions: Positions,
+  catalog: Catalog,
+  lab: Lab,
+) {
+  require numbers_pieces(positions, catalog)
+  require are_sound(groups, positions, catalog, lab) and are_complete(groups, catalog, lab)
+  claim every a: Text {
+    every b: Text {
+      are_alike(catalog, lab, a, b) == any _, group in groups { group.has(a) and group.has(b) }
+    }
+  }
+
+  prove every a: Text {
+    every b: Text {
+      are_alike(catalog, lab, a, b) == any _, group in groups { group.has(a) and group.has(b) }
+    }
+  } by {
+    pair_is_alike_in_one_group(groups, positions, catalog, lab, a, b)
+  }
+}
+
+proof fn pair_is_alike_in_one_group(
+  groups: Groups,
+  positions: Positions,
+  catalog: Catalog,
+  lab: Lab,
+  a: Text,
+  b: Text,
+) {
+  require numbers_pieces(positions, catalog)
+  require are_sound(groups, positions, catalog, lab) and are_complete(groups, catalog, lab)
+  claim are_alike(catalog, lab, a, b) == any _, group in groups { group.has(a) and group.has(b) }
+
+  prove every x in groups.entry_list() {
+    every y in groups.entry_list() {
+      if x.value.has(a) and y.value.has(b) { (x.key == y.key) == are_alike(catalog, lab, a, b) }
+    }
+  } by {
+    if lab.row(a) is some(first) and lab.row(b) is some(second) {
+      equal_marks_mean_equal_lists(catalog, positions, first, x.key, second, y.key)
+    }
+  }
+}

@@ -1,0 +1,60 @@
+// The terms that the claims about reports use. They ask the code that makes download lists what it
+// would give each device, with no feature turned off.
+import server/store
+import ./catalog { Catalog }
+import ./install
+import ./profile { Profile }
+import ./reason { Reason }
+
+pub type Lab = store.Table<Text, Profile>
+
+pub spec fn can_run(catalog: Catalog, device: Profile) -> Bool {
+  install.plan(catalog, device) returns _ and install.plan(catalog, device) is :ready(_)
+}
+
+// The device's list has the piece by this name.
+pub spec fn receives(catalog: Catalog, device: Profile, name: Str) -> Bool {
+  install.plan(catalog, device) returns _
+    and install.plan(catalog, device) is :ready(ready)
+    and any piece in ready.pieces { piece.name == name }
+}
+
+// The lab's device by this name is refused a list for `count` reasons, and these are the first ten.
+pub spec fn is_refused(
+  catalog: Catalog,
+  lab: Lab,
+  name: Text,
+  shown: [Reason],
+  count: Int,
+) -> Bool {
+  lab.row(name) is some(device)
+    and install.plan(catalog, device) returns _
+    and install.plan(catalog, device) is :refused(reasons)
+    and count == reasons.size
+    and shown == reasons[..min(reasons.size, 10)]
+}
+
+pub spec fn has_piece(catalog: Catalog, name: Str) -> Bool {
+  (any piece in catalog.base.pieces { piece.name == name }) or any feature in catalog.features {
+    any piece in feature.pieces { piece.name == name }
+  }
+}
+
+// The build has a piece by this name, and it's on no device's list.
+pub spec fn is_unused(catalog: Catalog, lab: Lab, piece: Text) -> Bool {
+  has_piece(catalog, piece) and every name: Text {
+    if lab.row(name) is some(device) { not receives(catalog, device, piece) }
+  }
+}
+
+// Both devices get a list, and those have the same pieces.
+pub spec fn get_the_same(catalog: Catalog, a: Profile, b: Profile) -> Bool {
+  can_run(catalog, a)
+    and can_run(catalog, b)
+    and every name: Text { receives(catalog, a, name) == receives(catalog, b, name) }
+}
+
+// The same, of the lab's devices by these names.
+pub spec fn are_alike(catalog: Catalog, lab: Lab, a: Text, b: Text) -> Bool {
+  lab.row(a) is some(first) and lab.row(b) is some(second) and get_the_same(catalog, first, second)
+}
