@@ -7,7 +7,7 @@ import ./install { Install }
 import ./names { Keyword, Label }
 import ./pieces { PieceView }
 import ./query
-import ./reason { ReasonView }
+import ./reason { Reason, ReasonView }
 import ./refusal
 import ./state { database, State }
 
@@ -28,38 +28,65 @@ DownloadList is Json { writes_null = true }
 
 data Choices is http.Query { without: List<Keyword> = [] }
 
+type Answer = list(DownloadList) | explanation(List<Reason>)
+
 fn show(_: SignedIn<Text>, request: Request, id: Str, device: Label, choices: Choices) -> Response {
   query.refuse_unknown_names(request, ["without"])
-  database.read(request, state => {
-    (build, profile) = (state.build(id), state.device(device))
-    if not build.is_published() {
-      fail error.conflict("the build's pieces may still be arriving", code: "not_published")
-    }
-
-    catalog = state.catalog(id)
-    are_features =
-      choices.without.all(name => catalog.features.any(feature => feature.name == name))
-    error.check(are_features, "without has to name one of the build's features", "no_such_feature")
-    match install.plan(catalog, profile, choices.without) {
-      :ready(ready) => http.json_of(200, download_list(state, id, device, ready))
-      :refused(reasons) =>
-        refusal.respond("cannot_install", "the device can't run this build", reasons)
-    }
+  database.read(request, state => match answer(state, id, device, choices) {
+    :list(list) => http.json_of(200, list)
+    :explanation(reasons) =>
+      refusal.respond("cannot_install", "the device can't run this build", reasons)
   })
 }
 
-fn download_list(state: State, build_id: Str, device: Str, ready: Install) -> DownloadList {
-  views = ready.pieces.map(piece => {
-    stored = state.pieces.get((build_id, piece.name)) else panic("the piece is from this build")
-    pieces.view(build_id, piece.name, stored)
-  })
+fn answer(state: State, id: Str, device: Label, choices: Choices) -> Answer {
+  // A draft never gives a list.
+  claim if succeeds {
+    state.builds.row(id) is some(build) and build.published_at is not none
+  }
 
+  // The answer is all of the plan for that build, that device and every `without`.
+  claim if succeeds {
+    state.devices.row(device) is some(profile)
+      and match install.plan(state.catalog(id), profile, choices.without) {
+        :ready(ready) => result is :list(list) and shows(list, ready, state, id)
+        :refused(reasons) => result is :explanation(given) and given == reasons
+      }
+  }
+
+  (build, profile) = (state.build(id), state.device(device))
+  if not build.is_published() {
+    fail error.conflict("the build's pieces may still be arriving", code: "not_published")
+  }
+
+  catalog = state.catalog(id)
+  are_features = choices.without.all(name => catalog.features.any(feature => feature.name == name))
+  error.check(are_features, "without has to name one of the build's features", "no_such_feature")
+  match install.plan(catalog, profile, choices.without) {
+    :ready(ready) => :list(download_list(state, id, device, ready))
+    :refused(reasons) => :explanation(reasons)
+  }
+}
+
+// The list has each of the install's pieces, as this build stores it, and each of its reasons.
+spec fn shows(list: DownloadList, ready: Install, state: State, build_id: Str) -> Bool {
+  list.build == build_id
+    and list.processor == ready.processor
+    and list.total_size == list.pieces.sum(view => view.size)
+    and pieces.are_shown(list.pieces, state, build_id, ready.pieces.map(piece => piece.name))
+    and reason.are_shown(list.left_out, ready.left_out)
+}
+
+fn download_list(state: State, build_id: Str, device: Str, ready: Install) -> DownloadList {
+  claim shows(result, ready, state, build_id)
+
+  views = pieces.views(state, build_id, ready.pieces.map(piece => piece.name))
   DownloadList {
     build: build_id,
     device,
     processor: ready.processor,
     total_size: views.sum(view => view.size),
     pieces: views,
-    left_out: ready.left_out.map(reason => reason.view()),
+    left_out: reason.views(ready.left_out),
   }
 }

@@ -11,7 +11,7 @@ import ./names { Keyword, Label }
 import ./piece { Conditions, Kind, NeededHardware, Target }
 import ./profile { Dpi, OsVersion }
 import ./query
-import ./state { database, StoredPiece }
+import ./state { database, State, StoredPiece }
 
 const max_piece_bytes = 4 << 30
 
@@ -39,7 +39,7 @@ pub data PieceView is Json {
   url: Text,
 }
 
-pub fn view(build_id: Str, name: Str, stored: StoredPiece) -> PieceView {
+fn view(build_id: Str, name: Str, stored: StoredPiece) -> PieceView {
   common = PieceView {
     name,
     module: stored.module,
@@ -54,6 +54,31 @@ pub fn view(build_id: Str, name: Str, stored: StoredPiece) -> PieceView {
     :density(density) => PieceView { ..common, density }
     :language(tag) => PieceView { ..common, language: tag }
   }
+}
+
+// Shows some of a build's pieces, which it has to have.
+pub fn views(state: State, build_id: Str, names: [Text]) -> List<PieceView> {
+  claim are_shown(result, state, build_id, names)
+
+  names.map(name => {
+    stored = state.pieces.get((build_id, name)) else panic("the piece is from this build")
+    view(build_id, name, stored)
+  })
+}
+
+// There's a view of each of these pieces, in order.
+pub spec fn are_shown(shown: [PieceView], state: State, build_id: Str, names: [Text]) -> Bool {
+  shown.size == names.size
+    and every at, name in names { leads_to(shown[at], state, build_id, name) }
+}
+
+// The view has the link, the size and the hash of the file that this build has by this name.
+spec fn leads_to(shown: PieceView, state: State, build_id: Str, name: Str) -> Bool {
+  state.pieces.row((build_id, name)) is some(stored)
+    and shown.name == name
+    and shown.url == "/builds/{build_id}/pieces/{name}"
+    and shown.size == stored.file.blob.size
+    and shown.sha256 == stored.file.sha256
 }
 
 data Upload {

@@ -31,3 +31,15 @@ pub fn Reason.view(self) -> ReasonView {
 
   ReasonView { module: @module, code, message: "{@module} {message}" }
 }
+
+pub fn views(reasons: [Reason]) -> List<ReasonView> {
+  claim are_shown(result, reasons)
+
+  reasons.map(reason => reason.view())
+}
+
+// There's a view of each reason, in order.
+pub spec fn are_shown(shown: [ReasonView], reasons: [Reason]) -> Bool {
+  shown.size == reasons.size
+    and every at, reason in reasons { reason.view() returns _ and shown[at] == reason.view() }
+}

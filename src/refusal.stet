@@ -7,6 +7,5 @@ import ./reason { Reason, ReasonView }
 data Refusal is Json { error: Text, message: Text, reasons: List<ReasonView> }
 
 pub fn respond(code: Str, message: Str, reasons: [Reason]) -> Response {
-  views = reasons.map(reason => reason.view())
-  http.json(409, json.encode(Refusal { error: code, message, reasons: views }))
+  http.json(409, json.encode(Refusal { error: code, message, reasons: reason.views(reasons) }))
 }

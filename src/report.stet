@@ -6,9 +6,8 @@ import ./install
 import ./piece { Piece }
 import ./profile { Profile }
 import ./reason { Reason }
-import ./report_terms {
-  Lab, are_alike, can_run, get_the_same, has_piece, is_refused, is_unused, receives,
-}
+import ./report_terms { Lab, are_alike, can_run, get_the_same, is_refused, is_unused, receives }
+import ./terms { has_piece }
 
 // One device can have thousands of reasons. Its own download list gives them all.
 const max_reasons_shown = 10

@@ -5,6 +5,7 @@ import ./catalog { Catalog }
 import ./install
 import ./profile { Profile }
 import ./reason { Reason }
+import ./terms { has_piece }
 
 pub type Lab = store.Table<Text, Profile>
 
@@ -32,12 +33,6 @@ pub spec fn is_refused(
     and install.plan(catalog, device) is :refused(reasons)
     and count == reasons.size
     and shown == reasons[..min(reasons.size, 10)]
-}
-
-pub spec fn has_piece(catalog: Catalog, name: Str) -> Bool {
-  (any piece in catalog.base.pieces { piece.name == name }) or any feature in catalog.features {
-    any piece in feature.pieces { piece.name == name }
-  }
 }
 
 // The build has a piece by this name, and it's on no device's list.

@@ -4,8 +4,8 @@ import server/http { Request, SignedIn }
 import server/verbs { Verbs }
 import ./pieces { PieceView }
 import ./reason { ReasonView }
-import ./report
-import ./state { database }
+import ./report { Report }
+import ./state { database, State }
 
 pub fn add_routes(edit router: http.Router<Text>) {
   // The largest build and lab take a few seconds, which is past a request's usual share of the CPU.
@@ -23,22 +23,40 @@ data ReportView is Json {
   identical_installs: List<List<Text>>,
 }
 
-// A draft has a report too, which shows what would happen if it were published as it is.
 fn show(_: SignedIn<Text>, request: Request, id: Str) -> ReportView {
-  database.read(request, state => {
-    build = state.build(id)
-    found = report.survey(state.catalog(id), state.devices)
-    ReportView {
-      build: id,
-      is_published: build.is_published(),
-      device_count: state.devices.size(),
-      cannot_run: found.cannot_run.map(unable => UnableView {
-        device: unable.device,
-        reasons: unable.reasons.map(reason => reason.view()),
-        reason_count: unable.reason_count,
-      }),
-      unused_pieces: found.unused_pieces.map(name => pieces.view(id, name, state.piece(id, name))),
-      identical_installs: found.identical_installs,
+  database.read(request, state => view(state, id))
+}
+
+// A draft has a report too, which shows what would happen if it were published as it is.
+fn view(state: State, id: Str) -> ReportView {
+  // The reply is all of the survey of that build and the whole lab.
+  claim if succeeds {
+    shows(result, report.survey(state.catalog(id), state.devices), state, id)
+  }
+
+  build = state.build(id)
+  found = report.survey(state.catalog(id), state.devices)
+  ReportView {
+    build: id,
+    is_published: build.is_published(),
+    device_count: state.devices.size(),
+    cannot_run: found.cannot_run.map(unable => UnableView {
+      device: unable.device,
+      reasons: reason.views(unable.reasons),
+      reason_count: unable.reason_count,
+    }),
+    unused_pieces: pieces.views(state, id, found.unused_pieces),
+    identical_installs: found.identical_installs,
+  }
+}
+
+spec fn shows(shown: ReportView, found: Report, state: State, id: Str) -> Bool {
+  shown.identical_installs == found.identical_installs
+    and pieces.are_shown(shown.unused_pieces, state, id, found.unused_pieces)
+    and shown.cannot_run.size == found.cannot_run.size
+    and every at, unable in found.cannot_run {
+      shown.cannot_run[at].device == unable.device
+        and shown.cannot_run[at].reason_count == unable.reason_count
+        and reason.are_shown(shown.cannot_run[at].reasons, unable.reasons)
     }
-  })
 }

@@ -73,16 +73,29 @@ pub fn State.piece(self, build_id: Str, name: Str) -> StoredPiece {
   @pieces.get((build_id, name)) else fail error.not_found("the build has no such piece")
 }
 
-pub fn State.catalog(self, build_id: Str) -> Catalog { Catalog(@pieces_of(build_id)) }
+pub fn State.catalog(self, build_id: Str) -> Catalog {
+  // It has each piece that's stored for this build, with its conditions, and no others.
+  claim every name: Text {
+    terms.has_piece(result, name) == (@pieces.row((build_id, name)) is not none)
+  }
+
+  claim every piece in result.base.pieces { @stores(build_id, piece) }
+  claim every feature in result.features {
+    every piece in feature.pieces { @stores(build_id, piece) }
+  }
+
+  Catalog(@pieces_of(build_id))
+}
+
+spec fn State.stores(self, build_id: Str, piece: Piece) -> Bool {
+  @pieces.row((build_id, piece.name)) is some(row)
+    and row.module == piece.module
+    and row.target == piece.target
+}
 
 fn State.pieces_of(self, build_id: Str) -> List<Piece> {
   // These are the build's own pieces, and all of them.
-  claim every piece in result {
-    @pieces.row((build_id, piece.name)) is some(row)
-      and row.module == piece.module
-      and row.target == piece.target
-  }
-
+  claim every piece in result { @stores(build_id, piece) }
   claim every name: Text {
     if @pieces.row((build_id, name)) is not none {
       any piece in result { piece.name == name }

@@ -109,6 +109,12 @@ pub spec fn has_no_repeats(list: [Piece]) -> Bool {
   }
 }
 
+pub spec fn has_piece(catalog: Catalog, name: Str) -> Bool {
+  (any piece in catalog.base.pieces { piece.name == name }) or any feature in catalog.features {
+    any piece in feature.pieces { piece.name == name }
+  }
+}
+
 pub spec fn is_base(piece: Piece) -> Bool { piece.module == base_module and is_main(piece) }
 
 // The tester wants the feature, and it can work beside the base on this device.
