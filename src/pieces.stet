@@ -100,6 +100,9 @@ const upload_names: [Str] = [
 ]
 
 fn Upload.target(self) -> Target {
+  // No condition in the query is dropped, and none is made up.
+  claim if succeeds { @says(result) }
+
   var named = List<Target>()
   if @processor is some(name) { named.push(:processor(name)) }
   if @density is some(dpi) { named.push(:density(dpi)) }
@@ -117,6 +120,27 @@ fn Upload.target(self) -> Target {
   has_conditions = @min_os is not none or not @hardware.is_empty() or not @needs.is_empty()
   error.check(not has_conditions, "min_os, hardware and needs belong on the module's main piece")
   named[0]
+}
+
+spec fn Upload.says(self, target: Target) -> Bool {
+  has_no_conditions = @min_os is none and @hardware.is_empty() and @needs.is_empty()
+  match target {
+    :main(asked) => @processor is none
+      and @density is none
+      and @language is none
+      and asked.min_os == (@min_os else 1)
+      and asked.hardware == @hardware
+      and every kind: Kind { asked.needs.has(kind) == @needs.has(kind) }
+    :processor(name) =>
+      @processor == name and @density is none and @language is none and has_no_conditions
+    :density(dpi) =>
+      @density == dpi and @processor is none and @language is none and has_no_conditions
+    :language(tag) => @language is some(text)
+      and language.parse(text) == tag
+      and @processor is none
+      and @density is none
+      and has_no_conditions
+  }
 }
 
 fn upload(
