@@ -158,7 +158,8 @@ pub State is saved_state.Stored {
       new is not none or pieces.count_under(id) == 0
     })
 
-    tx.guard_rule("every piece belongs to a build", build_exists and none_left)
+    kept_owned = tx.keeps_rule("every piece belongs to a build", build_exists and none_left)
+    proved require kept_owned
 
     // A published build can only be deleted, and then whole.
     same_build = builds.all_changes(before.builds, (_, was, new) => {
