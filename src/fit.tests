@@ -2,7 +2,11 @@ import ./catalog { Catalog }
 import ./piece { Conditions }
 import ./samples { art, code, main_piece, messages, names_of, phone, words }
 
-fn base_of(pieces: [Piece]) -> Module { Catalog(pieces).base }
+fn base_of(pieces: [Piece]) -> Module {
+  proved require terms.has_no_repeats(pieces)
+
+  Catalog(pieces).base
+}
 
 fn density_for(screen: Dpi) -> List<Text> {
   module = base_of([art("base", 480), art("base", 160), art("base", 320)])
