@@ -17,7 +17,7 @@ const languages: List<Language> = ["fi", "fil", "pt", "pt-br"]
 const hardware: List<Keyword> = ["camera", "nfc"]
 
 // Keeps each item with the given chance, and shuffles them.
-fn some_of<T: Copy>(edit rng: random.Rng, items: [T], percent: Int) -> List<T> {
+pub fn some_of<T: Copy>(edit rng: random.Rng, items: [T], percent: Int) -> List<T> {
   var kept = List<T>()
   for item in items {
     if rng.below(100) < percent { kept.push(item) }
@@ -27,7 +27,7 @@ fn some_of<T: Copy>(edit rng: random.Rng, items: [T], percent: Int) -> List<T> {
   kept
 }
 
-fn random_build(edit rng: random.Rng) -> List<Piece> {
+pub fn random_build(edit rng: random.Rng) -> List<Piece> {
   var pieces = List<Piece>()
   for module in modules {
     conditions = Conditions {
@@ -46,7 +46,7 @@ fn random_build(edit rng: random.Rng) -> List<Piece> {
   pieces
 }
 
-fn random_device(edit rng: random.Rng) -> Profile {
+pub fn random_device(edit rng: random.Rng) -> Profile {
   supported = some_of(edit rng, processors, 70)
   Profile {
     processors: if supported.is_empty() { ["mips"] } else { supported },
@@ -100,8 +100,15 @@ fn module_with(build: [Piece], module: Str, device: Profile, processor: Str) -> 
   if works { names } else { none }
 }
 
-// What a module lacks on a device, leaving processors aside, in the words that a tester reads.
-fn lacks(build: [Piece], module: Str, device: Profile) -> List<Text> {
+// The pieces that a build lacks, in the words that a build machine reads. They're sorted.
+pub fn expected_gaps(build: [Piece]) -> List<Text> {
+  present = modules.filter(module => module == "base" or build.any(piece => piece.module == module))
+  present.flat_map(module => lacks(build, module, none)).sorted()
+}
+
+// What a module lacks on a device, leaving processors aside. With no device, it's what it lacks on
+// all.
+fn lacks(build: [Piece], module: Str, on: Profile?) -> List<Text> {
   var wanted: Conditions? = none, kinds = List<Kind>(), has_language = false
   for piece in build.filter(each => each.module == module) {
     match piece.target {
@@ -110,7 +117,7 @@ fn lacks(build: [Piece], module: Str, device: Profile) -> List<Text> {
       :density(_) => kinds.push(:density)
       :language(tag) => {
         kinds.push(:language)
-        if uses_language(device, tag) { has_language = true }
+        if on is some(device) and uses_language(device, tag) { has_language = true }
       }
     }
   }
@@ -123,6 +130,7 @@ fn lacks(build: [Piece], module: Str, device: Profile) -> List<Text> {
     }
   }
 
+  device = on else return found
   for name in asked.hardware {
     if not device.hardware.has(name) { found.push("{module} needs {name}, which the device lacks") }
   }
@@ -157,9 +165,9 @@ fn complaints(build: [Piece], module: Str, device: Profile, tried: [Keyword]) ->
 
 // Both lists are sorted. `pieces` is none if there's no install, and then `reasons` says why.
 // Otherwise they're the reasons for leaving features out.
-data Answer { pieces: List<Text>?, reasons: List<Text> }
+pub data Answer { pieces: List<Text>?, reasons: List<Text> }
 
-fn expected_answer(build: [Piece], device: Profile, unwanted: [Keyword]) -> Answer {
+pub fn expected_answer(build: [Piece], device: Profile, unwanted: [Keyword]) -> Answer {
   usable =
     device.processors.filter(processor => module_with(build, "base", device, processor) is not none)
   if usable.is_empty() {
@@ -219,12 +227,11 @@ test "installs agree with the plain version" (seed: u32) {
   }
 }
 
-test "reports agree with the plain version" (seed: u32) {
-  var rng = random.new(seed), lab = List<(Text, Profile)>()
-  build = random_build(edit rng)
-  for i in 0..rng.below(20) { lab.push(("d{i.zero_pad(2)}", random_device(edit rng))) }
-  installs = lab.map(((name, device)) => (name, expected_answer(build, device, []).pieces))
+// `unable` and `groups` are in the lab's order, and `unused` is sorted.
+pub data Findings { unable: List<Text>, unused: List<Text>, groups: List<List<Text>> }
 
+pub fn expected_findings(build: [Piece], lab: [(Text, Profile)]) -> Findings {
+  installs = lab.map(((name, device)) => (name, expected_answer(build, device, []).pieces))
   var unable = List<Text>(), groups = List<List<Text>>(), unused = names_of(build)
   for (name, expected) in installs {
     received = expected else {
@@ -237,8 +244,16 @@ test "reports agree with the plain version" (seed: u32) {
     if alike.size > 1 { groups.push_unique(alike) }
   }
 
-  found = report.survey(Catalog(build), lab_of(lab))
-  expect found.cannot_run.map(each => each.device) == unable
-  expect found.unused_pieces.sorted() == unused.sorted()
-  expect found.identical_installs == groups
+  Findings { unable, unused: unused.sorted(), groups }
+}
+
+test "reports agree with the plain version" (seed: u32) {
+  var rng = random.new(seed), lab = List<(Text, Profile)>()
+  build = random_build(edit rng)
+  for i in 0..rng.below(20) { lab.push(("d{i.zero_pad(2)}", random_device(edit rng))) }
+
+  (found, expected) = (report.survey(Catalog(build), lab_of(lab)), expected_findings(build, lab))
+  expect found.cannot_run.map(each => each.device) == expected.unable
+  expect found.unused_pieces.sorted() == expected.unused
+  expect found.identical_installs == expected.groups
 }

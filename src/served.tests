@@ -1,0 +1,115 @@
+// Compares the real server with the plain version in model.tests. The proofs start and end at
+// values, so this is what covers the way from a request to them, and from them to a reply.
+import codec
+import json
+import random
+import sha256
+import server/scenarios { Reply }
+import ./lab { messages_in, names_in, new_build, publish, staff, tester, upload }
+import ./main
+import ./model { expected_answer, expected_findings, expected_gaps }
+import ./names { Keyword }
+import ./piece { Piece }
+import ./profile { Profile }
+
+with scenarios
+
+fn query_for(piece: Piece) -> Text {
+  conditions: List<Text> = match piece.target {
+    :main(asked) => ["min_os={asked.min_os}"]
+      + asked.hardware.map(name => "hardware={name}")
+      + asked.needs.map(kind => "needs={kind.name}")
+    :processor(name) => ["processor={name}"]
+    :density(dpi) => ["density={dpi}"]
+    :language(tag) => ["language={tag}"]
+  }
+
+  "module={piece.module}&{conditions.join("&")}"
+}
+
+fn register(name: Str, device: Profile) {
+  profile = json.object()
+    .put("processors", device.processors)
+    .put("density", device.density)
+    .put("languages", device.languages)
+    .put("os_version", device.os_version)
+    .put("hardware", device.hardware.keys())
+  expect staff().put("/devices/{name}", profile.finish()).status() == 201
+}
+
+fn check_report(path: Str, build: [Piece], devices: [(Text, Profile)]) {
+  (report, expected) = (tester().get("{path}/report"), expected_findings(build, devices))
+  expect report.int_at("device_count") == devices.size
+  expect report.json_at("identical_installs") == json.encode(expected.groups)
+  expect names_in(report, "unused_pieces").sorted() == expected.unused
+  expect report.int_at("cannot_run.size") == expected.unable.size
+
+  for i, (name, device) in devices.filter(each => expected.unable.has(each.0)) {
+    reasons = expected_answer(build, device, []).reasons
+    shown = messages_in(report, "cannot_run.{i}.reasons")
+    expect report.text_at("cannot_run.{i}.device") == name
+    expect report.int_at("cannot_run.{i}.reason_count") == reasons.size
+    expect shown.size == min(reasons.size, 10) and shown.all(reason => reasons.has(reason))
+  }
+}
+
+fn check_list(path: Str, build: [Piece], name: Str, device: Profile, unwanted: [Keyword]) {
+  query = unwanted.map(feature => "without={feature}").join("&")
+  list = tester().get("{path}/installs/{name}?{query}")
+  expected = expected_answer(build, device, unwanted)
+  pieces = expected.pieces else {
+    expect list.status() == 409 and not list.contains("/pieces/")
+    expect messages_in(list, "reasons").sorted() == expected.reasons
+    return
+  }
+
+  expect names_in(list).sorted() == pieces
+  expect messages_in(list, "left_out").sorted() == expected.reasons
+  expect "/builds/{list.text_at("build")}" == path and list.text_at("device") == name
+
+  // The other builds have pieces by the same names, but each file's contents name its own build.
+  for i, piece in names_in(list) {
+    url = "{path}/pieces/{piece}"
+    expect list.text_at("pieces.{i}.url") == url
+    expect list.text_at("pieces.{i}.sha256") == codec.hex(sha256.sha256("bytes of {url}"))
+  }
+}
+
+test "the server's lists and reports agree with the plain version" (seed: u32) {
+  set_time_limit(120s)
+  scenarios.run(main.main, settings: lab.token_settings, () => {
+    var rng = random.new(seed), devices = List<(Text, Profile)>()
+    for i in 0..5 {
+      var device = model.random_device(edit rng)
+      device.languages.push("ja")  // A profile has to list one, and no build has this one.
+      register("d{i}", device)
+      devices.push(("d{i}", device))
+    }
+
+    var builds = List<(Text, List<Piece>)>()
+    for version in 0..3 {
+      (path, build) = (new_build("{version}"), model.random_build(edit rng))
+      for piece in build {
+        expect upload(path, "{piece.name}?{query_for(piece)}").status() == 201
+      }
+
+      builds.push((path, build))
+    }
+
+    for (path, build) in builds {
+      (published, gaps) = (publish(path), expected_gaps(build))
+      check_report(path, build, devices)
+      if not gaps.is_empty() {
+        expect messages_in(published, "reasons").sorted() == gaps
+        expect tester().get("{path}/installs/d0").text_at("error") == "not_published"
+        continue
+      }
+
+      features = Set.of(build.map(piece => piece.module)).keys().filter(name => name != "base")
+      for (name, device) in devices {
+        check_list(path, build, name, device, [])
+        check_list(path, build, name, device, model.some_of(edit rng, features, 50))
+      }
+    }
+  })
+}
