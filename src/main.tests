@@ -52,6 +52,27 @@ test "a bad profile is refused, and the field is named" {
   })
 }
 
+test "a profile is kept whole up to its limits, and refused past them" {
+  with_server(() => {
+    for (field, usual, prefix, limit) in [
+      ("processors", `["arm64","armv7"]`, "cpu", 16),
+      ("languages", `["en-GB","fr"]`, "en-v", 32),
+      ("hardware", `["camera"]`, "sensor", 500),
+    ] {
+      items = List.filled_by(limit + 1, i => "{prefix}{i}")
+      (longest, too_long) = (json.encode(items[..limit]), json.encode(items))
+      expect staff().put("/devices/{field}", pixel.replace(usual, longest)).status() == 201
+      expect staff().put("/devices/{field}", pixel.replace(usual, too_long)).text_at("field")
+        == field
+      expect tester().get("/devices/{field}").json_at(field) == longest
+    }
+
+    for (density, status) in [("1", 201), ("10000", 201), ("10001", 400)] {
+      expect staff().put("/devices/{density}", pixel.replace("420", density)).status() == status
+    }
+  })
+}
+
 test "devices are listed in pages, outlast a crash, and can be removed" {
   with_server(() => {
     for name in ["c", "a", "b"] { expect staff().put("/devices/{name}", pixel).status() == 201 }
@@ -86,6 +107,18 @@ test "builds are listed newest first, and found by app and version" {
     expect machine().delete(first).status() == 204
     expect tester().get(first).status() == 404 and machine().delete(first).status() == 404
     expect new_build("1.0") != first  // A link to the old build can't lead to the new one.
+  })
+}
+
+test "a page has 50 builds unless it asks for up to 200, and the next one has the rest" {
+  with_server(() => {
+    for version in 1..=51 { _ = new_build("{version}") }
+    first = tester().get("/builds")
+    expect first.int_at("builds.size") == 50 and first.text_at("builds.49.version") == "2"
+    rest = tester().get("/builds?from={first.text_at("next")}")
+    expect rest.int_at("builds.size") == 1 and rest.text_at("builds.0.version") == "1"
+    expect tester().get("/builds?limit=200").int_at("builds.size") == 51
+    expect tester().get("/builds?limit=201").status() == 400
   })
 }
 
@@ -148,6 +181,12 @@ test "a piece with doubtful conditions or contents is refused" {
       "processor=x86&processor=arm64",
       "processor=x86&density=320",
       "language=fr&min_os=30",
+      "language=fr&hardware=nfc",
+      "processor=x86&needs=density",
+      "density=320&language=fr",
+      "module=ar&procesor=x86",
+      "density=10001",
+      "min_os=0",
       "language=French",
       "density=0",
       "needs=luck",
@@ -159,6 +198,49 @@ test "a piece with doubtful conditions or contents is refused" {
     expect upload(build, ".hidden").status() == 400
     expect machine().put("{build}/pieces/a.apk", "", :text).text_at("error") == "empty_piece"
     expect tester().get("{build}/pieces/a.apk").status() == 404
+  })
+}
+
+test "a piece's conditions are shown as they were sent, with up to 16 kinds of hardware" {
+  with_server(() => {
+    (build, sensors) = (new_build("1"), List.filled_by(17, i => "sensor{i}"))
+    expect upload(build, "a.apk?hardware={sensors.join("&hardware=")}").status() == 400
+    _ = upload(
+      build,
+      "a.apk?min_os=26&needs=language&needs=density&hardware={sensors[..16].join("&hardware=")}",
+    )
+    _ = upload(build, "b.apk?module=ar&processor=x86")
+    _ = upload(build, "c.apk?density=320")
+    _ = upload(build, "d.apk?language=pt_BR")
+
+    listed = tester().get("{build}/pieces")
+    for (field, sent) in [
+      ("0.module", `"base"`),
+      ("0.min_os", "26"),
+      ("0.needs", `["density","language"]`),
+      ("1.module", `"ar"`),
+      ("1.processor", `"x86"`),
+      ("2.density", "320"),
+      ("3.language", `"pt-br"`),
+    ] {
+      expect listed.json_at("pieces.{field}") == sent
+    }
+
+    expect listed.json_at("pieces.0.hardware") == json.encode(sensors[..16])
+  })
+}
+
+test "a piece that's sent again has its new bytes and conditions, unless it's refused" {
+  with_server(() => {
+    build = new_build("1")
+    (path, hash) = ("{build}/pieces/a.apk", codec.hex(sha256.sha256("second")).upper_ascii())
+    _ = machine().put("{path}?language=fr", "first", :text)
+    expect machine().put("{path}?language=de&sha256={hash}", "second", :text).status() == 200
+    expect machine().put("{path}?sha256={hash}", "third", :text).text_at("error") == "wrong_sha256"
+
+    expect tester().get(path).body == "second"
+    expect tester().get("{build}/pieces").text_at("pieces.0.language") == "de"
+    expect upload(build, "b.apk?language=fr").status() == 201
   })
 }
 
@@ -398,6 +480,8 @@ test "a report covers the lab as it is now" {
     later = tester().get("{build}/report")
     expect later.json_at("identical_installs") == "[]"
     expect names_in(later, "unused_pieces") == ["arm64.apk", "xhdpi.apk"]
+    _ = publish(build)
+    expect tester().get("{build}/report").json_at("is_published") == "true"
     expect tester().get("/builds/none/report").status() == 404
   })
 }
@@ -454,9 +538,19 @@ test "the server won't start if one name or token has two jobs" {
       "BUILD_TOKENS=ci:tom-token-for-tests-only",
       "BUILD_TOKENS=lena:another-token-for-tests",
       "LAB_TOKENS=lena:tom-token-for-tests-only",
+      "LAB_TOKENS=tom:another-token-for-tests",
     ] {
       ended = scenarios.run_command(clash)
       expect ended.exit_code == 2 and ended.stderr.contains("shares a name or a token")
     }
+  })
+}
+
+test "the server won't start unless all three lists of tokens are set" {
+  missing = each("BUILD_TOKENS", "LAB_TOKENS", "TESTER_TOKENS")
+  others = lab.token_settings.filter(setting => not setting.starts_with(missing))
+  scenarios.run(main, autostart: false, settings: others, () => {
+    ended = scenarios.run_command("")
+    expect ended.exit_code == 2 and ended.stderr.contains(missing)
   })
 }

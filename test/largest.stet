@@ -75,6 +75,15 @@ fn check(holds: Bool, what: LogLine) {
   if not holds { fail error.other(what) }
 }
 
+// Expects a limit to refuse the request, and to say so.
+fn check_is_full(api: web.Client, path: Url, body: Str, limit: Str) {
+  sent = api.send(path, web.Request { method: "PUT", body: :bytes("application/json", body) })
+  check(
+    sent is :response(reply) and reply.status == 409 and reply.body.contains(limit),
+    "a limit didn't hold",
+  )
+}
+
 fn main() {
   var server = start()
   (machine, staff, tester) = (client("ci"), client("lena"), client("tom"))
@@ -82,6 +91,9 @@ fn main() {
   build = created.at("id").text()
   tasks.each_index(module_count * pieces_per_module, 16, i => upload_piece(machine, build, i))
   tasks.each_index(device_count, 16, i => register_device(staff, i))
+  check_is_full(machine, "/builds/{build}/pieces/extra.apk?language=fr", "bytes", "as many pieces")
+  profile = `{"processors":["x86"],"density":160,"languages":["de"],"os_version":25}`
+  check_is_full(staff, "/devices/extra", profile, "as many devices")
   _ = machine.post("/builds/{build}/publish", :empty)
 
   _ = exec.stop(server, :kill, 0s)
@@ -91,6 +103,12 @@ fn main() {
   list = tester.get("/builds/{build}/installs/d63").json()
   check(list.at("processor").text() == "cpu15", "the processor is wrong")
   check(list.at("pieces").items().count() == module_count * 9, "the list is wrong")
+
+  var bare: Url = "/builds/{build}/installs/d63"
+  for m in 1..module_count { bare = bare.add_query_param("without", "feature{m}") }
+  base_only = tester.get(bare).json()
+  check(base_only.at("pieces").items().count() == 9, "a feature wasn't left out")
+  check(base_only.at("left_out").items().count() == module_count - 1, "a reason is missing")
 
   base =
     tester.request("/builds/{build}/pieces/base-0.apk", web.Request { max_body: large_piece_bytes })
