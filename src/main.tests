@@ -355,6 +355,55 @@ test "a build isn't published until it has the pieces that it says it needs" {
   })
 }
 
+test "a build isn't published without a piece that's being removed at the same time" {
+  with_server(() => {
+    build = new_build("1")
+    for name in ["base.apk?needs=processor", "x86.apk?processor=x86"] { _ = upload(build, name) }
+    (published, removed) = simulate(only: [], () => {
+      tasks.all(() => publish(build), () => machine().delete("{build}/pieces/x86.apk"))
+    })
+
+    kept = names_in(tester().get("{build}/pieces"))
+    if published.status() == 200 {
+      expect removed.text_at("error") == "published" and kept == ["base.apk", "x86.apk"]
+    } else {
+      expect published.text_at("error") == "incomplete"
+      expect removed.status() == 204 and kept == ["base.apk"]
+    }
+  })
+}
+
+test "whatever fails while a build is deleted, its list is whole or gone, and another's is whole" {
+  set_time_limit(120s)
+  with_server(() => {
+    _ = staff().put("/devices/pixel", pixel)
+    (doomed, other) = (new_build("1"), new_build("2"))
+    whole: List<Text> = ["base.apk", "fr.apk"]
+    for build in [doomed, other] {
+      for name in ["base.apk", "fr.apk?language=fr"] { _ = upload(build, name) }
+      _ = publish(build)
+    }
+
+    (deleted, during) = simulate(() => {
+      tasks.all(() => machine().delete(doomed), () => tester().get("{doomed}/installs/pixel"))
+    })
+
+    if during.end is :status(200) { expect names_in(during) == whole }
+    is_gone = tester().get(doomed).status() == 404
+    if deleted.end is :status(204) { expect is_gone }
+    if is_gone {
+      expect tester().get("{doomed}/installs/pixel").status() == 404
+    }
+
+    for build in [doomed, other].filter(each => each == other or not is_gone) {
+      expect names_in(tester().get("{build}/installs/pixel")) == whole
+      for name in whole {
+        expect tester().get("{build}/pieces/{name}").body == "bytes of {build}/pieces/{name}"
+      }
+    }
+  })
+}
+
 test "a download list has the pieces that fit, and all are from the chosen build" {
   with_server(() => {
     _ = staff().put("/devices/pixel", pixel)
