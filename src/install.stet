@@ -236,8 +236,23 @@ fn disagreements(features: [read Module], processors: [Keyword]) -> List<Reason>
   }
 
   var reasons = List<Reason>()
-  for processor in processors {
-    for feature in features {
+  for done, processor in processors {
+    // Without these invariants, the proof takes a long search.
+    invariant every reason: Reason {
+      reasons.has(reason)
+        == any each in features { terms.rules_out(reason, each, processors[..done]) }
+    }
+
+    for at, feature in features {
+      // These are the reasons of the earlier processors, and this one's so far.
+      invariant every reason: Reason {
+        reasons.has(reason)
+          == ((any each in features { terms.rules_out(reason, each, processors[..done]) })
+            or (reason.cause == :no_code_for(processor) and any each in features[..at] {
+              reason.module == each.name and not terms.runs(each, processor)
+            }))
+      }
+
       if not fit.runs_on(feature, processor) {
         reasons.push(Reason { module: feature.name, cause: :no_code_for(processor) })
       }
