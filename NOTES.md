@@ -26,6 +26,8 @@
 ## Other rules
 - The limits are 2,000 devices, 100,000 builds, and in one build 5,000 pieces and 200 modules (409).
   A piece may have 4 GiB (413), and a build 32 GiB (403). Nothing is deleted by itself.
+- A build's uploads that are still arriving may add up to 32 GiB too. One past that gets 503, and can
+  be sent again later.
 - A device lists 1 to 16 processor types, 1 to 32 languages and up to 500 kinds of hardware, and its
   density is 1 to 10,000. A main piece asks for up to 16 kinds of hardware.
 - A name has 1 to 100 letters, digits, dots, dashes or underscores, and starts with a letter or digit.
