@@ -97,18 +97,18 @@ For every build and device:
 - It's chosen from all of that build's stored pieces and no others, and each link, size and hash on
   it is that build's. A draft gives no list. No route changes a published build, short of deleting
   it, or leaves a piece without its build (2).
-- All its native code is for one processor type, the device's most preferred that's fully
-  available (3).
-- A device is refused just when steps 1 or 3 say so. The explanation names every obstacle of the base,
-  or for step 3 each feature and processor type that clash, and nothing else. `left_out` names every
-  reason that a feature isn't on a list, or just that the tester asked. No included module lacks its
-  main piece, its code, a density or one of its languages that the device uses (4).
+- All its native code is for one processor type, the device's most preferred that's fully available
+  (3).
+- A device is refused just when steps 1 or 3 say so. The explanation names every obstacle of the
+  base, or for step 3 each feature and processor type that clash, and nothing else. `left_out` names
+  every reason that a feature isn't on a list, or just that the tester asked. No included module
+  lacks its main piece, its code, a density or one of its languages that the device uses (4).
 - Each piece on a list belongs to an included module and fits the device, given every `without`. A
-  module gives at most one main piece, one piece of code and one density, and no piece comes
-  twice. Turning an upload's query into a piece's conditions drops none and adds none (5).
-- A report agrees with those lists (6). `cannot_run` has just the devices that would be refused, with
-  their first ten reasons and the full count. `unused_pieces` has just the pieces that are on no
-  list. Two devices share a group just when their lists have the same pieces.
+  module gives at most one main piece, one piece of code and one density, and no piece comes twice.
+  Turning an upload's query into a piece's conditions drops none and adds none (5).
+- A report agrees with those lists (6). `cannot_run` has just the devices that would be refused,
+  with their first ten reasons and the full count. `unused_pieces` has just the pieces that are on
+  no list. Two devices share a group just when their lists have the same pieces.
 
 The proofs take the store's word for its tables. They begin once a request has been read, and end at
 the answer that the route then writes as JSON. They're about calls that return an answer, so they
@@ -120,15 +120,16 @@ for the same thing, and the limits on devices, builds, pieces, modules and bytes
 
 ### Only tested
 - That a valid request is answered, that a profile and a piece with its module and conditions are
-  stored as they were sent, and that an answer is written whole. src/served.tests sends random builds
-  and labs to the real server, and compares its lists, reports and refusals to publish with a plain
-  version.
-- The wording of reasons, the reading of language tags, the conditions shown beside a piece, a list's
-  `device`, a report's `device_count` and `is_published`, and that a report lists nothing twice.
+  stored as they were sent, and that an answer is written whole. src/served.tests sends random
+  builds and labs to the real server, and compares its lists, reports and refusals to publish with a
+  plain version.
+- The wording of reasons, the reading of language tags, the conditions shown beside a piece, a
+  list's `device`, a report's `device_count` and `is_published`, and that a report lists nothing
+  twice.
 - That publishing is refused while pieces are missing. Finding those is proved.
 - Sign-in, which decides each caller's role, and the other rules in NOTES.md.
 - That a download has the bytes that were uploaded. Uploading, publishing and deleting are tried in
   races, and uploading and deleting in crashes too.
-- The sizes. The gate's tests announce uploads at the limits of 4 GiB and 32 GiB without sending them,
-  and test/largest.stet runs the most pieces and devices through the built server. slow/quota.sh
-  really fills a build. It needs 40 GiB of free disk, so run it by hand.
+- The sizes. The gate's tests announce uploads at the limits of 4 GiB and 32 GiB without sending
+  them, and test/largest.stet runs the most pieces and devices through the built server.
+  slow/quota.sh really fills a build. It needs 40 GiB of free disk, so run it by hand.
