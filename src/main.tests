@@ -552,6 +552,27 @@ test "a report shows a device's first ten reasons, and counts all that its list 
   })
 }
 
+test "a name that's repeated in a profile or an upload gives its reason once" {
+  with_server(() => {
+    _ = staff().put("/devices/pixel", pixel.replace(`"armv7"`, `"armv7","arm64"`))
+    build = new_build("1")
+    _ = upload(build, "base.apk?{"hardware=nfc&".repeat(10)}min_os=35")
+    _ = upload(build, "x86.apk?processor=x86")
+    _ = publish(build)
+
+    reasons: List<Text> = [
+      "base needs nfc, which the device lacks",
+      "base needs OS version 35 or later",
+      "base has no code for arm64",
+      "base has no code for armv7",
+    ]
+    report = tester().get("{build}/report")
+    expect report.int_at("cannot_run.0.reason_count") == 4
+    expect messages_in(report, "cannot_run.0.reasons") == reasons
+    expect messages_in(tester().get("{build}/installs/pixel"), "reasons") == reasons
+  })
+}
+
 // Leaves a published build, a draft and a device, so that each route has something to work on.
 fn set_up_lab(name: Str) -> Customer {
   _ = staff().put("/devices/{name}", pixel)
