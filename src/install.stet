@@ -42,6 +42,10 @@ pub fn plan(catalog: Catalog, device: Profile, unwanted: [Keyword] = []) -> Outc
     }
   }
 
+  // Neither gives a reason twice, so a count of reasons is a count of things to mend.
+  claim if result is :refused(reasons) { reasons.all_distinct(each => each) }
+  claim if result is :ready(install) { install.left_out.all_distinct(each => each) }
+
   // No feature goes missing without a word.
   claim if result is :ready(install) {
     every feature in catalog.features {
