@@ -101,8 +101,9 @@ For every build and device:
   (3).
 - A device is refused just when steps 1 or 3 say so. The explanation names every obstacle of the
   base, or for step 3 each feature and processor type that clash, and nothing else. `left_out` names
-  every reason that a feature isn't on a list, or just that the tester asked. No included module
-  lacks its main piece, its code, a density or one of its languages that the device uses (4).
+  every reason that a feature isn't on a list, or just that the tester asked. Neither gives a reason
+  twice. No included module lacks its main piece, its code, a density or one of its languages that
+  the device uses (4).
 - Each piece on a list belongs to an included module and fits the device, given every `without`. A
   module gives at most one main piece, one piece of code and one density, and no piece comes twice.
   Turning an upload's query into a piece's conditions drops none and adds none (5).

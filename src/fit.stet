@@ -4,7 +4,7 @@ import ./language
 import ./names { Keyword }
 import ./piece { Piece }
 import ./profile { Dpi, Profile }
-import ./reason { Cause, Reason }
+import ./reason { Cause, Reason, once_each }
 import ./terms
 
 // Returns every reason that the module can't work on the device with any of these processor types.
@@ -17,12 +17,14 @@ pub fn obstacles(module: Module, device: Profile, processors: [Keyword]) -> List
     result.has(reason) == terms.is_obstacle(reason, module, device, processors)
   }
 
+  claim result.all_distinct(each => each)
+
   var causes = unmet_conditions(module, device)
   if not processors.any(processor => runs_on(module, processor)) {
     causes.append(processors.map(processor => Cause.no_code_for(processor)))
   }
 
-  module.gaps() + causes.map(cause => Reason { module: module.name, cause })
+  once_each(module.gaps() + causes.map(cause => Reason { module: module.name, cause }))
 }
 
 fn unmet_conditions(module: Module, device: Profile) -> List<Cause> {

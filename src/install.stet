@@ -4,7 +4,7 @@ import ./fit
 import ./names { Keyword }
 import ./piece { Piece, base_module }
 import ./profile { Profile }
-import ./reason { Reason }
+import ./reason { Reason, once_each }
 import ./terms
 
 // A refusal has no pieces, so there's no way to return part of a list.
@@ -102,7 +102,7 @@ pub fn plan(catalog: Catalog, device: Profile, unwanted: [Keyword] = []) -> Outc
 
   chosen = choose_processor(catalog.base, features, device)
   prove chosen == best
-  processor = chosen else return :refused(disagreements(features, usable))
+  processor = chosen else return :refused(once_each(disagreements(features, usable)))
   pieces = gather(catalog.base, features, device, processor)
   has_code = pieces.any(piece => piece.target is :processor(_))
   :ready(Install { processor: if has_code { processor } else { none }, pieces, left_out })
@@ -119,6 +119,7 @@ fn choose_features(
   proved require not usable.is_empty()
   proved require identical(usable, device.processors.filter(each => terms.runs(catalog.base, each)))
   claim result.0.all_distinct(each => each.name)
+  claim result.1.all_distinct(each => each)
 
   claim every feature in result.0 {
     catalog.features.has(feature) and terms.is_included(feature, catalog.base, device, unwanted)
@@ -146,6 +147,11 @@ fn choose_features(
         or any reason in left_out { reason.module == earlier.name }
     }
 
+    invariant left_out.all_distinct(each => each)
+    invariant every reason in left_out {
+      any i in 0..at { catalog.features[i].name == reason.module }
+    }
+
     reasons: List<Reason> = if unwanted.has(feature.name) {
       [Reason { module: feature.name, cause: :unwanted }]
     } else {
@@ -153,6 +159,8 @@ fn choose_features(
     }
 
     prove if reasons.first() is some(first) { reasons.has(first) and first.module == feature.name }
+    prove every reason in reasons { reasons.has(reason) and reason.module == feature.name }
+    prove every reason in left_out { reason.module != feature.name }
     if reasons.is_empty() { features.push(feature) } else { left_out.append(reasons) }
   }
 

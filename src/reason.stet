@@ -15,6 +15,15 @@ pub type Cause =
   | no_code_for(Keyword)
   | unwanted
 
+// A profile or a main piece may repeat a name, which is still just one thing to mend.
+pub fn once_each(reasons: [Reason]) -> List<Reason> {
+  claim result.all_distinct(each => each)
+  claim result.is_empty() == reasons.is_empty()
+  claim every reason: Reason { result.has(reason) == reasons.has(reason) }
+
+  Set.of(reasons).keys()
+}
+
 pub data ReasonView is Json { module: Text, code: Text, message: Text }
 
 pub fn Reason.view(self) -> ReasonView {
