@@ -110,6 +110,13 @@ test "builds are listed newest first, and found by app and version" {
   })
 }
 
+test "a search for a build with a misspelled or empty version doesn't find another" {
+  with_server(() => {
+    for version in ["1.0", "2.0"] { _ = new_build(version) }
+    expect tester().get("/builds?app=maps&{each("vesion=1.0", "version=")}").status() == 400
+  })
+}
+
 test "a page has 50 builds unless it asks for up to 200, and the next one has the rest" {
   with_server(() => {
     for version in 1..=51 { _ = new_build("{version}") }
