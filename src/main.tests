@@ -580,6 +580,32 @@ test "a name that's repeated in a profile or an upload gives its reason once" {
   })
 }
 
+// A condition that's dropped gives an answer that looks right, to a question that nobody asked.
+test "each list and report takes just its own conditions, and none that's empty" {
+  with_server(() => {
+    _ = staff().put("/devices/pixel", pixel)
+    build = maps_build("1")
+    routes: List<(Text, List<Text>)> = [
+      ("/builds", ["app", "version", "from", "limit"]),
+      ("/devices", ["from", "limit"]),
+      ("{build}/pieces", []),
+      ("{build}/report", []),
+      ("{build}/installs/pixel", ["without"]),
+    ]
+
+    for (path, own) in routes {
+      for sent in ["app=maps", "version=1", "from=a", "limit=1", "without=ar", "module=ar"] {
+        name = sent.cut('=').0
+        expect tester().get("{path}?{sent}").status() == if own.has(name) { 200 } else { 400 }
+        expect tester().get("{path}?{sent[1..]}").text_at("error") == "unknown_name"
+
+        is_first_page = name == "from" and own.has(name)
+        expect tester().get("{path}?{name}=").status() == if is_first_page { 200 } else { 400 }
+      }
+    }
+  })
+}
+
 // Leaves a published build, a draft and a device, so that each route has something to work on.
 fn set_up_lab(name: Str) -> Customer {
   _ = staff().put("/devices/{name}", pixel)
