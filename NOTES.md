@@ -37,8 +37,9 @@
   `pt` doesn't get `pt-BR`, and one that lists `zh-TW` doesn't get `zh-Hant`.
 - A main piece is taken to have no native code. A piece has at most one of processor, density and
   language.
-- An empty piece is refused. So is an upload or a request for a list whose query has an unknown name,
-  and a `without` that isn't one of the build's features.
+- An empty piece is refused, and so is a `without` that isn't one of the build's features.
+- An upload, or a request for a report or any list, is refused if its query has an unknown name or an
+  empty value. But an empty `from` asks for the first page.
 - An upload that's still arriving when its build is published is refused, so publish only after every
   upload has been answered. Publishing again changes nothing.
 - A deleted build's version can be used again, but its id can't, so old links get 404.

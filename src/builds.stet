@@ -6,6 +6,7 @@ import server/verbs { Verbs }
 import ./access { BuildMachine }
 import ./names { Label }
 import ./paging { PageSize }
+import ./query
 import ./refusal
 import ./state { database, Build }
 
@@ -27,12 +28,10 @@ fn view(id: Str, build: Build) -> BuildView {
   BuildView { id, app, version, created_at, published_at }
 }
 
-data Wanted is http.Query {
-  app: Label?,
-  version: Label?,
-  from: Text = "",
-  limit: PageSize = paging.default_size,
-}
+data Wanted { app: Label?, version: Label?, from: Text = "", limit: PageSize = paging.default_size }
+
+// An empty version, as from a script's unset variable, mustn't find every build.
+Wanted is http.Query { null_is_none = false }
 
 fn Wanted.matches(self, build: Build) -> Bool {
   (@app is none or @app == build.app) and (@version is none or @version == build.version)
@@ -43,6 +42,7 @@ BuildList is Json { writes_null = true }
 
 // The newest is first. A filter can scan, because there are at most `max_builds` rows.
 fn list(_: SignedIn<Text>, request: Request, wanted: Wanted) -> BuildList {
+  query.refuse_unknown_names(request, ["app", "version", "from", "limit"])
   database.read(request, state => {
     page = state.builds.all().reversed().page(wanted.from, wanted.limit, (id, build) => {
       if wanted.matches(build) { some(view(id, build)) } else { none }

@@ -8,6 +8,7 @@ import ./language
 import ./names { Keyword, Label }
 import ./paging { PageSize }
 import ./profile { Dpi, OsVersion, Processors, Profile }
+import ./query
 import ./state { database }
 
 pub fn add_routes(edit router: http.Router<Text>) {
@@ -63,6 +64,7 @@ data DeviceList { devices: List<DeviceView>, next: Text? }
 DeviceList is Json { writes_null = true }
 
 fn list(_: SignedIn<Text>, request: Request, wanted: Wanted) -> DeviceList {
+  query.refuse_unknown_names(request, ["from", "limit"])
   database.read(request, state => {
     page = state.devices.all().page(wanted.from, wanted.limit, (name, row) => some(view(name, row)))
     DeviceList { devices: page.items, next: page.next }

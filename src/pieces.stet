@@ -202,6 +202,7 @@ fn download(_: SignedIn<Text>, edit out: http.Stream, request: Request, id: Str,
 data PieceList is Json { pieces: List<PieceView> }
 
 fn list(_: SignedIn<Text>, request: Request, id: Str) -> PieceList {
+  query.refuse_unknown_names(request, [])
   database.read(request, state => {
     _ = state.build(id)
     rows = state.pieces.all().under(id).to_list()

@@ -3,6 +3,7 @@ import json { Json }
 import server/http { Request, SignedIn }
 import server/verbs { Verbs }
 import ./pieces { PieceView }
+import ./query
 import ./reason { ReasonView }
 import ./report { Report }
 import ./state { database, State }
@@ -24,6 +25,7 @@ data ReportView is Json {
 }
 
 fn show(_: SignedIn<Text>, request: Request, id: Str) -> ReportView {
+  query.refuse_unknown_names(request, [])
   database.read(request, state => view(state, id))
 }
 
