@@ -1,40 +1,15 @@
 // Runs the built server with the largest build and the largest lab that it accepts, kills it, and
 // checks the answers that it gives once it has started again.
-import error
 import exec
 import json
-import settings
 import tasks
 import web
+import ./harness { check, client, start }
 
 const device_count = 2_000
 const module_count = 200
 const pieces_per_module = 25  // a main one, 16 processor types, 2 densities and 6 languages
 const large_piece_bytes = 64 << 20
-
-fn start() -> exec.Child {
-  program = settings.program("PROGRAM") else panic("PROGRAM isn't set")
-  options = exec.Start {
-    output: :pipe,
-    error: :default,
-    overrides: exec.any_environment(),
-    settings: [
-      exec.EnvVar { name: "BUILD_TOKENS", value: "ci:ci-token-for-tests-only" },
-      exec.EnvVar { name: "LAB_TOKENS", value: "lena:lena-token-for-tests-only" },
-      exec.EnvVar { name: "TESTER_TOKENS", value: "tom:tom-token-for-tests-only" },
-    ],
-  }
-
-  :started(server) = exec.start(program, options) else panic("the server didn't start")
-  if Exec.stream(server, :output)?.next() is none { panic("the server didn't start") }
-  server
-}
-
-fn client(name: Str) -> web.Client {
-  url = settings.url("URL") else panic("URL isn't set")
-  auth = web.bearer_from_secret("{name}-token-for-tests-only", url)
-  web.Client { site: web.site(url), auth, timeout: 60s }
-}
 
 fn put(api: web.Client, path: Url, content_type: Str, body: [u8]) {
   _ = api.request(path, web.Request { method: "PUT", body: :bytes(content_type, body) })
@@ -69,10 +44,6 @@ fn register_device(staff: web.Client, number: Int) {
     .put("os_version", 34)
     .put("hardware", List.filled_by(500, i => "sensor{i}"))
   put(staff, "/devices/d{number}", "application/json", profile.finish())
-}
-
-fn check(holds: Bool, what: LogLine) {
-  if not holds { fail error.other(what) }
 }
 
 // Expects a limit to refuse the request, and to say so.
