@@ -15,6 +15,9 @@ pub const max_devices = 2_000
 pub const max_pieces = 5_000  // in one build
 pub const max_modules = 200   // in one build
 
+// Removing a piece takes memory until the change is saved, and a full server has little to spare.
+const max_pieces_removed = 50  // in one change
+
 pub data Build { app: Label, version: Label, created_at: Moment, published_at: Moment? = none }
 
 // Until then it's a draft, whose pieces may still be arriving.
@@ -172,6 +175,10 @@ pub State is saved_state.Stored {
 
     kept_frozen = tx.keeps_rule("a published build never changes", same_build and same_pieces)
     proved require kept_frozen
+
+    removes_few = before.pieces.size() - pieces.size() <= max_pieces_removed
+    kept_small = tx.keeps_rule("a change removes only a few pieces", removes_few)
+    proved require kept_small
 
     // Counting the modules takes a scan, so it's left until a piece is the first in its module.
     within_limits = pieces.all_changes(before.pieces, ((id, _), _, new) => {

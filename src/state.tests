@@ -95,3 +95,16 @@ test "a published build never changes" {
   expect not is_allowed(role, state => state.builds.put("done", draft("2")))
   expect is_allowed(role, state => state.remove_build("done") catch _ {})
 }
+
+test "a change removes at most 50 pieces" {
+  total = each(50, 51)
+  var before = sample()
+  for dpi in 1..=total {
+    before.pieces.put(("draft", "{dpi}"), stored("base", :density(dpi)))
+  }
+
+  var after = copy before, tx = saved_state.fake_tx("ci", Moment.epoch(), build_machine_role)
+  for dpi in 1..=total { after.pieces.remove(("draft", "{dpi}")) }
+  saved_state.run_rules(before, after, edit tx)
+  expect (tx.broken_rule is none) == (total == 50)
+}
