@@ -42,7 +42,9 @@
   empty value. But an empty `from` asks for the first page.
 - An upload that's still arriving when its build is published is refused, so publish only after every
   upload has been answered. Publishing again changes nothing.
-- A deleted build's version can be used again, but its id can't, so old links get 404.
+- A deleted build's version can be used again, but its id can't, so old links get 404. The room that
+  it took comes back shortly afterward.
+- An upload gets 507 if the server's memory or disk is full. Deleting builds makes room.
 - A report uses the devices as they are now, with no feature turned off, and works on a draft too.
   Devices that can't run the build receive nothing, and are in no group of identical installs. It
   shows up to 10 reasons for each, and `reason_count`.

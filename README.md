@@ -14,6 +14,8 @@ commas, for each kind of caller. Use long random tokens in place of these.
 
 It listens on `HOST` and `PORT` (127.0.0.1:8080), and keeps its data in `DATA` (data/). If callers
 reach it by a host name, list that in `HOSTS`. It speaks plain HTTP, so put TLS in front of it.
+It holds up to about 1 KB in memory for each piece, and is full at three quarters of `STET_MEMORY`,
+which is the machine's memory unless you set it.
 
 ## An example
     url=http://127.0.0.1:8080
@@ -96,7 +98,7 @@ For every build and device:
 - A list has exactly one base (1).
 - It's chosen from all of that build's stored pieces and no others, and each link, size and hash on
   it is that build's. A draft gives no list. No route changes a published build, short of deleting
-  it, or leaves a piece without its build (2).
+  it. Every piece has its build, or is due to be removed (2). No change removes over 50 pieces.
 - All its native code is for one processor type, the device's most preferred that's fully available
   (3).
 - A device is refused just when steps 1 or 3 say so. The explanation names every obstacle of the
@@ -131,6 +133,8 @@ for the same thing, and the limits on devices, builds, pieces, modules and bytes
 - Sign-in, which decides each caller's role, and the other rules in NOTES.md.
 - That a download has the bytes that were uploaded. Uploading, publishing and deleting are tried in
   races, and uploading and deleting in crashes too.
+- That a deleted build's pieces do get removed, and that a server whose memory is full can delete its
+  largest builds (test/full.stet).
 - The sizes. The gate's tests announce uploads at the limits of 4 GiB and 32 GiB without sending
   them, and test/largest.stet runs the most pieces and devices through the built server.
   slow/quota.sh really fills a build. It needs 40 GiB of free disk, so run it by hand.

@@ -2,22 +2,25 @@
 import error
 import json { Json }
 import server/http { Request, Response, SignedIn }
+import server/jobs
+import server/saved_state { Tx }
 import server/verbs { Verbs }
 import ./access { BuildMachine }
 import ./names { Label }
 import ./paging { PageSize }
 import ./query
 import ./refusal
-import ./state { database, Build }
+import ./state { database, Build, State }
 
 pub fn add_routes(edit router: http.Router<Text>) {
   router.read("GET /builds", list)
   router.read("GET /builds/:id", show)
   router.write("POST /builds", create)
   router.write("POST /builds/:id/publish", publish)
-
-  // This removes all of a build's pieces in one change, so that nobody sees part of a build.
-  router.with(http.Options { cpu: 5s }, group => group.write("DELETE /builds/:id", remove))
+  router.write("DELETE /builds/:id", remove)
+  router.background(
+    () => jobs.when_due(database, state => state.deleted.times(it => it.due), sweep)
+  )
 }
 
 data BuildView { id: Text, app: Text, version: Text, created_at: Moment, published_at: Moment? }
@@ -90,8 +93,15 @@ fn publish(machine: BuildMachine, request: Request, id: Str) -> Response {
 }
 
 fn remove(machine: BuildMachine, request: Request, id: Str) -> Response {
-  database.write(request, machine.caller, (state, _) => {
-    state.remove_build(id)
+  database.write(request, machine.caller, (state, tx) => {
+    tx.allow_when_full()
+    state.remove_build(id, tx.now)
     http.empty(204)
   })
+}
+
+fn sweep(edit state: State, edit tx: Tx, id: Str) {
+  tx.allow_when_full()
+  due = state.deleted.get(id) else panic("a row that's due is there")
+  state.sweep(id, due + 1ms)
 }

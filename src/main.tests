@@ -411,6 +411,52 @@ test "whatever fails while a build is deleted, its list is whole or gone, and an
   })
 }
 
+// Publishes a build with more pieces than the 50 that a change may remove. The last to go is
+// base.apk.
+fn large_build(version: Str, piece_count: Int) -> Text {
+  build = new_build(version)
+  _ = upload(build, "base.apk")
+  for dpi in 1..piece_count { _ = upload(build, "{dpi}.apk?density={dpi}") }
+  expect publish(build).status() == 200
+  build
+}
+
+test "whatever fails while a large build is deleted, it stays whole or all of it goes" {
+  set_time_limit(5m)
+  with_server(() => {
+    (doomed, other) = (large_build("1", 51), new_build("2"))
+    _ = upload(other, "base.apk")
+    (deleted, during) = simulate(() => {
+      replies = tasks.all(() => machine().delete(doomed), () => tester().get("{doomed}/pieces"))
+      wait(1s)
+      replies
+    })
+
+    if during.end is :status(200) { expect during.int_at("pieces.size") == 51 }
+    is_gone = tester().get(doomed).status() == 404
+    if deleted.end is :status(204) { expect is_gone }
+    wait(2m)
+    expect scenarios.stored_rows("pieces").size == if is_gone { 1 } else { 52 }
+    expect tester().get("{other}/pieces/base.apk").body == "bytes of {other}/pieces/base.apk"
+  })
+}
+
+test "no route reaches a deleted build's pieces while they wait to be removed" {
+  with_server(() => {
+    _ = staff().put("/devices/pixel", pixel)
+    build = large_build("1", 200)
+    scenarios.set_disk_fault(:slow(1s))
+    expect machine().delete(build).status() == 204
+    for route in ["", "/pieces", "/pieces/base.apk", "/installs/pixel", "/report"] {
+      expect tester().get("{build}{route}").status() == 404
+    }
+
+    expect not scenarios.stored_rows("pieces").is_empty()
+    expect upload(build, "base.apk").status() == 404 and publish(build).status() == 404
+    expect names_in(tester().get("{new_build("1")}/pieces")).is_empty()
+  })
+}
+
 test "a download list has the pieces that fit, and all are from the chosen build" {
   with_server(() => {
     _ = staff().put("/devices/pixel", pixel)

@@ -45,11 +45,19 @@ PieceIndexes is store.Indexes<(Text, Text), StoredPiece> {
   }
 }
 
+pub data DeletedIndexes { due: store.Due }
+
+DeletedIndexes is store.Indexes<Text, Moment> {
+  fn add_keys(edit self, _id: Text, due: Moment) { @due.add(due) }
+}
+
 pub type State {
   pub builds: store.Table<Text, Build, store.InMemory, BuildIndexes> = store.Table(),  // by id
   // by the build's id and the piece's name
   pub pieces: store.Table<(Text, Text), StoredPiece, store.InMemory, PieceIndexes> = store.Table(),
   pub devices: store.Table<Text, Profile> = store.Table(),  // by name
+  // The ids of deleted builds that still have pieces, and when to remove some more.
+  pub deleted: store.Table<Text, Moment, store.InMemory, DeletedIndexes> = store.Table(),
 }
 
 pub State is store.Tables
@@ -130,10 +138,26 @@ pub fn State.put_piece(edit self, build_id: Str, name: Label, take stored: Store
   @pieces.put((build_id, name), stored)
 }
 
-pub fn State.remove_build(edit self, id: Str) {
+// The build goes at once, so nobody sees part of it, though its pieces may take more changes.
+pub fn State.remove_build(edit self, id: Str, now: Moment) {
   _ = @build(id)
-  _ = @pieces.remove_range(:under(id))
   @builds.remove(id)
+  @sweep(id, now)
+}
+
+// Removes some of a deleted build's pieces, and keeps it in `deleted` if any are left.
+pub fn State.sweep(edit self, id: Str, next_time: Moment) {
+  require not @builds.has(id)
+
+  keys = @pieces.all().under(id).limit(max_pieces_removed).keys()
+  prove keys.size <= max_pieces_removed
+  for done, key in keys {
+    invariant (old @pieces).size() - @pieces.size() <= done
+
+    @pieces.remove(key)
+  }
+
+  if @pieces.count_under(id) == 0 { @deleted.remove(id) } else { @deleted.put(id, next_time) }
 }
 
 pub State is saved_state.Stored {
@@ -141,11 +165,15 @@ pub State is saved_state.Stored {
 
   fn rules(before: State, after: State, edit tx: Tx) {
     // A new table won't compile until it's listed here.
-    State { builds, pieces, devices } = after
+    State { builds, pieces, devices, deleted } = after
 
     is_machine = tx.role == access.build_machine_role
     by_machine = builds.all_changes(before.builds, (_, _, _) => is_machine)
-      and pieces.all_changes(before.pieces, (_, _, _) => is_machine)
+      and deleted.all_changes(before.deleted, (_, was, _) => is_machine or was is not none)
+      and pieces.all_changes(before.pieces, ((id, _), _, new) => {
+        is_machine or (new is none and before.deleted.has(id))
+      })
+
     tx.guard_rule("only build machines change builds", by_machine)
 
     tx.guard_rule(
@@ -158,11 +186,24 @@ pub State is saved_state.Stored {
       pieces.all_changes(before.pieces, ((id, _), _, new) => { new is none or builds.has(id) })
 
     none_left = builds.all_changes(before.builds, (id, _, new) => {
+      new is not none or pieces.count_under(id) == 0 or deleted.has(id)
+    })
+
+    all_swept = deleted.all_changes(before.deleted, (id, _, new) => {
       new is not none or pieces.count_under(id) == 0
     })
 
-    kept_owned = tx.keeps_rule("every piece belongs to a build", build_exists and none_left)
+    kept_owned = tx.keeps_rule(
+      "every piece belongs to a build, or is due to be removed",
+      build_exists and none_left and all_swept,
+    )
     proved require kept_owned
+
+    stays_gone = builds.all_changes(
+      before.builds,
+      (id, _, new) => new is none or not deleted.has(id),
+    ) and deleted.all_changes(before.deleted, (id, _, new) => new is none or not builds.has(id))
+    tx.guard_rule("only a deleted build's pieces are due to be removed", stays_gone)
 
     // A published build can only be deleted, and then whole.
     same_build = builds.all_changes(before.builds, (_, was, new) => {

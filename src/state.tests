@@ -18,6 +18,8 @@ fn sample() -> State {
   state.pieces.put(("draft", "x86"), x86())
   state.builds.put("done", Build { ..draft("2"), published_at: Moment.epoch() })
   state.pieces.put(("done", "x86"), x86())
+  state.deleted.put("gone", Moment.epoch())
+  state.pieces.put(("gone", "x86"), x86())
   state
 }
 
@@ -66,7 +68,20 @@ test "there are at most 100,000 builds" {
 test "every piece belongs to a build" {
   expect not is_allowed(build_machine_role, state => state.pieces.put(("none", "x86"), x86()))
   expect not is_allowed(build_machine_role, state => state.builds.remove("draft"))
-  expect is_allowed(build_machine_role, state => state.remove_build("draft") catch _ {})
+  expect is_allowed(
+    build_machine_role,
+    state => state.remove_build("draft", Moment.epoch()) catch _ {},
+  )
+}
+
+test "a deleted build's pieces can only be removed, which needs no caller" {
+  (role, now) = (build_machine_role, Moment.epoch())
+  expect is_allowed(tester_role, state => state.sweep("gone", now))
+  expect not is_allowed(tester_role, state => state.deleted.put("other", now))
+  expect not is_allowed(role, state => state.deleted.remove("gone"))
+  expect not is_allowed(role, state => state.deleted.put("draft", now))
+  expect not is_allowed(role, state => state.builds.put("gone", draft("3")))
+  expect not is_allowed(role, state => state.pieces.put(("gone", "a"), stored("ar", :density(1))))
 }
 
 test "a build has at most 5,000 pieces and 200 modules" {
@@ -93,7 +108,7 @@ test "a published build never changes" {
   expect not is_allowed(role, state => state.pieces.put(("done", "x86"), arm))
   expect not is_allowed(role, state => state.pieces.remove(("done", "x86")))
   expect not is_allowed(role, state => state.builds.put("done", draft("2")))
-  expect is_allowed(role, state => state.remove_build("done") catch _ {})
+  expect is_allowed(role, state => state.remove_build("done", Moment.epoch()) catch _ {})
 }
 
 test "a change removes at most 50 pieces" {
