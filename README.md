@@ -100,7 +100,7 @@ For every build and device:
   it is that build's. A draft gives no list. No route changes a published build, short of deleting
   it. Every piece has its build, or is due to be removed (2). No change removes over 50 pieces.
 - All its native code is for one processor type, the device's most preferred that's fully available
-  (3).
+  (3). It names that type, or none if it has no native code.
 - A device is refused just when steps 1 or 3 say so. The explanation names every obstacle of the
   base, or for step 3 each feature and processor type that clash, and nothing else. `left_out` names
   every reason that a feature isn't on a list, or just that the tester asked. Neither gives a reason
@@ -112,10 +112,12 @@ For every build and device:
 - A report agrees with those lists (6). `cannot_run` has just the devices that would be refused,
   with their first ten reasons and the full count. `unused_pieces` has just the pieces that are on
   no list. Two devices share a group just when their lists have the same pieces.
+- A published build gives a list or an explanation for every registered device, unless a `without`
+  isn't one of its features. Every build has a report, with its `is_published` and `device_count`.
 
 The proofs take the store's word for its tables. They begin once a request has been read, and end at
-the answer that the route then writes as JSON. They're about calls that return an answer, so they
-don't show that a valid request gets one.
+the answer that the route then writes as JSON. They don't rule out a panic, or a request that runs
+out of time or memory.
 
 ### Checked on every change
 Only build machines change builds, and only lab staff change devices (7). No module has two pieces
@@ -126,15 +128,14 @@ for the same thing, and the limits on devices, builds, pieces, modules and bytes
   stored as they were sent, and that an answer is written whole. src/served.tests sends random
   builds and labs to the real server, and compares its lists, reports and refusals to publish with a
   plain version.
-- The wording of reasons, the reading of language tags, the conditions shown beside a piece, a
-  list's `device`, a report's `device_count` and `is_published`, and that a report lists nothing
-  twice.
+- The codes and wording of reasons, the reading of language tags, the conditions shown beside a
+  piece, a list's `device`, and that a report lists no device, piece or group twice.
 - That publishing is refused while pieces are missing. Finding those is proved.
 - Sign-in, which decides each caller's role, and the other rules in NOTES.md.
 - That a download has the bytes that were uploaded. Uploading, publishing and deleting are tried in
   races, and uploading and deleting in crashes too.
-- That a deleted build's pieces do get removed, and that a server whose memory is full can delete its
-  largest builds (test/full.stet).
+- That a deleted build's pieces do get removed, and that a server whose memory is full can delete
+  its largest builds (test/full.stet).
 - The sizes. The gate's tests announce uploads at the limits of 4 GiB and 32 GiB without sending
   them, and test/largest.stet runs the most pieces and devices through the built server.
   slow/quota.sh really fills a build. It needs 40 GiB of free disk, so run it by hand.

@@ -45,6 +45,15 @@ fn answer(state: State, id: Str, device: Label, choices: Choices) -> Answer {
     state.builds.row(id) is some(build) and build.published_at is not none
   }
 
+  // A published build always has an answer for a registered device.
+  claim if state.builds.row(id)?.published_at is not none
+      and state.devices.row(device) is not none
+      and every name in choices.without {
+        any feature in state.catalog(id).features { feature.name == name }
+      } {
+    succeeds
+  }
+
   // The answer is all of the plan for that build, that device and every `without`.
   claim if succeeds {
     state.devices.row(device) is some(profile)

@@ -71,6 +71,10 @@ pub fn plan(catalog: Catalog, device: Profile, unwanted: [Keyword] = []) -> Outc
     }
   }
 
+  claim if result is :ready(install) {
+    (install.processor is not none) == terms.has_kind(install.pieces, :processor)
+  }
+
   // Each piece fits the device, and is the base's or an included feature's.
   claim if result is :ready(install) and best is some(processor) {
     every piece in install.pieces {

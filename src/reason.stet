@@ -27,6 +27,8 @@ pub fn once_each(reasons: [Reason]) -> List<Reason> {
 pub data ReasonView is Json { module: Text, code: Text, message: Text }
 
 pub fn Reason.view(self) -> ReasonView {
+  claim result.module == @module
+
   (code, message) = match @cause {
     :no_main_piece => ("no_main_piece", "has no main piece")
     :no_needed_piece(kind) =>
@@ -39,6 +41,23 @@ pub fn Reason.view(self) -> ReasonView {
   }
 
   ReasonView { module: @module, code, message: "{@module} {message}" }
+}
+
+// Scripts go by these codes, and the claims take `view`'s word for them.
+test "each cause has its own code" {
+  causes: List<Cause> = [
+    :no_main_piece,
+    :no_needed_piece(:density),
+    :no_hardware("nfc"),
+    :os_too_old(30),
+    :no_language,
+    :no_code_for("x86"),
+    :unwanted,
+  ]
+  expect causes.map(cause => Reason { module: "ar", cause }.view().code) == [
+    "no_main_piece", "no_needed_piece", "no_hardware", "os_too_old", "no_language", "no_code",
+    "unwanted",
+  ]
 }
 
 pub fn views(reasons: [Reason]) -> List<ReasonView> {

@@ -36,6 +36,14 @@ fn view(state: State, id: Str) -> ReportView {
     shows(result, report.survey(state.catalog(id), state.devices), state, id)
   }
 
+  // Every build has a report, which says what it's about.
+  claim succeeds == (state.builds.row(id) is not none)
+  claim if succeeds {
+    result.build == id
+      and result.is_published == (state.builds.row(id)?.published_at is not none)
+      and result.device_count == state.devices.size()
+  }
+
   build = state.build(id)
   found = report.survey(state.catalog(id), state.devices)
   ReportView {
