@@ -4,12 +4,21 @@
 - **Does an optional feature that can't work on a device stop the install?** Here it doesn't. The
   feature is left out whole, and the list says why. Only the base's pieces are always required.
 - **Does a feature count toward "fully available"?** Here it does. If the base has 64-bit and 32-bit
-  code and a feature has only 32-bit, a device that runs both gets 32-bit throughout. If two features
-  each work but share no processor type, the tester gets an explanation, and chooses which to drop.
+  code and a feature has only 32-bit, a device that runs both gets 32-bit throughout.
+- **Can a device run a build whose features each work, but share no processor type?** Here it can't,
+  until the tester drops one. So a report has it in `cannot_run`, and may call even the base unused.
+  The alternative is to choose a processor type for the tester, and leave out what lacks it.
 - **When is a build complete?** The spec doesn't say, and a list made during the uploads could be
   partial. Here a build machine publishes the build, which freezes it. There are no lists before that.
+  Publishing doesn't wait for uploads that are still arriving, so a build can be frozen without its
+  native code, unless it has `needs=processor`. The alternative is to name every piece when publishing.
 - **Is a language a required piece?** Here only if the module says so. Otherwise its main piece is
   taken to hold default text.
+- **Does a `zh-TW` piece fit a device that lists `zh-Hant-TW`?** Here it doesn't, since a tag is only
+  widened by dropping parts from its end. Such a profile has to list both. The alternative is to
+  match with the script left out too.
+- **May two pieces' names differ only in case?** Here they may, so a tester who saves a list by name
+  on macOS or Windows would lose one. The alternative is to refuse the second upload.
 - **Who may do what?** The spec names three kinds of people, and no sign-in. Here each has tokens.
   Build machines change builds, lab staff change devices, and all three may read everything.
 

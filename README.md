@@ -88,7 +88,7 @@ at most one piece for each processor type, density and language. An upload's que
    for. If there's none, there's an explanation and no list.
 4. Each included module gives its main piece, its code for that processor, and one density: the
    lowest that's at least the screen's, or else the highest. It also gives each of the device's
-   languages, and wider ones, so `pt-BR` gets `pt-BR` and `pt`.
+   languages, and the wider ones that each begins with, so `pt-BR` gets `pt-BR` and `pt`.
 
 ## What's proved, and what's tested
 The numbers are those of the rules in NOTES.md.

@@ -29,4 +29,4 @@ expect parse(each("fil", "es-419", "zh-Hant-TW")) is not none
 expect parse(each("", "e", "english", "en-", "-en", "en--gb", "en gb", "12")) is none
 expect covers(each("zh", "zh-hant", "zh-hant-tw"), "zh-hant-tw")
 expect not covers("fi", "fil") and not covers("pt-br", "pt") and not covers("pt-pt", "pt-br")
-expect not covers("zh-hant", "zh-tw")
+expect not covers("zh-hant", "zh-tw") and not covers("zh-tw", "zh-hant-tw")
