@@ -1,4 +1,5 @@
 // The people and the steps that the scenes share.
+import json
 import server/scenarios { Reply, TestClient, as_user }
 
 pub const token_settings: List<Text> = [
@@ -33,6 +34,10 @@ pub fn upload(build: Str, name_and_query: Str) -> Reply {
 }
 
 pub fn publish(build: Str) -> Reply { machine().post("{build}/publish", "") }
+
+pub fn publish_naming(build: Str, names: [Text]) -> Reply {
+  machine().post("{build}/publish", json.object().put("pieces", names).finish())
+}
 
 // The names in a reply's list of pieces.
 pub fn names_in(reply: Reply, list: Str = "pieces") -> List<Text> {

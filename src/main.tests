@@ -5,10 +5,10 @@ import sha256
 import tasks
 import server/access_test { Customer }
 import server/request_search
-import server/scenarios { anonymous, kill, power_loss, start, wait }
+import server/scenarios { Reply, anonymous, kill, power_loss, start, wait }
 import ./lab {
-  machine, maps_build, maps_draft, messages_in, names_in, new_build, pixel, publish, signed_in,
-  staff, tester, upload,
+  machine, maps_build, maps_draft, messages_in, names_in, new_build, pixel, publish, publish_naming,
+  signed_in, staff, tester, upload,
 }
 
 with scenarios
@@ -377,6 +377,69 @@ test "a build isn't published without a piece that's being removed at the same t
       expect published.text_at("error") == "incomplete"
       expect removed.status() == 204 and kept == ["base.apk"]
     }
+  })
+}
+
+fn expect_wrong_pieces(reply: Reply, missing: [Text], unexpected: [Text]) {
+  expect reply.status() == 409 and reply.text_at("error") == "wrong_pieces"
+  expect reply.json_at("missing") == json.encode(missing)
+  expect reply.json_at("unexpected") == json.encode(unexpected)
+}
+
+test "a build isn't published while a piece that's named is still arriving" {
+  with_server(() => {
+    build = new_build("1")
+    for name in ["base.apk", "fr.apk?language=fr"] { _ = upload(build, name) }
+    (uploaded, early) = tasks.all(
+      () => {
+        path = "{build}/pieces/arm64.apk?processor=arm64-v8a"
+        machine().with_slow_body(10s).put(path, "native code", :text)
+      },
+      () => {
+        wait(5s)
+        publish_naming(build, ["base.apk", "arm64.apk", "base.apk"])
+      },
+    )
+
+    expect_wrong_pieces(early, missing: ["arm64.apk"], unexpected: ["fr.apk"])
+    expect uploaded.status() == 201
+
+    names: List<Text> = ["fr.apk", "base.apk", "arm64.apk"]
+    first = publish_naming(build, names)
+    wait(1h)
+    again = publish_naming(build, names)
+    expect first.status() == 200 and again.status() == 200
+    expect again.text_at("published_at") == first.text_at("published_at")
+
+    late = publish_naming(build, ["base.apk"])
+    expect_wrong_pieces(late, missing: [], unexpected: ["arm64.apk", "fr.apk"])
+  })
+}
+
+test "a doubtful request to publish is refused, and the names are checked before the gaps" {
+  with_server(() => {
+    build = new_build("1")
+    _ = upload(build, "base.apk?needs=processor")
+    for body in [
+      `{}`,
+      `{"pieces": []}`,
+      `{"pieces": null}`,
+      `{"peices": ["base.apk"]}`,
+      `{"pieces": ["a/b"]}`,
+      `{"pieces": ["base.apk"], "force": true}`,
+      `{"pieces": ["x86.apk"], "pieces": ["base.apk"]}`,
+      `["base.apk"]`,
+      "null",
+      " ",
+    ] {
+      expect machine().post("{build}/publish", body).status() == 400
+    }
+
+    expect machine().post("{build}/publish?pieces=base.apk", "").status() == 400
+    other_case = publish_naming(build, ["Base.apk"])
+    expect_wrong_pieces(other_case, missing: ["Base.apk"], unexpected: ["base.apk"])
+    expect publish_naming(build, ["base.apk"]).text_at("error") == "incomplete"
+    expect tester().get(build).json_at("published_at") == "null"
   })
 }
 
