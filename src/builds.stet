@@ -9,6 +9,7 @@ import ./access { BuildMachine }
 import ./names { Label }
 import ./paging { PageSize }
 import ./query
+import ./reason { Reason }
 import ./refusal
 import ./state { database, Build, State }
 
@@ -74,22 +75,47 @@ fn create(machine: BuildMachine, request: Request, new: NewBuild) -> Response {
   })
 }
 
-// Publishing again changes nothing, so a machine can retry.
 fn publish(machine: BuildMachine, request: Request, id: Str) -> Response {
   database.write(request, machine.caller, (state, tx) => {
-    var build = state.build(id)
-    if not build.is_published() {
-      gaps = state.catalog(id).gaps()
-      if not gaps.is_empty() {
-        return refusal.respond("incomplete", "the build is missing some pieces", gaps)
-      }
-
-      build.published_at = tx.now
-      state.builds.put(id, build)
+    match freeze(edit state, id, none, tx.now) {
+      :published(build) => http.json_of(200, view(id, build))
+      :incomplete(gaps) => refusal.respond("incomplete", "the build is missing some pieces", gaps)
     }
-
-    http.json_of(200, view(id, build))
   })
+}
+
+type Outcome = published(Build) | incomplete(List<Reason>)
+
+// `named` is all the pieces that the build should have, if the machine said. Publishing again
+// changes nothing, so a machine can retry.
+fn freeze(edit state: State, id: Str, named: Set<Text>?, now: Moment) -> Outcome {
+  // A build that's published by naming its pieces has exactly those.
+  claim if succeeds and result is :published(build) {
+    build.published_at is not none and state.builds.row(id) == build and agrees(state, id, named)
+  }
+
+  // Nothing changes unless a draft is published, and its pieces never do.
+  claim identical(state.pieces, old state.pieces)
+  claim identical(state, old state)
+    or (succeeds and result is :published(_) and (old state).builds.row(id)?.published_at is none)
+
+  var build = state.build(id)
+  if not build.is_published() {
+    gaps = state.catalog(id).gaps()
+    if not gaps.is_empty() { return :incomplete(gaps) }
+    build.published_at = now
+    state.builds.put(id, build)
+  }
+
+  :published(build)
+}
+
+// If any pieces are named, they're just the ones that the build has.
+spec fn agrees(state: State, id: Str, named: Set<Text>?) -> Bool {
+  names = named else return true
+  every name: Text {
+    names.has(name) == (state.pieces.row((id, name)) is not none)
+  }
 }
 
 fn remove(machine: BuildMachine, request: Request, id: Str) -> Response {
