@@ -8,10 +8,6 @@
 - **Can a device run a build whose features each work, but share no processor type?** Here it can't,
   until the tester drops one. So a report has it in `cannot_run`, and may call even the base unused.
   The alternative is to choose a processor type for the tester, and leave out what lacks it.
-- **When is a build complete?** The spec doesn't say, and a list made during the uploads could be
-  partial. Here a build machine publishes the build, which freezes it. There are no lists before that.
-  Publishing doesn't wait for uploads that are still arriving, so a build can be frozen without its
-  native code, unless it has `needs=processor`. The alternative is to name every piece when publishing.
 - **Is a language a required piece?** Here only if the module says so. Otherwise its main piece is
   taken to hold default text.
 - **Does a `zh-TW` piece fit a device that lists `zh-Hant-TW`?** Here it doesn't, since a tag is only
@@ -31,6 +27,7 @@
 5. I get just the pieces that fit my device's hardware and languages.
 6. The reports agree with the lists that the devices would really get.
 7. Only build machines change builds, and only lab staff change devices.
+8. When I name the pieces and publishing succeeds, the build has exactly those.
 
 ## Other rules
 - The limits are 2,000 devices, 100,000 builds, and in one build 5,000 pieces and 200 modules (409).
@@ -49,8 +46,11 @@
 - An empty piece is refused, and so is a `without` that isn't one of the build's features.
 - An upload, or a request for a report or any list, is refused if its query has an unknown name or an
   empty value. But an empty `from` asks for the first page.
-- An upload that's still arriving when its build is published is refused, so publish only after every
-  upload has been answered. Publishing again changes nothing.
+- A build is complete when a build machine publishes it, and there are no lists before that.
+  An upload that's still arriving when its build is published is refused. Publishing again changes
+  nothing.
+- The 5,000 names that publishing takes are counted without repeats, and its body may have 1 MiB
+  (413). It compares only names, so it doesn't notice that a piece's replacement is still arriving.
 - A deleted build's version can be used again, but its id can't, so old links get 404. The room that
   it took comes back shortly afterward.
 - An upload gets 507 if the server's memory or disk is full. Deleting builds makes room.

@@ -36,7 +36,8 @@ which is the machine's memory unless you set it.
     upload 'xxhdpi.apk?density=480'
     upload 'fr.apk?language=fr'
     upload 'pay.apk?module=pay&hardware=nfc'
-    curl -X POST $url/builds/$id/publish -H "$ci"
+    curl $url/builds/$id/publish -H "$ci" --json '{"pieces": ["base.apk", "arm64.apk",
+      "armv7.apk", "xxhdpi.apk", "fr.apk", "pay.apk"]}'
 
     # A tester gets the list (base, arm64, xxhdpi and fr), a piece, and the report.
     curl $url/builds/$id/installs/pixel -H "$tester"
@@ -50,7 +51,7 @@ which is the machine's memory unless you set it.
 | `GET /devices`, `GET /devices/NAME` | any token | Lists devices, or shows one |
 | `POST /builds` | build machine | Starts a draft. An app can have one build of each version |
 | `PUT /builds/ID/pieces/NAME`, `DELETE` the same | build machine | Uploads, replaces or removes a draft's piece |
-| `POST /builds/ID/publish` | build machine | Freezes the build, unless a module lacks its main piece or one that it `needs` |
+| `POST /builds/ID/publish` | build machine | Freezes the build, unless its pieces aren't the named ones, or a module lacks its main piece or one that it `needs` |
 | `DELETE /builds/ID` | build machine | Deletes a build with all of its pieces |
 | `GET /builds?app=&version=`, `GET /builds/ID` | any token | Lists builds, newest first, or shows one |
 | `GET /builds/ID/pieces`, `GET /builds/ID/pieces/NAME` | any token | Lists the pieces, or downloads one |
@@ -65,6 +66,19 @@ device that can't run the build gets a 409:
 
     {"error": "cannot_install", "message": "the device can't run this build",
      "reasons": [{"module": "base", "code": "no_code", "message": "base has no code for x86"}]}
+
+## Publishing
+Name all of the build's pieces when you publish it, as the example does. The body has 1 to 5,000
+names in any order, and a repeat counts once. Unless they're exactly the stored pieces, nothing
+changes and you get a 409, even if the build is already published or is also `incomplete`. Both of
+its lists are in byte order:
+
+    {"error": "wrong_pieces", "message": "the build's pieces aren't the ones that were named",
+     "missing": ["arm64.apk"], "unexpected": ["fr.apk"]}
+
+With no body, publishing freezes whatever is stored. **That can miss a piece whose upload was lost
+or is still arriving,** and a phone may then get a list with no native code. `needs` only notices
+when a module has no piece at all of that kind. Any other body, or any name in the query, is refused.
 
 ## A piece's conditions
 A build has a base module and any number of optional features. Each module has one main piece, and
@@ -99,6 +113,8 @@ For every build and device:
 - It's chosen from all of that build's stored pieces and no others, and each link, size and hash on
   it is that build's. A draft gives no list. No route changes a published build, short of deleting
   it. Every piece has its build, or is due to be removed (2). No change removes over 50 pieces.
+- A build that's published by naming its pieces has exactly those (8). `wrong_pieces` is given just
+  when they differ, lists just the names that do, and changes nothing.
 - All its native code is for one processor type, the device's most preferred that's fully available
   (3). It names that type, or none if it has no native code.
 - A device is refused just when steps 1 or 3 say so. The explanation names every obstacle of the
@@ -130,7 +146,8 @@ for the same thing, and the limits on devices, builds, pieces, modules and bytes
   plain version.
 - The codes and wording of reasons, the reading of language tags, the conditions shown beside a
   piece, a list's `device`, and that a report lists no device, piece or group twice.
-- That publishing is refused while pieces are missing. Finding those is proved.
+- That publishing is refused as `incomplete` just when a module lacks a piece. Finding those is
+  proved. Reading the names from the request, and their order in `wrong_pieces`.
 - Sign-in, which decides each caller's role, and the other rules in NOTES.md.
 - That a download has the bytes that were uploaded. Uploading, publishing and deleting are tried in
   races, and uploading and deleting in crashes too.

@@ -11,13 +11,18 @@ import ./paging { PageSize }
 import ./query
 import ./reason { Reason }
 import ./refusal
-import ./state { database, Build, State }
+import ./state { database, max_pieces, Build, State }
 
 pub fn add_routes(edit router: http.Router<Text>) {
   router.read("GET /builds", list)
   router.read("GET /builds/:id", show)
   router.write("POST /builds", create)
-  router.write("POST /builds/:id/publish", publish)
+
+  // The most pieces with the longest names take about half of this.
+  router.with(http.Options { max_body: 1 << 20 }, group => {
+    group.write("POST /builds/:id/publish", publish)
+  })
+
   router.write("DELETE /builds/:id", remove)
   router.background(
     () => jobs.when_due(database, state => state.deleted.times(it => it.due), sweep)
@@ -75,16 +80,32 @@ fn create(machine: BuildMachine, request: Request, new: NewBuild) -> Response {
   })
 }
 
-fn publish(machine: BuildMachine, request: Request, id: Str) -> Response {
+type PieceNames = List<Label>
+  where 1 <= Set.of(it).size <= max_pieces, "must name 1 to 5,000 pieces"
+
+data Manifest is Json { pieces: PieceNames }
+
+fn publish(
+  machine: BuildMachine,
+  request: Request,
+  id: Str,
+  body: http.Body,
+  manifest: http.Later<Manifest>,
+) -> Response {
+  query.refuse_unknown_names(request, [])
+  named = if body.bytes.is_empty() { none } else { some(Set.of<Text>(manifest.read().pieces)) }
   database.write(request, machine.caller, (state, tx) => {
-    match freeze(edit state, id, none, tx.now) {
+    match freeze(edit state, id, named, tx.now) {
       :published(build) => http.json_of(200, view(id, build))
+      :wrong_pieces(wrong) => refusal.wrong_pieces(wrong.missing, wrong.unexpected)
       :incomplete(gaps) => refusal.respond("incomplete", "the build is missing some pieces", gaps)
     }
   })
 }
 
-type Outcome = published(Build) | incomplete(List<Reason>)
+type Outcome = published(Build) | wrong_pieces(Mismatch) | incomplete(List<Reason>)
+
+data Mismatch { missing: List<Text>, unexpected: List<Text> }
 
 // `named` is all the pieces that the build should have, if the machine said. Publishing again
 // changes nothing, so a machine can retry.
@@ -94,12 +115,26 @@ fn freeze(edit state: State, id: Str, named: Set<Text>?, now: Moment) -> Outcome
     build.published_at is not none and state.builds.row(id) == build and agrees(state, id, named)
   }
 
+  // Wrong names are refused before anything else is, and right ones never are.
+  claim succeeds == ((old state).builds.row(id) is not none)
+  claim if succeeds { (result is :wrong_pieces(_)) == not agrees(state, id, named) }
+  claim if succeeds and result is :wrong_pieces(wrong) {
+    named is some(names) and explains(wrong, state, id, names)
+  }
+
   // Nothing changes unless a draft is published, and its pieces never do.
   claim identical(state.pieces, old state.pieces)
   claim identical(state, old state)
     or (succeeds and result is :published(_) and (old state).builds.row(id)?.published_at is none)
 
   var build = state.build(id)
+  if named is some(names) {
+    wrong = compare(state, id, names)
+    if not wrong.missing.is_empty() or not wrong.unexpected.is_empty() {
+      return :wrong_pieces(wrong)
+    }
+  }
+
   if not build.is_published() {
     gaps = state.catalog(id).gaps()
     if not gaps.is_empty() { return :incomplete(gaps) }
@@ -108,6 +143,25 @@ fn freeze(edit state: State, id: Str, named: Set<Text>?, now: Moment) -> Outcome
   }
 
   :published(build)
+}
+
+fn compare(state: State, id: Str, named: Set<Text>) -> Mismatch {
+  claim explains(result, state, id, named)
+
+  stored = state.pieces_of(id).map(piece => piece.name)
+  Mismatch {
+    missing: named.keys().filter(name => not state.pieces.has((id, name))).sorted(),
+    unexpected: stored.filter(name => not named.has(name)).sorted(),
+  }
+}
+
+// It lists just the names that aren't stored, and the stored pieces that aren't named.
+spec fn explains(wrong: Mismatch, state: State, id: Str, named: Set<Text>) -> Bool {
+  every name: Text {
+    is_stored = state.pieces.row((id, name)) is not none
+    wrong.missing.has(name) == (named.has(name) and not is_stored)
+      and wrong.unexpected.has(name) == (is_stored and not named.has(name))
+  }
 }
 
 // If any pieces are named, they're just the ones that the build has.

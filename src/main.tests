@@ -443,6 +443,43 @@ test "a doubtful request to publish is refused, and the names are checked before
   })
 }
 
+test "up to 5,000 different pieces may be named, and the wrong ones come once each in byte order" {
+  with_server(() => {
+    build = new_build("1")
+    for i, name in ["b", "a_", "Z", "a-", "9"] { _ = upload(build, "{name}?density={i + 1}") }
+    expect_wrong_pieces(
+      publish_naming(build, ["y", "x_", "b", "X", "y", "x.", "10"]),
+      missing: ["10", "X", "x.", "x_", "y"],
+      unexpected: ["9", "Z", "a-", "a_"],
+    )
+
+    names = List.filled_by(5_001, i => i.zero_pad(100))
+    expect publish_naming(build, names).status() == 400
+    expect publish_naming(build, names[1..] + names[1..2]).int_at("missing.size") == 5_000
+  })
+}
+
+test "a build that's published by naming its pieces has just those, whatever it races with" {
+  with_server(() => {
+    build = new_build("1")
+    for name in ["base.apk", "fr.apk?language=fr"] { _ = upload(build, name) }
+    named: List<Text> = ["base.apk", "fr.apk", "x86.apk"]
+    replies = simulate(only: [], () => tasks.map_index(4, i => match i {
+      0 => upload(build, "x86.apk?processor=x86")
+      1 => publish_naming(build, named)
+      2 => upload(build, "de.apk?language=de")
+      else => machine().delete("{build}/pieces/fr.apk")
+    }))
+
+    if replies[1].status() == 200 {
+      expect names_in(tester().get("{build}/pieces")) == named
+    } else {
+      expect replies[1].text_at("error") == "wrong_pieces"
+      expect tester().get(build).json_at("published_at") == "null"
+    }
+  })
+}
+
 test "whatever fails while a build is deleted, its list is whole or gone, and another's is whole" {
   set_time_limit(120s)
   with_server(() => {
@@ -719,6 +756,7 @@ test "each list and report takes just its own conditions, and none that's empty"
 fn set_up_lab(name: Str) -> Customer {
   _ = staff().put("/devices/{name}", pixel)
   (build, draft) = (maps_build("{name}-1"), maps_draft("{name}-2"))
+  _ = publish_naming(build, names_in(tester().get("{build}/pieces")))
   _ = tester().get("{build}/installs/{name}")
   _ = tester().get("{build}/pieces/base.apk")
   _ = machine().delete("{draft}/pieces/de.apk")

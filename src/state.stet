@@ -98,13 +98,13 @@ pub fn State.catalog(self, build_id: Str) -> Catalog {
   Catalog(@pieces_of(build_id))
 }
 
-spec fn State.stores(self, build_id: Str, piece: Piece) -> Bool {
+pub spec fn State.stores(self, build_id: Str, piece: Piece) -> Bool {
   @pieces.row((build_id, piece.name)) is some(row)
     and row.module == piece.module
     and row.target == piece.target
 }
 
-fn State.pieces_of(self, build_id: Str) -> List<Piece> {
+pub fn State.pieces_of(self, build_id: Str) -> List<Piece> {
   // These are the build's own pieces, and all of them.
   claim every piece in result { @stores(build_id, piece) }
   claim every name: Text {

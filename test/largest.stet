@@ -15,13 +15,16 @@ fn put(api: web.Client, path: Url, content_type: Str, body: [u8]) {
   _ = api.request(path, web.Request { method: "PUT", body: :bytes(content_type, body) })
 }
 
+// Each name is as long as it may be.
+fn piece_name(number: Int) -> Text { "{number.zero_pad(96)}.apk" }
+
 fn upload_piece(machine: web.Client, build: Str, number: Int) {
   (m, n) = (number / pieces_per_module, number % pieces_per_module)
   module = if m == 0 { "base" } else { "feature{m}" }
 
   // The last feature has only the devices' last choice of processor, so each has to be tried.
   maker = if m == module_count - 1 and n < 16 { "other" } else { "cpu" }
-  piece: Url = "/builds/{build}/pieces/{module}-{n}.apk?module={module}"
+  piece: Url = "/builds/{build}/pieces/{piece_name(number)}?module={module}"
   path = match n {
     0 => piece.add_query_param("hardware", "sensor499")
     1..=16 => piece.add_query_param("processor", "{maker}{n - 1}")
@@ -55,6 +58,19 @@ fn check_is_full(api: web.Client, path: Url, body: Str, limit: Str) {
   )
 }
 
+// Names the wrong pieces, which gives the longest refusal, and then the right ones.
+fn publish(machine: web.Client, build: Str) {
+  count = module_count * pieces_per_module
+  for (first, status) in [(count, 409), (0, 200)] {
+    body = json.object().put("pieces", List.filled_by(count, i => piece_name(first + i))).finish()
+    began = Clock.monotonic()
+    sent =
+      machine.send("/builds/{build}/publish", web.Request { method: "POST", body: :json(body) })
+    Console.print("publishing took {Clock.monotonic() - began}")
+    check(sent is :response(reply) and reply.status == status, "publishing didn't give {status}")
+  }
+}
+
 fn main() {
   var server = start()
   (machine, staff, tester) = (client("ci"), client("lena"), client("tom"))
@@ -65,7 +81,7 @@ fn main() {
   check_is_full(machine, "/builds/{build}/pieces/extra.apk?language=fr", "bytes", "as many pieces")
   profile = `{"processors":["x86"],"density":160,"languages":["de"],"os_version":25}`
   check_is_full(staff, "/devices/extra", profile, "as many devices")
-  _ = machine.post("/builds/{build}/publish", :empty)
+  publish(machine, build)
 
   _ = exec.stop(server, :kill, 0s)
   server = start()
@@ -81,8 +97,10 @@ fn main() {
   check(base_only.at("pieces").items().count() == 9, "a feature wasn't left out")
   check(base_only.at("left_out").items().count() == module_count - 1, "a reason is missing")
 
-  base =
-    tester.request("/builds/{build}/pieces/base-0.apk", web.Request { max_body: large_piece_bytes })
+  base = tester.request("/builds/{build}/pieces/{piece_name(0)}", web.Request {
+    max_body: large_piece_bytes,
+  })
+
   check(base.body.size == large_piece_bytes, "the large piece is cut short")
 
   began = Clock.monotonic()
