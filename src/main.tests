@@ -642,6 +642,60 @@ test "a list heeds every `without`, and gives every reason for what it leaves ou
   })
 }
 
+const taipei_pixel = """
+  \{"processors":["arm64-v8a","armeabi-v7a"],"density":420,"languages":["zh-Hant-TW"],
+   "os_version":34}
+  """
+
+fn published_with(version: Str, uploads: [Text]) -> Text {
+  build = new_build(version)
+  for piece in uploads { expect upload(build, piece).status() == 201 }
+  expect publish(build).status() == 200
+  build
+}
+
+const clashing_features: List<Text> = [
+  "base.apk",
+  "ar.apk?module=ar",
+  "ar64.apk?module=ar&processor=arm64-v8a",
+  "scan.apk?module=scan",
+  "scan32.apk?module=scan&processor=armeabi-v7a",
+]
+
+test "features that share no processor type don't stop an install, and the device breaks a tie" {
+  with_server(() => {
+    _ = staff().put("/devices/pixel", taipei_pixel)
+    _ = staff().put("/devices/tablet", taipei_pixel.replace(`"arm64-v8a"`, `"x86","arm64-v8a"`))
+    build = published_with("1", clashing_features)
+    for device in ["pixel", "tablet"] {
+      list = tester().get("{build}/installs/{device}")
+      expect list.status() == 200 and list.text_at("processor") == "arm64-v8a"
+      expect names_in(list) == ["base.apk", "ar.apk", "ar64.apk"]
+      expect messages_in(list, "left_out") == ["scan has no code for arm64-v8a"]
+      expect list.text_at("left_out.0.code") == "no_code"
+    }
+
+    expect names_in(tester().get("{build}/installs/pixel?without=ar"))
+      == ["base.apk", "scan.apk", "scan32.apk"]
+
+    report = tester().get("{build}/report")
+    expect report.json_at("cannot_run") == "[]"
+    expect names_in(report, "unused_pieces") == ["scan.apk", "scan32.apk"]
+    expect report.json_at("identical_installs") == `[["pixel","tablet"]]`
+  })
+}
+
+test "the processor type that the most features run on is chosen" {
+  with_server(() => {
+    _ = staff().put("/devices/pixel", taipei_pixel)
+    pay: List<Text> = ["pay.apk?module=pay", "pay32.apk?module=pay&processor=armeabi-v7a"]
+    list = tester().get("{published_with("1", clashing_features + pay)}/installs/pixel")
+    expect list.status() == 200 and list.text_at("processor") == "armeabi-v7a"
+    expect names_in(list) == ["base.apk", "pay.apk", "pay32.apk", "scan.apk", "scan32.apk"]
+    expect messages_in(list, "left_out") == ["ar has no code for armeabi-v7a"]
+  })
+}
+
 test "a device that can't run a build gets an explanation and no pieces" {
   with_server(() => {
     _ = staff().put(
