@@ -26,6 +26,9 @@ pub fn plan(catalog: Catalog, device: Profile, unwanted: [Keyword] = []) -> Outc
   claim (result is :ready(_)) == (terms.suits(catalog.base, device) and best is not none)
   claim if result is :refused(reasons) { not reasons.is_empty() }
 
+  // Whatever the features are, a device that can run the base gets a list.
+  claim if terms.can_run_base(catalog.base, device) { result is :ready(_) }
+
   // A refusal names all that's missing, and nothing that isn't.
   claim if result is :refused(reasons) {
     every reason: Reason {

@@ -70,6 +70,10 @@ pub spec fn suits(module: Module, device: Profile) -> Bool {
   is_whole(module) and conditions_of(module) is some(asked) and meets(device, module, asked)
 }
 
+pub spec fn can_run_base(base: Module, device: Profile) -> Bool {
+  suits(base, device) and any processor in device.processors { runs(base, processor) }
+}
+
 // The piece is the module's, and is right for a device that's held to this processor.
 pub spec fn offers(module: Module, piece: Piece, device: Profile, processor: Str) -> Bool {
   is_right = is_main(piece)
