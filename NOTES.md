@@ -1,13 +1,6 @@
 # Notes
 
 ## Open questions about the spec
-- **Does an optional feature that can't work on a device stop the install?** Here it doesn't. The
-  feature is left out whole, and the list says why. Only the base's pieces are always required.
-- **Does a feature count toward "fully available"?** Here it does. If the base has 64-bit and 32-bit
-  code and a feature has only 32-bit, a device that runs both gets 32-bit throughout.
-- **Can a device run a build whose features each work, but share no processor type?** Here it can't,
-  until the tester drops one. So a report has it in `cannot_run`, and may call even the base unused.
-  The alternative is to choose a processor type for the tester, and leave out what lacks it.
 - **Is a language a required piece?** Here only if the module says so. Otherwise its main piece is
   taken to hold default text.
 - **Does a `zh-TW` piece fit a device that lists `zh-Hant-TW`?** Here it doesn't, since a tag is only
@@ -21,13 +14,14 @@
 ## Rules that must always hold
 1. My download list has exactly one base.
 2. Every piece on my list is from the build that I picked, and a published build never changes.
-3. All the native code on my list is for one processor type: the one that my device likes best among
-   those that everything on the list has code for.
+3. All the native code on my list is for one processor type. Of those that the base runs on, it's the
+   one that gives my device the most features, and my device's preference settles a tie.
 4. If a piece that I need is missing, I'm told what, and I never get part of a list.
 5. I get just the pieces that fit my device's hardware and languages.
 6. The reports agree with the lists that the devices would really get.
 7. Only build machines change builds, and only lab staff change devices.
 8. When I name the pieces and publishing succeeds, the build has exactly those.
+9. A device that can run a published build's base gets a list.
 
 ## Other rules
 - The limits are 2,000 devices, 100,000 builds, and in one build 5,000 pieces and 200 modules (409).
@@ -41,6 +35,10 @@
   processor type is taken to run another's code, so a profile lists all that the device can run.
 - A language tag may be in any case and use `_`, and is shown in lower case. A device that lists only
   `pt` doesn't get `pt-BR`, and one that lists `zh-TW` doesn't get `zh-Hant`.
+- Only the base's pieces are always required. A feature that can't work on a device is left out
+  whole, and `left_out` is in the order of the features' names.
+- Features count in choosing the processor type. If the base has 64-bit and 32-bit code and its one
+  feature has only 32-bit, a device that runs both gets 32-bit throughout.
 - A main piece is taken to have no native code. A piece has at most one of processor, density and
   language.
 - An empty piece is refused, and so is a `without` that isn't one of the build's features.

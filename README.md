@@ -96,10 +96,11 @@ at most one piece for each processor type, density and language. An upload's que
 
 ## How a list is chosen
 1. The base has to suit the device, or there's an explanation and no list.
-2. A feature is included if it suits the device, shares one of the device's processor types with
+2. A feature is a candidate if it suits the device, shares one of the device's processor types with
    the base, and isn't named in `without`. Any other is left out whole, and `left_out` says why.
-3. The processor type is the device's first that every included module with native code has a piece
-   for. If there's none, there's an explanation and no list.
+3. Of the device's processor types that the base runs on, the one that the most candidates run on is
+   chosen, and a tie goes to the one that the device prefers. Those candidates are included. Any other
+   is left out whole, with one `no_code` reason that names the chosen type.
 4. Each included module gives its main piece, its code for that processor, and one density: the
    lowest that's at least the screen's, or else the highest. It also gives each of the device's
    languages, and the wider ones that each begins with, so `pt-BR` gets `pt-BR` and `pt`.
@@ -115,13 +116,13 @@ For every build and device:
   it. Every piece has its build, or is due to be removed (2). No change removes over 50 pieces.
 - A build that's published by naming its pieces has exactly those (8). `wrong_pieces` is given just
   when they differ, lists just the names that do, and changes nothing.
-- All its native code is for one processor type, the device's most preferred that's fully available
-  (3). It names that type, or none if it has no native code.
-- A device is refused just when steps 1 or 3 say so. The explanation names every obstacle of the
-  base, or for step 3 each feature and processor type that clash, and nothing else. `left_out` names
-  every reason that a feature isn't on a list, or just that the tester asked. Neither gives a reason
-  twice. No included module lacks its main piece, its code, a density or one of its languages that
-  the device uses (4).
+- All its native code is for one processor type, the one that step 3 chooses. If any type serves
+  every candidate, that's the device's most preferred such type (3). The list names the type, or none
+  if it has no native code.
+- A device gets a list just when it can run the base, whatever the features are (9). Otherwise the
+  explanation names every obstacle of the base, and nothing else. `left_out` names every reason that
+  a feature isn't on a list, or just that the tester asked. Neither gives a reason twice. No included
+  module lacks its main piece, its code, a density or one of its languages that the device uses (4).
 - Each piece on a list belongs to an included module and fits the device, given every `without`. A
   module gives at most one main piece, one piece of code and one density, and no piece comes twice.
   Turning an upload's query into a piece's conditions drops none and adds none (5).

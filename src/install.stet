@@ -4,7 +4,7 @@ import ./fit
 import ./names { Keyword }
 import ./piece { Piece, base_module }
 import ./profile { Profile }
-import ./reason { Reason, once_each }
+import ./reason { Reason }
 import ./terms
 
 // A refusal has no pieces, so there's no way to return part of a list.
@@ -16,31 +16,29 @@ pub data Install {
   left_out: List<Reason>,  // why each of the other features isn't here
 }
 
-// The install has the base, and every feature that can work beside it on this device, apart from
-// those that are `unwanted`.
+// The install has the base, and as many features as can work beside it on this device with one
+// processor type, apart from those that are `unwanted`.
 pub fn plan(catalog: Catalog, device: Profile, unwanted: [Keyword] = []) -> Outcome {
   spec best = terms.best_processor(catalog, device, unwanted)
 
-  // A device is refused just when the base doesn't suit it or no processor will do, and is told
-  // why.
-  claim (result is :ready(_)) == (terms.suits(catalog.base, device) and best is not none)
+  // Whatever the features are, a device gets a list just when it can run the base. If it can't,
+  // it's told why.
+  claim (result is :ready(_)) == terms.can_run_base(catalog.base, device)
+  claim if result is :ready(_) { best is not none }
   claim if result is :refused(reasons) { not reasons.is_empty() }
-
-  // Whatever the features are, a device that can run the base gets a list.
-  claim if terms.can_run_base(catalog.base, device) { result is :ready(_) }
 
   // A refusal names all that's missing, and nothing that isn't.
   claim if result is :refused(reasons) {
     every reason: Reason {
-      reasons.has(reason) == terms.is_refused_for(reason, catalog, device, unwanted)
+      reasons.has(reason) == terms.is_obstacle(reason, catalog.base, device, device.processors)
     }
   }
 
   // So does a list, of each feature that it leaves out.
-  claim if result is :ready(install) {
+  claim if result is :ready(install) and best is some(processor) {
     every reason: Reason {
       install.left_out.has(reason) == any feature in catalog.features {
-        terms.is_left_out_for(reason, feature, catalog.base, device, unwanted)
+        terms.is_left_out_for(reason, feature, catalog.base, device, unwanted, processor)
       }
     }
   }
@@ -50,9 +48,9 @@ pub fn plan(catalog: Catalog, device: Profile, unwanted: [Keyword] = []) -> Outc
   claim if result is :ready(install) { install.left_out.all_distinct(each => each) }
 
   // No feature goes missing without a word.
-  claim if result is :ready(install) {
+  claim if result is :ready(install) and best is some(processor) {
     every feature in catalog.features {
-      terms.is_included(feature, catalog.base, device, unwanted)
+      terms.is_included(feature, catalog.base, device, unwanted, processor)
         or any reason in install.left_out { reason.module == feature.name }
     }
   }
@@ -82,16 +80,16 @@ pub fn plan(catalog: Catalog, device: Profile, unwanted: [Keyword] = []) -> Outc
   claim if result is :ready(install) and best is some(processor) {
     every piece in install.pieces {
       terms.offers(catalog.base, piece, device, processor) or any feature in catalog.features {
-        terms.is_included(feature, catalog.base, device, unwanted)
+        terms.is_included(feature, catalog.base, device, unwanted, processor)
           and terms.offers(feature, piece, device, processor)
       }
     }
   }
 
   // No list is partial.
-  claim if result is :ready(install) {
+  claim if result is :ready(install) and best is some(processor) {
     terms.has_all_of(install.pieces, catalog.base, device) and every feature in catalog.features {
-      if terms.is_included(feature, catalog.base, device, unwanted) {
+      if terms.is_included(feature, catalog.base, device, unwanted, processor) {
         terms.has_all_of(install.pieces, feature, device)
       }
     }
@@ -101,23 +99,37 @@ pub fn plan(catalog: Catalog, device: Profile, unwanted: [Keyword] = []) -> Outc
   if not base_obstacles.is_empty() { return :refused(base_obstacles) }
 
   usable = device.processors.filter(processor => fit.runs_on(catalog.base, processor))
-  (features, left_out) = choose_features(catalog, device, usable, unwanted)
-  prove every processor in device.processors {
-    terms.is_fully_available(processor, catalog, device, unwanted)
-      == terms.all_run(catalog.base, features, processor)
+  (candidates, ruled_out) = find_candidates(catalog, device, usable, unwanted)
+  processor = choose_processor(candidates, usable)
+  prove best == processor
+  features = candidates.filter(feature => fit.runs_on(feature, processor))
+  prove every feature in features {
+    catalog.features.has(feature)
+      and terms.is_included(feature, catalog.base, device, unwanted, processor)
   }
 
-  chosen = choose_processor(catalog.base, features, device)
-  prove chosen == best
-  processor = chosen else return :refused(once_each(disagreements(features, usable)))
+  prove every feature in catalog.features {
+    if terms.is_included(feature, catalog.base, device, unwanted, processor) {
+      features.has(feature)
+    }
+  }
+
+  spec earlier = ruled_out
+  left_out = merge(ruled_out, lacking_code(candidates, processor))
+  prove every reason in earlier { left_out.has(reason) }
+  prove every feature in candidates {
+    terms.runs(feature, processor)
+      or left_out.has(Reason { module: feature.name, cause: :no_code_for(processor) })
+  }
+
   pieces = gather(catalog.base, features, device, processor)
   has_code = pieces.any(piece => piece.target is :processor(_))
   :ready(Install { processor: if has_code { processor } else { none }, pieces, left_out })
 }
 
-// Returns the features to install, and the reasons for leaving out the others. `usable` is the
-// device's processors that the base runs on.
-fn choose_features(
+// Returns the wanted features that can each work beside the base, and the reasons for leaving out
+// the others. `usable` is the device's processors that the base runs on.
+fn find_candidates(
   catalog: Catalog,
   device: Profile,
   usable: [Keyword],
@@ -127,31 +139,40 @@ fn choose_features(
   proved require identical(usable, device.processors.filter(each => terms.runs(catalog.base, each)))
   claim result.0.all_distinct(each => each.name)
   claim result.1.all_distinct(each => each)
+  claim every processor in usable {
+    count_running(result.0, processor) == terms.feature_count(processor, catalog, device, unwanted)
+  }
 
   claim every feature in result.0 {
-    catalog.features.has(feature) and terms.is_included(feature, catalog.base, device, unwanted)
+    catalog.features.has(feature) and terms.is_candidate(feature, catalog.base, device, unwanted)
   }
 
   claim every feature in catalog.features {
-    if terms.is_included(feature, catalog.base, device, unwanted) { result.0.has(feature) }
+    if terms.is_candidate(feature, catalog.base, device, unwanted) { result.0.has(feature) }
   }
 
   claim every feature in catalog.features {
-    terms.is_included(feature, catalog.base, device, unwanted)
+    terms.is_candidate(feature, catalog.base, device, unwanted)
       or any reason in result.1 { reason.module == feature.name }
   }
 
   claim every reason: Reason {
     result.1.has(reason) == any feature in catalog.features {
-      terms.is_left_out_for(reason, feature, catalog.base, device, unwanted)
+      terms.is_ruled_out_for(reason, feature, catalog.base, device, unwanted)
     }
   }
 
   var features = List<read Module>(), left_out = List<Reason>()
   for at, feature in catalog.features {
     invariant every earlier in catalog.features[..at] {
-      terms.is_included(earlier, catalog.base, device, unwanted)
+      terms.is_candidate(earlier, catalog.base, device, unwanted)
         or any reason in left_out { reason.module == earlier.name }
+    }
+
+    invariant every processor in usable {
+      count_running(features, processor) == catalog.features[..at].count(each => {
+        terms.is_included(each, catalog.base, device, unwanted, processor)
+      })
     }
 
     invariant left_out.all_distinct(each => each)
@@ -174,12 +195,57 @@ fn choose_features(
   (features, left_out)
 }
 
-fn choose_processor(base: Module, features: [read Module], device: Profile) -> Keyword? {
-  claim result == device.processors.first_where(each => terms.all_run(base, features, each))
-
-  device.processors.first_where(processor => {
-    fit.runs_on(base, processor) and features.all(feature => fit.runs_on(feature, processor))
+// Returns the processor that the most features run on, or the first of those that tie.
+fn choose_processor(features: [read Module], usable: [Keyword]) -> Keyword {
+  proved require not usable.is_empty()
+  claim result == usable.first_where(each => {
+    every rival in usable {
+      count_running(features, rival) <= count_running(features, each)
+    }
   })
+
+  prove every each in usable {
+    count_running(features, each) <= features.size
+      and (count_running(features, each) == features.size)
+        == every feature in features { terms.runs(feature, each) }
+  }
+
+  // One usually serves them all, and then the later ones needn't be tried.
+  usable.first_where(processor => features.all(feature => fit.runs_on(feature, processor)))
+    else usable.max_by(processor => features.count(feature => fit.runs_on(feature, processor)))
+    else panic("there's a usable processor")
+}
+
+spec fn count_running(features: [read Module], processor: Str) -> Int {
+  features.count(feature => terms.runs(feature, processor))
+}
+
+// Gives a reason for each of the features that doesn't run on the processor.
+fn lacking_code(features: [read Module], processor: Keyword) -> List<Reason> {
+  proved require features.all_distinct(each => each.name)
+  claim result.all_distinct(each => each)
+  claim every reason: Reason {
+    result.has(reason) == any feature in features { terms.lacks_code(reason, feature, processor) }
+  }
+
+  lacking = features.filter(feature => not fit.runs_on(feature, processor))
+  lacking.map(feature => Reason { module: feature.name, cause: :no_code_for(processor) })
+}
+
+// Puts two lists of reasons together, in the order of their modules' names.
+fn merge(take first: List<Reason>, second: [Reason]) -> List<Reason> {
+  proved require first.all_distinct(each => each) and second.all_distinct(each => each)
+  proved require every reason in second { not first.has(reason) }
+  claim result.all_distinct(each => each)
+  claim every reason: Reason {
+    result.has(reason) == (first.has(reason) or second.has(reason))
+  }
+
+  if second.is_empty() { return first }
+  spec both = first + second
+  sorted = (first + second).sorted_by(reason => reason.module[..])
+  proof permutation_distinct(sorted, both, each => each)
+  sorted
 }
 
 fn gather(
@@ -242,41 +308,4 @@ proof fn joining_a_new_module(list: [Piece], added: [Piece], name: Keyword) {
     and terms.has_no_repeats(added)
   claim every module: Keyword { terms.has_no_rivals(list + added, module) }
   claim terms.has_no_repeats(list + added)
-}
-
-// Says which features rule out each processor type.
-fn disagreements(features: [read Module], processors: [Keyword]) -> List<Reason> {
-  claim result.is_empty() == every processor in processors {
-    every feature in features { terms.runs(feature, processor) }
-  }
-
-  claim every reason: Reason {
-    result.has(reason) == any feature in features { terms.rules_out(reason, feature, processors) }
-  }
-
-  var reasons = List<Reason>()
-  for done, processor in processors {
-    // Without these invariants, the proof takes a long search.
-    invariant every reason: Reason {
-      reasons.has(reason)
-        == any each in features { terms.rules_out(reason, each, processors[..done]) }
-    }
-
-    for at, feature in features {
-      // These are the reasons of the earlier processors, and this one's so far.
-      invariant every reason: Reason {
-        reasons.has(reason)
-          == ((any each in features { terms.rules_out(reason, each, processors[..done]) })
-            or (reason.cause == :no_code_for(processor) and any each in features[..at] {
-              reason.module == each.name and not terms.runs(each, processor)
-            }))
-      }
-
-      if not fit.runs_on(feature, processor) {
-        reasons.push(Reason { module: feature.name, cause: :no_code_for(processor) })
-      }
-    }
-  }
-
-  reasons
 }

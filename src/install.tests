@@ -51,10 +51,28 @@ test "a feature that shares no processor with the base doesn't stop the base" {
   expect messages(install.left_out) == ["ar has no code for arm64"]
 }
 
-test "features that share no processor are explained, and never mixed" {
+test "features that share no processor are never mixed, and the one that's left out is explained" {
   pieces = native("base", []) + native("ar", ["armv7"]) + native("video", ["arm64"])
-  expect explanation(pieces) == ["ar has no code for arm64", "video has no code for armv7"]
+  expect names_of(installed(pieces).pieces) == ["base", "video", "video.arm64"]
+  expect messages(installed(pieces).left_out) == ["ar has no code for arm64"]
   expect installed(pieces, ["video"]).processor == "armv7"
+}
+
+test "only features that could be installed count, and the reasons are in order of feature" {
+  pieces = native("base", [])
+    + native("ar", ["arm64"])
+    + native("chat", ["armv7"])
+    + [main_piece("pay", Conditions { hardware: ["nfc"], min_os: 31 }), code("pay", "armv7")]
+    + native("scan", ["armv7"])
+    + native("video", ["x86"])
+  expect messages(installed(pieces, ["scan"]).left_out) == [
+    "chat has no code for arm64",
+    "pay needs nfc, which the device lacks",
+    "pay needs OS version 31 or later",
+    "scan was left out on request",
+    "video has no code for arm64",
+    "video has no code for armv7",
+  ]
 }
 
 test "a missing piece of the base is explained" {

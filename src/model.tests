@@ -188,18 +188,23 @@ pub fn expected_answer(build: [Piece], device: Profile, unwanted: [Keyword]) -> 
     }
   }
 
+  // A later processor has to do better than the ones that the device prefers.
+  var chosen = usable[0], parts = List<List<Text>>()
   for processor in usable {
-    parts = included.filter_map(module => module_with(build, module, device, processor))
-    if parts.size == included.size {
-      return Answer { pieces: parts.flat_map(part => part).sorted(), reasons: left_out.sorted() }
+    working = included.filter_map(module => module_with(build, module, device, processor))
+    if working.size > parts.size {
+      chosen = processor
+      parts = working
     }
   }
 
-  clashes = included.flat_map(module => {
-    missing_code(build, module, usable).map(name => "{module} has no code for {name}")
-  })
+  for module in included {
+    if module_with(build, module, device, chosen) is none {
+      left_out.push("{module} has no code for {chosen}")
+    }
+  }
 
-  Answer { pieces: none, reasons: clashes.sorted() }
+  Answer { pieces: parts.flat_map(part => part).sorted(), reasons: left_out.sorted() }
 }
 
 test "installs agree with the plain version" (seed: u32) {

@@ -122,7 +122,7 @@ pub spec fn has_piece(catalog: Catalog, name: Str) -> Bool {
 pub spec fn is_base(piece: Piece) -> Bool { piece.module == base_module and is_main(piece) }
 
 // The tester wants the feature, and it can work beside the base on this device.
-pub spec fn is_included(
+pub spec fn is_candidate(
   feature: Module,
   base: Module,
   device: Profile,
@@ -133,7 +133,18 @@ pub spec fn is_included(
     and any processor in device.processors { runs(base, processor) and runs(feature, processor) }
 }
 
-// The base and every included feature can run on this processor.
+// The feature belongs on the list of a device that's held to this processor.
+pub spec fn is_included(
+  feature: Module,
+  base: Module,
+  device: Profile,
+  unwanted: [Keyword],
+  processor: Str,
+) -> Bool {
+  is_candidate(feature, base, device, unwanted) and runs(feature, processor)
+}
+
+// The base and every candidate can run on this processor.
 pub spec fn is_fully_available(
   processor: Str,
   catalog: Catalog,
@@ -141,15 +152,43 @@ pub spec fn is_fully_available(
   unwanted: [Keyword],
 ) -> Bool {
   runs(catalog.base, processor) and every feature in catalog.features {
-    if is_included(feature, catalog.base, device, unwanted) { runs(feature, processor) }
+    if is_candidate(feature, catalog.base, device, unwanted) { runs(feature, processor) }
   }
 }
 
-// The device's most preferred processor among those that are fully available.
+// How many features the device would get with this processor.
+pub spec fn feature_count(
+  processor: Str,
+  catalog: Catalog,
+  device: Profile,
+  unwanted: [Keyword],
+) -> Int {
+  catalog.features.count(feature => is_included(feature, catalog.base, device, unwanted, processor))
+}
+
+// Of the processors that the base runs on, it's the device's first that gives the most features.
 pub spec fn best_processor(catalog: Catalog, device: Profile, unwanted: [Keyword]) -> Keyword? {
-  device.processors.first_where(
-    processor => is_fully_available(processor, catalog, device, unwanted)
-  )
+  usable = usable_processors(catalog.base, device)
+  usable.first_where(processor => every rival in usable {
+    feature_count(rival, catalog, device, unwanted)
+      <= feature_count(processor, catalog, device, unwanted)
+  })
+}
+
+// If any processor is fully available, the best is the device's first such. So a feature is never
+// given up while there's a way to keep them all.
+pub proof fn best_is_fully_available(catalog: Catalog, device: Profile, unwanted: [Keyword]) {
+  spec first =
+    device.processors.first_where(each => is_fully_available(each, catalog, device, unwanted))
+  claim if first is not none { best_processor(catalog, device, unwanted) == first }
+
+  spec total =
+    catalog.features.count(feature => is_candidate(feature, catalog.base, device, unwanted))
+  prove every each in usable_processors(catalog.base, device) {
+    feature_count(each, catalog, device, unwanted) <= total
+      and (feature_count(each, catalog, device, unwanted) == total)
+        == is_fully_available(each, catalog, device, unwanted)
+  }
 }
 
 pub spec fn all_run(base: Module, features: [read Module], processor: Str) -> Bool {
@@ -185,11 +224,11 @@ pub spec fn is_obstacle(
   device: Profile,
   processors: [Keyword],
 ) -> Bool {
-  lacks_code = reason.cause is :no_code_for(name)
+  has_no_code = reason.cause is :no_code_for(name)
     and processors.has(name)
     and every processor in processors { not runs(module, processor) }
   is_gap(reason, module)
-    or (reason.module == module.name and (is_unmet(reason.cause, module, device) or lacks_code))
+    or (reason.module == module.name and (is_unmet(reason.cause, module, device) or has_no_code))
 }
 
 // The device's processors that the base runs on.
@@ -197,8 +236,9 @@ pub spec fn usable_processors(base: Module, device: Profile) -> [Keyword] {
   device.processors.filter(processor => runs(base, processor))
 }
 
-// The reason is one for leaving the feature out. If the tester asked for that, it's the only one.
-pub spec fn is_left_out_for(
+// The reason is one that the feature isn't a candidate. If the tester asked for that, it's the only
+// one.
+pub spec fn is_ruled_out_for(
   reason: Reason,
   feature: Module,
   base: Module,
@@ -212,28 +252,22 @@ pub spec fn is_left_out_for(
   }
 }
 
-// The reason is that the feature has no code for one of these processors.
-pub spec fn rules_out(reason: Reason, feature: Module, processors: [Keyword]) -> Bool {
+// The reason is that the feature has no code for this processor.
+pub spec fn lacks_code(reason: Reason, feature: Module, processor: Keyword) -> Bool {
   reason.module == feature.name
-    and reason.cause is :no_code_for(name)
-    and processors.has(name)
-    and not runs(feature, name)
+    and reason.cause == :no_code_for(processor)
+    and not runs(feature, processor)
 }
 
-// The reason is one for giving the device no list. If the base can't work there, it's one of the
-// base's obstacles. Otherwise it names an included feature, and a processor that it rules out.
-pub spec fn is_refused_for(
+// The reason is one for leaving the feature off the list of a device that's held to this processor.
+pub spec fn is_left_out_for(
   reason: Reason,
-  catalog: Catalog,
+  feature: Module,
+  base: Module,
   device: Profile,
   unwanted: [Keyword],
+  processor: Keyword,
 ) -> Bool {
-  usable = usable_processors(catalog.base, device)
-  if not suits(catalog.base, device) or usable.is_empty() {
-    is_obstacle(reason, catalog.base, device, device.processors)
-  } else {
-    any feature in catalog.features {
-      is_included(feature, catalog.base, device, unwanted) and rules_out(reason, feature, usable)
-    }
-  }
+  is_ruled_out_for(reason, feature, base, device, unwanted)
+    or (is_candidate(feature, base, device, unwanted) and lacks_code(reason, feature, processor))
 }
