@@ -696,6 +696,27 @@ test "the processor type that the most features run on is chosen" {
   })
 }
 
+test "a device whose language has a script also gets the pieces that leave it out" {
+  with_server(() => {
+    tags: List<Text> = ["zh", "zh-CN", "zh-TW", "zh-Hant", "zh-Hant-TW"]
+    build = published_with("1", ["base.apk"] + tags.map(tag => "{tag}?language={tag}"))
+    for languages in [`"zh-Hant-TW"`, `"zh-Hant-TW","zh-TW"`] {
+      _ = staff().put("/devices/pixel", taipei_pixel.replace(`"zh-Hant-TW"`, languages))
+      expect names_in(tester().get("{build}/installs/pixel"))
+        == ["base.apk", "zh", "zh-Hant", "zh-Hant-TW", "zh-TW"]
+    }
+
+    _ = staff().put("/devices/older", taipei_pixel.replace("zh-Hant-TW", "zh-TW"))
+    expect names_in(tester().get("{build}/installs/older")) == ["base.apk", "zh", "zh-TW"]
+
+    expect staff().put("/devices/pixel", taipei_pixel).json_at("languages") == `["zh-hant-tw"]`
+    needy = published_with("2", [
+      "base.apk?needs=language", "zh-CN?language=zh-CN", "zh-TW?language=zh-TW",
+    ])
+    expect names_in(tester().get("{needy}/installs/pixel")) == ["base.apk", "zh-TW"]
+  })
+}
+
 test "a device that can't run a build gets an explanation and no pieces" {
   with_server(() => {
     _ = staff().put(
