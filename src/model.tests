@@ -13,7 +13,7 @@ import ./samples { art, code, lab_of, main_piece, messages, names_of, words }
 const modules: List<Keyword> = ["base", "ar", "pay", "video"]
 const processors: List<Keyword> = ["arm64", "armv7", "x86"]
 const densities: List<Dpi> = [160, 320, 480]
-const languages: List<Language> = ["fi", "fil", "pt", "pt-br"]
+const languages: List<Language> = ["fi", "fil", "pt", "pt-br", "zh-tw", "zh-hant", "zh-hant-tw"]
 const hardware: List<Keyword> = ["camera", "nfc"]
 
 // Keeps each item with the given chance, and shuffles them.
@@ -58,7 +58,36 @@ pub fn random_device(edit rng: random.Rng) -> Profile {
 }
 
 fn uses_language(device: Profile, tag: Str) -> Bool {
-  device.languages.any(used => used == tag or used.cut('-').0 == tag)
+  device.languages.any(used => {
+    parts = used.split('-').map(part => "{part}")
+    has_script =
+      parts.size > 1 and parts[1].size == 4 and parts[1].bytes.all(byte => byte.is_letter())
+    widened(parts).has(tag) or (has_script and widened(parts[..1] + parts[2..]).has(tag))
+  })
+}
+
+fn widened(parts: [Text]) -> List<Text> {
+  List.filled_by(parts.size, i => parts[..i + 1].join("-"))
+}
+
+// Its later parts are scripts, and others that are nearly like one.
+fn random_tag(edit rng: random.Rng) -> Language {
+  later: List<Text> = ["hant", "latn", "tw", "twn", "han", "hants", "1996", "han1", "x"]
+  first = if rng.below(2) == 0 { "zh" } else { "zha" }
+  var tag = "{first}"
+  for _ in 0..rng.below(4) { tag.add("-{later[rng.below(later.size)]}") }
+  Language.of(tag) else panic("it's a tag")
+}
+
+test "languages are matched as in the plain version" (seed: u32) {
+  var rng = random.new(seed), offered = Set<Language>()
+  for _ in 0..200 { offered.add(random_tag(edit rng)) }
+  build = [main_piece("base")] + offered.keys().map(tag => words("base", tag))
+  for _ in 0..10 {
+    device = Profile { ..samples.phone(), languages: [random_tag(edit rng)] }
+    :ready(ready) = install.plan(Catalog(build), device) else panic("it was refused")
+    expect names_of(ready.pieces).sorted() == expected_answer(build, device, []).pieces
+  }
 }
 
 // The names of a module's pieces for a device that's held to one processor, or none if it won't

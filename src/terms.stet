@@ -30,11 +30,27 @@ pub spec fn runs(module: Module, processor: Str) -> Bool {
     or any piece in module.pieces { targets(piece, processor) }
 }
 
-// The piece is in one of the device's languages, or a wider one.
+// The piece is in one of the device's languages, with or without its script, or in a wider one.
 pub spec fn speaks(device: Profile, piece: Piece) -> Bool {
-  piece.target is :language(tag) and any used in device.languages {
-    used.starts_with(tag) and (used.size == tag.size or used[tag.size] == '-')
-  }
+  piece.target is :language(tag) and any used in device.languages { is_for(tag, used) }
+}
+
+pub spec fn is_for(tag: Str, used: Str) -> Bool {
+  widens_to(used.bytes, tag.bytes) or widens_to(without_script(used.bytes), tag.bytes)
+}
+
+spec fn widens_to(used: [u8], tag: [u8]) -> Bool {
+  used.starts_with(tag) and (used.size == tag.size or used[tag.size] == '-')
+}
+
+// Leaves out a tag's second part if that's four letters.
+spec fn without_script(tag: [u8]) -> [u8] {
+  start = tag.find('-') else return tag
+  end = start + 5
+  is_script = end <= tag.size
+    and (end == tag.size or tag[end] == '-')
+    and every at in start + 1..end { 'a' <= tag[at] <= 'z' }
+  if is_script { tag[..start] + tag[end..] } else { tag }
 }
 
 // No density suits the screen better than this piece's: none is nearer from above, and if the piece
