@@ -1,11 +1,6 @@
 # Notes
 
 ## Open questions about the spec
-- **Is a language a required piece?** Here only if the module says so. Otherwise its main piece is
-  taken to hold default text.
-- **Does a `zh-TW` piece fit a device that lists `zh-Hant-TW`?** Here it doesn't, since a tag is only
-  widened by dropping parts from its end. Such a profile has to list both. The alternative is to
-  match with the script left out too.
 - **May two pieces' names differ only in case?** Here they may, so a tester who saves a list by name
   on macOS or Windows would lose one. The alternative is to refuse the second upload.
 - **Who may do what?** The spec names three kinds of people, and no sign-in. Here each has tokens.
@@ -34,7 +29,9 @@
   Those of processor types, hardware and modules have no capitals, and have to match exactly. No
   processor type is taken to run another's code, so a profile lists all that the device can run.
 - A language tag may be in any case and use `_`, and is shown in lower case. A device that lists only
-  `pt` doesn't get `pt-BR`, and one that lists `zh-TW` doesn't get `zh-Hant`.
+  `pt` doesn't get `pt-BR`.
+- A language is a required piece only if its module `needs` one. Otherwise the main piece is taken to
+  hold default text.
 - Only the base's pieces are always required. A feature that can't work on a device is left out
   whole, and `left_out` is in the order of the features' names.
 - Features count in choosing the processor type. If the base has 64-bit and 32-bit code and its one

@@ -105,6 +105,11 @@ at most one piece for each processor type, density and language. An upload's que
    lowest that's at least the screen's, or else the highest. It also gives each of the device's
    languages, and the wider ones that each begins with, so `pt-BR` gets `pt-BR` and `pt`.
 
+If the second part of a device's language is four letters, that's its script, and the device also uses
+the tag without it. So `zh-Hant-TW` gets `zh-TW`, as well as `zh-Hant-TW`, `zh-Hant` and `zh`. This
+counts for `needs=language` too. A script is never guessed or added, so a device that lists only
+`zh-TW` doesn't get `zh-Hant` or `zh-Hant-TW`.
+
 ## What's proved, and what's tested
 The numbers are those of the rules in NOTES.md.
 
