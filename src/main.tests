@@ -174,6 +174,50 @@ test "a piece can be sent again by its name, but two names can't fill one slot" 
   })
 }
 
+test "a name that differs only in case from another piece's is refused" {
+  with_server(() => {
+    build = new_build("1")
+    _ = upload(build, "base.apk")
+    refused = upload(build, "Base.apk?density=480")
+    expect refused.status() == 409 and refused.text_at("error") == "name_taken"
+    expect upload(build, "BASE.APK?module=ar").text_at("error") == "name_taken"
+    expect names_in(tester().get("{build}/pieces")) == ["base.apk"]
+    expect upload(build, "base.apk").status() == 200
+    expect upload(new_build("2"), "Base.apk").status() == 201
+  })
+}
+
+test "of two names that differ only in case and are sent at once, one is kept" {
+  with_server(() => {
+    (build, sent) = (new_build("1"), ["fr.apk?language=fr", "FR.apk?language=fr-CA"])
+    replies = simulate(only: [], () => tasks.map_index(2, i => upload(build, sent[i])))
+    expect replies.map(reply => reply.status()).sorted() == [201, 409]
+    (kept, refused) = if replies[0].status() == 201 { (0, 1) } else { (1, 0) }
+    expect replies[refused].text_at("error") == "name_taken"
+
+    expect machine().delete(replies[kept].text_at("url")).status() == 204
+    expect upload(build, sent[refused]).status() == 201
+  })
+}
+
+test "an upload that has another fault gets that error, and not `name_taken`" {
+  with_server(() => {
+    build = new_build("1")
+    _ = upload(build, "base.apk")
+    expect upload(build, "Base.apk").text_at("error") == "slot_taken"
+    expect upload(build, "Base.apk?density=480&sha256=00").text_at("error") == "wrong_sha256"
+    expect machine().put("{build}/pieces/Base.apk?density=480", "", :text).text_at("error")
+      == "empty_piece"
+
+    for i in 1..200 { _ = upload(build, "{i}.apk?module=m{i}") }
+    full = upload(build, "other.apk?module=extra")
+    expect full.status() == 409 and upload(build, "Base.apk?module=extra").body == full.body
+
+    expect publish(build).status() == 200
+    expect upload(build, "Base.apk?density=480").text_at("error") == "published"
+  })
+}
+
 test "a piece with doubtful conditions or contents is refused" {
   with_server(() => {
     build = new_build("1")
