@@ -125,6 +125,23 @@ fn State.module_count(self, build_id: Str) -> Size {
   modules.size
 }
 
+// Whether the build has another piece that would be the same file on macOS or Windows. This scans,
+// since an index would take more memory than a server that's already full has to spare.
+fn State.has_namesake(self, build_id: Str, name: Str) -> Bool {
+  claim result == any other: Text {
+    other != name
+      and other.equals_no_case_ascii(name)
+      and @pieces.row((build_id, other)) is not none
+  }
+
+  for row in @pieces.all().under(build_id) {
+    other = row.key().1
+    if other != name and other.equals_no_case_ascii(name) { return true }
+  }
+
+  false
+}
+
 // Adds a piece, or replaces the one that has its name.
 pub fn State.put_piece(edit self, build_id: Str, name: Label, take stored: StoredPiece) {
   @check_is_draft(build_id)
@@ -233,6 +250,13 @@ pub State is saved_state.Stored {
       within_limits,
       message: "The build has as many pieces or modules as it may.",
     )
+
+    // Builds from before this rule may have such a pair, whose pieces can still be replaced.
+    names_differ = pieces.all_changes(before.pieces, ((id, name), was, new) => {
+      was is not none or new is none or not after.has_namesake(id, name)
+    })
+
+    tx.guard_rule("no new piece's name differs only in case from another's", names_differ)
 
     by_lab_staff =
       devices.all_changes(before.devices, (_, _, _) => tx.role == access.lab_staff_role)

@@ -1,7 +1,8 @@
 // These tests break each rule in `State.rules` on purpose. The routes never do, so nothing else
 // would notice if a rule were weakened or removed.
 import ./access { build_machine_role, lab_staff_role, tester_role }
-import ./samples { phone }
+import ./install
+import ./samples { names_of, phone }
 
 fn draft(version: Label) -> Build { Build { app: "maps", version, created_at: Moment.epoch() } }
 
@@ -100,6 +101,38 @@ test "a build has at most 5,000 pieces and 200 modules" {
   })
 
   expect pieces_kept == (excess == 0) and modules_kept == (excess == 0)
+}
+
+test "no change makes a new pair of names that differ only in case" {
+  (role, first, second) = (build_machine_role, stored("ar", :density(1)), stored("ar", :density(2)))
+  spellings: List<Text> = ["a-z.9", "A-z.9", "a-Z.9", "A-Z.9", "a_z.9", "a-z.99"]
+  (a, b) = (each(0..6), each(0..6))
+  is_kept = is_allowed(role, state => {
+    state.pieces.put(("draft", spellings[a]), first)
+    state.pieces.put(("draft", spellings[b]), second)
+  })
+
+  expect is_kept == (a == b or a >= 4 or b >= 4)
+  expect not is_allowed(role, state => state.pieces.put(("draft", "X86"), first))
+}
+
+test "a stored pair of such names can be replaced, published and installed, or removed" {
+  var before = sample()
+  before.pieces.put(("draft", "base.apk"), stored("base", :main(piece.Conditions {})))
+  before.pieces.put(("draft", "Base.apk"), stored("base", :density(320)))
+
+  var after = copy before, tx = saved_state.fake_tx("ci", Moment.epoch(), build_machine_role)
+  match each(0..3) {
+    0 => after.put_piece("draft", "Base.apk", stored("base", :density(480)))
+    1 => after.pieces.remove(("draft", "Base.apk"))
+    else => after.builds.put("draft", Build { ..draft("1"), published_at: Moment.epoch() })
+  }
+
+  saved_state.run_rules(before, after, edit tx)
+  expect tx.broken_rule is none
+  device = Profile { ..phone(), processors: ["x86"] }
+  expect install.plan(before.catalog("draft"), device) is :ready(ready)
+    and names_of(ready.pieces) == ["base.apk", "x86", "Base.apk"]
 }
 
 test "a published build never changes" {
