@@ -1,11 +1,5 @@
 # Notes
 
-## Open questions about the spec
-- **May two pieces' names differ only in case?** Here they may, so a tester who saves a list by name
-  on macOS or Windows would lose one. The alternative is to refuse the second upload.
-- **Who may do what?** The spec names three kinds of people, and no sign-in. Here each has tokens.
-  Build machines change builds, lab staff change devices, and all three may read everything.
-
 ## Rules that must always hold
 1. My download list has exactly one base.
 2. Every piece on my list is from the build that I picked, and a published build never changes.
@@ -17,6 +11,7 @@
 7. Only build machines change builds, and only lab staff change devices.
 8. When I name the pieces and publishing succeeds, the build has exactly those.
 9. A device that can run a published build's base gets a list.
+10. No upload, even in a race, makes a new pair of names in a build that differ only in case.
 
 ## Other rules
 - The limits are 2,000 devices, 100,000 builds, and in one build 5,000 pieces and 200 modules (409).
@@ -28,6 +23,9 @@
 - A name has 1 to 100 letters, digits, dots, dashes or underscores, and starts with a letter or digit.
   Those of processor types, hardware and modules have no capitals, and have to match exactly. No
   processor type is taken to run another's code, so a profile lists all that the device can run.
+- An upload gets `name_taken` only if nothing else is wrong with it, so `slot_taken`, the limits and
+  the quota come first. A build that already has two names that differ only in case keeps both, on
+  its lists too, and either can be replaced or removed while it's a draft.
 - A language tag may be in any case and use `_`, and is shown in lower case. A device that lists only
   `pt` doesn't get `pt-BR`.
 - A language is a required piece only if its module `needs` one. Otherwise the main piece is taken to
@@ -52,4 +50,5 @@
 - A report uses the devices as they are now, with no feature turned off, and works on a draft too.
   Devices that can't run the build receive nothing, and are in no group of identical installs. It
   shows up to 10 reasons for each, and `reason_count`.
+- Build machines, lab staff and testers each have tokens, and all three may read everything.
 - The server won't start unless all three lists of tokens are set, and no name or token is in two.

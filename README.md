@@ -94,6 +94,9 @@ at most one piece for each processor type, density and language. An upload's que
 
 `hardware`, `needs` and `without` can be repeated.
 
+An upload with exactly a stored piece's name replaces it. A new name that differs from another piece's
+only in case gets 409 `name_taken`, since the two would be one file on macOS and Windows.
+
 ## How a list is chosen
 1. The base has to suit the device, or there's an explanation and no list.
 2. A feature is a candidate if it suits the device, shares one of the device's processor types with
@@ -143,7 +146,8 @@ out of time or memory.
 
 ### Checked on every change
 Only build machines change builds, and only lab staff change devices (7). No module has two pieces
-for the same thing, and the limits on devices, builds, pieces, modules and bytes hold.
+for the same thing, and the limits on devices, builds, pieces, modules and bytes hold. No new
+piece's name differs only in case from another's in its build (10). Finding such a name is proved.
 
 ### Only tested
 - That a valid request is answered, that a profile and a piece with its module and conditions are

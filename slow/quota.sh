@@ -39,6 +39,7 @@ done
 
 call "$pieces/8.apk" | cmp - "$work/largest"
 check "$(status -T "$work/byte" "$pieces/base.apk")" 403 "one byte over the quota"
+check "$(status -T "$work/byte" "$pieces/8.APK")" 403 "a name that's taken, over the quota"
 check "$(status -T "$work/byte" "$url/builds/$(new_build 2)/pieces/base.apk")" 201 "another build"
 check "$(status -T "$work/byte" "$pieces/8.apk?density=8")" 200 "a smaller piece in a full build"
 check "$(status -T "$work/byte" "$pieces/base.apk")" 201 "a piece in the room that it left"

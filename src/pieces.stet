@@ -11,7 +11,7 @@ import ./names { Keyword, Label }
 import ./piece { Conditions, Kind, NeededHardware, Target }
 import ./profile { Dpi, OsVersion }
 import ./query
-import ./state { database, State, StoredPiece }
+import ./state { database, name_taken_message, State, StoredPiece }
 
 const max_piece_bytes = 4 << 30
 
@@ -173,7 +173,18 @@ fn upload(
       state.put_piece(id, label, stored)
       http.json_of(if is_new { 201 } else { 200 }, view(id, label, stored))
     },
-  )
+  ) catch e {
+    // This refusal is left to `State.rules`, so that the quota and the limits come before it. A
+    // rule can't give a code.
+    if e.public_message() == name_taken_message {
+      fail error.conflict(
+        "another piece's name differs from that one only in case",
+        code: "name_taken",
+      )
+    }
+
+    fail e
+  }
 }
 
 fn check_contents(file: attachments.File, sha256: Str?) {

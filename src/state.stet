@@ -18,6 +18,9 @@ pub const max_modules = 200   // in one build
 // Removing a piece takes memory until the change is saved, and a full server has little to spare.
 const max_pieces_removed = 50  // in one change
 
+// An upload knows the rule about names by this message, and gives its own error in its place.
+pub const name_taken_message: Literal = "The build has that name in another case."
+
 pub data Build { app: Label, version: Label, created_at: Moment, published_at: Moment? = none }
 
 // Until then it's a draft, whose pieces may still be arriving.
@@ -251,12 +254,17 @@ pub State is saved_state.Stored {
       message: "The build has as many pieces or modules as it may.",
     )
 
-    // Builds from before this rule may have such a pair, whose pieces can still be replaced.
+    // Builds from before this rule may have such a pair, whose pieces can still be replaced. It's
+    // after the limits, since an upload is told only the first rule that it breaks.
     names_differ = pieces.all_changes(before.pieces, ((id, name), was, new) => {
       was is not none or new is none or not after.has_namesake(id, name)
     })
 
-    tx.guard_rule("no new piece's name differs only in case from another's", names_differ)
+    tx.guard_rule(
+      "no new piece's name differs only in case from another's",
+      names_differ,
+      message: name_taken_message,
+    )
 
     by_lab_staff =
       devices.all_changes(before.devices, (_, _, _) => tx.role == access.lab_staff_role)

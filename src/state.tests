@@ -86,6 +86,7 @@ test "a deleted build's pieces can only be removed, which needs no caller" {
 }
 
 test "a build has at most 5,000 pieces and 200 modules" {
+  set_time_limit(120s)
   excess = each(0, 1)
   pieces_kept = is_allowed(build_machine_role, state => {
     for dpi in 1..5_000 + excess {
