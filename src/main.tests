@@ -601,6 +601,22 @@ test "no route reaches a deleted build's pieces while they wait to be removed" {
   })
 }
 
+test "the service goes on removing a deleted build's pieces after a restart" {
+  with_server(() => {
+    build = large_build("1", 200)
+    scenarios.set_disk_fault(:slow(1s))
+    expect machine().delete(build).status() == 204
+    kill()
+    expect not scenarios.stored_rows("pieces").is_empty()
+
+    scenarios.set_disk_fault(:ok)
+    start([])
+    wait(1m)
+    expect scenarios.stored_rows("pieces").is_empty()
+      and scenarios.stored_rows("deleted").is_empty()
+  })
+}
+
 test "a download list has the pieces that fit, and all are from the chosen build" {
   with_server(() => {
     _ = staff().put("/devices/pixel", pixel)

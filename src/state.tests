@@ -85,6 +85,12 @@ test "a deleted build's pieces can only be removed, which needs no caller" {
   expect not is_allowed(role, state => state.pieces.put(("gone", "a"), stored("ar", :density(1))))
 }
 
+test "a tester or lab staff can't remove a deleted build's pieces, or put that off" {
+  role = each(tester_role, lab_staff_role)
+  expect not is_allowed(role, state => state.pieces.remove(("gone", "x86")))
+  expect not is_allowed(role, state => state.deleted.put("gone", Moment.epoch() + 24h))
+}
+
 test "a build has at most 5,000 pieces and 200 modules" {
   set_time_limit(120s)
   excess = each(0, 1)
