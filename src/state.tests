@@ -26,8 +26,12 @@ fn sample() -> State {
 
 // Returns whether the rules let someone in this role make this edit to the sample.
 fn is_allowed(role: Int, make_edit: fn(edit State)) -> Bool {
+  is_allowed_for("someone", role, make_edit)
+}
+
+fn is_allowed_for(caller: Str, role: Int, make_edit: fn(edit State)) -> Bool {
   before = sample()
-  var after = copy before, tx = saved_state.fake_tx("someone", Moment.epoch(), role)
+  var after = copy before, tx = saved_state.fake_tx(caller, Moment.epoch(), role)
   make_edit(edit after)
   saved_state.run_rules(before, after, edit tx)
   tx.broken_rule is none
@@ -54,6 +58,46 @@ test "only build machines change builds" {
   expect is_allowed(role, state => state.builds.put("draft", draft("renamed"))) == is_machine
   expect is_allowed(role, state => state.pieces.remove(("draft", "x86"))) == is_machine
   expect is_allowed(role, state => state.builds.put("new", draft("new"))) == is_machine
+}
+
+// Each way to change the builds' tables, and whether it's part of removing a deleted build's
+// pieces.
+table Edit        | is_cleanup: Bool {
+  start_build     | false
+  publish         | false
+  delete_build    | false
+  add_piece       | false
+  replace_piece   | false
+  remove_piece    | false
+  start_removal   | false
+  remove_leftover | true
+  put_off_removal | true
+  finish_removal  | true
+}
+
+fn Edit.make(self, edit state: State) {
+  now = Moment.epoch()
+  match self {
+    :start_build => state.builds.put("new", draft("new"))
+    :publish => state.builds.put("draft", Build { ..draft("1"), published_at: now })
+    :delete_build => state.remove_build("done", now) catch _ { panic("the sample has it") }
+    :add_piece => state.pieces.put(("draft", "a"), stored("ar", :density(1)))
+    :replace_piece => state.pieces.put(("draft", "x86"), stored("ar", :density(1)))
+    :remove_piece => state.pieces.remove(("draft", "x86"))
+    :start_removal => state.deleted.put("other", now)
+    :remove_leftover => state.pieces.remove(("gone", "x86"))
+    :put_off_removal => state.deleted.put("gone", now + 24h)
+    :finish_removal => state.sweep("gone", now)
+  }
+}
+
+test "a build machine may make any edit to builds, the service only cleans up, and others make none" {
+  change = each(Edit.all)
+  expect is_allowed(build_machine_role, state => change.make(edit state))
+
+  // as a job does
+  expect is_allowed_for("", 0, state => change.make(edit state)) == change.is_cleanup
+  expect not is_allowed(each(tester_role, lab_staff_role), state => change.make(edit state))
 }
 
 test "there are at most 100,000 builds" {
