@@ -8,7 +8,9 @@
 4. If a piece that I need is missing, I'm told what, and I never get part of a list.
 5. I get just the pieces that fit my device's hardware and languages.
 6. The reports agree with the lists that the devices would really get.
-7. Only build machines change builds, and only lab staff change devices.
+7. Only build machines change builds, and only lab staff change devices. A deleted build's pieces
+   briefly outlast it. Only a build machine, or the service with no caller, may remove them or put
+   that off.
 8. When I name the pieces and publishing succeeds, the build has exactly those.
 9. A device that can run a published build's base gets a list.
 10. No upload, even in a race, makes a new pair of names in a build that differ only in case.

@@ -145,7 +145,8 @@ the answer that the route then writes as JSON. They don't rule out a panic, or a
 out of time or memory.
 
 ### Checked on every change
-Only build machines change builds, and only lab staff change devices (7). No module has two pieces
+Only build machines change builds, though the service itself removes a deleted build's pieces, and
+only lab staff change devices (7). No module has two pieces
 for the same thing, and the limits on devices, builds, pieces, modules and bytes hold. No new
 piece's name differs only in case from another's in its build (10). Finding such a name is proved.
 

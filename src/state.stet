@@ -187,11 +187,16 @@ pub State is saved_state.Stored {
     // A new table won't compile until it's listed here.
     State { builds, pieces, devices, deleted } = after
 
-    is_machine = tx.role == access.build_machine_role
+    // The service removes a deleted build's pieces in a job, which has no caller. A role can't show
+    // that, since a job has the same one as a tester.
+    (is_machine, is_service) = (tx.role == access.build_machine_role, tx.caller_id.is_empty())
     by_machine = builds.all_changes(before.builds, (_, _, _) => is_machine)
-      and deleted.all_changes(before.deleted, (_, was, _) => is_machine or was is not none)
+      and deleted.all_changes(
+        before.deleted,
+        (_, was, _) => is_machine or (is_service and was is not none),
+      )
       and pieces.all_changes(before.pieces, ((id, _), _, new) => {
-        is_machine or (new is none and before.deleted.has(id))
+        is_machine or (is_service and new is none and before.deleted.has(id))
       })
 
     tx.guard_rule("only build machines change builds", by_machine)

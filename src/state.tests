@@ -121,7 +121,7 @@ test "every piece belongs to a build" {
 
 test "a deleted build's pieces can only be removed, which needs no caller" {
   (role, now) = (build_machine_role, Moment.epoch())
-  expect is_allowed(tester_role, state => state.sweep("gone", now))
+  expect is_allowed_for("", 0, state => state.sweep("gone", now))
   expect not is_allowed(tester_role, state => state.deleted.put("other", now))
   expect not is_allowed(role, state => state.deleted.remove("gone"))
   expect not is_allowed(role, state => state.deleted.put("draft", now))
