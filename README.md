@@ -76,9 +76,11 @@ its lists are in byte order:
     {"error": "wrong_pieces", "message": "the build's pieces aren't the ones that were named",
      "missing": ["arm64.apk"], "unexpected": ["fr.apk"]}
 
+Any other body, or any name in the query, is refused and publishes nothing.
+
 With no body, publishing freezes whatever is stored. **That can miss a piece whose upload was lost
 or is still arriving,** and a phone may then get a list with no native code. `needs` only notices
-when a module has no piece at all of that kind. Any other body, or any name in the query, is refused.
+when a module has no piece at all of that kind.
 
 ## A piece's conditions
 A build has a base module and any number of optional features. Each module has one main piece, and
@@ -122,8 +124,6 @@ For every build and device:
 - It's chosen from all of that build's stored pieces and no others, and each link, size and hash on
   it is that build's. A draft gives no list. No route changes a published build, short of deleting
   it. Every piece has its build, or is due to be removed (2). No change removes over 50 pieces.
-- A build that's published by naming its pieces has exactly those (8). `wrong_pieces` is given just
-  when they differ, lists just the names that do, and changes nothing.
 - All its native code is for one processor type, the one that step 3 chooses. If any type serves
   every candidate, that's the device's most preferred such type (3). The list names the type, or none
   if it has no native code.
@@ -139,6 +139,8 @@ For every build and device:
   no list. Two devices share a group just when their lists have the same pieces.
 - A published build gives a list or an explanation for every registered device, unless a `without`
   isn't one of its features. Every build has a report, with its `is_published` and `device_count`.
+- A build that's published by naming its pieces has exactly those (8). `wrong_pieces` is given just
+  when they differ, lists just the names that do, and changes nothing.
 
 The proofs take the store's word for its tables. They begin once a request has been read, and end at
 the answer that the route then writes as JSON. They don't rule out a panic, or a request that runs
@@ -146,9 +148,9 @@ out of time or memory.
 
 ### Checked on every change
 Only build machines change builds, though the service itself removes a deleted build's pieces, and
-only lab staff change devices (7). No module has two pieces
-for the same thing, and the limits on devices, builds, pieces, modules and bytes hold. No new
-piece's name differs only in case from another's in its build (10). Finding such a name is proved.
+only lab staff change devices (7). No module has two pieces for the same thing, and the limits on
+devices, builds, pieces, modules and bytes hold. No new piece's name differs only in case from
+another's in its build (10). Finding such a name is proved.
 
 ### Only tested
 - That a valid request is answered, that a profile and a piece with its module and conditions are
@@ -158,7 +160,9 @@ piece's name differs only in case from another's in its build (10). Finding such
 - The codes and wording of reasons, the reading of language tags, the conditions shown beside a
   piece, a list's `device`, and that a report lists no device, piece or group twice.
 - That publishing is refused as `incomplete` just when a module lacks a piece. Finding those is
-  proved. Reading the names from the request, and their order in `wrong_pieces`.
+  proved.
+- The order of `left_out`, that `wrong_pieces` has each name once and in byte order, and which error
+  an upload gets when it has several faults.
 - Sign-in, which decides each caller's role, and the other rules in NOTES.md.
 - That a download has the bytes that were uploaded. Uploading, publishing and deleting are tried in
   races, and uploading and deleting in crashes too.

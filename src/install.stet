@@ -242,10 +242,7 @@ fn merge(take first: List<Reason>, second: [Reason]) -> List<Reason> {
   }
 
   if second.is_empty() { return first }
-  spec both = first + second
-  sorted = (first + second).sorted_by(reason => reason.module[..])
-  proof permutation_distinct(sorted, both, each => each)
-  sorted
+  (first + second).sorted_by(reason => reason.module[..])
 }
 
 fn gather(
