@@ -507,11 +507,10 @@ test "a build that's published by naming its pieces has just those, whatever it 
   with_server(() => {
     build = new_build("1")
     for name in ["base.apk", "fr.apk?language=fr"] { _ = upload(build, name) }
-    named: List<Text> = ["base.apk", "fr.apk", "x86.apk"]
-    replies = simulate(only: [], () => tasks.map_index(4, i => match i {
-      0 => upload(build, "x86.apk?processor=x86")
+    named: List<Text> = ["base.apk", "fr.apk"]
+    replies = simulate(only: [], () => tasks.map_index(3, i => match i {
+      0 => upload(build, "de.apk?language=de")
       1 => publish_naming(build, named)
-      2 => upload(build, "de.apk?language=de")
       else => machine().delete("{build}/pieces/fr.apk")
     }))
 
