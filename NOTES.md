@@ -26,8 +26,9 @@
   Those of processor types, hardware and modules have no capitals, and have to match exactly. No
   processor type is taken to run another's code, so a profile lists all that the device can run.
 - An upload gets `name_taken` only if nothing else is wrong with it, so `slot_taken`, the limits and
-  the quota come first. A build that already has two names that differ only in case keeps both, on
-  its lists too, and either can be replaced or removed while it's a draft.
+  the quota come first. But a server whose memory is full says `name_taken`, and not 507.
+- A build that already has two names that differ only in case keeps both, on its lists too, and either
+  can be replaced or removed while it's a draft.
 - A language tag may be in any case and use `_`, and is shown in lower case. A device that lists only
   `pt` doesn't get `pt-BR`.
 - A language is a required piece only if its module `needs` one. Otherwise the main piece is taken to
