@@ -4,16 +4,20 @@
 1. My download list has exactly one base.
 2. Every piece on my list is from the build that I picked, and a published build never changes.
 3. All the native code on my list is for one processor type. Of those that the base runs on, it's the
-   one that gives my device the most features, and my device's preference settles a tie.
+   one that gives my device the most features that I insist on, and then the most in all. My device's
+   preference settles a tie.
 4. If a piece that I need is missing, I'm told what, and I never get part of a list.
 5. I get just the pieces that fit my device's hardware and languages.
-6. The reports agree with the lists that the devices would really get.
+6. A report agrees with the lists that the same `with` and `without` would really give.
 7. Only build machines change builds, and only lab staff change devices. A deleted build's pieces
    briefly outlast it. Only a build machine, or the service with no caller, may remove them or put
    that off.
 8. When I name the pieces and publishing succeeds, the build has exactly those.
-9. A device that can run a published build's base gets a list.
+9. A device that can run a published build's base gets a list, unless I insist on a feature.
 10. No upload, even in a race, makes a new pair of names in a build that differ only in case.
+11. No list has a feature without all that it depends on, and no feature goes missing without a reason.
+12. When I insist on features, my list has them all, or I get an explanation. If my device can run the
+    base, I'm refused only if no processor type could give me them all.
 
 ## Other rules
 - The limits are 2,000 devices, 100,000 builds, and in one build 5,000 pieces and 200 modules (409).
@@ -35,11 +39,18 @@
   hold default text.
 - Only the base's pieces are always required. A feature that can't work on a device is left out
   whole, and `left_out` is in the order of the features' names.
+- `incomplete` gives the base's reasons, and then each feature's in the order of their names, with
+  its `no_dependency` ones last. A dependency that has pieces but no main one gives just its own
+  `no_main_piece`.
+- A refusal for `with` explains the type that was chosen, and says nothing of the device's others. It
+  covers what a named feature depends on through one that's in `without`, too.
 - Features count in choosing the processor type. If the base has 64-bit and 32-bit code and its one
   feature has only 32-bit, a device that runs both gets 32-bit throughout.
 - A main piece is taken to have no native code. A piece has at most one of processor, density and
   language.
-- An empty piece is refused, and so is a `without` that isn't one of the build's features.
+- An empty piece is refused, and so is a `with` or `without` that isn't one of the build's features.
+  A name that's only in a `depends_on` isn't one yet. `no_such_feature` comes before the 400 for a
+  name that's in both.
 - An upload, or a request for a report or any list, is refused if its query has an unknown name or an
   empty value. But an empty `from` asks for the first page.
 - A build is complete when a build machine publishes it, and there are no lists before that.
@@ -50,8 +61,8 @@
 - A deleted build's version can be used again, but its id can't, so old links get 404. The room that
   it took comes back shortly afterward.
 - An upload gets 507 if the server's memory or disk is full. Deleting builds makes room.
-- A report uses the devices as they are now, with no feature turned off, and works on a draft too.
-  Devices that can't run the build receive nothing, and are in no group of identical installs. It
-  shows up to 10 reasons for each, and `reason_count`.
+- A report uses the devices as they are now, and works on a draft too. Devices that are refused a list
+  receive nothing, and are in no group of identical installs. It shows up to 10 reasons for each, and
+  `reason_count`.
 - Build machines, lab staff and testers each have tokens, and all three may read everything.
 - The server won't start unless all three lists of tokens are set, and no name or token is in two.
