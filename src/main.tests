@@ -281,6 +281,48 @@ test "a piece's conditions are shown as they were sent, with up to 16 kinds of h
   })
 }
 
+test "only a feature's main piece has dependencies, which are up to 16 other features" {
+  with_server(() => {
+    (build, others) = (new_build("1"), List.filled_by(17, i => "f{i.zero_pad(2)}"))
+    _ = upload(build, "base.apk")
+    for sent in [
+      "base.apk?depends_on=pay",
+      "x.apk?module=cart&density=480&depends_on=pay",
+      "x.apk?module=cart&processor=x86&depends_on=pay",
+      "x.apk?module=cart&language=fr&depends_on=pay",
+      "x.apk?module=cart&depends_on=base",
+      "x.apk?module=cart&depends_on=cart",
+      "x.apk?module=cart&depends_on=pay&depends_on=cart",
+      "x.apk?module=cart&depends_on=Pay",
+      "x.apk?module=cart&depends_on=",
+      "x.apk?module=cart&depends_on=pay&depends_on=",
+      "x.apk?module=cart&depends_on={others.join("&depends_on=")}",
+    ] {
+      expect upload(build, sent).status() == 400
+    }
+
+    twice = others[..16].reversed() + others[..16]
+    most = upload(build, "x.apk?module=cart&depends_on={twice.join("&depends_on=")}")
+    expect most.status() == 201 and most.json_at("depends_on") == json.encode(others[..16])
+  })
+}
+
+test "a main piece shows its dependencies once each and in byte order, even if it has none" {
+  with_server(() => {
+    build = new_build("1")
+    expect upload(build, "base.apk").json_at("depends_on") == "[]"
+    cart = upload(build, "cart.apk?module=cart&depends_on=pay&depends_on=login&depends_on=pay")
+    expect cart.status() == 201 and cart.json_at("depends_on") == `["login","pay"]`
+    expect not upload(build, "fr.apk?module=cart&language=fr").contains("depends_on")
+
+    power_loss()
+    start([])
+    listed = tester().get("{build}/pieces")
+    expect listed.json_at("pieces.0.depends_on") == "[]"
+    expect listed.json_at("pieces.1.depends_on") == `["login","pay"]`
+  })
+}
+
 test "a piece that's sent again has its new bytes and conditions, unless it's refused" {
   with_server(() => {
     build = new_build("1")

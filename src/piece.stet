@@ -19,6 +19,9 @@ pub Kind is Json
 
 pub type NeededHardware = List<Keyword> where it.size <= 16, "must list at most 16 names"
 
+// Names of features, each once and in byte order.
+pub type Dependencies = List<Keyword> where it.size <= 16
+
 // What a whole module asks for, as its main piece declares it.
 pub data Conditions {
   min_os: OsVersion = 1,
@@ -26,6 +29,7 @@ pub data Conditions {
   // The module can't work without a piece of each of these kinds. Without this, native code that
   // was never uploaded would look like a module that has none.
   needs: List<Kind> = [],
+  depends_on: Dependencies = [],  // The feature can't work without these others.
 }
 
 // Returns none for a main piece.

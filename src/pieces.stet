@@ -8,7 +8,7 @@ import server/verbs { Verbs }
 import ./access { BuildMachine }
 import ./language
 import ./names { Keyword, Label }
-import ./piece { Conditions, Kind, NeededHardware, Target }
+import ./piece { Conditions, Dependencies, Kind, NeededHardware, Target }
 import ./profile { Dpi, OsVersion }
 import ./query
 import ./state { database, name_taken_message, State, StoredPiece }
@@ -34,6 +34,7 @@ pub data PieceView is Json {
   min_os: Int? = none,
   hardware: List<Text>? = none,
   needs: List<Kind>? = none,
+  depends_on: List<Text>? = none,
   size: Int,
   sha256: Text,
   url: Text,
@@ -49,7 +50,13 @@ fn view(build_id: Str, name: Str, stored: StoredPiece) -> PieceView {
   }
 
   match stored.target {
-    :main(Conditions { min_os, hardware, needs }) => PieceView { ..common, min_os, hardware, needs }
+    :main(Conditions { min_os, hardware, needs, depends_on }) => PieceView {
+      ..common,
+      min_os,
+      hardware,
+      needs,
+      depends_on,
+    }
     :processor(processor) => PieceView { ..common, processor }
     :density(density) => PieceView { ..common, density }
     :language(tag) => PieceView { ..common, language: tag }
@@ -89,6 +96,7 @@ data Upload {
   min_os: OsVersion?,
   hardware: NeededHardware = [],
   needs: List<Kind> = [],
+  depends_on: List<Keyword> = [],
   sha256: Text?,
 }
 
@@ -96,7 +104,8 @@ data Upload {
 Upload is http.Query { null_is_none = false }
 
 const upload_names: [Str] = [
-  "module", "processor", "density", "language", "min_os", "hardware", "needs", "sha256",
+  "module", "processor", "density", "language", "min_os", "hardware", "needs", "depends_on",
+  "sha256",
 ]
 
 fn Upload.target(self) -> Target {
@@ -113,24 +122,37 @@ fn Upload.target(self) -> Target {
 
   if named.is_empty() {
     needs = Kind.all.filter(kind => @needs.has(kind))
-    return :main(Conditions { min_os: @min_os else 1, hardware: @hardware, needs })
+    depends_on = @dependencies()
+    return :main(Conditions { min_os: @min_os else 1, hardware: @hardware, needs, depends_on })
   }
 
   error.check(named.size == 1, "give only one of processor, density and language")
   has_conditions = @min_os is not none or not @hardware.is_empty() or not @needs.is_empty()
   error.check(not has_conditions, "min_os, hardware and needs belong on the module's main piece")
+  error.check(@depends_on.is_empty(), "depends_on belongs on a feature's main piece")
   named[0]
 }
 
+fn Upload.dependencies(self) -> Dependencies {
+  if @depends_on.is_empty() { return [] }
+  error.check(@module != piece.base_module, "depends_on belongs on a feature's main piece")
+  are_others = @depends_on.all(name => name != piece.base_module and name != @module)
+  error.check(are_others, "depends_on can't name the base, or the feature itself")
+  names = Dependencies.of(Set.of(@depends_on).keys().sorted())
+  error.check_field("depends_on", names, "must name at most 16 features")
+}
+
 spec fn Upload.says(self, target: Target) -> Bool {
-  has_no_conditions = @min_os is none and @hardware.is_empty() and @needs.is_empty()
+  has_no_conditions =
+    @min_os is none and @hardware.is_empty() and @needs.is_empty() and @depends_on.is_empty()
   match target {
     :main(asked) => @processor is none
       and @density is none
       and @language is none
       and asked.min_os == (@min_os else 1)
       and asked.hardware == @hardware
-      and every kind: Kind { asked.needs.has(kind) == @needs.has(kind) }
+      and (every kind: Kind { asked.needs.has(kind) == @needs.has(kind) })
+      and every name: Keyword { asked.depends_on.has(name) == @depends_on.has(name) }
     :processor(name) =>
       @processor == name and @density is none and @language is none and has_no_conditions
     :density(dpi) =>
