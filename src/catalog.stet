@@ -52,13 +52,28 @@ pub fn Catalog.new(pieces: [Piece]) -> Catalog {
 // The pieces that are missing whatever the device is.
 pub fn Catalog.gaps(self) -> List<Reason> {
   claim result.is_empty()
-    == (terms.is_whole(@base) and every feature in @features { terms.is_whole(feature) })
+    == (terms.is_whole(@base) and every feature in @features {
+      terms.is_whole(feature) and every name: Keyword {
+        if terms.depends_on(feature, name) { terms.has_feature(@features, name) }
+      }
+    })
+
   claim every reason: Reason {
     result.has(reason)
-      == (terms.is_gap(reason, @base) or any feature in @features { terms.is_gap(reason, feature) })
+      == (terms.is_gap(reason, @base) or any feature in @features {
+        terms.is_gap(reason, feature) or terms.is_absent_dependency(reason, feature, @features)
+      })
   }
 
-  @base.gaps() + @features.flat_map(feature => feature.gaps())
+  @base.gaps() + @features.flat_map(feature => {
+    feature.gaps() + feature.unmet_dependencies(name => @has_feature(name))
+  })
+}
+
+pub fn Catalog.has_feature(self, name: Keyword) -> Bool {
+  claim result == terms.has_feature(@features, name)
+
+  @features.any(feature => feature.name == name)
 }
 
 pub fn Module.gaps(self) -> List<Reason> {
@@ -70,8 +85,15 @@ pub fn Module.gaps(self) -> List<Reason> {
   missing.map(kind => Reason { module: @name, cause: :no_needed_piece(kind) })
 }
 
+// Gives a reason for each feature that the module depends on and that isn't there, in byte order.
+pub fn Module.unmet_dependencies(self, is_there: fn(Keyword) -> Bool) -> List<Reason> {
+  conditions = @conditions() else return []
+  missing = conditions.depends_on.filter(name => not is_there(name))
+  missing.map(name => Reason { module: @name, cause: :no_dependency(name) })
+}
+
 // Returns none if the module has no main piece.
-pub fn Module.conditions(self) -> Conditions? {
+pub fn Module.conditions(self) -> read Conditions? {
   claim result == terms.conditions_of(self)
 
   main = try @pieces.first_where(piece => piece.target is :main(_))

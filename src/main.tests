@@ -448,6 +448,23 @@ test "a build isn't published until it has the pieces that it says it needs" {
   })
 }
 
+test "a build isn't published until it has the features that others depend on" {
+  with_server(() => {
+    build = new_build("1")
+    _ = upload(build, "base.apk")
+    _ = upload(build, "cart.apk?module=cart&depends_on=pay&depends_on=login&depends_on=pay")
+    refused = publish(build)
+    expect refused.status() == 409 and refused.text_at("error") == "incomplete"
+    expect messages_in(refused, "reasons")
+      == ["cart can't work without login", "cart can't work without pay"]
+    expect refused.json_at("reasons.1")
+      == `{"module":"cart","code":"no_dependency","message":"cart can't work without pay"}`
+
+    for name in ["login", "pay"] { _ = upload(build, "{name}.apk?module={name}") }
+    expect publish(build).status() == 200
+  })
+}
+
 test "a build isn't published without a piece that's being removed at the same time" {
   with_server(() => {
     build = new_build("1")

@@ -13,6 +13,7 @@ pub type Cause =
   | os_too_old(OsVersion)
   | no_language
   | no_code_for(Keyword)
+  | no_dependency(Keyword)
   | unwanted
 
 // A profile or a main piece may repeat a name, which is still just one thing to mend.
@@ -37,6 +38,7 @@ pub fn Reason.view(self) -> ReasonView {
     :os_too_old(version) => ("os_too_old", "needs OS version {version} or later")
     :no_language => ("no_language", "has none of the device's languages")
     :no_code_for(processor) => ("no_code", "has no code for {processor}")
+    :no_dependency(name) => ("no_dependency", "can't work without {name}")
     :unwanted => ("unwanted", "was left out on request")
   }
 
@@ -52,11 +54,12 @@ test "each cause has its own code" {
     :os_too_old(30),
     :no_language,
     :no_code_for("x86"),
+    :no_dependency("pay"),
     :unwanted,
   ]
   expect causes.map(cause => Reason { module: "ar", cause }.view().code) == [
     "no_main_piece", "no_needed_piece", "no_hardware", "os_too_old", "no_language", "no_code",
-    "unwanted",
+    "no_dependency", "unwanted",
   ]
 }
 

@@ -2,12 +2,16 @@
 import server/store
 import ./language { Language }
 import ./names { Keyword }
-import ./piece { Conditions, Piece }
+import ./piece { Conditions, Dependencies, Piece }
 import ./profile { Dpi, Profile }
 import ./reason { Reason }
 
 pub fn main_piece(module: Keyword, conditions: Conditions = Conditions {}) -> Piece {
   Piece { name: module, module, target: :main(conditions) }
+}
+
+pub fn dependent(module: Keyword, depends_on: Dependencies) -> Piece {
+  main_piece(module, Conditions { depends_on })
 }
 
 pub fn code(module: Keyword, processor: Keyword) -> Piece {

@@ -69,6 +69,15 @@ pub spec fn conditions_of(module: Module) -> Conditions? {
   conditions
 }
 
+// The module's main piece has this name in its `depends_on`.
+pub spec fn depends_on(module: Module, name: Keyword) -> Bool {
+  conditions_of(module) is some(asked) and asked.depends_on.has(name)
+}
+
+pub spec fn has_feature(features: [Module], name: Keyword) -> Bool {
+  any feature in features { feature.name == name }
+}
+
 // The module has its main piece, and a piece of each kind that it needs.
 pub spec fn is_whole(module: Module) -> Bool {
   conditions_of(module) is some(asked)
@@ -220,6 +229,14 @@ pub spec fn is_gap(reason: Reason, module: Module) -> Bool {
       and not has_kind(module.pieces, kind)
     else => false
   }
+}
+
+// The reason is that the feature depends on one that has no piece among these.
+pub spec fn is_absent_dependency(reason: Reason, feature: Module, features: [Module]) -> Bool {
+  reason.module == feature.name
+    and reason.cause is :no_dependency(name)
+    and depends_on(feature, name)
+    and not has_feature(features, name)
 }
 
 // The cause names something that the module asks for, and that the device doesn't have.
