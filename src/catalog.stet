@@ -1,4 +1,5 @@
 // One build's pieces, sorted into modules.
+import ./dependencies { Requirements }
 import ./names { Keyword }
 import ./piece { Conditions, Kind, Piece, base_module }
 import ./reason { Reason }
@@ -9,7 +10,11 @@ pub type Module { pub readonly name: Keyword, pub readonly pieces: List<Piece> }
   claim terms.has_no_repeats(@pieces)
 
 // There's always a base module, though it has no pieces until some are uploaded.
-pub type Catalog { pub readonly base: Module, pub readonly features: List<Module> }
+pub type Catalog {
+  pub readonly base: Module,
+  pub readonly features: List<Module>,
+  pub readonly requirements: Requirements,
+}
   claim @base.name == base_module
   claim every feature in @features { feature.name != base_module }
   claim @features.all_distinct(each => each.name)
@@ -46,7 +51,7 @@ pub fn Catalog.new(pieces: [Piece]) -> Catalog {
   sorted = features.sorted_by(feature => feature.name[..])
   prove every feature in unsorted { sorted.has(feature) }
   proof permutation_distinct(sorted, unsorted, each => each.name)
-  Catalog { base, features: sorted }
+  Catalog { base, requirements: Requirements(sorted), features: sorted }
 }
 
 // The pieces that are missing whatever the device is.

@@ -17,7 +17,8 @@ pub data Install {
 }
 
 // The install has the base, and as many features as can work beside it on this device with one
-// processor type, apart from those that are `unwanted`.
+// processor type, apart from those that are `unwanted`. A feature only comes with all that it
+// depends on.
 pub fn plan(catalog: Catalog, device: Profile, unwanted: [Keyword] = []) -> Outcome {
   spec best = terms.best_processor(catalog, device, unwanted)
 
@@ -38,7 +39,7 @@ pub fn plan(catalog: Catalog, device: Profile, unwanted: [Keyword] = []) -> Outc
   claim if result is :ready(install) and best is some(processor) {
     every reason: Reason {
       install.left_out.has(reason) == any feature in catalog.features {
-        terms.is_left_out_for(reason, feature, catalog.base, device, unwanted, processor)
+        terms.is_left_out_for(reason, feature, catalog, device, unwanted, processor)
       }
     }
   }
@@ -50,8 +51,19 @@ pub fn plan(catalog: Catalog, device: Profile, unwanted: [Keyword] = []) -> Outc
   // No feature goes missing without a word.
   claim if result is :ready(install) and best is some(processor) {
     every feature in catalog.features {
-      terms.is_included(feature, catalog.base, device, unwanted, processor)
+      terms.is_included(feature, catalog, device, unwanted, processor)
         or any reason in install.left_out { reason.module == feature.name }
+    }
+  }
+
+  // No list has a feature without what it depends on.
+  claim if result is :ready(install) {
+    every feature in catalog.features {
+      every name: Keyword {
+        if terms.has_module(install.pieces, feature.name) and terms.depends_on(feature, name) {
+          terms.has_module(install.pieces, name)
+        }
+      }
     }
   }
 
@@ -80,7 +92,7 @@ pub fn plan(catalog: Catalog, device: Profile, unwanted: [Keyword] = []) -> Outc
   claim if result is :ready(install) and best is some(processor) {
     every piece in install.pieces {
       terms.offers(catalog.base, piece, device, processor) or any feature in catalog.features {
-        terms.is_included(feature, catalog.base, device, unwanted, processor)
+        terms.is_included(feature, catalog, device, unwanted, processor)
           and terms.offers(feature, piece, device, processor)
       }
     }
@@ -89,7 +101,7 @@ pub fn plan(catalog: Catalog, device: Profile, unwanted: [Keyword] = []) -> Outc
   // No list is partial.
   claim if result is :ready(install) and best is some(processor) {
     terms.has_all_of(install.pieces, catalog.base, device) and every feature in catalog.features {
-      if terms.is_included(feature, catalog.base, device, unwanted, processor) {
+      if terms.is_included(feature, catalog, device, unwanted, processor) {
         terms.has_all_of(install.pieces, feature, device)
       }
     }
@@ -99,150 +111,83 @@ pub fn plan(catalog: Catalog, device: Profile, unwanted: [Keyword] = []) -> Outc
   if not base_obstacles.is_empty() { return :refused(base_obstacles) }
 
   usable = device.processors.filter(processor => fit.runs_on(catalog.base, processor))
-  (candidates, ruled_out) = find_candidates(catalog, device, usable, unwanted)
-  processor = choose_processor(candidates, usable)
-  prove best == processor
-  features = candidates.filter(feature => fit.runs_on(feature, processor))
-  prove every feature in features {
-    catalog.features.has(feature)
-      and terms.is_included(feature, catalog.base, device, unwanted, processor)
-  }
-
-  prove every feature in catalog.features {
-    if terms.is_included(feature, catalog.base, device, unwanted, processor) {
-      features.has(feature)
-    }
-  }
-
-  spec earlier = ruled_out
-  left_out = merge(ruled_out, lacking_code(candidates, processor))
-  prove every reason in earlier { left_out.has(reason) }
-  prove every feature in candidates {
-    terms.runs(feature, processor)
-      or left_out.has(Reason { module: feature.name, cause: :no_code_for(processor) })
-  }
-
-  pieces = gather(catalog.base, features, device, processor)
+  ruled_out = catalog.features.map(feature => rule_out(feature, device, usable, unwanted))
+  is_viable = catalog.requirements.prune(ruled_out.map(reasons => reasons.is_empty()))
+  processor = choose_processor(catalog, is_viable, usable)
+  is_included = mark_included(catalog, is_viable, processor)
+  left_out = explain(catalog, ruled_out, is_included, unwanted, processor)
+  pieces = gather(catalog.base, marked(catalog.features, is_included), device, processor)
   has_code = pieces.any(piece => piece.target is :processor(_))
   :ready(Install { processor: if has_code { processor } else { none }, pieces, left_out })
 }
 
-// Returns the wanted features that can each work beside the base, and the reasons for leaving out
-// the others. `usable` is the device's processors that the base runs on.
-fn find_candidates(
-  catalog: Catalog,
+// Returns the reasons that the feature isn't a candidate, whatever it depends on. `usable` is the
+// device's processors that the base runs on.
+fn rule_out(
+  feature: Module,
   device: Profile,
   usable: [Keyword],
   unwanted: [Keyword],
-) -> (List<read Module>, List<Reason>) {
-  proved require not usable.is_empty()
-  proved require identical(usable, device.processors.filter(each => terms.runs(catalog.base, each)))
-  claim result.0.all_distinct(each => each.name)
-  claim result.1.all_distinct(each => each)
-  claim every processor in usable {
-    count_running(result.0, processor) == terms.feature_count(processor, catalog, device, unwanted)
-  }
-
-  claim every feature in result.0 {
-    catalog.features.has(feature) and terms.is_candidate(feature, catalog.base, device, unwanted)
-  }
-
-  claim every feature in catalog.features {
-    if terms.is_candidate(feature, catalog.base, device, unwanted) { result.0.has(feature) }
-  }
-
-  claim every feature in catalog.features {
-    terms.is_candidate(feature, catalog.base, device, unwanted)
-      or any reason in result.1 { reason.module == feature.name }
-  }
-
-  claim every reason: Reason {
-    result.1.has(reason) == any feature in catalog.features {
-      terms.is_ruled_out_for(reason, feature, catalog.base, device, unwanted)
-    }
-  }
-
-  var features = List<read Module>(), left_out = List<Reason>()
-  for at, feature in catalog.features {
-    invariant every earlier in catalog.features[..at] {
-      terms.is_candidate(earlier, catalog.base, device, unwanted)
-        or any reason in left_out { reason.module == earlier.name }
-    }
-
-    invariant every processor in usable {
-      count_running(features, processor) == catalog.features[..at].count(each => {
-        terms.is_included(each, catalog.base, device, unwanted, processor)
-      })
-    }
-
-    invariant left_out.all_distinct(each => each)
-    invariant every reason in left_out {
-      any i in 0..at { catalog.features[i].name == reason.module }
-    }
-
-    reasons: List<Reason> = if unwanted.has(feature.name) {
-      [Reason { module: feature.name, cause: :unwanted }]
-    } else {
-      fit.obstacles(feature, device, usable)
-    }
-
-    prove if reasons.first() is some(first) { reasons.has(first) and first.module == feature.name }
-    prove every reason in reasons { reasons.has(reason) and reason.module == feature.name }
-    prove every reason in left_out { reason.module != feature.name }
-    if reasons.is_empty() { features.push(feature) } else { left_out.append(reasons) }
-  }
-
-  (features, left_out)
+) -> List<Reason> {
+  if unwanted.has(feature.name) { return [Reason { module: feature.name, cause: :unwanted }] }
+  fit.obstacles(feature, device, usable)
 }
 
-// Returns the processor that the most features run on, or the first of those that tie.
-fn choose_processor(features: [read Module], usable: [Keyword]) -> Keyword {
+// Returns the processor that gives the most features, or the first of those that tie.
+fn choose_processor(catalog: Catalog, is_viable: [Bool], usable: [Keyword]) -> Keyword {
   proved require not usable.is_empty()
-  claim result == usable.first_where(each => {
-    every rival in usable {
-      count_running(features, rival) <= count_running(features, each)
-    }
-  })
-
-  prove every each in usable {
-    count_running(features, each) <= features.size
-      and (count_running(features, each) == features.size)
-        == every feature in features { terms.runs(feature, each) }
-  }
 
   // One usually serves them all, and then the later ones needn't be tried.
-  usable.first_where(processor => features.all(feature => fit.runs_on(feature, processor)))
-    else usable.max_by(processor => features.count(feature => fit.runs_on(feature, processor)))
+  viable = marked(catalog.features, is_viable)
+  usable.first_where(processor => viable.all(feature => fit.runs_on(feature, processor)))
+    else usable.max_by(processor => {
+      marked(catalog.features, mark_included(catalog, is_viable, processor)).size
+    })
     else panic("there's a usable processor")
 }
 
-spec fn count_running(features: [read Module], processor: Str) -> Int {
-  features.count(feature => terms.runs(feature, processor))
+// Says of each feature whether it's on the list of a device that's held to this processor.
+fn mark_included(catalog: Catalog, is_viable: [Bool], processor: Keyword) -> List<Bool> {
+  catalog.requirements.prune(List.filled_by(catalog.features.size, at => {
+    is_viable[at] and fit.runs_on(catalog.features[at], processor)
+  }))
 }
 
-// Gives a reason for each of the features that doesn't run on the processor.
-fn lacking_code(features: [read Module], processor: Keyword) -> List<Reason> {
-  proved require features.all_distinct(each => each.name)
-  claim result.all_distinct(each => each)
-  claim every reason: Reason {
-    result.has(reason) == any feature in features { terms.lacks_code(reason, feature, processor) }
+fn marked(features: [Module], marks: [Bool]) -> List<read Module> {
+  var found = List<read Module>()
+  for at, feature in features {
+    if marks[at] { found.push(feature) }
   }
 
-  lacking = features.filter(feature => not fit.runs_on(feature, processor))
-  lacking.map(feature => Reason { module: feature.name, cause: :no_code_for(processor) })
+  found
 }
 
-// Puts two lists of reasons together, in the order of their modules' names.
-fn merge(take first: List<Reason>, second: [Reason]) -> List<Reason> {
-  proved require first.all_distinct(each => each) and second.all_distinct(each => each)
-  proved require every reason in second { not first.has(reason) }
-  claim result.all_distinct(each => each)
-  claim every reason: Reason {
-    result.has(reason) == (first.has(reason) or second.has(reason))
+// Gives every reason that a feature is off the list, in the order of the features. `ruled_out` has
+// each one's reasons for not being a candidate.
+fn explain(
+  catalog: Catalog,
+  take ruled_out: List<List<Reason>>,
+  is_included: [Bool],
+  unwanted: [Keyword],
+  processor: Keyword,
+) -> List<Reason> {
+  var left_out = List<Reason>()
+  for at, reasons in take ruled_out {
+    if is_included[at] { continue }
+    feature = catalog.features[at]
+    if reasons.is_empty() and not fit.runs_on(feature, processor) {
+      left_out.push(Reason { module: feature.name, cause: :no_code_for(processor) })
+    }
+
+    left_out.append(reasons)
+    if not unwanted.has(feature.name) {
+      left_out.append(
+        feature.unmet_dependencies(name => catalog.requirements.is_marked(is_included, name))
+      )
+    }
   }
 
-  if second.is_empty() { return first }
-  (first + second).sorted_by(reason => reason.module[..])
+  left_out
 }
 
 fn gather(

@@ -1,5 +1,5 @@
 import ./piece { Conditions }
-import ./samples { code, main_piece, messages, names_of, phone, words }
+import ./samples { code, dependent, main_piece, messages, names_of, phone, words }
 
 // The phone prefers arm64 to armv7.
 fn installed(pieces: [Piece], unwanted: [Keyword] = []) -> Install {
@@ -73,6 +73,21 @@ test "only features that could be installed count, and the reasons are in order 
     "video has no code for arm64",
     "video has no code for armv7",
   ]
+}
+
+test "a feature that can't come for want of another has no say in the processor" {
+  pieces = native("base", ["arm64", "armv7"])
+    + [dependent("cart", ["pay"]), code("cart", "armv7")]
+    + [main_piece("pay", Conditions { hardware: ["nfc"] })]
+  expect names_of(installed(pieces).pieces) == ["base", "base.arm64"]
+}
+
+test "a feature whose dependency has code for another processor comes with neither" {
+  pieces = native("base", [])
+    + [dependent("cart", ["pay"]), code("cart", "arm64")]
+    + native("pay", ["armv7"])
+  expect names_of(installed(pieces).pieces) == ["base", "pay", "pay.armv7"]
+  expect messages(installed(pieces).left_out) == ["cart has no code for armv7"]
 }
 
 test "a missing piece of the base is explained" {

@@ -814,6 +814,113 @@ test "the processor type that the most features run on is chosen" {
   })
 }
 
+const shop: List<Text> = [
+  "base.apk",
+  "b64.apk?processor=arm64-v8a",
+  "b32.apk?processor=armeabi-v7a",
+  "gift.apk?module=gift&depends_on=cart",
+  "cart.apk?module=cart&depends_on=pay",
+  "pay.apk?module=pay&hardware=nfc",
+]
+
+// In this one, cart is only 32-bit, and ar is only 64-bit.
+const split_shop: List<Text> = shop + [
+  "cart32.apk?module=cart&processor=armeabi-v7a",
+  "ar.apk?module=ar",
+  "ar64.apk?module=ar&processor=arm64-v8a",
+]
+
+const without_nfc: List<Text> = [
+  "cart can't work without pay",
+  "gift can't work without cart",
+  "pay needs nfc, which the device lacks",
+]
+
+// Only pixel has NFC.
+fn register_pixel_and_tab() {
+  tab =
+    `{"processors":["arm64-v8a","armeabi-v7a"],"density":420,"languages":["en"],"os_version":34}`
+  expect staff().put("/devices/tab", tab).status() == 201
+  expect staff().put("/devices/pixel", tab.replace("}", `,"hardware":["nfc"]}`)).status() == 201
+}
+
+fn expect_list(path: Str, pieces: [Text], left_out: [Text]) {
+  list = tester().get(path)
+  expect names_in(list) == pieces.map(name => "{name}.apk")
+  expect messages_in(list, "left_out") == left_out
+}
+
+test "a feature only comes with all that it depends on" {
+  with_server(() => {
+    register_pixel_and_tab()
+    path = "{published_with("1", shop)}/installs"
+    expect_list("{path}/pixel", ["base", "b64", "cart", "gift", "pay"], [])
+    expect_list("{path}/tab", ["base", "b64"], without_nfc)
+    expect_list(
+      "{path}/pixel?without=cart",
+      ["base", "b64", "pay"],
+      ["cart was left out on request", "gift can't work without cart"],
+    )
+
+    expect_list(
+      "{path}/tab?without=gift&without=cart",
+      ["base", "b64"],
+      [
+        "cart was left out on request",
+        "gift was left out on request",
+        "pay needs nfc, which the device lacks",
+      ],
+    )
+
+    expect tester().get("{path}/pixel").json_at("pieces.2.depends_on") == `["pay"]`
+  })
+}
+
+test "only the features that would really be on the list count in choosing the processor type" {
+  with_server(() => {
+    register_pixel_and_tab()
+    build = published_with("1", split_shop)
+    (on_pixel, on_tab) = ("{build}/installs/pixel", "{build}/installs/tab")
+    expect_list(
+      on_pixel,
+      ["base", "b32", "cart", "cart32", "gift", "pay"],
+      ["ar has no code for armeabi-v7a"],
+    )
+
+    reasons = ["cart has no code for arm64-v8a"] + without_nfc
+    expect_list(on_tab, ["base", "b64", "ar", "ar64"], reasons)
+    expect tester().get(on_pixel).text_at("processor") == "armeabi-v7a"
+    expect tester().get(on_tab).text_at("processor") == "arm64-v8a"
+  })
+}
+
+test "features that depend on each other in a circle come or go as one" {
+  with_server(() => {
+    register_pixel_and_tab()
+    build = published_with("1", [
+      "base.apk", "a.apk?module=a&depends_on=b", "b.apk?module=b&depends_on=a&hardware=nfc",
+    ])
+    expect_list("{build}/installs/pixel", ["base", "a", "b"], [])
+    expect_list(
+      "{build}/installs/tab",
+      ["base"],
+      ["a can't work without b", "b needs nfc, which the device lacks", "b can't work without a"],
+    )
+  })
+}
+
+test "in a draft's report, a dependency that has no piece is off every list" {
+  with_server(() => {
+    register_pixel_and_tab()
+    build = new_build("1")
+    _ = upload(build, "base.apk")
+    _ = upload(build, "cart.apk?module=cart&depends_on=pay&depends_on=login&depends_on=pay")
+    report = tester().get("{build}/report")
+    expect names_in(report, "unused_pieces") == ["cart.apk"]
+    expect report.json_at("unused_pieces.0.depends_on") == `["login","pay"]`
+  })
+}
+
 test "a device whose language has a script also gets the pieces that leave it out" {
   with_server(() => {
     tags: List<Text> = ["zh", "zh-CN", "zh-TW", "zh-Hant", "zh-Hant-TW"]

@@ -10,7 +10,7 @@ import ./profile { Dpi, Profile }
 import ./report
 import ./samples { art, code, lab_of, main_piece, messages, names_of, words }
 
-const modules: List<Keyword> = ["base", "ar", "pay", "video"]
+const modules: List<Keyword> = ["base", "ar", "cart", "pay", "video"]
 const processors: List<Keyword> = ["arm64", "armv7", "x86"]
 const densities: List<Dpi> = [160, 320, 480]
 const languages: List<Language> = ["fi", "fil", "pt", "pt-br", "zh-tw", "zh-hant", "zh-hant-tw"]
@@ -29,13 +29,17 @@ pub fn some_of<T: Copy>(edit rng: random.Rng, items: [T], percent: Int) -> List<
 
 pub fn random_build(edit rng: random.Rng) -> List<Piece> {
   var pieces = List<Piece>()
+  linked_percent = 20 * rng.below(3)
   for module in modules {
+    others = modules[1..].filter(other => module != "base" and other != module)
     conditions = Conditions {
       min_os: if rng.below(5) == 0 { 2 } else { 1 },
       hardware: some_of(edit rng, hardware, 10),
       needs: some_of(edit rng, Kind.all, 15),
+      depends_on: some_of(edit rng, others, linked_percent).sorted(),
     }
 
+    if module != "base" and rng.below(15) == 0 { continue }
     if rng.below(10) > 0 { pieces.push(main_piece(module, conditions)) }
     for name in some_of(edit rng, processors, 50) { pieces.push(code(module, name)) }
     for dpi in some_of(edit rng, densities, 40) { pieces.push(art(module, dpi)) }
@@ -132,7 +136,31 @@ fn module_with(build: [Piece], module: Str, device: Profile, processor: Str) -> 
 // The pieces that a build lacks, in the words that a build machine reads. They're sorted.
 pub fn expected_gaps(build: [Piece]) -> List<Text> {
   present = modules.filter(module => module == "base" or build.any(piece => piece.module == module))
-  present.flat_map(module => lacks(build, module, none)).sorted()
+  present.flat_map(module => lacks(build, module, none) + unmet(build, module, present)).sorted()
+}
+
+fn dependencies_of(build: [Piece], module: Str) -> List<Keyword> {
+  for piece in build {
+    if piece.module == module and piece.target is :main(asked) { return asked.depends_on }
+  }
+
+  []
+}
+
+// What a module depends on that isn't among these.
+fn unmet(build: [Piece], module: Str, present: [Keyword]) -> List<Text> {
+  absent = dependencies_of(build, module).filter(name => not present.has(name))
+  absent.map(name => "{module} can't work without {name}")
+}
+
+// Starts with each of the modules that works, and drops one at a time that lacks a dependency.
+fn listed_with(build: [Piece], tried: [Keyword], device: Profile, processor: Str) -> List<Keyword> {
+  var listed = tried.filter(module => module_with(build, module, device, processor) is not none)
+  while listed.find_where(module => not unmet(build, module, listed).is_empty()) is some(at) {
+    _ = listed.remove(at)
+  }
+
+  listed
 }
 
 // What a module lacks on a device, leaving processors aside. With no device, it's what it lacks on
@@ -218,12 +246,12 @@ pub fn expected_answer(build: [Piece], device: Profile, unwanted: [Keyword]) -> 
   }
 
   // A later processor has to do better than the ones that the device prefers.
-  var chosen = usable[0], parts = List<List<Text>>()
+  var chosen = usable[0], listed = List<Keyword>()
   for processor in usable {
-    working = included.filter_map(module => module_with(build, module, device, processor))
-    if working.size > parts.size {
+    working = listed_with(build, included, device, processor)
+    if working.size > listed.size {
       chosen = processor
-      parts = working
+      listed = working
     }
   }
 
@@ -233,6 +261,11 @@ pub fn expected_answer(build: [Piece], device: Profile, unwanted: [Keyword]) -> 
     }
   }
 
+  for module in modules {
+    if not unwanted.has(module) { left_out.append(unmet(build, module, listed)) }
+  }
+
+  parts = listed.filter_map(module => module_with(build, module, device, chosen))
   Answer { pieces: parts.flat_map(part => part).sorted(), reasons: left_out.sorted() }
 }
 

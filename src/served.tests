@@ -19,6 +19,7 @@ fn query_for(piece: Piece) -> Text {
     :main(asked) => ["min_os={asked.min_os}"]
       + asked.hardware.map(name => "hardware={name}")
       + asked.needs.map(kind => "needs={kind.name}")
+      + asked.depends_on.map(name => "depends_on={name}")
     :processor(name) => ["processor={name}"]
     :density(dpi) => ["density={dpi}"]
     :language(tag) => ["language={tag}"]

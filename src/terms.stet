@@ -78,6 +78,26 @@ pub spec fn has_feature(features: [Module], name: Keyword) -> Bool {
   any feature in features { feature.name == name }
 }
 
+// The names are the same, or the first is a feature that depends on the second, directly or through
+// others.
+pub spec fn requires(features: [Module], from: Keyword, to: Keyword) -> Bool {
+  any steps: Steps { leads_to(features, from, to, steps.count) }
+}
+
+pub spec data Steps { count: Int }
+
+// Following `depends_on` gets from one name to the other in at most so many steps.
+pub spec fn leads_to(features: [Module], from: Keyword, to: Keyword, steps: Int) -> Bool {
+  from == to
+    or (steps > 0 and any next: Keyword {
+      is_link(features, from, next) and leads_to(features, next, to, steps - 1)
+    })
+}
+
+pub spec fn is_link(features: [Module], from: Keyword, to: Keyword) -> Bool {
+  any feature in features { feature.name == from and depends_on(feature, to) }
+}
+
 // The module has its main piece, and a piece of each kind that it needs.
 pub spec fn is_whole(module: Module) -> Bool {
   conditions_of(module) is some(asked)
@@ -144,6 +164,10 @@ pub spec fn has_piece(catalog: Catalog, name: Str) -> Bool {
   }
 }
 
+pub spec fn has_module(list: [Piece], name: Keyword) -> Bool {
+  any piece in list { piece.module == name }
+}
+
 pub spec fn is_base(piece: Piece) -> Bool { piece.module == base_module and is_main(piece) }
 
 // The tester wants the feature, and it can work beside the base on this device.
@@ -158,18 +182,44 @@ pub spec fn is_candidate(
     and any processor in device.processors { runs(base, processor) and runs(feature, processor) }
 }
 
-// The feature belongs on the list of a device that's held to this processor.
+// The feature and all that it depends on are candidates, so only the choice of processor can keep
+// it off the list.
+pub spec fn is_viable(
+  feature: Module,
+  catalog: Catalog,
+  device: Profile,
+  unwanted: [Keyword],
+) -> Bool {
+  every name: Keyword {
+    if requires(catalog.features, feature.name, name) {
+      any each in catalog.features {
+        each.name == name and is_candidate(each, catalog.base, device, unwanted)
+      }
+    }
+  }
+}
+
+// The feature belongs on the list of a device that's held to this processor. It and all that it
+// depends on are candidates, and run on that.
 pub spec fn is_included(
   feature: Module,
-  base: Module,
+  catalog: Catalog,
   device: Profile,
   unwanted: [Keyword],
   processor: Str,
 ) -> Bool {
-  is_candidate(feature, base, device, unwanted) and runs(feature, processor)
+  every name: Keyword {
+    if requires(catalog.features, feature.name, name) {
+      any each in catalog.features {
+        each.name == name
+          and is_candidate(each, catalog.base, device, unwanted)
+          and runs(each, processor)
+      }
+    }
+  }
 }
 
-// The base and every candidate can run on this processor.
+// The base and every viable feature can run on this processor.
 pub spec fn is_fully_available(
   processor: Str,
   catalog: Catalog,
@@ -177,7 +227,7 @@ pub spec fn is_fully_available(
   unwanted: [Keyword],
 ) -> Bool {
   runs(catalog.base, processor) and every feature in catalog.features {
-    if is_candidate(feature, catalog.base, device, unwanted) { runs(feature, processor) }
+    if is_viable(feature, catalog, device, unwanted) { runs(feature, processor) }
   }
 }
 
@@ -188,7 +238,7 @@ pub spec fn feature_count(
   device: Profile,
   unwanted: [Keyword],
 ) -> Int {
-  catalog.features.count(feature => is_included(feature, catalog.base, device, unwanted, processor))
+  catalog.features.count(feature => is_included(feature, catalog, device, unwanted, processor))
 }
 
 // Of the processors that the base runs on, it's the device's first that gives the most features.
@@ -207,8 +257,7 @@ pub proof fn best_is_fully_available(catalog: Catalog, device: Profile, unwanted
     device.processors.first_where(each => is_fully_available(each, catalog, device, unwanted))
   claim if first is not none { best_processor(catalog, device, unwanted) == first }
 
-  spec total =
-    catalog.features.count(feature => is_candidate(feature, catalog.base, device, unwanted))
+  spec total = catalog.features.count(feature => is_viable(feature, catalog, device, unwanted))
   prove every each in usable_processors(catalog.base, device) {
     feature_count(each, catalog, device, unwanted) <= total
       and (feature_count(each, catalog, device, unwanted) == total)
@@ -292,15 +341,36 @@ pub spec fn lacks_code(reason: Reason, feature: Module, processor: Keyword) -> B
     and not runs(feature, processor)
 }
 
-// The reason is one for leaving the feature off the list of a device that's held to this processor.
-pub spec fn is_left_out_for(
+// The reason is that the feature depends on one that's off the list. If the tester didn't want the
+// feature, it has no such reason.
+pub spec fn lacks_dependency(
   reason: Reason,
   feature: Module,
-  base: Module,
+  catalog: Catalog,
   device: Profile,
   unwanted: [Keyword],
   processor: Keyword,
 ) -> Bool {
-  is_ruled_out_for(reason, feature, base, device, unwanted)
-    or (is_candidate(feature, base, device, unwanted) and lacks_code(reason, feature, processor))
+  not unwanted.has(feature.name)
+    and reason.module == feature.name
+    and reason.cause is :no_dependency(name)
+    and depends_on(feature, name)
+    and not any each in catalog.features {
+      each.name == name and is_included(each, catalog, device, unwanted, processor)
+    }
+}
+
+// The reason is one for leaving the feature off the list of a device that's held to this processor.
+pub spec fn is_left_out_for(
+  reason: Reason,
+  feature: Module,
+  catalog: Catalog,
+  device: Profile,
+  unwanted: [Keyword],
+  processor: Keyword,
+) -> Bool {
+  is_ruled_out_for(reason, feature, catalog.base, device, unwanted)
+    or (is_candidate(feature, catalog.base, device, unwanted)
+      and lacks_code(reason, feature, processor))
+    or lacks_dependency(reason, feature, catalog, device, unwanted, processor)
 }
