@@ -33,6 +33,11 @@ fn required_by(names: [Keyword], features: [Module], positions: Positions) -> Se
   })
 }
 
+// The same, for the features that these requirements were made from.
+pub fn Requirements.of(self, names: [Keyword], features: [Module]) -> Set<Keyword> {
+  required_by(names, features, @positions)
+}
+
 // Given a mark for each feature, it leaves the marks of those that only require marked ones.
 pub fn Requirements.prune(self, marks: [Bool]) -> List<Bool> {
   @required.map(positions => positions.all(position => position is some(at) and marks[at]))

@@ -3,8 +3,9 @@ import error
 import json { Json }
 import server/http { Request, Response, SignedIn }
 import server/verbs { Verbs }
+import ./choices { ChoiceQuery, Choices, query_names }
 import ./install { Install }
-import ./names { Keyword, Label }
+import ./names { Label }
 import ./pieces { PieceView }
 import ./query
 import ./reason { Reason, ReasonView }
@@ -26,13 +27,17 @@ data DownloadList {
 
 DownloadList is Json { writes_null = true }
 
-data Choices is http.Query { without: List<Keyword> = [] }
-
 type Answer = list(DownloadList) | explanation(List<Reason>)
 
-fn show(_: SignedIn<Text>, request: Request, id: Str, device: Label, choices: Choices) -> Response {
-  query.refuse_unknown_names(request, ["without"])
-  database.read(request, state => match answer(state, id, device, choices) {
+fn show(
+  _: SignedIn<Text>,
+  request: Request,
+  id: Str,
+  device: Label,
+  sent: ChoiceQuery,
+) -> Response {
+  query.refuse_unknown_names(request, query_names)
+  database.read(request, state => match answer(state, id, device, sent.choices()) {
     :list(list) => http.json_of(200, list)
     :explanation(reasons) =>
       refusal.respond("cannot_install", "the device can't run this build", reasons)
@@ -48,16 +53,16 @@ fn answer(state: State, id: Str, device: Label, choices: Choices) -> Answer {
   // A published build always has an answer for a registered device.
   claim if state.builds.row(id)?.published_at is not none
       and state.devices.row(device) is not none
-      and every name in choices.without {
-        any feature in state.catalog(id).features { feature.name == name }
-      } {
+      and choices.are_valid_for(state.catalog(id)) {
     succeeds
   }
 
-  // The answer is all of the plan for that build, that device and every `without`.
+  claim if succeeds { choices.are_valid_for(state.catalog(id)) }
+
+  // The answer is all of the plan for that build, that device, and every `with` and `without`.
   claim if succeeds {
     state.devices.row(device) is some(profile)
-      and match install.plan(state.catalog(id), profile, choices.without) {
+      and match install.plan(state.catalog(id), profile, choices) {
         :ready(ready) => result is :list(list) and shows(list, ready, state, id)
         :refused(reasons) => result is :explanation(given) and given == reasons
       }
@@ -69,9 +74,8 @@ fn answer(state: State, id: Str, device: Label, choices: Choices) -> Answer {
   }
 
   catalog = state.catalog(id)
-  are_features = choices.without.all(name => catalog.features.any(feature => feature.name == name))
-  error.check(are_features, "without has to name one of the build's features", "no_such_feature")
-  match install.plan(catalog, profile, choices.without) {
+  choices.check(catalog)
+  match install.plan(catalog, profile, choices) {
     :ready(ready) => :list(download_list(state, id, device, ready))
     :refused(reasons) => :explanation(reasons)
   }

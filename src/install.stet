@@ -1,5 +1,6 @@
 // Chooses what one device gets from one build.
 import ./catalog { Catalog, Module }
+import ./choices { Choices }
 import ./fit
 import ./names { Keyword }
 import ./piece { Piece, base_module }
@@ -17,21 +18,42 @@ pub data Install {
 }
 
 // The install has the base, and as many features as can work beside it on this device with one
-// processor type, apart from those that are `unwanted`. A feature only comes with all that it
-// depends on.
-pub fn plan(catalog: Catalog, device: Profile, unwanted: [Keyword] = []) -> Outcome {
-  spec best = terms.best_processor(catalog, device, unwanted)
+// processor type, apart from those that are unwanted. A feature only comes with all that it depends
+// on, and there's no install without all that are wanted.
+pub fn plan(catalog: Catalog, device: Profile, choices: Choices = Choices {}) -> Outcome {
+  spec best = terms.best_processor(catalog, device, choices)
 
-  // Whatever the features are, a device gets a list just when it can run the base. If it can't,
-  // it's told why.
-  claim (result is :ready(_)) == terms.can_run_base(catalog.base, device)
+  spec runs_base = terms.can_run_base(catalog.base, device)
+
+  // A device gets a list just when it can run the base, and some processor gives it all the
+  // features that the tester insists on, if there are any. Otherwise it's told why.
+  claim (result is :ready(_))
+    == (runs_base and any processor in device.processors {
+      terms.runs(catalog.base, processor)
+        and terms.gives_all_wanted(processor, catalog, device, choices)
+    })
+
   claim if result is :ready(_) { best is not none }
-  claim if result is :refused(reasons) { not reasons.is_empty() }
+  claim if result is :refused(reasons) and choices.are_valid_for(catalog) { not reasons.is_empty() }
+
+  // A list has all that the tester insists on.
+  claim if result is :ready(install) {
+    every name in choices.wanted { terms.has_module(install.pieces, name) }
+  }
 
   // A refusal names all that's missing, and nothing that isn't.
-  claim if result is :refused(reasons) {
+  claim if result is :refused(reasons) and not runs_base {
     every reason: Reason {
       reasons.has(reason) == terms.is_obstacle(reason, catalog.base, device, device.processors)
+    }
+  }
+
+  claim if result is :refused(reasons) and runs_base and best is some(processor) {
+    every reason: Reason {
+      reasons.has(reason) == any feature in catalog.features {
+        terms.is_insisted_on(feature.name, catalog, choices)
+          and terms.is_left_out_for(reason, feature, catalog, device, choices, processor)
+      }
     }
   }
 
@@ -39,7 +61,7 @@ pub fn plan(catalog: Catalog, device: Profile, unwanted: [Keyword] = []) -> Outc
   claim if result is :ready(install) and best is some(processor) {
     every reason: Reason {
       install.left_out.has(reason) == any feature in catalog.features {
-        terms.is_left_out_for(reason, feature, catalog, device, unwanted, processor)
+        terms.is_left_out_for(reason, feature, catalog, device, choices, processor)
       }
     }
   }
@@ -51,7 +73,7 @@ pub fn plan(catalog: Catalog, device: Profile, unwanted: [Keyword] = []) -> Outc
   // No feature goes missing without a word.
   claim if result is :ready(install) and best is some(processor) {
     every feature in catalog.features {
-      terms.is_included(feature, catalog, device, unwanted, processor)
+      terms.is_included(feature, catalog, device, choices, processor)
         or any reason in install.left_out { reason.module == feature.name }
     }
   }
@@ -92,7 +114,7 @@ pub fn plan(catalog: Catalog, device: Profile, unwanted: [Keyword] = []) -> Outc
   claim if result is :ready(install) and best is some(processor) {
     every piece in install.pieces {
       terms.offers(catalog.base, piece, device, processor) or any feature in catalog.features {
-        terms.is_included(feature, catalog, device, unwanted, processor)
+        terms.is_included(feature, catalog, device, choices, processor)
           and terms.offers(feature, piece, device, processor)
       }
     }
@@ -101,7 +123,7 @@ pub fn plan(catalog: Catalog, device: Profile, unwanted: [Keyword] = []) -> Outc
   // No list is partial.
   claim if result is :ready(install) and best is some(processor) {
     terms.has_all_of(install.pieces, catalog.base, device) and every feature in catalog.features {
-      if terms.is_included(feature, catalog, device, unwanted, processor) {
+      if terms.is_included(feature, catalog, device, choices, processor) {
         terms.has_all_of(install.pieces, feature, device)
       }
     }
@@ -111,11 +133,17 @@ pub fn plan(catalog: Catalog, device: Profile, unwanted: [Keyword] = []) -> Outc
   if not base_obstacles.is_empty() { return :refused(base_obstacles) }
 
   usable = device.processors.filter(processor => fit.runs_on(catalog.base, processor))
-  ruled_out = catalog.features.map(feature => rule_out(feature, device, usable, unwanted))
+  ruled_out = catalog.features.map(feature => rule_out(feature, device, usable, choices))
   is_viable = catalog.requirements.prune(ruled_out.map(reasons => reasons.is_empty()))
-  processor = choose_processor(catalog, is_viable, usable)
+  processor = choose_processor(catalog, is_viable, usable, choices)
   is_included = mark_included(catalog, is_viable, processor)
-  left_out = explain(catalog, ruled_out, is_included, unwanted, processor)
+  var left_out = explain(catalog, ruled_out, is_included, choices, processor)
+  if not choices.wanted.all(name => catalog.requirements.is_marked(is_included, name)) {
+    insisted_on = catalog.requirements.of(choices.wanted.keys(), catalog.features)
+    left_out.retain(reason => insisted_on.has(reason.module))
+    return :refused(left_out)
+  }
+
   pieces = gather(catalog.base, marked(catalog.features, is_included), device, processor)
   has_code = pieces.any(piece => piece.target is :processor(_))
   :ready(Install { processor: if has_code { processor } else { none }, pieces, left_out })
@@ -123,25 +151,30 @@ pub fn plan(catalog: Catalog, device: Profile, unwanted: [Keyword] = []) -> Outc
 
 // Returns the reasons that the feature isn't a candidate, whatever it depends on. `usable` is the
 // device's processors that the base runs on.
-fn rule_out(
-  feature: Module,
-  device: Profile,
-  usable: [Keyword],
-  unwanted: [Keyword],
-) -> List<Reason> {
-  if unwanted.has(feature.name) { return [Reason { module: feature.name, cause: :unwanted }] }
+fn rule_out(feature: Module, device: Profile, usable: [Keyword], choices: Choices) -> List<Reason> {
+  if choices.unwanted.has(feature.name) {
+    return [Reason { module: feature.name, cause: :unwanted }]
+  }
+
   fit.obstacles(feature, device, usable)
 }
 
-// Returns the processor that gives the most features, or the first of those that tie.
-fn choose_processor(catalog: Catalog, is_viable: [Bool], usable: [Keyword]) -> Keyword {
+// Returns the processor that gives the most wanted features, and then the most in all, or the first
+// of those that tie.
+fn choose_processor(
+  catalog: Catalog,
+  is_viable: [Bool],
+  usable: [Keyword],
+  choices: Choices,
+) -> Keyword {
   proved require not usable.is_empty()
 
   // One usually serves them all, and then the later ones needn't be tried.
   viable = marked(catalog.features, is_viable)
   usable.first_where(processor => viable.all(feature => fit.runs_on(feature, processor)))
     else usable.max_by(processor => {
-      marked(catalog.features, mark_included(catalog, is_viable, processor)).size
+      included = marked(catalog.features, mark_included(catalog, is_viable, processor))
+      (included.count(feature => choices.wanted.has(feature.name)), included.size)
     })
     else panic("there's a usable processor")
 }
@@ -168,7 +201,7 @@ fn explain(
   catalog: Catalog,
   take ruled_out: List<List<Reason>>,
   is_included: [Bool],
-  unwanted: [Keyword],
+  choices: Choices,
   processor: Keyword,
 ) -> List<Reason> {
   var left_out = List<Reason>()
@@ -180,7 +213,7 @@ fn explain(
     }
 
     left_out.append(reasons)
-    if not unwanted.has(feature.name) {
+    if not choices.unwanted.has(feature.name) {
       left_out.append(
         feature.unmet_dependencies(name => catalog.requirements.is_marked(is_included, name))
       )

@@ -3,12 +3,13 @@ import ./samples { code, dependent, main_piece, messages, names_of, phone, words
 
 // The phone prefers arm64 to armv7.
 fn installed(pieces: [Piece], unwanted: [Keyword] = []) -> Install {
-  :ready(install) = plan(Catalog(pieces), phone(), unwanted) else panic("it was refused")
+  :ready(install) = plan(Catalog(pieces), phone(), Choices { unwanted: Set.of(unwanted) })
+    else panic("it was refused")
   install
 }
 
-fn explanation(pieces: [Piece]) -> List<Text> {
-  :refused(reasons) = plan(Catalog(pieces), phone()) else panic("it wasn't refused")
+fn explanation(pieces: [Piece], choices: Choices = Choices {}) -> List<Text> {
+  :refused(reasons) = plan(Catalog(pieces), phone(), choices) else panic("it wasn't refused")
   messages(reasons)
 }
 
@@ -94,4 +95,25 @@ test "a missing piece of the base is explained" {
   expect explanation([main_piece("ar")]) == ["base has no main piece"]
   expect explanation(native("base", ["x86"]))
     == ["base has no code for arm64", "base has no code for armv7"]
+}
+
+test "a device that can't run the base is told just that, whatever the tester insists on" {
+  pieces = native("base", ["x86"]) + [dependent("cart", ["pay"])]
+  expect explanation(pieces, Choices { wanted: Set.of<Keyword>(["cart"]) })
+    == ["base has no code for arm64", "base has no code for armv7"]
+}
+
+test "a refusal follows dependencies through a feature that's unwanted" {
+  pieces = [
+    main_piece("base"),
+    dependent("gift", ["cart"]),
+    dependent("cart", ["pay"]),
+    main_piece("pay", Conditions { hardware: ["nfc"] }),
+  ]
+  choices = Choices { wanted: Set.of<Keyword>(["gift"]), unwanted: Set.of<Keyword>(["cart"]) }
+  expect explanation(pieces, choices) == [
+    "cart was left out on request",
+    "gift can't work without cart",
+    "pay needs nfc, which the device lacks",
+  ]
 }

@@ -909,6 +909,62 @@ test "features that depend on each other in a circle come or go as one" {
   })
 }
 
+fn expect_refusal(path: Str, reasons: [Text]) {
+  refused = tester().get(path)
+  expect refused.status() == 409 and refused.text_at("error") == "cannot_install"
+  expect messages_in(refused, "reasons") == reasons and not refused.contains(".apk")
+}
+
+test "the features that a tester insists on come first in choosing the processor type" {
+  with_server(() => {
+    register_pixel_and_tab()
+    path = "{published_with("1", split_shop)}/installs/pixel"
+    with_ar: List<Text> = ["base", "b64", "ar", "ar64", "pay"]
+    no_cart = "cart has no code for arm64-v8a"
+    expect_list("{path}?with=ar", with_ar, [no_cart, "gift can't work without cart"])
+    expect_list("{path}?without=gift", with_ar, [no_cart, "gift was left out on request"])
+    expect_list(
+      "{path}?without=gift&with=cart",
+      ["base", "b32", "cart", "cart32", "pay"],
+      ["ar has no code for armeabi-v7a", "gift was left out on request"],
+    )
+
+    expect_refusal("{path}?with=ar&with=ar&with=gift", ["ar has no code for armeabi-v7a"])
+  })
+}
+
+test "a tester who insists in vain is told about just that feature and what it depends on" {
+  with_server(() => {
+    register_pixel_and_tab()
+    path = "{published_with("1", shop)}/installs"
+    expect_refusal("{path}/tab?with=cart", [
+      "cart can't work without pay",
+      "pay needs nfc, which the device lacks",
+    ])
+
+    expect_refusal("{path}/pixel?with=gift&without=pay", [
+      "cart can't work without pay",
+      "gift can't work without cart",
+      "pay was left out on request",
+    ])
+  })
+}
+
+test "a tester can only insist on one of the build's features, and not also leave it out" {
+  with_server(() => {
+    register_pixel_and_tab()
+    path = "{published_with("1", shop)}/installs/pixel"
+    for query in ["with=base", "with=nope", "with=pay&with=nope", "without=nope"] {
+      refused = tester().get("{path}?{query}")
+      expect refused.status() == 400 and refused.text_at("error") == "no_such_feature"
+    }
+
+    for query in ["with=", "with=pay&with=", "with=Pay", "with=pay&without=pay", "wanted=pay"] {
+      expect tester().get("{path}?{query}").status() == 400
+    }
+  })
+}
+
 test "in a draft's report, a dependency that has no piece is off every list" {
   with_server(() => {
     register_pixel_and_tab()
@@ -1036,11 +1092,13 @@ test "each list and report takes just its own conditions, and none that's empty"
       ("/devices", ["from", "limit"]),
       ("{build}/pieces", []),
       ("{build}/report", []),
-      ("{build}/installs/pixel", ["without"]),
+      ("{build}/installs/pixel", ["with", "without"]),
     ]
 
     for (path, own) in routes {
-      for sent in ["app=maps", "version=1", "from=a", "limit=1", "without=ar", "module=ar"] {
+      for sent in [
+        "app=maps", "version=1", "from=a", "limit=1", "with=ar", "without=ar", "module=ar",
+      ] {
         name = sent.cut('=').0
         expect tester().get("{path}?{sent}").status() == if own.has(name) { 200 } else { 400 }
         expect tester().get("{path}?{sent[1..]}").text_at("error") == "unknown_name"

@@ -2,6 +2,7 @@
 // are compared on random builds and labs, drawn from so few values that they often meet.
 import random
 import ./catalog { Catalog }
+import ./choices { Choices }
 import ./install
 import ./language { Language }
 import ./names { Keyword }
@@ -61,6 +62,16 @@ pub fn random_device(edit rng: random.Rng) -> Profile {
   }
 }
 
+// Leaves out each of the build's features with the given chance. Half the time, it insists on some
+// of the others.
+pub fn random_choices(edit rng: random.Rng, build: [Piece], percent: Int) -> Choices {
+  features = modules[1..].filter(module => build.any(piece => piece.module == module))
+  unwanted = some_of(edit rng, features, percent)
+  others = features.filter(module => not unwanted.has(module))
+  wanted = if rng.below(2) == 0 { [] } else { some_of(edit rng, others, 35) }
+  Choices { wanted: Set.of(wanted), unwanted: Set.of(unwanted) }
+}
+
 fn uses_language(device: Profile, tag: Str) -> Bool {
   device.languages.any(used => {
     parts = used.split('-').map(part => "{part}")
@@ -90,7 +101,7 @@ test "languages are matched as in the plain version" (seed: u32) {
   for _ in 0..10 {
     device = Profile { ..samples.phone(), languages: [random_tag(edit rng)] }
     :ready(ready) = install.plan(Catalog(build), device) else panic("it was refused")
-    expect names_of(ready.pieces).sorted() == expected_answer(build, device, []).pieces
+    expect names_of(ready.pieces).sorted() == expected_answer(build, device, Choices {}).pieces
   }
 }
 
@@ -224,7 +235,7 @@ fn complaints(build: [Piece], module: Str, device: Profile, tried: [Keyword]) ->
 // Otherwise they're the reasons for leaving features out.
 pub data Answer { pieces: List<Text>?, reasons: List<Text> }
 
-pub fn expected_answer(build: [Piece], device: Profile, unwanted: [Keyword]) -> Answer {
+pub fn expected_answer(build: [Piece], device: Profile, choices: Choices) -> Answer {
   usable =
     device.processors.filter(processor => module_with(build, "base", device, processor) is not none)
   if usable.is_empty() {
@@ -236,7 +247,7 @@ pub fn expected_answer(build: [Piece], device: Profile, unwanted: [Keyword]) -> 
 
   var included = List<Keyword>(), left_out = List<Text>()
   for module in modules.filter(each => build.any(piece => piece.module == each)) {
-    if unwanted.has(module) {
+    if choices.unwanted.has(module) {
       left_out.push("{module} was left out on request")
     } else if usable.any(processor => module_with(build, module, device, processor) is not none) {
       included.push(module)
@@ -249,7 +260,9 @@ pub fn expected_answer(build: [Piece], device: Profile, unwanted: [Keyword]) -> 
   var chosen = usable[0], listed = List<Keyword>()
   for processor in usable {
     working = listed_with(build, included, device, processor)
-    if working.size > listed.size {
+    lead = working.count(module => choices.wanted.has(module))
+      - listed.count(module => choices.wanted.has(module))
+    if lead > 0 or (lead == 0 and working.size > listed.size) {
       chosen = processor
       listed = working
     }
@@ -262,7 +275,17 @@ pub fn expected_answer(build: [Piece], device: Profile, unwanted: [Keyword]) -> 
   }
 
   for module in modules {
-    if not unwanted.has(module) { left_out.append(unmet(build, module, listed)) }
+    if not choices.unwanted.has(module) { left_out.append(unmet(build, module, listed)) }
+  }
+
+  if choices.wanted.any(module => not listed.has(module)) {
+    var concerned = choices.wanted.keys()
+    for _ in modules {
+      concerned = concerned + concerned.flat_map(module => dependencies_of(build, module))
+    }
+
+    reasons = left_out.filter(reason => concerned.any(module => reason.starts_with("{module} ")))
+    return Answer { pieces: none, reasons: reasons.sorted() }
   }
 
   parts = listed.filter_map(module => module_with(build, module, device, chosen))
@@ -271,11 +294,11 @@ pub fn expected_answer(build: [Piece], device: Profile, unwanted: [Keyword]) -> 
 
 test "installs agree with the plain version" (seed: u32) {
   var rng = random.new(seed)
-  for _ in 0..50 {
+  for _ in 0..100 {
     (build, device) = (random_build(edit rng), random_device(edit rng))
-    unwanted = some_of(edit rng, modules[1..], 15)
-    expected = expected_answer(build, device, unwanted)
-    match install.plan(Catalog(build), device, unwanted) {
+    choices = random_choices(edit rng, build, 15)
+    expected = expected_answer(build, device, choices)
+    match install.plan(Catalog(build), device, choices) {
       :refused(reasons) => {
         expect expected.pieces is none and not reasons.is_empty()
         expect messages(reasons).sorted() == expected.reasons
@@ -298,7 +321,7 @@ test "installs agree with the plain version" (seed: u32) {
 pub data Findings { unable: List<Text>, unused: List<Text>, groups: List<List<Text>> }
 
 pub fn expected_findings(build: [Piece], lab: [(Text, Profile)]) -> Findings {
-  installs = lab.map(((name, device)) => (name, expected_answer(build, device, []).pieces))
+  installs = lab.map(((name, device)) => (name, expected_answer(build, device, Choices {}).pieces))
   var unable = List<Text>(), groups = List<List<Text>>(), unused = names_of(build)
   for (name, expected) in installs {
     received = expected else {

@@ -5,10 +5,10 @@ import json
 import random
 import sha256
 import server/scenarios { Reply }
+import ./choices { Choices }
 import ./lab { messages_in, names_in, new_build, publish, staff, tester, upload }
 import ./main
 import ./model { expected_answer, expected_findings, expected_gaps }
-import ./names { Keyword }
 import ./piece { Piece }
 import ./profile { Profile }
 
@@ -26,6 +26,12 @@ fn query_for(piece: Piece) -> Text {
   }
 
   "module={piece.module}&{conditions.join("&")}"
+}
+
+fn query_of(choices: Choices) -> Text {
+  (choices.wanted.map(name => "with={name}") + choices.unwanted.map(name => "without={name}")).join(
+    "&"
+  )
 }
 
 fn register(name: Str, device: Profile) {
@@ -46,7 +52,7 @@ fn check_report(path: Str, build: [Piece], devices: [(Text, Profile)]) {
   expect report.int_at("cannot_run.size") == expected.unable.size
 
   for i, (name, device) in devices.filter(each => expected.unable.has(each.0)) {
-    reasons = expected_answer(build, device, []).reasons
+    reasons = expected_answer(build, device, Choices {}).reasons
     shown = messages_in(report, "cannot_run.{i}.reasons")
     expect report.text_at("cannot_run.{i}.device") == name
     expect report.int_at("cannot_run.{i}.reason_count") == reasons.size
@@ -54,10 +60,9 @@ fn check_report(path: Str, build: [Piece], devices: [(Text, Profile)]) {
   }
 }
 
-fn check_list(path: Str, build: [Piece], name: Str, device: Profile, unwanted: [Keyword]) {
-  query = unwanted.map(feature => "without={feature}").join("&")
-  list = tester().get("{path}/installs/{name}?{query}")
-  expected = expected_answer(build, device, unwanted)
+fn check_list(path: Str, build: [Piece], name: Str, device: Profile, choices: Choices) {
+  list = tester().get("{path}/installs/{name}?{query_of(choices)}")
+  expected = expected_answer(build, device, choices)
   pieces = expected.pieces else {
     expect list.status() == 409 and not list.contains("/pieces/")
     expect messages_in(list, "reasons").sorted() == expected.reasons
@@ -106,10 +111,10 @@ test "the server's lists and reports agree with the plain version" (seed: u32) {
         continue
       }
 
-      features = Set.of(build.map(piece => piece.module)).keys().filter(name => name != "base")
       for (name, device) in devices {
-        check_list(path, build, name, device, [])
-        check_list(path, build, name, device, model.some_of(edit rng, features, 50))
+        check_list(path, build, name, device, Choices {})
+        check_list(path, build, name, device, model.random_choices(edit rng, build, 50))
+        check_list(path, build, name, device, model.random_choices(edit rng, build, 0))
       }
     }
   })

@@ -1,6 +1,7 @@
 // The terms that the claims about installs use. They're written from the rules in README.md, and
 // call none of the code that they judge.
 import ./catalog { Catalog, Module }
+import ./choices { Choices }
 import ./names { Keyword }
 import ./piece { Conditions, Kind, Piece, base_module }
 import ./profile { Profile }
@@ -171,13 +172,8 @@ pub spec fn has_module(list: [Piece], name: Keyword) -> Bool {
 pub spec fn is_base(piece: Piece) -> Bool { piece.module == base_module and is_main(piece) }
 
 // The tester wants the feature, and it can work beside the base on this device.
-pub spec fn is_candidate(
-  feature: Module,
-  base: Module,
-  device: Profile,
-  unwanted: [Keyword],
-) -> Bool {
-  not unwanted.has(feature.name)
+pub spec fn is_candidate(feature: Module, base: Module, device: Profile, choices: Choices) -> Bool {
+  not choices.unwanted.has(feature.name)
     and suits(feature, device)
     and any processor in device.processors { runs(base, processor) and runs(feature, processor) }
 }
@@ -188,12 +184,12 @@ pub spec fn is_viable(
   feature: Module,
   catalog: Catalog,
   device: Profile,
-  unwanted: [Keyword],
+  choices: Choices,
 ) -> Bool {
   every name: Keyword {
     if requires(catalog.features, feature.name, name) {
       any each in catalog.features {
-        each.name == name and is_candidate(each, catalog.base, device, unwanted)
+        each.name == name and is_candidate(each, catalog.base, device, choices)
       }
     }
   }
@@ -205,14 +201,14 @@ pub spec fn is_included(
   feature: Module,
   catalog: Catalog,
   device: Profile,
-  unwanted: [Keyword],
+  choices: Choices,
   processor: Str,
 ) -> Bool {
   every name: Keyword {
     if requires(catalog.features, feature.name, name) {
       any each in catalog.features {
         each.name == name
-          and is_candidate(each, catalog.base, device, unwanted)
+          and is_candidate(each, catalog.base, device, choices)
           and runs(each, processor)
       }
     }
@@ -224,10 +220,10 @@ pub spec fn is_fully_available(
   processor: Str,
   catalog: Catalog,
   device: Profile,
-  unwanted: [Keyword],
+  choices: Choices,
 ) -> Bool {
   runs(catalog.base, processor) and every feature in catalog.features {
-    if is_viable(feature, catalog, device, unwanted) { runs(feature, processor) }
+    if is_viable(feature, catalog, device, choices) { runs(feature, processor) }
   }
 }
 
@@ -236,32 +232,78 @@ pub spec fn feature_count(
   processor: Str,
   catalog: Catalog,
   device: Profile,
-  unwanted: [Keyword],
+  choices: Choices,
 ) -> Int {
-  catalog.features.count(feature => is_included(feature, catalog, device, unwanted, processor))
+  catalog.features.count(feature => is_included(feature, catalog, device, choices, processor))
 }
 
-// Of the processors that the base runs on, it's the device's first that gives the most features.
-pub spec fn best_processor(catalog: Catalog, device: Profile, unwanted: [Keyword]) -> Keyword? {
+// How many of those the tester insists on.
+pub spec fn wanted_count(
+  processor: Str,
+  catalog: Catalog,
+  device: Profile,
+  choices: Choices,
+) -> Int {
+  catalog.features.count(feature => {
+    choices.wanted.has(feature.name) and is_included(feature, catalog, device, choices, processor)
+  })
+}
+
+// The processor gives more wanted features than its rival, or as many and no fewer features in all.
+pub spec fn is_as_good(
+  processor: Str,
+  rival: Str,
+  catalog: Catalog,
+  device: Profile,
+  choices: Choices,
+) -> Bool {
+  lead = wanted_count(processor, catalog, device, choices)
+    - wanted_count(rival, catalog, device, choices)
+  lead > 0
+    or (lead == 0
+      and feature_count(processor, catalog, device, choices)
+        >= feature_count(rival, catalog, device, choices))
+}
+
+// Of the processors that the base runs on, it's the device's first that's as good as every other.
+pub spec fn best_processor(catalog: Catalog, device: Profile, choices: Choices) -> Keyword? {
   usable = usable_processors(catalog.base, device)
   usable.first_where(processor => every rival in usable {
-    feature_count(rival, catalog, device, unwanted)
-      <= feature_count(processor, catalog, device, unwanted)
+    is_as_good(processor, rival, catalog, device, choices)
   })
+}
+
+// With this processor, the device would get every feature that the tester insists on.
+pub spec fn gives_all_wanted(
+  processor: Str,
+  catalog: Catalog,
+  device: Profile,
+  choices: Choices,
+) -> Bool {
+  every name in choices.wanted {
+    any feature in catalog.features {
+      feature.name == name and is_included(feature, catalog, device, choices, processor)
+    }
+  }
+}
+
+// The tester insists on the feature by this name, or on one that depends on it, directly or not.
+pub spec fn is_insisted_on(name: Keyword, catalog: Catalog, choices: Choices) -> Bool {
+  any wanted in choices.wanted { requires(catalog.features, wanted, name) }
 }
 
 // If any processor is fully available, the best is the device's first such. So a feature is never
 // given up while there's a way to keep them all.
-pub proof fn best_is_fully_available(catalog: Catalog, device: Profile, unwanted: [Keyword]) {
+pub proof fn best_is_fully_available(catalog: Catalog, device: Profile, choices: Choices) {
   spec first =
-    device.processors.first_where(each => is_fully_available(each, catalog, device, unwanted))
-  claim if first is not none { best_processor(catalog, device, unwanted) == first }
+    device.processors.first_where(each => is_fully_available(each, catalog, device, choices))
+  claim if first is not none { best_processor(catalog, device, choices) == first }
 
-  spec total = catalog.features.count(feature => is_viable(feature, catalog, device, unwanted))
+  spec total = catalog.features.count(feature => is_viable(feature, catalog, device, choices))
   prove every each in usable_processors(catalog.base, device) {
-    feature_count(each, catalog, device, unwanted) <= total
-      and (feature_count(each, catalog, device, unwanted) == total)
-        == is_fully_available(each, catalog, device, unwanted)
+    feature_count(each, catalog, device, choices) <= total
+      and (feature_count(each, catalog, device, choices) == total)
+        == is_fully_available(each, catalog, device, choices)
   }
 }
 
@@ -325,9 +367,9 @@ pub spec fn is_ruled_out_for(
   feature: Module,
   base: Module,
   device: Profile,
-  unwanted: [Keyword],
+  choices: Choices,
 ) -> Bool {
-  if unwanted.has(feature.name) {
+  if choices.unwanted.has(feature.name) {
     reason.module == feature.name and reason.cause is :unwanted
   } else {
     is_obstacle(reason, feature, device, usable_processors(base, device))
@@ -348,15 +390,15 @@ pub spec fn lacks_dependency(
   feature: Module,
   catalog: Catalog,
   device: Profile,
-  unwanted: [Keyword],
+  choices: Choices,
   processor: Keyword,
 ) -> Bool {
-  not unwanted.has(feature.name)
+  not choices.unwanted.has(feature.name)
     and reason.module == feature.name
     and reason.cause is :no_dependency(name)
     and depends_on(feature, name)
     and not any each in catalog.features {
-      each.name == name and is_included(each, catalog, device, unwanted, processor)
+      each.name == name and is_included(each, catalog, device, choices, processor)
     }
 }
 
@@ -366,11 +408,11 @@ pub spec fn is_left_out_for(
   feature: Module,
   catalog: Catalog,
   device: Profile,
-  unwanted: [Keyword],
+  choices: Choices,
   processor: Keyword,
 ) -> Bool {
-  is_ruled_out_for(reason, feature, catalog.base, device, unwanted)
-    or (is_candidate(feature, catalog.base, device, unwanted)
+  is_ruled_out_for(reason, feature, catalog.base, device, choices)
+    or (is_candidate(feature, catalog.base, device, choices)
       and lacks_code(reason, feature, processor))
-    or lacks_dependency(reason, feature, catalog, device, unwanted, processor)
+    or lacks_dependency(reason, feature, catalog, device, choices, processor)
 }
