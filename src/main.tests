@@ -953,7 +953,7 @@ test "a tester who insists in vain is told about just that feature and what it d
 test "a tester can only insist on one of the build's features, and not also leave it out" {
   with_server(() => {
     register_pixel_and_tab()
-    path = "{published_with("1", shop)}/installs/pixel"
+    path = "{published_with("1", shop)}/{each("installs/pixel", "report")}"
     for query in ["with=base", "with=nope", "with=pay&with=nope", "without=nope"] {
       refused = tester().get("{path}?{query}")
       expect refused.status() == 400 and refused.text_at("error") == "no_such_feature"
@@ -974,6 +974,35 @@ test "in a draft's report, a dependency that has no piece is off every list" {
     report = tester().get("{build}/report")
     expect names_in(report, "unused_pieces") == ["cart.apk"]
     expect report.json_at("unused_pieces.0.depends_on") == `["login","pay"]`
+
+    insisting = tester().get("{build}/report?with=cart")
+    expect insisting.int_at("cannot_run.size") == 2
+    expect messages_in(insisting, "cannot_run.0.reasons")
+      == ["cart can't work without login", "cart can't work without pay"]
+    expect tester().get("{build}/report?with=pay").text_at("error") == "no_such_feature"
+  })
+}
+
+test "a report is about the lists that its `with` and `without` give" {
+  with_server(() => {
+    register_pixel_and_tab()
+    path = "{published_with("1", split_shop)}/report"
+    plain = tester().get(path)
+    for list in ["cannot_run", "unused_pieces", "identical_installs"] {
+      expect plain.json_at(list) == "[]"
+    }
+
+    with_gift = tester().get("{path}?with=gift")
+    expect with_gift.int_at("cannot_run.size") == 1
+    expect with_gift.text_at("cannot_run.0.device") == "tab"
+    expect messages_in(with_gift, "cannot_run.0.reasons")
+      == ["cart has no code for arm64-v8a"] + without_nfc
+    expect names_in(with_gift, "unused_pieces").sorted() == ["ar.apk", "ar64.apk", "b64.apk"]
+
+    without_pay = tester().get("{path}?without=pay")
+    expect without_pay.json_at("identical_installs") == `[["pixel","tab"]]`
+    expect names_in(without_pay, "unused_pieces").sorted()
+      == ["b32.apk", "cart.apk", "cart32.apk", "gift.apk", "pay.apk"]
   })
 }
 
@@ -1091,7 +1120,7 @@ test "each list and report takes just its own conditions, and none that's empty"
       ("/builds", ["app", "version", "from", "limit"]),
       ("/devices", ["from", "limit"]),
       ("{build}/pieces", []),
-      ("{build}/report", []),
+      ("{build}/report", ["with", "without"]),
       ("{build}/installs/pixel", ["with", "without"]),
     ]
 

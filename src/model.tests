@@ -320,8 +320,8 @@ test "installs agree with the plain version" (seed: u32) {
 // `unable` and `groups` are in the lab's order, and `unused` is sorted.
 pub data Findings { unable: List<Text>, unused: List<Text>, groups: List<List<Text>> }
 
-pub fn expected_findings(build: [Piece], lab: [(Text, Profile)]) -> Findings {
-  installs = lab.map(((name, device)) => (name, expected_answer(build, device, Choices {}).pieces))
+pub fn expected_findings(build: [Piece], lab: [(Text, Profile)], choices: Choices) -> Findings {
+  installs = lab.map(((name, device)) => (name, expected_answer(build, device, choices).pieces))
   var unable = List<Text>(), groups = List<List<Text>>(), unused = names_of(build)
   for (name, expected) in installs {
     received = expected else {
@@ -342,8 +342,11 @@ test "reports agree with the plain version" (seed: u32) {
   build = random_build(edit rng)
   for i in 0..rng.below(20) { lab.push(("d{i.zero_pad(2)}", random_device(edit rng))) }
 
-  (found, expected) = (report.survey(Catalog(build), lab_of(lab)), expected_findings(build, lab))
-  expect found.cannot_run.map(each => each.device) == expected.unable
-  expect found.unused_pieces.sorted() == expected.unused
-  expect found.identical_installs == expected.groups
+  for choices in [Choices {}, random_choices(edit rng, build, 15)] {
+    found = report.survey(Catalog(build), lab_of(lab), choices)
+    expected = expected_findings(build, lab, choices)
+    expect found.cannot_run.map(each => each.device) == expected.unable
+    expect found.unused_pieces.sorted() == expected.unused
+    expect found.identical_installs == expected.groups
+  }
 }

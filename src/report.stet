@@ -2,6 +2,7 @@
 part proofs/report
 
 import ./catalog { Catalog }
+import ./choices { Choices }
 import ./install
 import ./piece { Piece }
 import ./profile { Profile }
@@ -23,26 +24,26 @@ pub data Report {
 // Numbers the build's pieces, by name.
 type Positions = Map<Text, Size>
 
-// The devices that can run the build, by whether they get each of its pieces. That takes far less
+// The devices that get a list, by whether they get each of the build's pieces. That takes far less
 // memory than the pieces' names.
 type Groups = Map<List<Bool>, List<Text>>
 
-// Plans each device's install just as its download list does, with no feature turned off.
-pub fn survey(catalog: Catalog, lab: Lab) -> Report {
+// Plans each device's install just as its download list does, given the same choices.
+pub fn survey(catalog: Catalog, lab: Lab, choices: Choices = Choices {}) -> Report {
   // `cannot_run` has just the devices that are refused a list, with their reasons.
   claim every unable in result.cannot_run {
-    is_refused(catalog, lab, unable.device, unable.reasons, unable.reason_count)
+    is_refused(catalog, choices, lab, unable.device, unable.reasons, unable.reason_count)
   }
 
   claim every name: Text {
-    if lab.row(name) is some(device) and not can_run(catalog, device) {
+    if lab.row(name) is some(device) and not can_run(catalog, choices, device) {
       any unable in result.cannot_run { unable.device == name }
     }
   }
 
   // `unused_pieces` has just the build's pieces that are on no device's list.
   claim every piece: Text {
-    result.unused_pieces.has(piece) == is_unused(catalog, lab, piece)
+    result.unused_pieces.has(piece) == is_unused(catalog, choices, lab, piece)
   }
 
   // Two devices share a group just when their lists have the same pieces.
@@ -52,22 +53,22 @@ pub fn survey(catalog: Catalog, lab: Lab) -> Report {
 
   claim every group in result.identical_installs {
     every a in group {
-      every b in group { are_alike(catalog, lab, a, b) }
+      every b in group { are_alike(catalog, choices, lab, a, b) }
     }
   }
 
   claim every a: Text {
     every b: Text {
-      if a != b and are_alike(catalog, lab, a, b) {
+      if a != b and are_alike(catalog, choices, lab, a, b) {
         any group in result.identical_installs { group.has(a) and group.has(b) }
       }
     }
   }
 
   positions = positions_of(catalog)
-  (cannot_run, groups) = sort_devices(catalog, lab, positions)
-  proof groups_show_what_is_unused(groups, positions, catalog, lab)
-  proof groups_show_who_is_alike(groups, positions, catalog, lab)
+  (cannot_run, groups) = sort_devices(catalog, choices, lab, positions)
+  proof groups_show_what_is_unused(groups, positions, catalog, choices, lab)
+  proof groups_show_who_is_alike(groups, positions, catalog, choices, lab)
   identical_installs = groups.values().filter(group => group.size >= 2)
   Report { cannot_run, unused_pieces: unmarked(positions, groups), identical_installs }
 }
@@ -89,36 +90,42 @@ fn positions_of(catalog: Catalog) -> Positions {
   positions
 }
 
-// Returns the devices that can't run the build, and the groups of the others.
-fn sort_devices(catalog: Catalog, lab: Lab, positions: Positions) -> (List<Unable>, Groups) {
+// Returns the devices that are refused a list, and the groups of the others.
+fn sort_devices(
+  catalog: Catalog,
+  choices: Choices,
+  lab: Lab,
+  positions: Positions,
+) -> (List<Unable>, Groups) {
   proved require is_numbered(positions)
   claim every unable in result.0 {
-    is_refused(catalog, lab, unable.device, unable.reasons, unable.reason_count)
+    is_refused(catalog, choices, lab, unable.device, unable.reasons, unable.reason_count)
   }
 
   claim every name: Text {
-    if lab.row(name) is some(device) and not can_run(catalog, device) {
+    if lab.row(name) is some(device) and not can_run(catalog, choices, device) {
       any unable in result.0 { unable.device == name }
     }
   }
 
-  claim are_sound(result.1, positions, catalog, lab) and are_complete(result.1, catalog, lab)
+  claim are_sound(result.1, positions, catalog, choices, lab)
+    and are_complete(result.1, catalog, choices, lab)
   claim every _, group in result.1 { group.all_distinct(name => name) }
 
   var cannot_run = List<Unable>(), groups = Groups()
   for row in lab.all() {
     invariant every unable in cannot_run {
-      is_refused(catalog, lab, unable.device, unable.reasons, unable.reason_count)
+      is_refused(catalog, choices, lab, unable.device, unable.reasons, unable.reason_count)
     }
 
-    invariant are_sound(groups, positions, catalog, lab)
+    invariant are_sound(groups, positions, catalog, choices, lab)
     invariant every _, group in groups {
       group.all_distinct(name => name) and every name in group { not _rest.rows_left().has(name) }
     }
 
     invariant every name: Text {
       if lab.row(name) is some(device) and not _rest.rows_left().has(name) {
-        if can_run(catalog, device) {
+        if can_run(catalog, choices, device) {
           is_grouped(groups, name)
         } else {
           any unable in cannot_run { unable.device == name }
@@ -127,7 +134,7 @@ fn sort_devices(catalog: Catalog, lab: Lab, positions: Positions) -> (List<Unabl
     }
 
     name = row.key()
-    match install.plan(catalog, row.value()) {
+    match install.plan(catalog, row.value(), choices) {
       :ready(ready) => groups.get_or_insert(marks_of(ready.pieces, positions), []).push(name)
       :refused(reasons) => {
         shown = reasons.first_items(max_reasons_shown)

@@ -2,6 +2,7 @@
 import json { Json }
 import server/http { Request, SignedIn }
 import server/verbs { Verbs }
+import ./choices { ChoiceQuery, Choices, query_names }
 import ./pieces { PieceView }
 import ./query
 import ./reason { ReasonView }
@@ -24,20 +25,21 @@ data ReportView is Json {
   identical_installs: List<List<Text>>,
 }
 
-fn show(_: SignedIn<Text>, request: Request, id: Str) -> ReportView {
-  query.refuse_unknown_names(request, [])
-  database.read(request, state => view(state, id))
+fn show(_: SignedIn<Text>, request: Request, id: Str, sent: ChoiceQuery) -> ReportView {
+  query.refuse_unknown_names(request, query_names)
+  database.read(request, state => view(state, id, sent.choices()))
 }
 
 // A draft has a report too, which shows what would happen if it were published as it is.
-fn view(state: State, id: Str) -> ReportView {
-  // The reply is all of the survey of that build and the whole lab.
+fn view(state: State, id: Str, choices: Choices) -> ReportView {
+  // The reply is all of the survey of that build and the whole lab, with every `with` and
+  // `without`.
   claim if succeeds {
-    shows(result, report.survey(state.catalog(id), state.devices), state, id)
+    shows(result, report.survey(state.catalog(id), state.devices, choices), state, id)
   }
 
-  // Every build has a report, which says what it's about.
-  claim succeeds == (state.builds.row(id) is not none)
+  // Every build has a report for any valid choices, which says what it's about.
+  claim succeeds == (state.builds.row(id) is not none and choices.are_valid_for(state.catalog(id)))
   claim if succeeds {
     result.build == id
       and result.is_published == (state.builds.row(id)?.published_at is not none)
@@ -45,7 +47,9 @@ fn view(state: State, id: Str) -> ReportView {
   }
 
   build = state.build(id)
-  found = report.survey(state.catalog(id), state.devices)
+  catalog = state.catalog(id)
+  choices.check(catalog)
+  found = report.survey(catalog, state.devices, choices)
   ReportView {
     build: id,
     is_published: build.is_published(),

@@ -44,15 +44,16 @@ fn register(name: Str, device: Profile) {
   expect staff().put("/devices/{name}", profile.finish()).status() == 201
 }
 
-fn check_report(path: Str, build: [Piece], devices: [(Text, Profile)]) {
-  (report, expected) = (tester().get("{path}/report"), expected_findings(build, devices))
+fn check_report(path: Str, build: [Piece], devices: [(Text, Profile)], choices: Choices) {
+  report = tester().get("{path}/report?{query_of(choices)}")
+  expected = expected_findings(build, devices, choices)
   expect report.int_at("device_count") == devices.size
   expect report.json_at("identical_installs") == json.encode(expected.groups)
   expect names_in(report, "unused_pieces").sorted() == expected.unused
   expect report.int_at("cannot_run.size") == expected.unable.size
 
   for i, (name, device) in devices.filter(each => expected.unable.has(each.0)) {
-    reasons = expected_answer(build, device, Choices {}).reasons
+    reasons = expected_answer(build, device, choices).reasons
     shown = messages_in(report, "cannot_run.{i}.reasons")
     expect report.text_at("cannot_run.{i}.device") == name
     expect report.int_at("cannot_run.{i}.reason_count") == reasons.size
@@ -104,7 +105,8 @@ test "the server's lists and reports agree with the plain version" (seed: u32) {
 
     for (path, build) in builds {
       (published, gaps) = (publish(path), expected_gaps(build))
-      check_report(path, build, devices)
+      check_report(path, build, devices, Choices {})
+      check_report(path, build, devices, model.random_choices(edit rng, build, 15))
       if not gaps.is_empty() {
         expect messages_in(published, "reasons").sorted() == gaps
         expect tester().get("{path}/installs/d0").text_at("error") == "not_published"

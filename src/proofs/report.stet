@@ -10,19 +10,31 @@ spec fn numbers_pieces(positions: Positions, catalog: Catalog) -> Bool {
 }
 
 // The device gets a list, and the marks say which pieces are on it.
-spec fn describes(marks: [Bool], positions: Positions, catalog: Catalog, device: Profile) -> Bool {
-  can_run(catalog, device)
+spec fn describes(
+  marks: [Bool],
+  positions: Positions,
+  catalog: Catalog,
+  choices: Choices,
+  device: Profile,
+) -> Bool {
+  can_run(catalog, choices, device)
     and marks.size == positions.size
     and every at, entry in positions.entry_list() {
-      marks[at] == receives(catalog, device, entry.key)
+      marks[at] == receives(catalog, choices, device, entry.key)
     }
 }
 
 // Each group has devices, and its marks describe them all.
-spec fn are_sound(groups: Groups, positions: Positions, catalog: Catalog, lab: Lab) -> Bool {
+spec fn are_sound(
+  groups: Groups,
+  positions: Positions,
+  catalog: Catalog,
+  choices: Choices,
+  lab: Lab,
+) -> Bool {
   every marks, group in groups {
     not group.is_empty() and every name in group {
-      lab.row(name) is some(device) and describes(marks, positions, catalog, device)
+      lab.row(name) is some(device) and describes(marks, positions, catalog, choices, device)
     }
   }
 }
@@ -32,9 +44,11 @@ spec fn is_grouped(groups: Groups, name: Text) -> Bool {
 }
 
 // Each device that gets a list is in a group.
-spec fn are_complete(groups: Groups, catalog: Catalog, lab: Lab) -> Bool {
+spec fn are_complete(groups: Groups, catalog: Catalog, choices: Choices, lab: Lab) -> Bool {
   every name: Text {
-    if lab.row(name) is some(device) and can_run(catalog, device) { is_grouped(groups, name) }
+    if lab.row(name) is some(device) and can_run(catalog, choices, device) {
+      is_grouped(groups, name)
+    }
   }
 }
 
@@ -42,14 +56,15 @@ spec fn is_unmarked(name: Text, positions: Positions, groups: Groups) -> Bool {
   positions.get(name) is some(at) and every marks, _ in groups { marks.get(at) != true }
 }
 
-proof fn lists_have_only_the_builds_pieces(catalog: Catalog, device: Profile) {
+proof fn lists_have_only_the_builds_pieces(catalog: Catalog, choices: Choices, device: Profile) {
   claim every name: Text {
-    if receives(catalog, device, name) { has_piece(catalog, name) }
+    if receives(catalog, choices, device, name) { has_piece(catalog, name) }
   }
 }
 
 proof fn equal_marks_mean_equal_lists(
   catalog: Catalog,
+  choices: Choices,
   positions: Positions,
   a: Profile,
   a_marks: [Bool],
@@ -57,23 +72,26 @@ proof fn equal_marks_mean_equal_lists(
   b_marks: [Bool],
 ) {
   require numbers_pieces(positions, catalog)
-  require describes(a_marks, positions, catalog, a) and describes(b_marks, positions, catalog, b)
-  claim (a_marks == b_marks) == get_the_same(catalog, a, b)
+  require describes(a_marks, positions, catalog, choices, a)
+    and describes(b_marks, positions, catalog, choices, b)
+  claim (a_marks == b_marks) == get_the_same(catalog, choices, a, b)
 
-  lists_have_only_the_builds_pieces(catalog, a)
-  lists_have_only_the_builds_pieces(catalog, b)
+  lists_have_only_the_builds_pieces(catalog, choices, a)
+  lists_have_only_the_builds_pieces(catalog, choices, b)
 }
 
 proof fn groups_show_what_is_unused(
   groups: Groups,
   positions: Positions,
   catalog: Catalog,
+  choices: Choices,
   lab: Lab,
 ) {
   require numbers_pieces(positions, catalog)
-  require are_sound(groups, positions, catalog, lab) and are_complete(groups, catalog, lab)
+  require are_sound(groups, positions, catalog, choices, lab)
+    and are_complete(groups, catalog, choices, lab)
   claim every piece: Text {
-    is_unmarked(piece, positions, groups) == is_unused(catalog, lab, piece)
+    is_unmarked(piece, positions, groups) == is_unused(catalog, choices, lab, piece)
   }
 }
 
@@ -81,22 +99,26 @@ proof fn groups_show_who_is_alike(
   groups: Groups,
   positions: Positions,
   catalog: Catalog,
+  choices: Choices,
   lab: Lab,
 ) {
   require numbers_pieces(positions, catalog)
-  require are_sound(groups, positions, catalog, lab) and are_complete(groups, catalog, lab)
+  require are_sound(groups, positions, catalog, choices, lab)
+    and are_complete(groups, catalog, choices, lab)
   claim every a: Text {
     every b: Text {
-      are_alike(catalog, lab, a, b) == any _, group in groups { group.has(a) and group.has(b) }
+      are_alike(catalog, choices, lab, a, b)
+        == any _, group in groups { group.has(a) and group.has(b) }
     }
   }
 
   prove every a: Text {
     every b: Text {
-      are_alike(catalog, lab, a, b) == any _, group in groups { group.has(a) and group.has(b) }
+      are_alike(catalog, choices, lab, a, b)
+        == any _, group in groups { group.has(a) and group.has(b) }
     }
   } by {
-    pair_is_alike_in_one_group(groups, positions, catalog, lab, a, b)
+    pair_is_alike_in_one_group(groups, positions, catalog, choices, lab, a, b)
   }
 }
 
@@ -104,21 +126,26 @@ proof fn pair_is_alike_in_one_group(
   groups: Groups,
   positions: Positions,
   catalog: Catalog,
+  choices: Choices,
   lab: Lab,
   a: Text,
   b: Text,
 ) {
   require numbers_pieces(positions, catalog)
-  require are_sound(groups, positions, catalog, lab) and are_complete(groups, catalog, lab)
-  claim are_alike(catalog, lab, a, b) == any _, group in groups { group.has(a) and group.has(b) }
+  require are_sound(groups, positions, catalog, choices, lab)
+    and are_complete(groups, catalog, choices, lab)
+  claim are_alike(catalog, choices, lab, a, b)
+    == any _, group in groups { group.has(a) and group.has(b) }
 
   prove every x in groups.entry_list() {
     every y in groups.entry_list() {
-      if x.value.has(a) and y.value.has(b) { (x.key == y.key) == are_alike(catalog, lab, a, b) }
+      if x.value.has(a) and y.value.has(b) {
+        (x.key == y.key) == are_alike(catalog, choices, lab, a, b)
+      }
     }
   } by {
     if lab.row(a) is some(first) and lab.row(b) is some(second) {
-      equal_marks_mean_equal_lists(catalog, positions, first, x.key, second, y.key)
+      equal_marks_mean_equal_lists(catalog, choices, positions, first, x.key, second, y.key)
     }
   }
 }
