@@ -1,5 +1,6 @@
 // Runs the built server with the largest build and the largest lab that it accepts, kills it, and
-// checks the answers that it gives once it has started again.
+// checks the answers that it gives once it has started again. A second build has the longest chain
+// of dependencies.
 import exec
 import json
 import tasks
@@ -71,6 +72,53 @@ fn publish(machine: web.Client, build: Str) {
   }
 }
 
+// Publishes a base and 199 features. Each depends on the next 16, and the last needs NFC.
+fn publish_chain(machine: web.Client) -> Text {
+  build = machine.post("/builds", :json(`{"app":"shop","version":"1"}`)).json().at("id").text()
+  put(machine, "/builds/{build}/pieces/base.apk", "text/plain", "bytes")
+  for m in 1..module_count {
+    var path: Url = "/builds/{build}/pieces/{m}.apk?module=f{m.zero_pad(3)}"
+    for next in m + 1..min(m + 17, module_count) {
+      path = path.add_query_param("depends_on", "f{next.zero_pad(3)}")
+    }
+
+    if m == module_count - 1 { path = path.add_query_param("hardware", "nfc") }
+    put(machine, path, "text/plain", "bytes")
+  }
+
+  _ = machine.request("/builds/{build}/publish", web.Request { method: "POST" })
+  build
+}
+
+fn timed_report(tester: web.Client, path: Url) -> json.Doc {
+  began = Clock.monotonic()
+  report = tester.get(path).json()
+  took = Clock.monotonic() - began
+  Console.print("a report on the chain took {took}")
+  check(took < 10s, "a report on the chain took {took}")
+  report
+}
+
+// No device has NFC until this gives it to one.
+fn check_chain(staff: web.Client, tester: web.Client, build: Str) {
+  group =
+    timed_report(tester, "/builds/{build}/report").at("identical_installs").item(0).items().count()
+  check(group == device_count, "the devices aren't all in one group")
+  refused =
+    timed_report(tester, "/builds/{build}/report?with=f001").at("cannot_run").items().count()
+  check(refused == device_count, "a device can get a feature without NFC")
+
+  list: Url = "/builds/{build}/installs/d0"
+  check(tester.get(list).json().at("pieces").items().count() == 1, "a feature came without NFC")
+  profile =
+    `{"processors":["x86"],"density":160,"languages":["de"],"os_version":25,"hardware":["nfc"]}`
+  put(staff, "/devices/d0", "application/json", profile)
+  check(
+    tester.get(list).json().at("pieces").items().count() == module_count,
+    "a feature is missing",
+  )
+}
+
 fn main() {
   var server = start()
   (machine, staff, tester) = (client("ci"), client("lena"), client("tom"))
@@ -82,6 +130,7 @@ fn main() {
   profile = `{"processors":["x86"],"density":160,"languages":["de"],"os_version":25}`
   check_is_full(staff, "/devices/extra", profile, "as many devices")
   publish(machine, build)
+  chain = publish_chain(machine)
 
   _ = exec.stop(server, :kill, 0s)
   server = start()
@@ -112,6 +161,7 @@ fn main() {
     "the unused pieces are wrong",
   )
   check(report.at("cannot_run").items().count() == 0, "a device can't run the build")
+  check_chain(staff, tester, chain)
   _ = machine.request("/builds/{build}", web.Request { method: "DELETE" })
   check(exec.stop(server, :term, 10s) is :exited(0), "the server didn't stop cleanly")
 }
