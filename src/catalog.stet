@@ -1,5 +1,7 @@
 // One build's pieces, sorted into modules.
-import ./dependencies { Requirements }
+part dependencies
+
+import graph
 import ./names { Keyword }
 import ./piece { Conditions, Kind, Piece, base_module }
 import ./reason { Reason }
@@ -13,11 +15,16 @@ pub type Module { pub readonly name: Keyword, pub readonly pieces: List<Piece> }
 pub type Catalog {
   pub readonly base: Module,
   pub readonly features: List<Module>,
-  pub readonly requirements: Requirements,
+  positions: Positions,
+  requirements: List<Requirements>,  // of each feature
 }
   claim @base.name == base_module
   claim every feature in @features { feature.name != base_module }
   claim @features.all_distinct(each => each.name)
+  claim are_positions(@positions, @features)
+  claim @requirements.size == @features.size and every at, feature in @features {
+    are_requirements(@requirements[at], feature.name, @features, @positions)
+  }
 
 pub fn Catalog.new(pieces: [Piece]) -> Catalog {
   proved require terms.has_no_repeats(pieces)
@@ -51,18 +58,16 @@ pub fn Catalog.new(pieces: [Piece]) -> Catalog {
   sorted = features.sorted_by(feature => feature.name[..])
   prove every feature in unsorted { sorted.has(feature) }
   proof permutation_distinct(sorted, unsorted, each => each.name)
-  Catalog { base, requirements: Requirements(sorted), features: sorted }
+  positions = positions_of(sorted)
+  requirements = sorted.map(feature => requirements_of(feature.name, sorted, positions))
+  Catalog { base, features: sorted, positions, requirements }
 }
 
 // The pieces that are missing whatever the device is.
 pub fn Catalog.gaps(self) -> List<Reason> {
   claim result.is_empty()
-    == (terms.is_whole(@base) and every feature in @features {
-      terms.is_whole(feature) and every name: Keyword {
-        if terms.depends_on(feature, name) { terms.has_feature(@features, name) }
-      }
-    })
-
+    == (terms.is_whole(@base)
+      and every feature in @features { terms.is_complete(feature, @features) })
   claim every reason: Reason {
     result.has(reason)
       == (terms.is_gap(reason, @base) or any feature in @features {
@@ -70,15 +75,23 @@ pub fn Catalog.gaps(self) -> List<Reason> {
       })
   }
 
-  @base.gaps() + @features.flat_map(feature => {
-    feature.gaps() + feature.unmet_dependencies(name => @has_feature(name))
-  })
+  @base.gaps() + @features.flat_map(feature => @gaps_of(feature))
+}
+
+fn Catalog.gaps_of(self, feature: Module) -> List<Reason> {
+  claim result.is_empty() == terms.is_complete(feature, @features)
+  claim every reason: Reason {
+    result.has(reason)
+      == (terms.is_gap(reason, feature) or terms.is_absent_dependency(reason, feature, @features))
+  }
+
+  feature.gaps() + feature.unmet_dependencies(name => @has_feature(name))
 }
 
 pub fn Catalog.has_feature(self, name: Keyword) -> Bool {
   claim result == terms.has_feature(@features, name)
 
-  @features.any(feature => feature.name == name)
+  @positions.has(name)
 }
 
 pub fn Module.gaps(self) -> List<Reason> {
@@ -92,6 +105,19 @@ pub fn Module.gaps(self) -> List<Reason> {
 
 // Gives a reason for each feature that the module depends on and that isn't there, in byte order.
 pub fn Module.unmet_dependencies(self, is_there: fn(Keyword) -> Bool) -> List<Reason> {
+  claim result.all_distinct(each => each)
+  claim result.is_empty() == every name: Keyword {
+    if terms.depends_on(self, name) { is_there(name) }
+  }
+
+  claim every reason: Reason {
+    result.has(reason)
+      == (reason.module == @name
+        and reason.cause is :no_dependency(name)
+        and terms.depends_on(self, name)
+        and not is_there(name))
+  }
+
   conditions = @conditions() else return []
   missing = conditions.depends_on.filter(name => not is_there(name))
   missing.map(name => Reason { module: @name, cause: :no_dependency(name) })

@@ -1,4 +1,6 @@
 // Chooses what one device gets from one build.
+part proofs/install
+
 import ./catalog { Catalog, Module }
 import ./choices { Choices }
 import ./fit
@@ -133,94 +135,318 @@ pub fn plan(catalog: Catalog, device: Profile, choices: Choices = Choices {}) ->
   if not base_obstacles.is_empty() { return :refused(base_obstacles) }
 
   usable = device.processors.filter(processor => fit.runs_on(catalog.base, processor))
-  ruled_out = catalog.features.map(feature => rule_out(feature, device, usable, choices))
-  is_viable = catalog.requirements.prune(ruled_out.map(reasons => reasons.is_empty()))
-  processor = choose_processor(catalog, is_viable, usable, choices)
-  is_included = mark_included(catalog, is_viable, processor)
-  var left_out = explain(catalog, ruled_out, is_included, choices, processor)
-  if not choices.wanted.all(name => catalog.requirements.is_marked(is_included, name)) {
-    insisted_on = catalog.requirements.of(choices.wanted.keys(), catalog.features)
+  (ruled_out, is_viable) = find_viable(catalog, device, usable, choices)
+  processor = choose_processor(catalog, proof_only(device), choices, is_viable, usable)
+  prove best == processor
+  is_included =
+    mark_included(catalog, proof_only(device), proof_only(choices), is_viable, processor)
+  var left_out = explain(catalog, proof_only(device), choices, ruled_out, is_included, processor)
+  prove every name: Keyword {
+    terms.is_marked(catalog.features, is_included, name)
+      == terms.is_listed(name, catalog, device, choices, processor)
+  }
+
+  if not choices.wanted.all(name => catalog.is_marked(is_included, name)) {
+    prove every rival in usable { not terms.gives_all_wanted(rival, catalog, device, choices) } by {
+      if terms.gives_all_wanted(rival, catalog, device, choices) {
+        terms.as_good_gives_all_wanted(processor, rival, catalog, device, choices)
+      }
+    }
+
+    prove every name in choices.wanted { terms.requires(catalog.features, name, name) } by {
+      terms.requires_by_a_link(catalog.features, name, name)
+    }
+
+    insisted_on = catalog.required_by(choices.wanted)
     left_out.retain(reason => insisted_on.has(reason.module))
     return :refused(left_out)
   }
 
-  pieces = gather(catalog.base, marked(catalog.features, is_included), device, processor)
+  features = marked(catalog.features, is_included)
+  prove every feature in features {
+    catalog.features.has(feature)
+      and terms.is_included(feature, catalog, device, choices, processor)
+  }
+
+  prove every feature in catalog.features {
+    if terms.is_included(feature, catalog, device, choices, processor) {
+      features.has(feature)
+        and terms.is_whole(feature)
+        and terms.runs(feature, processor)
+        and every name: Keyword {
+          if terms.depends_on(feature, name) {
+            terms.is_listed(name, catalog, device, choices, processor)
+          }
+        }
+    }
+  } by {
+    terms.included_by_its_links(feature, catalog, device, choices, processor)
+  }
+
+  pieces = gather(catalog.base, features, device, processor)
+  prove every name: Keyword {
+    if name != base_module {
+      terms.has_module(pieces, name) == terms.is_listed(name, catalog, device, choices, processor)
+    }
+  }
+
   has_code = pieces.any(piece => piece.target is :processor(_))
   :ready(Install { processor: if has_code { processor } else { none }, pieces, left_out })
 }
 
-// Returns the reasons that the feature isn't a candidate, whatever it depends on. `usable` is the
-// device's processors that the base runs on.
-fn rule_out(feature: Module, device: Profile, usable: [Keyword], choices: Choices) -> List<Reason> {
-  if choices.unwanted.has(feature.name) {
-    return [Reason { module: feature.name, cause: :unwanted }]
+// Returns each feature's reasons for not being a candidate, and whether it's viable, which it is if
+// all that it requires are candidates. `usable` is the device's processors that the base runs on.
+fn find_viable(
+  catalog: Catalog,
+  device: Profile,
+  usable: [Keyword],
+  choices: Choices,
+) -> (List<List<Reason>>, List<Bool>) {
+  proved require not usable.is_empty()
+  proved require identical(usable, terms.usable_processors(catalog.base, device))
+  claim are_ruled_out(result.0, catalog, device, choices)
+  claim marks_viable(result.1, catalog, device, choices)
+
+  var ruled_out = List<List<Reason>>()
+  for at, feature in catalog.features {
+    invariant ruled_out.size == at and every i in 0..at {
+      rules_out(ruled_out[i], catalog.features[i], catalog.base, device, choices)
+    }
+
+    reasons: List<Reason> = if choices.unwanted.has(feature.name) {
+      [Reason { module: feature.name, cause: :unwanted }]
+    } else {
+      fit.obstacles(feature, device, usable)
+    }
+
+    prove rules_out(reasons, feature, catalog.base, device, choices)
+    ruled_out.push(reasons)
   }
 
-  fit.obstacles(feature, device, usable)
+  is_candidate = ruled_out.map(reasons => reasons.is_empty())
+  prove every name: Keyword {
+    terms.is_marked(catalog.features, is_candidate, name) == any each in catalog.features {
+      each.name == name and terms.is_candidate(each, catalog.base, device, choices)
+    }
+  }
+
+  (ruled_out, catalog.prune(is_candidate))
 }
 
 // Returns the processor that gives the most wanted features, and then the most in all, or the first
 // of those that tie.
 fn choose_processor(
   catalog: Catalog,
+  device: ProofOnly<Profile>,
+  choices: Choices,
   is_viable: [Bool],
   usable: [Keyword],
-  choices: Choices,
 ) -> Keyword {
-  proved require not usable.is_empty()
+  proved require not usable.is_empty() and marks_viable(is_viable, catalog, device, choices)
+  proved require identical(usable, terms.usable_processors(catalog.base, device))
+  claim result == terms.best_processor(catalog, device, choices)
 
   // One usually serves them all, and then the later ones needn't be tried.
   viable = marked(catalog.features, is_viable)
+  prove every each in usable {
+    (every feature in viable { terms.runs(feature, each) })
+      == terms.is_fully_available(each, catalog, device, choices)
+  }
+
+  proof terms.best_is_fully_available(catalog, device, choices)
   usable.first_where(processor => viable.all(feature => fit.runs_on(feature, processor)))
-    else usable.max_by(processor => {
-      included = marked(catalog.features, mark_included(catalog, is_viable, processor))
-      (included.count(feature => choices.wanted.has(feature.name)), included.size)
-    })
+    else usable.max_by(processor => score(catalog, device, choices, is_viable, processor))
     else panic("there's a usable processor")
 }
 
+// Counts the wanted features that this processor gives, and all that it gives.
+fn score(
+  catalog: Catalog,
+  device: ProofOnly<Profile>,
+  choices: Choices,
+  is_viable: [Bool],
+  processor: Keyword,
+) -> (Int, Int) {
+  proved require marks_viable(is_viable, catalog, device, choices)
+  claim result.0 == terms.wanted_count(processor, catalog, device, choices)
+  claim result.1 == terms.feature_count(processor, catalog, device, choices)
+
+  is_included = mark_included(catalog, device, proof_only(choices), is_viable, processor)
+  var wanted = 0, total = 0
+  for at, feature in catalog.features {
+    invariant total == catalog.features[..at].count(
+      each => terms.is_included(each, catalog, device, choices, processor)
+    )
+    invariant wanted == catalog.features[..at].count(each => {
+      choices.wanted.has(each.name) and terms.is_included(each, catalog, device, choices, processor)
+    })
+
+    if not is_included[at] { continue }
+    total += 1
+    if choices.wanted.has(feature.name) { wanted += 1 }
+  }
+
+  (wanted, total)
+}
+
 // Says of each feature whether it's on the list of a device that's held to this processor.
-fn mark_included(catalog: Catalog, is_viable: [Bool], processor: Keyword) -> List<Bool> {
-  catalog.requirements.prune(List.filled_by(catalog.features.size, at => {
+fn mark_included(
+  catalog: Catalog,
+  device: ProofOnly<Profile>,
+  choices: ProofOnly<Choices>,
+  is_viable: [Bool],
+  processor: Keyword,
+) -> List<Bool> {
+  proved require marks_viable(is_viable, catalog, device, choices)
+  claim marks_included(result, catalog, device, choices, processor)
+
+  works = List.filled_by(catalog.features.size, at => {
     is_viable[at] and fit.runs_on(catalog.features[at], processor)
-  }))
+  })
+
+  prove every name: Keyword {
+    terms.is_marked(catalog.features, works, name) == any each in catalog.features {
+      each.name == name
+        and terms.is_viable(each, catalog, device, choices)
+        and terms.runs(each, processor)
+    }
+  }
+
+  marks = catalog.prune(works)
+  prove every at, feature in catalog.features {
+    marks[at] == terms.is_included(feature, catalog, device, choices, processor)
+  } by {
+    terms.included_among_viable(feature, catalog, device, choices, processor)
+  }
+
+  marks
 }
 
 fn marked(features: [Module], marks: [Bool]) -> List<read Module> {
+  proved require marks.size == features.size and features.all_distinct(each => each.name)
+  claim result.all_distinct(each => each.name)
+  claim every at, feature in features {
+    if marks[at] { result.has(feature) }
+  }
+
+  claim every each in result {
+    any at, feature in features { marks[at] and identical(each, feature) }
+  }
+
   var found = List<read Module>()
   for at, feature in features {
+    invariant found.all_distinct(each => each.name)
+    invariant every i in 0..at {
+      if marks[i] { found.has(features[i]) }
+    }
+
+    invariant every each in found {
+      any i in 0..at { marks[i] and identical(each, features[i]) }
+    }
+
     if marks[at] { found.push(feature) }
   }
 
   found
 }
 
-// Gives every reason that a feature is off the list, in the order of the features. `ruled_out` has
-// each one's reasons for not being a candidate.
+// Gives every reason that a feature is off the list, in the order of the features.
 fn explain(
   catalog: Catalog,
+  device: ProofOnly<Profile>,
+  choices: Choices,
   take ruled_out: List<List<Reason>>,
   is_included: [Bool],
-  choices: Choices,
   processor: Keyword,
 ) -> List<Reason> {
-  var left_out = List<Reason>()
-  for at, reasons in take ruled_out {
-    if is_included[at] { continue }
-    feature = catalog.features[at]
-    if reasons.is_empty() and not fit.runs_on(feature, processor) {
-      left_out.push(Reason { module: feature.name, cause: :no_code_for(processor) })
-    }
-
-    left_out.append(reasons)
-    if not choices.unwanted.has(feature.name) {
-      left_out.append(
-        feature.unmet_dependencies(name => catalog.requirements.is_marked(is_included, name))
-      )
+  proved require are_ruled_out(ruled_out, catalog, device, choices)
+  proved require marks_included(is_included, catalog, device, choices, processor)
+  claim result.all_distinct(each => each)
+  claim every reason: Reason {
+    result.has(reason) == any feature in catalog.features {
+      terms.is_left_out_for(reason, feature, catalog, device, choices, processor)
     }
   }
 
+  claim every feature in catalog.features {
+    terms.is_included(feature, catalog, device, choices, processor)
+      or any reason in result { reason.module == feature.name }
+  }
+
+  var left_out = List<Reason>()
+  for at, own in take ruled_out {
+    invariant left_out.all_distinct(each => each)
+    invariant every reason: Reason {
+      left_out.has(reason) == any i in 0..at {
+        terms.is_left_out_for(reason, catalog.features[i], catalog, device, choices, processor)
+      }
+    }
+
+    invariant every reason in left_out {
+      any i in 0..at { catalog.features[i].name == reason.module }
+    }
+
+    invariant every i in 0..at {
+      is_included[i] or any reason in left_out { reason.module == catalog.features[i].name }
+    }
+
+    feature = catalog.features[at]
+    proof terms.included_by_its_links(feature, catalog, device, choices, processor)
+    if is_included[at] { continue }
+    reasons = complete(own, feature, catalog, device, choices, is_included, processor)
+    prove if reasons.first() is some(first) { reasons.has(first) and first.module == feature.name }
+    prove every reason in reasons { reasons.has(reason) and reason.module == feature.name }
+    prove every reason in left_out { reason.module != feature.name }
+    left_out.append(reasons)
+  }
+
   left_out
+}
+
+// Adds to a feature's own reasons the ones that come from the list: that it has no code for the
+// processor, if nothing else is wrong with it, and then the dependencies that it lacks.
+fn complete(
+  take own: List<Reason>,
+  feature: Module,
+  catalog: Catalog,
+  device: ProofOnly<Profile>,
+  choices: Choices,
+  is_included: [Bool],
+  processor: Keyword,
+) -> List<Reason> {
+  proved require rules_out(own, feature, catalog.base, device, choices)
+  proved require marks_included(is_included, catalog, device, choices, processor)
+  claim result.all_distinct(each => each)
+  claim every reason: Reason {
+    result.has(reason)
+      == terms.is_left_out_for(reason, feature, catalog, device, choices, processor)
+  }
+
+  claim if result.is_empty() {
+    terms.is_candidate(feature, catalog.base, device, choices)
+      and terms.runs(feature, processor)
+      and every name: Keyword {
+        if terms.depends_on(feature, name) {
+          terms.is_listed(name, catalog, device, choices, processor)
+        }
+      }
+  }
+
+  if choices.unwanted.has(feature.name) { return own }
+  if own.is_empty() and not fit.runs_on(feature, processor) {
+    own.push(Reason { module: feature.name, cause: :no_code_for(processor) })
+  }
+
+  prove every name: Keyword {
+    terms.is_marked(catalog.features, is_included, name)
+      == terms.is_listed(name, catalog, device, choices, processor)
+  }
+
+  unmet = feature.unmet_dependencies(name => catalog.is_marked(is_included, name))
+  prove every reason in own { own.has(reason) and reason.cause is not :no_dependency(_) }
+  prove every reason in unmet { unmet.has(reason) and reason.cause is :no_dependency(_) }
+  own.append(unmet)
+  own
 }
 
 fn gather(

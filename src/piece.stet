@@ -20,7 +20,7 @@ pub Kind is Json
 pub type NeededHardware = List<Keyword> where it.size <= 16, "must list at most 16 names"
 
 // Names of features, each once and in byte order.
-pub type Dependencies = List<Keyword> where it.size <= 16
+pub type Dependencies = List<Keyword> where it.size <= 16 and Set.of(it).size == it.size
 
 // What a whole module asks for, as its main piece declares it.
 pub data Conditions {

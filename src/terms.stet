@@ -1,5 +1,7 @@
 // The terms that the claims about installs use. They're written from the rules in README.md, and
 // call none of the code that they judge.
+part proofs/terms
+
 import ./catalog { Catalog, Module }
 import ./choices { Choices }
 import ./names { Keyword }
@@ -79,9 +81,16 @@ pub spec fn has_feature(features: [Module], name: Keyword) -> Bool {
   any feature in features { feature.name == name }
 }
 
+// There's a mark for each of the features, and the one by this name has it set.
+pub spec fn is_marked(features: [Module], marks: [Bool], name: Keyword) -> Bool {
+  any at, feature in features { feature.name == name and marks.get(at) == true }
+}
+
 // The names are the same, or the first is a feature that depends on the second, directly or through
 // others.
 pub spec fn requires(features: [Module], from: Keyword, to: Keyword) -> Bool {
+  opaque
+
   any steps: Steps { leads_to(features, from, to, steps.count) }
 }
 
@@ -103,6 +112,13 @@ pub spec fn is_link(features: [Module], from: Keyword, to: Keyword) -> Bool {
 pub spec fn is_whole(module: Module) -> Bool {
   conditions_of(module) is some(asked)
     and every kind in asked.needs { has_kind(module.pieces, kind) }
+}
+
+// The feature is whole, and each one that it depends on has a piece among these.
+pub spec fn is_complete(feature: Module, features: [Module]) -> Bool {
+  is_whole(feature) and every name: Keyword {
+    if depends_on(feature, name) { has_feature(features, name) }
+  }
 }
 
 pub spec fn meets(device: Profile, module: Module, asked: Conditions) -> Bool {
@@ -186,6 +202,8 @@ pub spec fn is_viable(
   device: Profile,
   choices: Choices,
 ) -> Bool {
+  opaque
+
   every name: Keyword {
     if requires(catalog.features, feature.name, name) {
       any each in catalog.features {
@@ -204,6 +222,8 @@ pub spec fn is_included(
   choices: Choices,
   processor: Str,
 ) -> Bool {
+  opaque
+
   every name: Keyword {
     if requires(catalog.features, feature.name, name) {
       any each in catalog.features {
@@ -212,6 +232,19 @@ pub spec fn is_included(
           and runs(each, processor)
       }
     }
+  }
+}
+
+// There's a feature by this name, and it's included.
+pub spec fn is_listed(
+  name: Keyword,
+  catalog: Catalog,
+  device: Profile,
+  choices: Choices,
+  processor: Str,
+) -> Bool {
+  any feature in catalog.features {
+    feature.name == name and is_included(feature, catalog, device, choices, processor)
   }
 }
 
@@ -280,11 +313,7 @@ pub spec fn gives_all_wanted(
   device: Profile,
   choices: Choices,
 ) -> Bool {
-  every name in choices.wanted {
-    any feature in catalog.features {
-      feature.name == name and is_included(feature, catalog, device, choices, processor)
-    }
-  }
+  every name in choices.wanted { is_listed(name, catalog, device, choices, processor) }
 }
 
 // The tester insists on the feature by this name, or on one that depends on it, directly or not.
@@ -299,11 +328,18 @@ pub proof fn best_is_fully_available(catalog: Catalog, device: Profile, choices:
     device.processors.first_where(each => is_fully_available(each, catalog, device, choices))
   claim if first is not none { best_processor(catalog, device, choices) == first }
 
-  spec total = catalog.features.count(feature => is_viable(feature, catalog, device, choices))
-  prove every each in usable_processors(catalog.base, device) {
-    feature_count(each, catalog, device, choices) <= total
-      and (feature_count(each, catalog, device, choices) == total)
-        == is_fully_available(each, catalog, device, choices)
+  spec usable = usable_processors(catalog.base, device)
+  prove every each in usable {
+    every rival in usable {
+      if is_fully_available(rival, catalog, device, choices) {
+        is_as_good(rival, each, catalog, device, choices)
+          and is_as_good(each, rival, catalog, device, choices)
+            == is_fully_available(each, catalog, device, choices)
+      }
+    }
+  } by {
+    viable_is_the_most(catalog, device, choices, each)
+    viable_is_the_most(catalog, device, choices, rival)
   }
 }
 
@@ -397,9 +433,7 @@ pub spec fn lacks_dependency(
     and reason.module == feature.name
     and reason.cause is :no_dependency(name)
     and depends_on(feature, name)
-    and not any each in catalog.features {
-      each.name == name and is_included(each, catalog, device, choices, processor)
-    }
+    and not is_listed(name, catalog, device, choices, processor)
 }
 
 // The reason is one for leaving the feature off the list of a device that's held to this processor.
