@@ -13,11 +13,7 @@ fn positions_of(features: [Module]) -> Positions {
   claim are_positions(result, features)
 
   var positions = Positions()
-  for at, feature in features {
-    invariant are_positions(positions, features[..at])
-
-    positions[feature.name] = at
-  }
+  for at, feature in features { positions[feature.name] = at }
 
   positions
 }

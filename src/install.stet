@@ -219,7 +219,6 @@ fn find_viable(
       fit.obstacles(feature, device, usable)
     }
 
-    prove rules_out(reasons, feature, catalog.base, device, choices)
     ruled_out.push(reasons)
   }
 
@@ -274,13 +273,6 @@ fn score(
   is_included = mark_included(catalog, device, proof_only(choices), is_viable, processor)
   var wanted = 0, total = 0
   for at, feature in catalog.features {
-    invariant total == catalog.features[..at].count(
-      each => terms.is_included(each, catalog, device, choices, processor)
-    )
-    invariant wanted == catalog.features[..at].count(each => {
-      choices.wanted.has(each.name) and terms.is_included(each, catalog, device, choices, processor)
-    })
-
     if not is_included[at] { continue }
     total += 1
     if choices.wanted.has(feature.name) { wanted += 1 }
@@ -335,11 +327,6 @@ fn marked(features: [Module], marks: [Bool]) -> List<read Module> {
 
   var found = List<read Module>()
   for at, feature in features {
-    invariant found.all_distinct(each => each.name)
-    invariant every i in 0..at {
-      if marks[i] { found.has(features[i]) }
-    }
-
     invariant every each in found {
       any i in 0..at { marks[i] and identical(each, features[i]) }
     }
@@ -437,14 +424,8 @@ fn complete(
     own.push(Reason { module: feature.name, cause: :no_code_for(processor) })
   }
 
-  prove every name: Keyword {
-    terms.is_marked(catalog.features, is_included, name)
-      == terms.is_listed(name, catalog, device, choices, processor)
-  }
-
   unmet = feature.unmet_dependencies(name => catalog.is_marked(is_included, name))
   prove every reason in own { own.has(reason) and reason.cause is not :no_dependency(_) }
-  prove every reason in unmet { unmet.has(reason) and reason.cause is :no_dependency(_) }
   own.append(unmet)
   own
 }

@@ -153,7 +153,6 @@ proof fn traces_back(features: [Module], starts: [Keyword], found: [Keyword], at
     }
   } by {
     traces_back(features, starts, found, earlier)
-    requires_by_a_link(features, found[earlier], found[at])
     prove every from in starts {
       if requires(features, from, found[earlier]) { requires(features, from, found[at]) }
     } by {
@@ -187,10 +186,6 @@ pub proof fn included_by_its_links(
     if each.name == feature.name { each == feature }
   }
 
-  prove every name: Keyword {
-    is_link(features, feature.name, name) == depends_on(feature, name)
-  }
-
   prove every name: Keyword { requires(features, name, name) } by {
     requires_by_a_link(features, name, name)
   }
@@ -199,8 +194,6 @@ pub proof fn included_by_its_links(
     requires(features, feature.name, name)
       == (feature.name == name
         or any next: Keyword { depends_on(feature, next) and requires(features, next, name) })
-  } by {
-    requires_by_a_link(features, feature.name, name)
   }
 }
 
@@ -234,9 +227,7 @@ pub proof fn included_among_viable(
     }
   }
 
-  prove every each in features { requires(features, each.name, each.name) } by {
-    requires_by_a_link(features, each.name, each.name)
-  }
+  prove every each in features { requires(features, each.name, each.name) }
 
   prove every each in features {
     every name: Keyword {
@@ -306,9 +297,4 @@ pub proof fn as_good_gives_all_wanted(
 
   prove wanted_count(rival, catalog, device, choices)
     == catalog.features.count(feature => choices.wanted.has(feature.name))
-  prove every feature in catalog.features {
-    if choices.wanted.has(feature.name) {
-      is_included(feature, catalog, device, choices, processor)
-    }
-  }
 }
