@@ -24,7 +24,6 @@ pub data Install {
 // on, and there's no install without all that are wanted.
 pub fn plan(catalog: Catalog, device: Profile, choices: Choices = Choices {}) -> Outcome {
   spec best = terms.best_processor(catalog, device, choices)
-
   spec runs_base = terms.can_run_base(catalog.base, device)
 
   // A device gets a list just when it can run the base, and some processor gives it all the
@@ -35,8 +34,10 @@ pub fn plan(catalog: Catalog, device: Profile, choices: Choices = Choices {}) ->
         and terms.gives_all_wanted(processor, catalog, device, choices)
     })
 
-  claim if result is :ready(_) { best is not none }
-  claim if result is :refused(reasons) and choices.are_valid_for(catalog) { not reasons.is_empty() }
+  claim if runs_base { best is not none }
+  claim if result is :refused(reasons) and reasons.is_empty() {
+    any name in choices.wanted { not terms.has_feature(catalog.features, name) }
+  }
 
   // A list has all that the tester insists on.
   claim if result is :ready(install) {
