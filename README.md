@@ -15,7 +15,8 @@ commas, for each kind of caller. Use long random tokens in place of these.
 It listens on `HOST` and `PORT` (127.0.0.1:8080), and keeps its data in `DATA` (data/). If callers
 reach it by a host name, list that in `HOSTS`. It speaks plain HTTP, so put TLS in front of it.
 It holds up to about 1 KB in memory for each piece, and is full at three quarters of `STET_MEMORY`,
-which is the machine's memory unless you set it.
+which is the machine's memory unless you set it. Keep that at least eight times the program's size, or
+a full server may answer 503 in place of 507.
 
 ## An example
     url=http://127.0.0.1:8080
@@ -36,13 +37,19 @@ which is the machine's memory unless you set it.
     upload 'xxhdpi.apk?density=480'
     upload 'fr.apk?language=fr'
     upload 'pay.apk?module=pay&hardware=nfc'
+    upload 'cart.apk?module=cart&depends_on=pay'
     curl $url/builds/$id/publish -H "$ci" --json '{"pieces": ["base.apk", "arm64.apk",
-      "armv7.apk", "xxhdpi.apk", "fr.apk", "pay.apk"]}'
+      "armv7.apk", "xxhdpi.apk", "fr.apk", "pay.apk", "cart.apk"]}'
 
     # A tester gets the list (base, arm64, xxhdpi and fr), a piece, and the report.
     curl $url/builds/$id/installs/pixel -H "$tester"
     curl $url/builds/$id/pieces/base.apk -H "$tester"
     curl $url/builds/$id/report -H "$tester"
+
+    # That list had no cart, since pay needs NFC. A tester who insists on it gets a 409 that says so,
+    # and the report has in cannot_run each device that can't get it.
+    curl "$url/builds/$id/installs/pixel?with=cart" -H "$tester"
+    curl "$url/builds/$id/report?with=cart" -H "$tester"
 
 ## Routes
 | Route | Who | What it does |
@@ -51,12 +58,12 @@ which is the machine's memory unless you set it.
 | `GET /devices`, `GET /devices/NAME` | any token | Lists devices, or shows one |
 | `POST /builds` | build machine | Starts a draft. An app can have one build of each version |
 | `PUT /builds/ID/pieces/NAME`, `DELETE` the same | build machine | Uploads, replaces or removes a draft's piece |
-| `POST /builds/ID/publish` | build machine | Freezes the build, unless its pieces aren't the named ones, or a module lacks its main piece or one that it `needs` |
+| `POST /builds/ID/publish` | build machine | Freezes the build, unless its pieces aren't the named ones, or a module lacks its main piece, one that it `needs` or a feature that it `depends_on` |
 | `DELETE /builds/ID` | build machine | Deletes a build with all of its pieces |
 | `GET /builds?app=&version=`, `GET /builds/ID` | any token | Lists builds, newest first, or shows one |
 | `GET /builds/ID/pieces`, `GET /builds/ID/pieces/NAME` | any token | Lists the pieces, or downloads one |
-| `GET /builds/ID/installs/DEVICE?without=FEATURE` | any token | Gives the download list of a published build |
-| `GET /builds/ID/report` | any token | Gives `cannot_run`, `unused_pieces` and `identical_installs` |
+| `GET /builds/ID/installs/DEVICE?with=FEATURE&without=FEATURE` | any token | Gives the download list of a published build |
+| `GET /builds/ID/report?with=FEATURE&without=FEATURE` | any token | Gives `cannot_run`, `unused_pieces` and `identical_installs`, for the lists that the same query gives |
 | `GET /healthz` | anyone | Says that the server is up |
 
 The lists of devices and builds come in pages: pass `limit` (up to 200), and the last page's `next`
@@ -92,9 +99,16 @@ at most one piece for each processor type, density and language. An upload's que
 | `processor`, `density` or `language` | What the piece is for, as in `x86_64`, `480` (dpi) or `pt-BR`. A piece with none of these is the main one |
 | `min_os`, `hardware` | On a main piece: the OS version and the hardware that the whole module asks for |
 | `needs` | On a main piece: `processor`, `density` or `language`, if the module can't work without such a piece |
+| `depends_on` | On a feature's main piece: another feature that it can't work without. It may name up to 16, but not `base` |
 | `sha256` | If it's given, the upload has to match it |
 
-`hardware`, `needs` and `without` can be repeated.
+`hardware`, `needs`, `depends_on`, `with` and `without` can be repeated.
+
+Features may be uploaded in any order, and may depend on each other in a circle. Every main piece
+shows its `depends_on`, with each name once and in byte order. A build is `incomplete` while a feature
+depends on one that has no piece, and its report has that dependency off every list:
+
+    {"module": "cart", "code": "no_dependency", "message": "cart can't work without pay"}
 
 An upload with exactly a stored piece's name replaces it. A new name that differs from another piece's
 only in case gets 409 `name_taken`, since the two would be one file on macOS and Windows.
@@ -103,10 +117,18 @@ only in case gets 409 `name_taken`, since the two would be one file on macOS and
 1. The base has to suit the device, or there's an explanation and no list.
 2. A feature is a candidate if it suits the device, shares one of the device's processor types with
    the base, and isn't named in `without`. Any other is left out whole, and `left_out` says why.
-3. Of the device's processor types that the base runs on, the one that the most candidates run on is
-   chosen, and a tie goes to the one that the device prefers. Those candidates are included. Any other
-   is left out whole, with one `no_code` reason that names the chosen type.
-4. Each included module gives its main piece, its code for that processor, and one density: the
+3. A processor type gives a feature if that and all that it depends on, directly or through others,
+   are candidates that run on the type. So a circle comes or goes as one.
+4. Of the device's types that the base runs on, the one that gives the most features named in `with`
+   is chosen. A tie goes to the most features in all, and then to the one that the device prefers. The
+   features that it gives are included, and any other is left out whole. A candidate that doesn't run
+   on it has one `no_code` reason, which names the chosen type. After its other reasons, a feature has
+   a `no_dependency` for each name in its `depends_on` that's off the list, in byte order. But one
+   that's named in `without` has just `unwanted`.
+5. If a feature named in `with` isn't included, there's a 409 `cannot_install` and no list. Its reasons
+   are what `left_out` would have said of the named features and all that they depend on, directly or
+   not. `with` overrides no condition and no `without`, and naming a feature in both gives 400.
+6. Each included module gives its main piece, its code for that processor, and one density: the
    lowest that's at least the screen's, or else the highest. It also gives each of the device's
    languages, and the wider ones that each begins with, so `pt-BR` gets `pt-BR` and `pt`.
 
@@ -124,21 +146,29 @@ For every build and device:
 - It's chosen from all of that build's stored pieces and no others, and each link, size and hash on
   it is that build's. A draft gives no list. No route changes a published build, short of deleting
   it. Every piece has its build, or is due to be removed (2). No change removes over 50 pieces.
-- All its native code is for one processor type, the one that step 3 chooses. If any type serves
-  every candidate, that's the device's most preferred such type (3). The list names the type, or none
-  if it has no native code.
-- A device gets a list just when it can run the base, whatever the features are (9). Otherwise the
-  explanation names every obstacle of the base, and nothing else. `left_out` names every reason that
-  a feature isn't on a list, or just that the tester asked. Neither gives a reason twice. No included
-  module lacks its main piece, its code, a density or one of its languages that the device uses (4).
+- All its native code is for one processor type, the one that step 4 chooses. If any type serves
+  every candidate that depends only on candidates, that's the device's most preferred such type (3).
+  The list names the type, or none if it has no native code.
+- With no `with`, a device gets a list just when it can run the base, whatever the features are (9).
+  If it can't, the explanation names every obstacle of the base, and nothing else. `left_out` names
+  every reason that a feature isn't on a list, or just that the tester asked. Neither gives a reason
+  twice. No included module lacks its main piece, its code, a density or one of its languages that the
+  device uses (4).
+- No list has a feature without all that it depends on. A list has just the features that step 3
+  gives, and each of the others has a reason (11).
+- A list has every feature that's named in `with`. A device that can run the base is refused just when
+  none of its types that the base runs on gives them all. The explanation then has just the reasons
+  that step 5 names, and at least one (12).
 - Each piece on a list belongs to an included module and fits the device, given every `without`. A
   module gives at most one main piece, one piece of code and one density, and no piece comes twice.
   Turning an upload's query into a piece's conditions drops none and adds none (5).
-- A report agrees with those lists (6). `cannot_run` has just the devices that would be refused,
-  with their first ten reasons and the full count. `unused_pieces` has just the pieces that are on
-  no list. Two devices share a group just when their lists have the same pieces.
-- A published build gives a list or an explanation for every registered device, unless a `without`
-  isn't one of its features. Every build has a report, with its `is_published` and `device_count`.
+- A report agrees with the lists that the same `with` and `without` give (6). `cannot_run` has just
+  the devices that would be refused, with their first ten reasons and the full count. `unused_pieces`
+  has just the pieces that are on no list. Two devices share a group just when their lists have the
+  same pieces.
+- A published build gives a list or an explanation for every registered device, and every build has a
+  report, with its `is_published` and `device_count`. Both are refused just when a `with` or `without`
+  isn't one of the build's features, or a feature is in both.
 - A build that's published by naming its pieces has exactly those (8). `wrong_pieces` is given just
   when they differ, lists just the names that do, and changes nothing.
 
@@ -159,15 +189,16 @@ another's in its build (10). Finding such a name is proved.
   plain version.
 - The codes and wording of reasons, the reading of language tags, the conditions shown beside a
   piece, a list's `device`, and that a report lists no device, piece or group twice.
-- That publishing is refused as `incomplete` just when a module lacks a piece. Finding those is
-  proved.
-- The order of `left_out`, that `wrong_pieces` has each name once and in byte order, and which error
-  an upload gets when it has several faults.
+- That publishing is refused as `incomplete` just when a module lacks a piece or a dependency.
+  Finding those is proved.
+- Which `depends_on` an upload is refused for, other than one on a piece that isn't a main one.
+- The order of reasons and of `depends_on`, that `wrong_pieces` has each name once and in byte order,
+  and which error an upload gets when it has several faults.
 - Sign-in, which decides each caller's role, and the other rules in NOTES.md.
 - That a download has the bytes that were uploaded. Uploading, publishing and deleting are tried in
   races, and uploading and deleting in crashes too.
 - That a deleted build's pieces do get removed, and that a server whose memory is full can delete
   its largest builds (test/full.stet).
 - The sizes. The gate's tests announce uploads at the limits of 4 GiB and 32 GiB without sending
-  them, and test/largest.stet runs the most pieces and devices through the built server.
+  them, and test/largest.stet runs the most pieces, devices and dependencies through the built server.
   slow/quota.sh really fills a build. It needs 40 GiB of free disk, so run it by hand.
