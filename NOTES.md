@@ -8,7 +8,7 @@
    preference settles a tie.
 4. If a piece that I need is missing, I'm told what, and I never get part of a list.
 5. I get just the pieces that fit my device's hardware and languages.
-6. A report agrees with the lists that the same `with` and `without` would really give.
+6. A report agrees with the lists that the same query would really give.
 7. Only build machines change builds, and only lab staff change devices. A deleted build's pieces
    briefly outlast it. Only a build machine, or the service with no caller, may remove them or put
    that off.
@@ -16,8 +16,10 @@
 9. A device that can run a published build's base gets a list, unless I insist on a feature.
 10. No upload, even in a race, makes a new pair of names in a build that differ only in case.
 11. No list has a feature without all that it depends on, and no feature goes missing without a reason.
-12. When I insist on features, my list has them all, or I get an explanation. If my device can run the
-    base, I'm refused only if no processor type could give me them all.
+12. When I insist on features, by `with` or `only`, my list has them all, or I get an explanation. If
+    my device can run the base, I'm refused only if no processor type could give me them all.
+13. With `only`, I download no feature that my test can do without: just those that I named, and all
+    that they depend on, directly or through others.
 
 ## Other rules
 - The limits are 2,000 devices, 100,000 builds, and in one build 5,000 pieces and 200 modules (409).
@@ -42,15 +44,19 @@
 - `incomplete` gives the base's reasons, and then each feature's in the order of their names, with
   its `no_dependency` ones last. A dependency that has pieces but no main one gives just its own
   `no_main_piece`.
-- A refusal for `with` explains the type that was chosen, and says nothing of the device's others. It
-  covers what a named feature depends on through one that's in `without`, too.
+- A refusal for `with` or `only` explains the type that was chosen, and says nothing of the device's
+  others. It covers what a named feature depends on through one that's in `without`, too.
+- With `only`, what the named features depend on counts among the most features in all. That can only
+  matter to a refusal, where it helps to choose the type that's explained.
 - Features count in choosing the processor type. If the base has 64-bit and 32-bit code and its one
   feature has only 32-bit, a device that runs both gets 32-bit throughout.
 - A main piece is taken to have no native code. A piece has at most one of processor, density and
   language.
 - An empty piece is refused, and so is a `with` or `without` that isn't one of the build's features.
-  A name that's only in a `depends_on` isn't one yet. `no_such_feature` comes before the 400 for a
-  name that's in both.
+  A name that's only in a `depends_on` isn't one yet, for `only` either. `no_such_feature` comes before
+  the 400 for a name that's in both, and before the one for `only` beside either.
+- An `only` that no feature could be called, such as `Pay`, gets `no_such_feature` too. In `with` or
+  `without`, that gets the 400 for a malformed value.
 - An upload, or a request for a report or any list, is refused if its query has an unknown name or an
   empty value. But an empty `from` asks for the first page.
 - A build is complete when a build machine publishes it, and there are no lists before that.
