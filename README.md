@@ -74,6 +74,9 @@ device that can't run the build gets a 409:
     {"error": "cannot_install", "message": "the device can't run this build",
      "reasons": [{"module": "base", "code": "no_code", "message": "base has no code for x86"}]}
 
+If the device can run the base, and is refused for a feature that the tester insists on, the `message`
+is "the device can't get every feature that was asked for".
+
 ## Publishing
 Name all of the build's pieces when you publish it, as the example does. The body has 1 to 5,000
 names in any order, and a repeat counts once. Unless they're exactly the stored pieces, nothing

@@ -4,7 +4,7 @@ import json { Json }
 import server/http { Request, Response, SignedIn }
 import server/verbs { Verbs }
 import ./choices { ChoiceQuery, Choices, query_names }
-import ./install { Install }
+import ./install { Install, Shortfall }
 import ./names { Label }
 import ./pieces { PieceView }
 import ./query
@@ -27,7 +27,12 @@ data DownloadList {
 
 DownloadList is Json { writes_null = true }
 
-type Answer = list(DownloadList) | explanation(List<Reason>)
+type Answer = list(DownloadList) | explanation(Shortfall, List<Reason>)
+
+table message_for(shortfall: Shortfall) -> Str {
+  :base    => "the device can't run this build"
+  :feature => "the device can't get every feature that was asked for"
+}
 
 fn show(
   _: SignedIn<Text>,
@@ -39,8 +44,8 @@ fn show(
   query.refuse_unknown_names(request, query_names)
   database.read(request, state => match answer(state, id, device, sent.choices()) {
     :list(list) => http.json_of(200, list)
-    :explanation(reasons) =>
-      refusal.respond("cannot_install", "the device can't run this build", reasons)
+    :explanation(shortfall, reasons) =>
+      refusal.respond("cannot_install", message_for(shortfall), reasons)
   })
 }
 
@@ -64,7 +69,8 @@ fn answer(state: State, id: Str, device: Label, choices: Choices) -> Answer {
     state.devices.row(device) is some(profile)
       and match install.plan(state.catalog(id), profile, choices) {
         :ready(ready) => result is :list(list) and shows(list, ready, state, id)
-        :refused(reasons) => result is :explanation(given) and given == reasons
+        :refused(shortfall, reasons) =>
+          result is :explanation(blamed, given) and blamed == shortfall and given == reasons
       }
   }
 
@@ -77,7 +83,7 @@ fn answer(state: State, id: Str, device: Label, choices: Choices) -> Answer {
   choices.check(catalog)
   match install.plan(catalog, profile, choices) {
     :ready(ready) => :list(download_list(state, id, device, ready))
-    :refused(reasons) => :explanation(reasons)
+    :refused(shortfall, reasons) => :explanation(shortfall, reasons)
   }
 }
 

@@ -11,7 +11,10 @@ import ./reason { Reason }
 import ./terms
 
 // A refusal has no pieces, so there's no way to return part of a list.
-pub type Outcome = ready(Install) | refused(List<Reason>)
+pub type Outcome = ready(Install) | refused(Shortfall, List<Reason>)
+
+// What a refused device can't get: the base, or else a feature that the tester insists on.
+pub type Shortfall = base | feature
 
 pub data Install {
   processor: Keyword?,     // This is none if there's no native code.
@@ -35,9 +38,12 @@ pub fn plan(catalog: Catalog, device: Profile, choices: Choices = Choices {}) ->
     })
 
   claim if runs_base { best is not none }
-  claim if result is :refused(reasons) and reasons.is_empty() {
+  claim if result is :refused(_, reasons) and reasons.is_empty() {
     any name in choices.wanted { not terms.has_feature(catalog.features, name) }
   }
+
+  // A refusal blames the base just when the device can't run it.
+  claim if result is :refused(shortfall, _) { (shortfall is :base) == not runs_base }
 
   // A list has all that the tester insists on.
   claim if result is :ready(install) {
@@ -45,13 +51,13 @@ pub fn plan(catalog: Catalog, device: Profile, choices: Choices = Choices {}) ->
   }
 
   // A refusal names all that's missing, and nothing that isn't.
-  claim if result is :refused(reasons) and not runs_base {
+  claim if result is :refused(_, reasons) and not runs_base {
     every reason: Reason {
       reasons.has(reason) == terms.is_obstacle(reason, catalog.base, device, device.processors)
     }
   }
 
-  claim if result is :refused(reasons) and runs_base and best is some(processor) {
+  claim if result is :refused(_, reasons) and runs_base and best is some(processor) {
     every reason: Reason {
       reasons.has(reason) == any feature in catalog.features {
         terms.is_insisted_on(feature.name, catalog, choices)
@@ -70,7 +76,7 @@ pub fn plan(catalog: Catalog, device: Profile, choices: Choices = Choices {}) ->
   }
 
   // Neither gives a reason twice, so a count of reasons is a count of things to mend.
-  claim if result is :refused(reasons) { reasons.all_distinct(each => each) }
+  claim if result is :refused(_, reasons) { reasons.all_distinct(each => each) }
   claim if result is :ready(install) { install.left_out.all_distinct(each => each) }
 
   // No feature goes missing without a word.
@@ -133,7 +139,7 @@ pub fn plan(catalog: Catalog, device: Profile, choices: Choices = Choices {}) ->
   }
 
   base_obstacles = fit.obstacles(catalog.base, device, device.processors)
-  if not base_obstacles.is_empty() { return :refused(base_obstacles) }
+  if not base_obstacles.is_empty() { return :refused(:base, base_obstacles) }
 
   usable = device.processors.filter(processor => fit.runs_on(catalog.base, processor))
   (ruled_out, is_viable) = find_viable(catalog, device, usable, choices)
@@ -160,7 +166,7 @@ pub fn plan(catalog: Catalog, device: Profile, choices: Choices = Choices {}) ->
 
     insisted_on = catalog.required_by(choices.wanted)
     left_out.retain(reason => insisted_on.has(reason.module))
-    return :refused(left_out)
+    return :refused(:feature, left_out)
   }
 
   features = marked(catalog.features, is_included)

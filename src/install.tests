@@ -9,7 +9,7 @@ fn installed(pieces: [Piece], unwanted: [Keyword] = []) -> Install {
 }
 
 fn explanation(pieces: [Piece], choices: Choices = Choices {}) -> List<Text> {
-  :refused(reasons) = plan(Catalog(pieces), phone(), choices) else panic("it wasn't refused")
+  :refused(_, reasons) = plan(Catalog(pieces), phone(), choices) else panic("it wasn't refused")
   messages(reasons)
 }
 

@@ -909,9 +909,13 @@ test "features that depend on each other in a circle come or go as one" {
   })
 }
 
-fn expect_refusal(path: Str, reasons: [Text]) {
+const cannot_run_base = "the device can't run this build"
+const cannot_get_features = "the device can't get every feature that was asked for"
+
+fn expect_refusal(path: Str, reasons: [Text], message: Str = cannot_get_features) {
   refused = tester().get(path)
   expect refused.status() == 409 and refused.text_at("error") == "cannot_install"
+  expect refused.text_at("message") == message
   expect messages_in(refused, "reasons") == reasons and not refused.contains(".apk")
 }
 
@@ -1003,6 +1007,41 @@ test "a report is about the lists that its `with` and `without` give" {
     expect without_pay.json_at("identical_installs") == `[["pixel","tab"]]`
     expect names_in(without_pay, "unused_pieces").sorted()
       == ["b32.apk", "cart.apk", "cart32.apk", "gift.apk", "pay.apk"]
+  })
+}
+
+// In this one, ar is only 64-bit, and game and map are only 32-bit.
+const arcade: List<Text> = [
+  "base.apk",
+  "b64.apk?processor=arm64-v8a",
+  "b32.apk?processor=armeabi-v7a",
+  "en.apk?language=en",
+  "ar.apk?module=ar",
+  "ar64.apk?module=ar&processor=arm64-v8a",
+  "game.apk?module=game",
+  "game32.apk?module=game&processor=armeabi-v7a",
+  "map.apk?module=map",
+  "map32.apk?module=map&processor=armeabi-v7a",
+  "pay.apk?module=pay&hardware=nfc",
+  "pay-en.apk?module=pay&language=en",
+  "pay-fr.apk?module=pay&language=fr",
+]
+
+// Registers pixel, tab and an x86 emulator, and returns the path of the published build.
+fn set_up_arcade() -> Text {
+  register_pixel_and_tab()
+  emu = `{"processors":["x86"],"density":420,"languages":["en"],"os_version":34}`
+  expect staff().put("/devices/emu", emu).status() == 201
+  published_with("1", arcade)
+}
+
+test "a refusal's message says whether it's for the base or for a feature" {
+  with_server(() => {
+    path = "{set_up_arcade()}/installs"
+    expect_refusal("{path}/tab?with=pay", ["pay needs nfc, which the device lacks"])
+    for query in ["", "with=pay"] {
+      expect_refusal("{path}/emu?{query}", ["base has no code for x86"], cannot_run_base)
+    }
   })
 }
 

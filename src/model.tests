@@ -233,7 +233,7 @@ fn complaints(build: [Piece], module: Str, device: Profile, tried: [Keyword]) ->
 
 // Both lists are sorted. `pieces` is none if there's no install, and then `reasons` says why.
 // Otherwise they're the reasons for leaving features out.
-pub data Answer { pieces: List<Text>?, reasons: List<Text> }
+pub data Answer { pieces: List<Text>?, reasons: List<Text>, runs_base: Bool = true }
 
 pub fn expected_answer(build: [Piece], device: Profile, choices: Choices) -> Answer {
   usable =
@@ -242,6 +242,7 @@ pub fn expected_answer(build: [Piece], device: Profile, choices: Choices) -> Ans
     return Answer {
       pieces: none,
       reasons: complaints(build, "base", device, device.processors).sorted(),
+      runs_base: false,
     }
   }
 
@@ -299,7 +300,8 @@ test "installs agree with the plain version" (seed: u32) {
     choices = random_choices(edit rng, build, 15)
     expected = expected_answer(build, device, choices)
     match install.plan(Catalog(build), device, choices) {
-      :refused(reasons) => {
+      :refused(shortfall, reasons) => {
+        expect (shortfall is :feature) == expected.runs_base
         expect expected.pieces is none and not reasons.is_empty()
         expect messages(reasons).sorted() == expected.reasons
       }

@@ -136,7 +136,7 @@ fn sort_devices(
     name = row.key()
     match install.plan(catalog, row.value(), choices) {
       :ready(ready) => groups.get_or_insert(marks_of(ready.pieces, positions), []).push(name)
-      :refused(reasons) => {
+      :refused(_, reasons) => {
         shown = reasons.first_items(max_reasons_shown)
         cannot_run.push(Unable { device: name, reasons: shown, reason_count: reasons.size })
       }

@@ -33,7 +33,7 @@ pub spec fn is_refused(
 ) -> Bool {
   lab.row(name) is some(device)
     and install.plan(catalog, device, choices) returns _
-    and install.plan(catalog, device, choices) is :refused(reasons)
+    and install.plan(catalog, device, choices) is :refused(_, reasons)
     and count == reasons.size
     and shown == reasons[..min(reasons.size, 10)]
 }

@@ -67,6 +67,13 @@ fn check_list(path: Str, build: [Piece], name: Str, device: Profile, choices: Ch
   pieces = expected.pieces else {
     expect list.status() == 409 and not list.contains("/pieces/")
     expect messages_in(list, "reasons").sorted() == expected.reasons
+    expect list.text_at("message")
+      == if expected.runs_base {
+        "the device can't get every feature that was asked for"
+      } else {
+        "the device can't run this build"
+      }
+
     return
   }
 
