@@ -3,7 +3,7 @@ import error
 import json { Json }
 import server/http { Request, Response, SignedIn }
 import server/verbs { Verbs }
-import ./choices { ChoiceQuery, Choices, query_names }
+import ./choices { ChoiceQuery, query_names }
 import ./install { Install, Shortfall }
 import ./names { Label }
 import ./pieces { PieceView }
@@ -42,14 +42,14 @@ fn show(
   sent: ChoiceQuery,
 ) -> Response {
   query.refuse_unknown_names(request, query_names)
-  database.read(request, state => match answer(state, id, device, sent.choices()) {
+  database.read(request, state => match answer(state, id, device, sent) {
     :list(list) => http.json_of(200, list)
     :explanation(shortfall, reasons) =>
       refusal.respond("cannot_install", message_for(shortfall), reasons)
   })
 }
 
-fn answer(state: State, id: Str, device: Label, choices: Choices) -> Answer {
+fn answer(state: State, id: Str, device: Label, sent: ChoiceQuery) -> Answer {
   // A draft never gives a list.
   claim if succeeds {
     state.builds.row(id) is some(build) and build.published_at is not none
@@ -58,16 +58,16 @@ fn answer(state: State, id: Str, device: Label, choices: Choices) -> Answer {
   // A published build always has an answer for a registered device.
   claim if state.builds.row(id)?.published_at is not none
       and state.devices.row(device) is not none
-      and choices.are_valid_for(state.catalog(id)) {
+      and sent.is_valid_for(state.catalog(id)) {
     succeeds
   }
 
-  claim if succeeds { choices.are_valid_for(state.catalog(id)) }
+  claim if succeeds { sent.is_valid_for(state.catalog(id)) }
 
-  // The answer is all of the plan for that build, that device, and every `with` and `without`.
+  // The answer is all of the plan for that build, that device, and the whole query.
   claim if succeeds {
     state.devices.row(device) is some(profile)
-      and match install.plan(state.catalog(id), profile, choices) {
+      and match install.plan(state.catalog(id), profile, sent.choices(state.catalog(id))) {
         :ready(ready) => result is :list(list) and shows(list, ready, state, id)
         :refused(shortfall, reasons) =>
           result is :explanation(blamed, given) and blamed == shortfall and given == reasons
@@ -80,8 +80,8 @@ fn answer(state: State, id: Str, device: Label, choices: Choices) -> Answer {
   }
 
   catalog = state.catalog(id)
-  choices.check(catalog)
-  match install.plan(catalog, profile, choices) {
+  sent.check(catalog)
+  match install.plan(catalog, profile, sent.choices(catalog)) {
     :ready(ready) => :list(download_list(state, id, device, ready))
     :refused(shortfall, reasons) => :explanation(shortfall, reasons)
   }

@@ -979,11 +979,13 @@ test "in a draft's report, a dependency that has no piece is off every list" {
     expect names_in(report, "unused_pieces") == ["cart.apk"]
     expect report.json_at("unused_pieces.0.depends_on") == `["login","pay"]`
 
-    insisting = tester().get("{build}/report?with=cart")
-    expect insisting.int_at("cannot_run.size") == 2
-    expect messages_in(insisting, "cannot_run.0.reasons")
-      == ["cart can't work without login", "cart can't work without pay"]
-    expect tester().get("{build}/report?with=pay").text_at("error") == "no_such_feature"
+    for choice in ["with", "only"] {
+      insisting = tester().get("{build}/report?{choice}=cart")
+      expect insisting.int_at("cannot_run.size") == 2
+      expect messages_in(insisting, "cannot_run.0.reasons")
+        == ["cart can't work without login", "cart can't work without pay"]
+      expect tester().get("{build}/report?{choice}=pay").text_at("error") == "no_such_feature"
+    }
   })
 }
 
@@ -1039,9 +1041,118 @@ test "a refusal's message says whether it's for the base or for a feature" {
   with_server(() => {
     path = "{set_up_arcade()}/installs"
     expect_refusal("{path}/tab?with=pay", ["pay needs nfc, which the device lacks"])
-    for query in ["", "with=pay"] {
+    for query in ["", "with=pay", "only=pay", "only=base"] {
       expect_refusal("{path}/emu?{query}", ["base has no code for x86"], cannot_run_base)
     }
+  })
+}
+
+fn on_request(features: [Text]) -> List<Text> {
+  features.map(name => "{name} was left out on request")
+}
+
+test "`only` leaves out the other features, which have no say in the processor type" {
+  with_server(() => {
+    path = "{set_up_arcade()}/installs/pixel"
+    expect_list(
+      path,
+      ["base", "b32", "en", "game", "game32", "map", "map32", "pay", "pay-en"],
+      ["ar has no code for armeabi-v7a"],
+    )
+    expect tester().get(path).text_at("processor") == "armeabi-v7a"
+
+    one = "{path}?only=pay"
+    expect_list(one, ["base", "b64", "en", "pay", "pay-en"], on_request(["ar", "game", "map"]))
+    expect tester().get(one).text_at("processor") == "arm64-v8a"
+
+    two = "{path}?only=game&only=pay&only=game"
+    expect_list(two, ["base", "b32", "en", "game", "game32", "pay", "pay-en"], on_request([
+      "ar", "map",
+    ]))
+    expect tester().get(two).text_at("processor") == "armeabi-v7a"
+  })
+}
+
+test "`only=base` gives the base alone, and changes nothing beside other names" {
+  with_server(() => {
+    path = "{set_up_arcade()}/installs/tab"
+    expect_list("{path}?only=base", ["base", "b64", "en"], on_request(["ar", "game", "map", "pay"]))
+    for query in ["only=base&only=ar", "only=ar"] {
+      expect_list("{path}?{query}", ["base", "b64", "en", "ar", "ar64"], on_request([
+        "game", "map", "pay",
+      ]))
+    }
+  })
+}
+
+test "a device that can't get all that `only` names is told about just those" {
+  with_server(() => {
+    path = "{set_up_arcade()}/installs"
+    expect_refusal("{path}/tab?only=pay", ["pay needs nfc, which the device lacks"])
+    expect_refusal("{path}/pixel?only=ar&only=game", ["game has no code for arm64-v8a"])
+    expect_refusal("{path}/pixel?only=ar&only=game&only=map", ["ar has no code for armeabi-v7a"])
+    expect_refusal("{path}/pixel?only=ar&only=game&only=game", ["game has no code for arm64-v8a"])
+  })
+}
+
+test "`only` brings what a feature depends on, and not what depends on it" {
+  with_server(() => {
+    register_pixel_and_tab()
+    path = "{published_with("1", split_shop)}/installs"
+    expect_list(
+      "{path}/pixel?only=gift",
+      ["base", "b32", "cart", "cart32", "gift", "pay"],
+      on_request(["ar"]),
+    )
+
+    expect_list("{path}/pixel?only=pay", ["base", "b64", "pay"], on_request(["ar", "cart", "gift"]))
+    expect_refusal("{path}/tab?only=gift", ["cart has no code for arm64-v8a"] + without_nfc)
+
+    // Each type gives one named feature, and 32-bit code gives more of what they depend on.
+    expect_refusal("{path}/pixel?only=ar&only=gift", ["ar has no code for armeabi-v7a"])
+  })
+}
+
+test "`only` names the base or the build's features, and goes with no other choice" {
+  with_server(() => {
+    path = "{set_up_arcade()}/{each("installs/pixel", "report")}"
+    for query in [
+      "only=nope", "only=base&only=nope", "only=Pay", "only=ar,pay", "only=nope&with=pay",
+      "with=base",
+    ] {
+      refused = tester().get("{path}?{query}")
+      expect refused.status() == 400 and refused.text_at("error") == "no_such_feature"
+    }
+
+    for query in [
+      "only=", "only=pay&only=", "only=pay&with=pay", "only=pay&without=ar", "only=base&with=ar",
+    ] {
+      refused = tester().get("{path}?{query}")
+      expect refused.status() == 400 and refused.text_at("error") != "no_such_feature"
+    }
+  })
+}
+
+fn unable_in(report: Reply) -> List<Text> {
+  List.filled_by(report.int_at("cannot_run.size"), i => report.text_at("cannot_run.{i}.device"))
+}
+
+test "a report is about the lists that its `only` gives" {
+  with_server(() => {
+    path = "{set_up_arcade()}/report"
+    pay = tester().get("{path}?only=pay")
+    expect unable_in(pay) == ["emu", "tab"] and pay.json_at("identical_installs") == "[]"
+    expect names_in(pay, "unused_pieces").sorted() == [
+      "ar.apk", "ar64.apk", "b32.apk", "game.apk", "game32.apk", "map.apk", "map32.apk",
+      "pay-fr.apk",
+    ]
+
+    ar = tester().get("{path}?only=ar")
+    expect unable_in(ar) == ["emu"] and ar.json_at("identical_installs") == `[["pixel","tab"]]`
+    expect names_in(ar, "unused_pieces").sorted() == [
+      "b32.apk", "game.apk", "game32.apk", "map.apk", "map32.apk", "pay-en.apk", "pay-fr.apk",
+      "pay.apk",
+    ]
   })
 }
 
@@ -1159,13 +1270,14 @@ test "each list and report takes just its own conditions, and none that's empty"
       ("/builds", ["app", "version", "from", "limit"]),
       ("/devices", ["from", "limit"]),
       ("{build}/pieces", []),
-      ("{build}/report", ["with", "without"]),
-      ("{build}/installs/pixel", ["with", "without"]),
+      ("{build}/report", ["with", "without", "only"]),
+      ("{build}/installs/pixel", ["with", "without", "only"]),
     ]
 
     for (path, own) in routes {
       for sent in [
-        "app=maps", "version=1", "from=a", "limit=1", "with=ar", "without=ar", "module=ar",
+        "app=maps", "version=1", "from=a", "limit=1", "with=ar", "without=ar", "only=ar",
+        "module=ar",
       ] {
         name = sent.cut('=').0
         expect tester().get("{path}?{sent}").status() == if own.has(name) { 200 } else { 400 }

@@ -2,7 +2,7 @@
 import json { Json }
 import server/http { Request, SignedIn }
 import server/verbs { Verbs }
-import ./choices { ChoiceQuery, Choices, query_names }
+import ./choices { ChoiceQuery, query_names }
 import ./pieces { PieceView }
 import ./query
 import ./reason { ReasonView }
@@ -27,19 +27,19 @@ data ReportView is Json {
 
 fn show(_: SignedIn<Text>, request: Request, id: Str, sent: ChoiceQuery) -> ReportView {
   query.refuse_unknown_names(request, query_names)
-  database.read(request, state => view(state, id, sent.choices()))
+  database.read(request, state => view(state, id, sent))
 }
 
 // A draft has a report too, which shows what would happen if it were published as it is.
-fn view(state: State, id: Str, choices: Choices) -> ReportView {
-  // The reply is all of the survey of that build and the whole lab, with every `with` and
-  // `without`.
+fn view(state: State, id: Str, sent: ChoiceQuery) -> ReportView {
+  // The reply is all of the survey of that build and the whole lab, for the whole query.
   claim if succeeds {
+    choices = sent.choices(state.catalog(id))
     shows(result, report.survey(state.catalog(id), state.devices, choices), state, id)
   }
 
-  // Every build has a report for any valid choices, which says what it's about.
-  claim succeeds == (state.builds.row(id) is not none and choices.are_valid_for(state.catalog(id)))
+  // Every build has a report for any valid query, which says what it's about.
+  claim succeeds == (state.builds.row(id) is not none and sent.is_valid_for(state.catalog(id)))
   claim if succeeds {
     result.build == id
       and result.is_published == (state.builds.row(id)?.published_at is not none)
@@ -48,8 +48,8 @@ fn view(state: State, id: Str, choices: Choices) -> ReportView {
 
   build = state.build(id)
   catalog = state.catalog(id)
-  choices.check(catalog)
-  found = report.survey(catalog, state.devices, choices)
+  sent.check(catalog)
+  found = report.survey(catalog, state.devices, sent.choices(catalog))
   ReportView {
     build: id,
     is_published: build.is_published(),
