@@ -2,7 +2,7 @@
 // are compared on random builds and labs, drawn from so few values that they often meet.
 import random
 import ./catalog { Catalog }
-import ./choices { Choices }
+import ./choices { ChoiceQuery }
 import ./install
 import ./language { Language }
 import ./names { Keyword }
@@ -64,12 +64,24 @@ pub fn random_device(edit rng: random.Rng) -> Profile {
 
 // Leaves out each of the build's features with the given chance. Half the time, it insists on some
 // of the others.
-pub fn random_choices(edit rng: random.Rng, build: [Piece], percent: Int) -> Choices {
+pub fn random_choices(edit rng: random.Rng, build: [Piece], percent: Int) -> ChoiceQuery {
   features = modules[1..].filter(module => build.any(piece => piece.module == module))
   unwanted = some_of(edit rng, features, percent)
   others = features.filter(module => not unwanted.has(module))
   wanted = if rng.below(2) == 0 { [] } else { some_of(edit rng, others, 35) }
-  Choices { wanted: Set.of(wanted), unwanted: Set.of(unwanted) }
+  ChoiceQuery { wanted, without: unwanted }
+}
+
+// Names one to three of the build's modules, perhaps with the base or a repeat.
+pub fn random_only(edit rng: random.Rng, build: [Piece]) -> ChoiceQuery {
+  present = modules_of(build)
+  var query = ChoiceQuery {}
+  for _ in 0..=rng.below(3) { query.only.push(present[rng.below(present.size)]) }
+  query
+}
+
+fn modules_of(build: [Piece]) -> List<Keyword> {
+  modules.filter(module => module == "base" or build.any(piece => piece.module == module))
 }
 
 fn uses_language(device: Profile, tag: Str) -> Bool {
@@ -101,7 +113,7 @@ test "languages are matched as in the plain version" (seed: u32) {
   for _ in 0..10 {
     device = Profile { ..samples.phone(), languages: [random_tag(edit rng)] }
     :ready(ready) = install.plan(Catalog(build), device) else panic("it was refused")
-    expect names_of(ready.pieces).sorted() == expected_answer(build, device, Choices {}).pieces
+    expect names_of(ready.pieces).sorted() == expected_answer(build, device, ChoiceQuery {}).pieces
   }
 }
 
@@ -146,7 +158,7 @@ fn module_with(build: [Piece], module: Str, device: Profile, processor: Str) -> 
 
 // The pieces that a build lacks, in the words that a build machine reads. They're sorted.
 pub fn expected_gaps(build: [Piece]) -> List<Text> {
-  present = modules.filter(module => module == "base" or build.any(piece => piece.module == module))
+  present = modules_of(build)
   present.flat_map(module => lacks(build, module, none) + unmet(build, module, present)).sorted()
 }
 
@@ -156,6 +168,16 @@ fn dependencies_of(build: [Piece], module: Str) -> List<Keyword> {
   }
 
   []
+}
+
+// These modules and all that they depend on, directly or not. Some come more than once.
+fn with_dependencies(build: [Piece], named: [Keyword]) -> List<Keyword> {
+  var found = copy named
+  for _ in modules {
+    found = found + found.flat_map(module => dependencies_of(build, module))
+  }
+
+  found
 }
 
 // What a module depends on that isn't among these.
@@ -235,7 +257,7 @@ fn complaints(build: [Piece], module: Str, device: Profile, tried: [Keyword]) ->
 // Otherwise they're the reasons for leaving features out.
 pub data Answer { pieces: List<Text>?, reasons: List<Text>, runs_base: Bool = true }
 
-pub fn expected_answer(build: [Piece], device: Profile, choices: Choices) -> Answer {
+pub fn expected_answer(build: [Piece], device: Profile, query: ChoiceQuery) -> Answer {
   usable =
     device.processors.filter(processor => module_with(build, "base", device, processor) is not none)
   if usable.is_empty() {
@@ -246,9 +268,15 @@ pub fn expected_answer(build: [Piece], device: Profile, choices: Choices) -> Ans
     }
   }
 
+  wanted = modules[1..].filter(module => query.wanted.has(module) or query.only.has(module))
+  concerned = with_dependencies(build, wanted)
+  unwanted = modules[1..].filter(module => {
+    query.without.has(module) or not (query.only.is_empty() or concerned.has(module))
+  })
+
   var included = List<Keyword>(), left_out = List<Text>()
   for module in modules.filter(each => build.any(piece => piece.module == each)) {
-    if choices.unwanted.has(module) {
+    if unwanted.has(module) {
       left_out.push("{module} was left out on request")
     } else if usable.any(processor => module_with(build, module, device, processor) is not none) {
       included.push(module)
@@ -261,8 +289,7 @@ pub fn expected_answer(build: [Piece], device: Profile, choices: Choices) -> Ans
   var chosen = usable[0], listed = List<Keyword>()
   for processor in usable {
     working = listed_with(build, included, device, processor)
-    lead = working.count(module => choices.wanted.has(module))
-      - listed.count(module => choices.wanted.has(module))
+    lead = working.count(module => wanted.has(module)) - listed.count(module => wanted.has(module))
     if lead > 0 or (lead == 0 and working.size > listed.size) {
       chosen = processor
       listed = working
@@ -276,15 +303,10 @@ pub fn expected_answer(build: [Piece], device: Profile, choices: Choices) -> Ans
   }
 
   for module in modules {
-    if not choices.unwanted.has(module) { left_out.append(unmet(build, module, listed)) }
+    if not unwanted.has(module) { left_out.append(unmet(build, module, listed)) }
   }
 
-  if choices.wanted.any(module => not listed.has(module)) {
-    var concerned = choices.wanted.keys()
-    for _ in modules {
-      concerned = concerned + concerned.flat_map(module => dependencies_of(build, module))
-    }
-
+  if wanted.any(module => not listed.has(module)) {
     reasons = left_out.filter(reason => concerned.any(module => reason.starts_with("{module} ")))
     return Answer { pieces: none, reasons: reasons.sorted() }
   }
@@ -293,37 +315,41 @@ pub fn expected_answer(build: [Piece], device: Profile, choices: Choices) -> Ans
   Answer { pieces: parts.flat_map(part => part).sorted(), reasons: left_out.sorted() }
 }
 
+fn check_install(build: [Piece], device: Profile, query: ChoiceQuery) {
+  (catalog, expected) = (Catalog(build), expected_answer(build, device, query))
+  match install.plan(catalog, device, query.choices(catalog)) {
+    :refused(shortfall, reasons) => {
+      expect (shortfall is :feature) == expected.runs_base
+      expect expected.pieces is none and not reasons.is_empty()
+      expect messages(reasons).sorted() == expected.reasons
+    }
+    :ready(ready) => {
+      expect names_of(ready.pieces).sorted() == expected.pieces
+      expect messages(ready.left_out).sorted() == expected.reasons
+
+      // Each module of the build is either installed or accounted for.
+      for piece in build {
+        is_installed = ready.pieces.any(each => each.module == piece.module)
+        expect is_installed != ready.left_out.any(reason => reason.module == piece.module)
+      }
+    }
+  }
+}
+
 test "installs agree with the plain version" (seed: u32) {
   var rng = random.new(seed)
   for _ in 0..100 {
     (build, device) = (random_build(edit rng), random_device(edit rng))
-    choices = random_choices(edit rng, build, 15)
-    expected = expected_answer(build, device, choices)
-    match install.plan(Catalog(build), device, choices) {
-      :refused(shortfall, reasons) => {
-        expect (shortfall is :feature) == expected.runs_base
-        expect expected.pieces is none and not reasons.is_empty()
-        expect messages(reasons).sorted() == expected.reasons
-      }
-      :ready(ready) => {
-        expect names_of(ready.pieces).sorted() == expected.pieces
-        expect messages(ready.left_out).sorted() == expected.reasons
-
-        // Each module of the build is either installed or accounted for.
-        for piece in build {
-          is_installed = ready.pieces.any(each => each.module == piece.module)
-          expect is_installed != ready.left_out.any(reason => reason.module == piece.module)
-        }
-      }
-    }
+    check_install(build, device, random_choices(edit rng, build, 15))
+    check_install(build, device, random_only(edit rng, build))
   }
 }
 
 // `unable` and `groups` are in the lab's order, and `unused` is sorted.
 pub data Findings { unable: List<Text>, unused: List<Text>, groups: List<List<Text>> }
 
-pub fn expected_findings(build: [Piece], lab: [(Text, Profile)], choices: Choices) -> Findings {
-  installs = lab.map(((name, device)) => (name, expected_answer(build, device, choices).pieces))
+pub fn expected_findings(build: [Piece], lab: [(Text, Profile)], query: ChoiceQuery) -> Findings {
+  installs = lab.map(((name, device)) => (name, expected_answer(build, device, query).pieces))
   var unable = List<Text>(), groups = List<List<Text>>(), unused = names_of(build)
   for (name, expected) in installs {
     received = expected else {
@@ -344,9 +370,10 @@ test "reports agree with the plain version" (seed: u32) {
   build = random_build(edit rng)
   for i in 0..rng.below(20) { lab.push(("d{i.zero_pad(2)}", random_device(edit rng))) }
 
-  for choices in [Choices {}, random_choices(edit rng, build, 15)] {
-    found = report.survey(Catalog(build), lab_of(lab), choices)
-    expected = expected_findings(build, lab, choices)
+  catalog = Catalog(build)
+  for query in [ChoiceQuery {}, random_choices(edit rng, build, 15), random_only(edit rng, build)] {
+    found = report.survey(catalog, lab_of(lab), query.choices(catalog))
+    expected = expected_findings(build, lab, query)
     expect found.cannot_run.map(each => each.device) == expected.unable
     expect found.unused_pieces.sorted() == expected.unused
     expect found.identical_installs == expected.groups

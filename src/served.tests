@@ -5,7 +5,7 @@ import json
 import random
 import sha256
 import server/scenarios { Reply }
-import ./choices { Choices }
+import ./choices { ChoiceQuery }
 import ./lab { messages_in, names_in, new_build, publish, staff, tester, upload }
 import ./main
 import ./model { expected_answer, expected_findings, expected_gaps }
@@ -28,10 +28,11 @@ fn query_for(piece: Piece) -> Text {
   "module={piece.module}&{conditions.join("&")}"
 }
 
-fn query_of(choices: Choices) -> Text {
-  (choices.wanted.map(name => "with={name}") + choices.unwanted.map(name => "without={name}")).join(
-    "&"
-  )
+fn query_of(choices: ChoiceQuery) -> Text {
+  params = choices.wanted.map(name => "with={name}")
+    + choices.without.map(name => "without={name}")
+    + choices.only.map(name => "only={name}")
+  params.join("&")
 }
 
 fn register(name: Str, device: Profile) {
@@ -44,7 +45,7 @@ fn register(name: Str, device: Profile) {
   expect staff().put("/devices/{name}", profile.finish()).status() == 201
 }
 
-fn check_report(path: Str, build: [Piece], devices: [(Text, Profile)], choices: Choices) {
+fn check_report(path: Str, build: [Piece], devices: [(Text, Profile)], choices: ChoiceQuery) {
   report = tester().get("{path}/report?{query_of(choices)}")
   expected = expected_findings(build, devices, choices)
   expect report.int_at("device_count") == devices.size
@@ -61,7 +62,7 @@ fn check_report(path: Str, build: [Piece], devices: [(Text, Profile)], choices: 
   }
 }
 
-fn check_list(path: Str, build: [Piece], name: Str, device: Profile, choices: Choices) {
+fn check_list(path: Str, build: [Piece], name: Str, device: Profile, choices: ChoiceQuery) {
   list = tester().get("{path}/installs/{name}?{query_of(choices)}")
   expected = expected_answer(build, device, choices)
   pieces = expected.pieces else {
@@ -112,8 +113,9 @@ test "the server's lists and reports agree with the plain version" (seed: u32) {
 
     for (path, build) in builds {
       (published, gaps) = (publish(path), expected_gaps(build))
-      check_report(path, build, devices, Choices {})
+      check_report(path, build, devices, ChoiceQuery {})
       check_report(path, build, devices, model.random_choices(edit rng, build, 15))
+      check_report(path, build, devices, model.random_only(edit rng, build))
       if not gaps.is_empty() {
         expect messages_in(published, "reasons").sorted() == gaps
         expect tester().get("{path}/installs/d0").text_at("error") == "not_published"
@@ -121,9 +123,10 @@ test "the server's lists and reports agree with the plain version" (seed: u32) {
       }
 
       for (name, device) in devices {
-        check_list(path, build, name, device, Choices {})
+        check_list(path, build, name, device, ChoiceQuery {})
         check_list(path, build, name, device, model.random_choices(edit rng, build, 50))
         check_list(path, build, name, device, model.random_choices(edit rng, build, 0))
+        check_list(path, build, name, device, model.random_only(edit rng, build))
       }
     }
   })
