@@ -94,8 +94,8 @@ fn timed_report(tester: web.Client, path: Url) -> json.Doc {
   began = Clock.monotonic()
   report = tester.get(path).json()
   took = Clock.monotonic() - began
-  Console.print("a report on the chain took {took}")
-  check(took < 10s, "a report on the chain took {took}")
+  Console.print("a report took {took}")
+  check(took < 10s, "a report took {took}")
   report
 }
 
@@ -104,9 +104,11 @@ fn check_chain(staff: web.Client, tester: web.Client, build: Str) {
   group =
     timed_report(tester, "/builds/{build}/report").at("identical_installs").item(0).items().count()
   check(group == device_count, "the devices aren't all in one group")
-  refused =
-    timed_report(tester, "/builds/{build}/report?with=f001").at("cannot_run").items().count()
-  check(refused == device_count, "a device can get a feature without NFC")
+  report: Url = "/builds/{build}/report"
+  for path in [report.add_query_param("with", "f001"), report.add_query_param("only", "f001")] {
+    refused = timed_report(tester, path).at("cannot_run").items().count()
+    check(refused == device_count, "a device can get a feature without NFC")
+  }
 
   list: Url = "/builds/{build}/installs/d0"
   check(tester.get(list).json().at("pieces").items().count() == 1, "a feature came without NFC")
@@ -117,6 +119,25 @@ fn check_chain(staff: web.Client, tester: web.Client, build: Str) {
     tester.get(list).json().at("pieces").items().count() == module_count,
     "a feature is missing",
   )
+
+  half = tester.get(list.add_query_param("only", "f100")).json()
+  check(half.at("pieces").items().count() == 101, "`only` didn't give the rest of the chain")
+}
+
+// Names every feature but the last, which is the one that keeps a device from its first processor.
+fn check_only(tester: web.Client, build: Str) {
+  var list: Url = "/builds/{build}/installs/d63", report: Url = "/builds/{build}/report"
+  for m in 1..module_count - 1 {
+    list = list.add_query_param("only", "feature{m}")
+    report = report.add_query_param("only", "feature{m}")
+  }
+
+  install = tester.get(list).json()
+  check(install.at("processor").text() == "cpu0", "an unwanted feature chose the processor")
+  check(install.at("pieces").items().count() == (module_count - 1) * 9, "the list is wrong")
+
+  unused = timed_report(tester, report).at("unused_pieces").items().count()
+  check(unused == (module_count - 1) * 16 + pieces_per_module, "the unused pieces are wrong")
 }
 
 fn main() {
@@ -161,6 +182,7 @@ fn main() {
     "the unused pieces are wrong",
   )
   check(report.at("cannot_run").items().count() == 0, "a device can't run the build")
+  check_only(tester, build)
   check_chain(staff, tester, chain)
   _ = machine.request("/builds/{build}", web.Request { method: "DELETE" })
   check(exec.stop(server, :term, 10s) is :exited(0), "the server didn't stop cleanly")
