@@ -34,6 +34,12 @@ pub fn ChoiceQuery.choices(self, catalog: Catalog) -> Choices {
     }
   }
 
+  claim if not @only.is_empty() {
+    terms.leaves_out_the_rest(catalog, result) and every name: Keyword {
+      result.wanted.has(name) == (@only.has(name) and terms.has_feature(catalog.features, name))
+    }
+  }
+
   if @only.is_empty() {
     return Choices { wanted: Set.of(@wanted), unwanted: Set.of(@without) }
   }

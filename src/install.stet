@@ -201,6 +201,65 @@ pub fn plan(catalog: Catalog, device: Profile, choices: Choices = Choices {}) ->
   :ready(Install { processor: if has_code { processor } else { none }, pieces, left_out })
 }
 
+// With `only`, a list has no feature that the test can do without. Each of the others has the
+// reason `unwanted`, and there's no other reason.
+pub proof fn only_gives_the_smallest_list(catalog: Catalog, device: Profile, choices: Choices) {
+  require terms.leaves_out_the_rest(catalog, choices)
+  claim if plan(catalog, device, choices) returns outcome and outcome is :ready(install) {
+    every piece in install.pieces {
+      piece.module == base_module or terms.is_insisted_on(piece.module, catalog, choices)
+    }
+  }
+
+  claim if plan(catalog, device, choices) returns outcome and outcome is :ready(install) {
+    every reason: Reason {
+      install.left_out.has(reason)
+        == (reason.cause is :unwanted and choices.unwanted.has(reason.module))
+    }
+  }
+
+  if plan(catalog, device, choices) returns outcome
+      and outcome is :ready(_)
+      and terms.best_processor(catalog, device, choices) is some(processor) {
+    prove terms.gives_all_wanted(processor, catalog, device, choices)
+    prove every feature in catalog.features {
+      terms.is_included(feature, catalog, device, choices, processor)
+        == terms.is_insisted_on(feature.name, catalog, choices)
+    } by {
+      terms.includes_just_the_insisted_on(feature, catalog, device, choices, processor)
+    }
+
+    prove every feature in catalog.features {
+      every reason: Reason {
+        terms.is_left_out_for(reason, feature, catalog, device, choices, processor)
+          == (reason.module == feature.name
+            and reason.cause is :unwanted
+            and choices.unwanted.has(feature.name))
+      }
+    } by {
+      terms.included_by_its_links(feature, catalog, device, choices, processor)
+    }
+  }
+}
+
+// Leaving the rest out never costs a tester the list: `only` is refused just when `with` would be.
+pub proof fn only_is_refused_as_with_is(catalog: Catalog, device: Profile, choices: Choices) {
+  require terms.leaves_out_the_rest(catalog, choices)
+
+  spec with_alone = Choices { wanted: choices.wanted }
+  claim if plan(catalog, device, choices) returns small
+      and plan(catalog, device, with_alone) returns full {
+    (small is :ready(_)) == (full is :ready(_))
+  }
+
+  prove every processor in device.processors {
+    terms.gives_all_wanted(processor, catalog, device, choices)
+      == terms.gives_all_wanted(processor, catalog, device, with_alone)
+  } by {
+    terms.the_rest_makes_no_difference(catalog, device, choices, with_alone, processor)
+  }
+}
+
 // Returns each feature's reasons for not being a candidate, and whether it's viable, which it is if
 // all that it requires are candidates. `usable` is the device's processors that the base runs on.
 fn find_viable(

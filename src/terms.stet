@@ -321,6 +321,15 @@ pub spec fn is_insisted_on(name: Keyword, catalog: Catalog, choices: Choices) ->
   any wanted in choices.wanted { requires(catalog.features, wanted, name) }
 }
 
+// The unwanted features are just those that the tester doesn't insist on, directly or not. That's
+// what `only` asks for.
+pub spec fn leaves_out_the_rest(catalog: Catalog, choices: Choices) -> Bool {
+  every name: Keyword {
+    choices.unwanted.has(name)
+      == (has_feature(catalog.features, name) and not is_insisted_on(name, catalog, choices))
+  }
+}
+
 // If any processor is fully available, the best is the device's first such. So a feature is never
 // given up while there's a way to keep them all.
 pub proof fn best_is_fully_available(catalog: Catalog, device: Profile, choices: Choices) {

@@ -298,3 +298,50 @@ pub proof fn as_good_gives_all_wanted(
   prove wanted_count(rival, catalog, device, choices)
     == catalog.features.count(feature => choices.wanted.has(feature.name))
 }
+
+// With `only`, a processor that gives the named features gives just them and their dependencies.
+pub proof fn includes_just_the_insisted_on(
+  feature: Module,
+  catalog: Catalog,
+  device: Profile,
+  choices: Choices,
+  processor: Keyword,
+) {
+  require catalog.features.has(feature) and leaves_out_the_rest(catalog, choices)
+  require gives_all_wanted(processor, catalog, device, choices)
+  claim is_included(feature, catalog, device, choices, processor)
+    == is_insisted_on(feature.name, catalog, choices)
+
+  spec features = catalog.features
+  requires_by_a_link(features, feature.name, feature.name)
+  prove every wanted in choices.wanted {
+    every name: Keyword {
+      if requires(features, wanted, feature.name) and requires(features, feature.name, name) {
+        requires(features, wanted, name)
+      }
+    }
+  } by {
+    requires_through(features, wanted, feature.name, name)
+  }
+}
+
+// Whether a processor gives the named features doesn't depend on those that `only` leaves out.
+pub proof fn the_rest_makes_no_difference(
+  catalog: Catalog,
+  device: Profile,
+  choices: Choices,
+  with_alone: Choices,
+  processor: Keyword,
+) {
+  require leaves_out_the_rest(catalog, choices)
+  require identical(with_alone.wanted, choices.wanted) and with_alone.unwanted.is_empty()
+  claim gives_all_wanted(processor, catalog, device, choices)
+    == gives_all_wanted(processor, catalog, device, with_alone)
+
+  prove every feature in catalog.features {
+    if choices.wanted.has(feature.name) {
+      is_included(feature, catalog, device, choices, processor)
+        == is_included(feature, catalog, device, with_alone, processor)
+    }
+  }
+}
