@@ -255,8 +255,6 @@ pub proof fn only_is_refused_as_with_is(catalog: Catalog, device: Profile, choic
   prove every processor in device.processors {
     terms.gives_all_wanted(processor, catalog, device, choices)
       == terms.gives_all_wanted(processor, catalog, device, with_alone)
-  } by {
-    terms.the_rest_makes_no_difference(catalog, device, choices, with_alone, processor)
   }
 }
 

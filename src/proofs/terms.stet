@@ -266,8 +266,6 @@ pub proof fn viable_is_the_most(
     if is_included(feature, catalog, device, choices, processor) {
       is_viable(feature, catalog, device, choices) and runs(feature, processor)
     }
-  } by {
-    included_among_viable(feature, catalog, device, choices, processor)
   }
 
   prove every feature in features {
@@ -294,9 +292,6 @@ pub proof fn as_good_gives_all_wanted(
   prove every feature in catalog.features {
     if choices.wanted.has(feature.name) { is_included(feature, catalog, device, choices, rival) }
   }
-
-  prove wanted_count(rival, catalog, device, choices)
-    == catalog.features.count(feature => choices.wanted.has(feature.name))
 }
 
 // With `only`, a processor that gives the named features gives just them and their dependencies.
@@ -322,26 +317,5 @@ pub proof fn includes_just_the_insisted_on(
     }
   } by {
     requires_through(features, wanted, feature.name, name)
-  }
-}
-
-// Whether a processor gives the named features doesn't depend on those that `only` leaves out.
-pub proof fn the_rest_makes_no_difference(
-  catalog: Catalog,
-  device: Profile,
-  choices: Choices,
-  with_alone: Choices,
-  processor: Keyword,
-) {
-  require leaves_out_the_rest(catalog, choices)
-  require identical(with_alone.wanted, choices.wanted) and with_alone.unwanted.is_empty()
-  claim gives_all_wanted(processor, catalog, device, choices)
-    == gives_all_wanted(processor, catalog, device, with_alone)
-
-  prove every feature in catalog.features {
-    if choices.wanted.has(feature.name) {
-      is_included(feature, catalog, device, choices, processor)
-        == is_included(feature, catalog, device, with_alone, processor)
-    }
   }
 }
