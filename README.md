@@ -51,6 +51,14 @@ a full server may answer 503 in place of 507.
     curl "$url/builds/$id/installs/pixel?with=cart" -H "$tester"
     curl "$url/builds/$id/report?with=cart" -H "$tester"
 
+    # `only` asks for the smallest install on which to test a feature: here the base, cart and pay.
+    # So give pixel NFC first. `only=base` gives the base alone, and a report takes `only` too.
+    curl -X PUT $url/devices/pixel -H "$lab" --json '{"processors": ["arm64-v8a", "armeabi-v7a"],
+      "density": 420, "languages": ["fr-CA", "en"], "os_version": 34, "hardware": ["nfc"]}'
+    curl "$url/builds/$id/installs/pixel?only=cart" -H "$tester"
+    curl "$url/builds/$id/installs/pixel?only=base" -H "$tester"
+    curl "$url/builds/$id/report?only=pay" -H "$tester"
+
 ## Routes
 | Route | Who | What it does |
 |-|-|-|
@@ -62,8 +70,8 @@ a full server may answer 503 in place of 507.
 | `DELETE /builds/ID` | build machine | Deletes a build with all of its pieces |
 | `GET /builds?app=&version=`, `GET /builds/ID` | any token | Lists builds, newest first, or shows one |
 | `GET /builds/ID/pieces`, `GET /builds/ID/pieces/NAME` | any token | Lists the pieces, or downloads one |
-| `GET /builds/ID/installs/DEVICE?with=FEATURE&without=FEATURE` | any token | Gives the download list of a published build |
-| `GET /builds/ID/report?with=FEATURE&without=FEATURE` | any token | Gives `cannot_run`, `unused_pieces` and `identical_installs`, for the lists that the same query gives |
+| `GET /builds/ID/installs/DEVICE?with=FEATURE&without=FEATURE`, or `?only=FEATURE` | any token | Gives the download list of a published build |
+| `GET /builds/ID/report?with=FEATURE&without=FEATURE`, or `?only=FEATURE` | any token | Gives `cannot_run`, `unused_pieces` and `identical_installs`, for the lists that the same query gives |
 | `GET /healthz` | anyone | Says that the server is up |
 
 The lists of devices and builds come in pages: pass `limit` (up to 200), and the last page's `next`
@@ -105,7 +113,7 @@ at most one piece for each processor type, density and language. An upload's que
 | `depends_on` | On a feature's main piece: another feature that it can't work without. It may name up to 16, but not `base` |
 | `sha256` | If it's given, the upload has to match it |
 
-`hardware`, `needs`, `depends_on`, `with` and `without` can be repeated.
+`hardware`, `needs`, `depends_on`, `with`, `without` and `only` can be repeated.
 
 Features may be uploaded in any order, and may depend on each other in a circle. Every main piece
 shows its `depends_on`, with each name once and in byte order. A build is `incomplete` while a feature
@@ -140,6 +148,16 @@ the tag without it. So `zh-Hant-TW` gets `zh-TW`, as well as `zh-Hant-TW`, `zh-H
 counts for `needs=language` too. A script is never guessed or added, so a device that lists only
 `zh-TW` doesn't get `zh-Hant` or `zh-Hant-TW`.
 
+## A small install
+`only=FEATURE` asks for the smallest install on which to test the named features: the base, those
+features, and all that they depend on, directly or through others. The list is chosen as if they were
+named in `with`, and every feature that they can do without were named in `without`. So each of those
+has just the reason `unwanted`, and has no say in the processor type.
+
+`only=base` gives the base alone, and changes nothing beside other names. Any other name that isn't one
+of the build's features gets 400 `no_such_feature`. An empty value gets 400, and so does `only` together
+with `with` or `without`.
+
 ## What's proved, and what's tested
 The numbers are those of the rules in NOTES.md.
 
@@ -152,26 +170,30 @@ For every build and device:
 - All its native code is for one processor type, the one that step 4 chooses. If any type serves
   every candidate that depends only on candidates, that's the device's most preferred such type (3).
   The list names the type, or none if it has no native code.
-- With no `with`, a device gets a list just when it can run the base, whatever the features are (9).
-  If it can't, the explanation names every obstacle of the base, and nothing else. `left_out` names
-  every reason that a feature isn't on a list, or just that the tester asked. Neither gives a reason
-  twice. No included module lacks its main piece, its code, a density or one of its languages that the
-  device uses (4).
+- With no feature named in `with` or `only`, a device gets a list just when it can run the base,
+  whatever the features are (9). If it can't, the explanation names every obstacle of the base, and
+  nothing else. `left_out` names every reason that a feature isn't on a list, or just that the tester
+  asked. Neither gives a reason twice. No included module lacks its main piece, its code, a density or
+  one of its languages that the device uses (4).
 - No list has a feature without all that it depends on. A list has just the features that step 3
   gives, and each of the others has a reason (11).
-- A list has every feature that's named in `with`. A device that can run the base is refused just when
-  none of its types that the base runs on gives them all. The explanation then has just the reasons
-  that step 5 names, and at least one (12).
+- A list has every feature that's named in `with` or `only`. A device that can run the base is refused
+  just when none of its types that the base runs on gives them all. The explanation then has just the
+  reasons that step 5 names, and at least one (12). A refusal blames the base just when the device
+  can't run it.
+- With `only`, a list has no feature but the named ones and all that they depend on (13). Its
+  `left_out` has one `unwanted` for each of the others, and nothing else. It's refused just when the
+  same features in `with` would be.
 - Each piece on a list belongs to an included module and fits the device, given every `without`. A
   module gives at most one main piece, one piece of code and one density, and no piece comes twice.
   Turning an upload's query into a piece's conditions drops none and adds none (5).
-- A report agrees with the lists that the same `with` and `without` give (6). `cannot_run` has just
-  the devices that would be refused, with their first ten reasons and the full count. `unused_pieces`
-  has just the pieces that are on no list. Two devices share a group just when their lists have the
-  same pieces.
+- A report agrees with the lists that the same query gives (6). `cannot_run` has just the devices that
+  would be refused, with their first ten reasons and the full count. `unused_pieces` has just the
+  pieces that are on no list. Two devices share a group just when their lists have the same pieces.
 - A published build gives a list or an explanation for every registered device, and every build has a
-  report, with its `is_published` and `device_count`. Both are refused just when a `with` or `without`
-  isn't one of the build's features, or a feature is in both.
+  report, with its `is_published` and `device_count`. Both are refused just when a name in the query
+  isn't one of the build's features (or `base`, in `only`), a feature is in both `with` and `without`,
+  or `only` comes with either.
 - A build that's published by naming its pieces has exactly those (8). `wrong_pieces` is given just
   when they differ, lists just the names that do, and changes nothing.
 
@@ -190,8 +212,8 @@ another's in its build (10). Finding such a name is proved.
   stored as they were sent, and that an answer is written whole. src/served.tests sends random
   builds and labs to the real server, and compares its lists, reports and refusals to publish with a
   plain version.
-- The codes and wording of reasons, the reading of language tags, the conditions shown beside a
-  piece, a list's `device`, and that a report lists no device, piece or group twice.
+- The codes and wording of reasons and errors, the reading of language tags, the conditions shown
+  beside a piece, a list's `device`, and that a report lists no device, piece or group twice.
 - That publishing is refused as `incomplete` just when a module lacks a piece or a dependency.
   Finding those is proved.
 - Which `depends_on` an upload is refused for, other than one on a piece that isn't a main one.
