@@ -1,0 +1,48 @@
+# Reviews
+
+## 2027-01-07, at 07e476d
+**No bug found.**
+
+### What I tried, on the built server
+- README.md's example, and 25,600 lists and 3,200 reports on random builds, labs and queries. All agreed
+  with a model that I wrote outside the project, down to the order of the reasons.
+- Empty, repeated, misspelled and oddly encoded queries, names, profiles and bodies, with no token, a
+  wrong token and the wrong role.
+- Uploads that were cut short, repeated, or overtaken by publishing or deleting. Publishing in a race
+  with removals and uploads. Deleting or replacing a piece during its download, and the same bytes in
+  two builds.
+- Twelve kills or stops while busy, which lost none of some 24,000 acknowledged uploads. Data from before
+  `depends_on`, data behind a link, and a second server on the same data. A stored piece or a journal
+  that's damaged or cut short gives an error, and never a wrong answer.
+- The limits: 100,000 builds, a piece of 4 GiB and one a byte larger, and five shapes of build with 5,000
+  pieces on 2,000 devices. The slowest list took 0.13 s, and the slowest report 8 s.
+- A full memory, with a restart. I didn't try a full disk, or fill a build's 32 GiB.
+
+### For the owner to decide
+I saw each of these, and none breaks a written rule. The likeliest to hurt is first.
+
+1. **Should an upload replace a piece of another module that has the same name?** Upload `base.apk`,
+   `arm64.apk?processor=arm64-v8a`, `pay.apk?module=pay` and then
+   `arm64.apk?module=pay&processor=arm64-v8a`, as a script would that sends each module's folder by file
+   name. The last replaces the base's code, and the only sign is 200 in place of 201. Publishing with all
+   four names succeeds, since a repeat counts once. A phone then gets a list with none of the base's
+   native code, and no reason. `needs=processor` catches it only if the base has no code left at all.
+2. **Should publishing check hashes as well as names?** It can freeze old bytes in two ways. If a
+   piece's replacement is still arriving, publishing by name gives 200, the replacement gets 409, and
+   testers get the old piece. And if a slow upload of `base.apk` ends after a later one that was already
+   acknowledged, the earlier one wins.
+3. **Should publishing with no body still be allowed?** With `base.apk` stored and its only native code
+   still arriving, it gives 200, and a phone gets `base.apk` alone with no reason. README.md warns of this.
+4. **Should a reason be given that wouldn't need mending?** Say `cart` has only armeabi-v7a code and
+   depends on `pay`, which needs NFC. With `only=cart`, a phone that runs both ARM types and has no NFC is
+   also told "cart has no code for arm64-v8a". NFC alone would get it the list.
+5. **Should a list say when it has none of the device's languages?** A device with `zh-TW` and `pt` gets
+   neither a `zh-Hant` piece nor a `pt-BR` one, and its list doesn't say so, unless the module has
+   `needs=language`. A report does show both as unused.
+6. **Should names that Windows can't keep be refused, as those that differ in case are?** One list can
+   have both `a.apk` and `a.apk.`, which are one file there, and a piece can be called `CON`.
+7. **Do testers need to resume a download with `curl -C -`?** It fails, since a `Range` is ignored without
+   `If-Range`. A piece may have 4 GiB.
+8. **Should the docs say what else a full or busy server refuses?** With its memory full (`STET_MEMORY`
+   160M), publishing got 507, and a large build's report and its list of pieces got 503. Of twelve of the
+   largest reports at once, one got 429. These are the server library's limits.
