@@ -162,44 +162,56 @@ with `with` or `without`.
 The numbers are those of the rules in NOTES.md.
 
 ### Proved
-For every build and device:
+These hold for every build and device. The steps are those of "How a list is chosen".
+
+Builds:
+- A published build never changes, though it can be deleted, and a draft gives no list (2).
+- A build that's published by naming its pieces has pieces of exactly those names (8). `wrong_pieces`
+  is given just when the names differ, lists just the ones that do, and changes nothing.
+- Reading a piece's conditions from its upload's query drops none and adds none.
+- A deleted build's pieces are all marked for removal, which takes at most 50 at a time.
+
+What's on a list:
 - A list has exactly one base (1).
-- It's chosen from all of that build's stored pieces and no others, and each link, size and hash on
-  it is that build's. A draft gives no list. No route changes a published build, short of deleting
-  it. Every piece has its build, or is due to be removed (2). No change removes over 50 pieces.
-- All its native code is for one processor type, the one that step 4 chooses. If any type serves
-  every candidate that depends only on candidates, that's the device's most preferred such type (3).
-  The list names the type, or none if it has no native code.
-- With no feature named in `with` or `only`, a device gets a list just when it can run the base,
-  whatever the features are (9). If it can't, the explanation names every obstacle of the base, and
-  nothing else. `left_out` names every reason that a feature isn't on a list, or just that the tester
-  asked. Neither gives a reason twice. No included module lacks its main piece, its code, a density or
-  one of its languages that the device uses (4).
-- No list has a feature without all that it depends on. A list has just the features that step 3
-  gives, and each of the others has a reason (11).
-- A list has every feature that's named in `with` or `only`. A device that can run the base is refused
-  just when none of its types that the base runs on gives them all. The explanation then has just the
-  reasons that step 5 names, and at least one (12). A refusal blames the base just when the device
-  can't run it.
-- With `only`, a list has no feature but the named ones and all that they depend on (13). Its
-  `left_out` has one `unwanted` for each of the others, and nothing else. It's refused just when the
-  same features in `with` would be.
-- Each piece on a list belongs to an included module and fits the device, given every `without`. A
-  module gives at most one main piece, one piece of code and one density, and no piece comes twice.
-  Turning an upload's query into a piece's conditions drops none and adds none (5).
+- It's chosen from all of that build's pieces and no others, and each link, size and hash on it is
+  that build's (2).
+- All its native code is for the one processor type that step 4 chooses (3). So if some types lose no
+  feature, it's the one of those that the device prefers. The list names the type, unless it has no
+  native code.
+- It has just the features that step 3 gives, so none comes without all that it depends on (11).
+- Each module on it gives just the pieces that step 6 names, once each. So every piece fits the
+  device (5), and none that was uploaded and that the device should get is missing (4).
+- `left_out` has every reason that a feature is off the list, once each, and at least one for each such
+  feature (11). A feature that the tester left out has just `unwanted`.
+- A list has every feature that's named in `with` or `only` (12).
+- With `only`, it has no feature but those and all that they depend on (13). Its `left_out` has one
+  `unwanted` for each of the others, and nothing else.
+
+When there's no list:
+- A device that can't run the base is told all that's in the base's way, and nothing else (4).
+- A device that can run the base gets a list, unless the tester insists on a feature (9). It's then
+  refused just when no processor type gives it the base and all the named features (12), which is the
+  same for `only` as for `with`. It's told just the reasons that step 5 names, and at least one.
+- No explanation gives a reason twice.
+- A well-formed query is itself refused just when it names something that isn't one of the build's
+  features (`only=base` is allowed), has a feature in both `with` and `without`, or has `only` beside
+  either. With any other, a published build has a list or an explanation for every registered device,
+  and every build has a report.
+
+Reports:
 - A report agrees with the lists that the same query gives (6). `cannot_run` has just the devices that
   would be refused, with their first ten reasons and the full count. `unused_pieces` has just the
   pieces that are on no list. Two devices share a group just when their lists have the same pieces.
-- A published build gives a list or an explanation for every registered device, and every build has a
-  report, with its `is_published` and `device_count`. Both are refused just when a name in the query
-  isn't one of the build's features (or `base`, in `only`), a feature is in both `with` and `without`,
-  or `only` comes with either.
-- A build that's published by naming its pieces has exactly those (8). `wrong_pieces` is given just
-  when they differ, lists just the names that do, and changes nothing.
+- Its `is_published` and `device_count` are right.
 
-The proofs take the store's word for its tables. They begin once a request has been read, and end at
-the answer that the route then writes as JSON. They don't rule out a panic, or a request that runs
-out of time or memory.
+Where the proofs stop:
+- They know a build only by the names and conditions that were uploaded, since nothing looks inside a
+  piece. If a module's native code was never uploaded, or was replaced by another piece of the same
+  name, its list can still lack it (see "Publishing").
+- They take the store's word for its tables. They begin once a request has been read, and end before
+  the answer is put into words and written as JSON.
+- They don't rule out a panic, a request that runs out of time or memory, or one that a busy server
+  turns away.
 
 ### Checked on every change
 Only build machines change builds, though the service itself removes a deleted build's pieces, and
@@ -212,8 +224,10 @@ another's in its build (10). Finding such a name is proved.
   stored as they were sent, and that an answer is written whole. src/served.tests sends random
   builds and labs to the real server, and compares its lists, reports and refusals to publish with a
   plain version.
-- The codes and wording of reasons and errors, the reading of language tags, the conditions shown
-  beside a piece, a list's `device`, and that a report lists no device, piece or group twice.
+- The codes and wording of reasons and errors, including which `message` a `cannot_install` has.
+- That a query with an unknown name or an empty value is refused.
+- The reading of language tags, the module and conditions shown beside a piece, a list's `device`, and
+  that a report lists no device, piece or group twice.
 - That publishing is refused as `incomplete` just when a module lacks a piece or a dependency.
   Finding those is proved.
 - Which `depends_on` an upload is refused for, other than one on a piece that isn't a main one.
