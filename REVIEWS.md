@@ -46,3 +46,47 @@ I saw each of these, and none breaks a written rule. The likeliest to hurt is fi
 8. **Should the docs say what else a full or busy server refuses?** With its memory full (`STET_MEMORY`
    160M), publishing got 507, and a large build's report and its list of pieces got 503. Of twelve of the
    largest reports at once, one got 429. These are the server library's limits.
+
+## 2027-01-07, a second review, at 4d3bc18
+**No bug found.** The code is the same as above, so I looked where that review didn't.
+
+### What I tried, on the built server
+- A full disk, which I imitated by failing the server's writes once its folder reached a set size. It was
+  filled by uploads or as if by another program, and the server was stopped or killed while it was full.
+  Uploads got 507, reads went on, and deleting a build of 5,000 pieces made room, except as in 9 below.
+- A build's whole 32 GiB, as eight pieces of 4 GiB sent at once. A byte more got 403, even after a kill.
+  A piece could still be replaced, a download matched its hash, and deleting gave the room back in 10 s.
+- Up to 500 uploads, replacements, lists or downloads at once, on a build of 5,000 pieces and a lab of
+  2,000 devices. None was refused. Four of the slowest reports that I could make took 11 s together, and
+  lists and writes beside them took under 0.2 s.
+- 2,000 builds of 60 pieces, each published and downloaded, and most of them deleted. Every byte matched,
+  no file was left over, and the server stayed under 30 MB.
+- Paging while builds come and go, and across a restart. In a simulation, a clock that's set back.
+- Data that's copied, put back from an older copy, missing its journal or its pieces, or has its pieces
+  behind a link with `MORE_DATA`.
+- Idempotency keys, resuming by `If-Range` before and after a replacement, transfers that take two minutes,
+  chunked, compressed, partial and multipart uploads, odd bodies for publishing, and odd lists of tokens.
+
+### For the owner to decide
+I saw each of these, and count none as a bug. The numbers go on from the first review's.
+
+9. **Should NOTES.md say that deleting builds can't always make room?** Let another program keep the disk
+   full, and kill the server while it removes a deleted build's pieces. After three or four such kills it
+   starts read-only, and `DELETE /builds/ID` gets 507 too. Lists and downloads still work, its log says
+   "Free 6 MB of disk space", and writes come back half a minute after that's done. This is the server
+   library's way of starting. One kill didn't cause it when nothing else took the freed room.
+10. **Should a `DELETE` refuse a query that it doesn't know, as uploads and lists do?**
+    `DELETE /builds/ID?piece=base.apk` gives 204 and deletes the whole build, even a published one.
+    `DELETE /builds/ID/pieces/a64.apk?module=pay` removes the base's piece of that name. Likewise,
+    `PUT /devices/NAME?hardware=nfc` registers the device without NFC.
+11. **Should a list or a report notice that a piece's file is lost?** With one file gone from the data, as
+    after a partial restore, the list is 200 and the report shows nothing wrong. The download gets 503 with
+    `Retry-After: 1`, so it looks like a passing fault. A published build can't be sent the piece again,
+    so it has to be deleted and made anew. README.md says nothing of backups.
+12. **Should Android's own spellings of a language be read, or refused?** `language=pt-rBR`, as in a resource
+    folder's name, is accepted, and a device with `pt-BR` doesn't get it. Nor does one with `he` get `iw`.
+    As in 5, the list doesn't say so.
+13. **Should a bad `from` be refused?** `from=null`, or a `next` that has lost its last letter, gives the
+    first page again with 200. A script that sends the last page's `next` as `null` would never end.
+14. **Should an upload heed `If-None-Match: *` and `If-Match`?** Both are ignored, and the piece is replaced.
+    The first would give a build machine a way to guard against 1.
