@@ -218,6 +218,71 @@ test "an upload that has another fault gets that error, and not `name_taken`" {
   })
 }
 
+const base_and_pay: List<Text> = ["base.apk", "arm64.apk?processor=arm64-v8a", "pay.apk?module=pay"]
+
+fn draft_with(version: Str, uploads: [Text]) -> Text {
+  build = new_build(version)
+  for piece in uploads { expect upload(build, piece).status() == 201 }
+  build
+}
+
+test "an upload can't replace a piece of another module, or one that's for something else" {
+  with_server(() => {
+    build = draft_with("1", base_and_pay)
+    before = tester().get("{build}/pieces")
+    for sent in [
+      "arm64.apk?module=pay&processor=arm64-v8a",
+      "arm64.apk?processor=x86",
+      "arm64.apk?density=480",
+      "pay.apk?module=cart",
+    ] {
+      refused = machine().put("{build}/pieces/{sent}", "other bytes", :text)
+      expect refused.status() == 409 and refused.text_at("error") == "name_taken"
+      expect not refused.text_at("message").contains("case")
+    }
+
+    expect upload(build, "arm64.apk").text_at("error") == "slot_taken"
+    expect tester().get("{build}/pieces").body == before.body
+    for name in names_in(before) {
+      expect tester().get("{build}/pieces/{name}").body == "bytes of {build}/pieces/{name}"
+    }
+  })
+}
+
+test "a piece can be replaced by one for the same thing, and its name is free once it's removed" {
+  with_server(() => {
+    build = draft_with("1", base_and_pay)
+    path = "{build}/pieces/arm64.apk"
+    expect machine().put("{path}?processor=arm64-v8a", "new bytes", :text).status() == 200
+    expect tester().get(path).body == "new bytes"
+    pay = upload(build, "pay.apk?module=pay&min_os=30&hardware=nfc")
+    expect pay.status() == 200 and pay.int_at("min_os") == 30
+    expect upload(build, "pt.apk?language=pt-BR").status() == 201
+    expect upload(build, "pt.apk?language=pt_br").status() == 200
+
+    expect machine().delete(path).status() == 204
+    expect upload(build, "arm64.apk?module=pay&processor=arm64-v8a").status() == 201
+  })
+}
+
+test "an upload doesn't replace another piece that took its name while it was arriving" {
+  with_server(() => {
+    build = new_build("1")
+    path = "{build}/pieces/a.apk"
+    (slow, quick) = tasks.all(
+      () => machine().with_slow_body(10s).put("{path}?density=480", "pictures", :text),
+      () => {
+        wait(5s)
+        upload(build, "a.apk?module=pay")
+      },
+    )
+
+    expect quick.status() == 201 and slow.status() == 409 and slow.text_at("error") == "name_taken"
+    expect tester().get("{build}/pieces").json_at("pieces") == "[{quick.body}]"
+    expect tester().get(path).body == "bytes of {path}"
+  })
+}
+
 test "a piece with doubtful conditions or contents is refused" {
   with_server(() => {
     build = new_build("1")
@@ -766,8 +831,7 @@ const taipei_pixel = """
   """
 
 fn published_with(version: Str, uploads: [Text]) -> Text {
-  build = new_build(version)
-  for piece in uploads { expect upload(build, piece).status() == 201 }
+  build = draft_with(version, uploads)
   expect publish(build).status() == 200
   build
 }
