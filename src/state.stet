@@ -271,6 +271,13 @@ pub State is saved_state.Stored {
       message: name_taken_message,
     )
 
+    same_place = pieces.all_changes(before.pieces, (_, was, new) => {
+      (replaced, stored) = (was else return true, new else return true)
+      stored.module == replaced.module and stored.target.slot() == replaced.target.slot()
+    })
+
+    tx.guard_rule("a piece keeps its module and what it's for", same_place)
+
     by_lab_staff =
       devices.all_changes(before.devices, (_, _, _) => tx.role == access.lab_staff_role)
     tx.guard_rule("only lab staff change devices", by_lab_staff)

@@ -12,6 +12,10 @@ fn stored(module: Keyword, target: Target) -> StoredPiece {
 
 fn x86() -> StoredPiece { stored("base", :processor("x86")) }
 
+fn with_new_bytes(piece: StoredPiece) -> StoredPiece {
+  StoredPiece { ..piece, file: attachments.fake_file("new bytes") }
+}
+
 fn sample() -> State {
   var state = State {}
   state.devices.put("phone", phone())
@@ -82,7 +86,7 @@ fn Edit.make(self, edit state: State) {
     :publish => state.builds.put("draft", Build { ..draft("1"), published_at: now })
     :delete_build => state.remove_build("done", now) catch _ { panic("the sample has it") }
     :add_piece => state.pieces.put(("draft", "a"), stored("ar", :density(1)))
-    :replace_piece => state.pieces.put(("draft", "x86"), stored("ar", :density(1)))
+    :replace_piece => state.pieces.put(("draft", "x86"), with_new_bytes(x86()))
     :remove_piece => state.pieces.remove(("draft", "x86"))
     :start_removal => state.deleted.put("other", now)
     :remove_leftover => state.pieces.remove(("gone", "x86"))
@@ -174,7 +178,7 @@ test "a stored pair of such names can be replaced, published and installed, or r
 
   var after = copy before, tx = saved_state.fake_tx("ci", Moment.epoch(), build_machine_role)
   match each(0..3) {
-    0 => after.put_piece("draft", "Base.apk", stored("base", :density(480)))
+    0 => after.put_piece("draft", "Base.apk", with_new_bytes(stored("base", :density(320))))
     1 => after.pieces.remove(("draft", "Base.apk"))
     else => after.builds.put("draft", Build { ..draft("1"), published_at: Moment.epoch() })
   }
@@ -186,10 +190,37 @@ test "a stored pair of such names can be replaced, published and installed, or r
     and names_of(ready.pieces) == ["base.apk", "x86", "Base.apk"]
 }
 
+test "a piece can be replaced just by one of its module that's for the same thing" {
+  // The first two are main pieces. Some of the others differ only in their kind.
+  targets: List<Target> = [
+    :main(piece.Conditions {}),
+    :main(piece.Conditions { min_os: 30, hardware: ["nfc"], needs: [:density] }),
+    :processor("main"),
+    :processor("320"),
+    :processor("pt"),
+    :density(320),
+    :density(480),
+    :language("pt"),
+    :language("pt-br"),
+    :language("he"),
+    :language("iw"),
+  ]
+
+  (a, b, module) = (each(0..targets.size), each(0..targets.size), each<Keyword>("pay", "base"))
+  var before = sample()
+  before.pieces.put(("draft", "a.apk"), stored("pay", targets[a]))
+
+  var after = copy before, tx = saved_state.fake_tx("ci", Moment.epoch(), build_machine_role)
+  after.pieces.put(("draft", "a.apk"), with_new_bytes(stored(module, targets[b])))
+  saved_state.run_rules(before, after, edit tx)
+  expect (tx.broken_rule is none) == (module == "pay" and (a == b or max(a, b) < 2))
+}
+
 test "a published build never changes" {
   (role, arm) = (build_machine_role, stored("base", :processor("arm64")))
   expect not is_allowed(role, state => state.pieces.put(("done", "arm"), arm))
   expect not is_allowed(role, state => state.pieces.put(("done", "x86"), arm))
+  expect not is_allowed(role, state => state.pieces.put(("done", "x86"), with_new_bytes(x86())))
   expect not is_allowed(role, state => state.pieces.remove(("done", "x86")))
   expect not is_allowed(role, state => state.builds.put("done", draft("2")))
   expect is_allowed(role, state => state.remove_build("done", Moment.epoch()) catch _ {})
