@@ -20,6 +20,7 @@
     my device can run the base, I'm refused only if no processor type could give me them all.
 13. With `only`, I download no feature that my test can do without: just those that I named, and all
     that they depend on, directly or through others.
+14. No upload, even in a race, changes a stored piece's module or what it's for.
 
 ## Other rules
 - The limits are 2,000 devices, 100,000 builds, and in one build 5,000 pieces and 200 modules (409).

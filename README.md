@@ -121,8 +121,10 @@ depends on one that has no piece, and its report has that dependency off every l
 
     {"module": "cart", "code": "no_dependency", "message": "cart can't work without pay"}
 
-An upload with exactly a stored piece's name replaces it. A new name that differs from another piece's
-only in case gets 409 `name_taken`, since the two would be one file on macOS and Windows.
+An upload with exactly a stored piece's name replaces it, if both are in one module and are for the same
+processor type, density or language, or both are its main piece. A main piece's conditions may change.
+Any other upload by that name gets 409 `name_taken`, and changes nothing. So does a new name that differs
+from another piece's only in case, since the two would be one file on macOS and Windows.
 
 ## How a list is chosen
 1. The base has to suit the device, or there's an explanation and no list.
@@ -206,8 +208,7 @@ Reports:
 
 Where the proofs stop:
 - They know a build only by the names and conditions that were uploaded, since nothing looks inside a
-  piece. If a module's native code was never uploaded, or was replaced by another piece of the same
-  name, its list can still lack it (see "Publishing").
+  piece. If a module's native code was never uploaded, its list can still lack it (see "Publishing").
 - They take the store's word for its tables. They begin once a request has been read, and end before
   the answer is put into words and written as JSON.
 - They don't rule out a panic, a request that runs out of time or memory, or one that a busy server
@@ -217,7 +218,8 @@ Where the proofs stop:
 Only build machines change builds, though the service itself removes a deleted build's pieces, and
 only lab staff change devices (7). No module has two pieces for the same thing, and the limits on
 devices, builds, pieces, modules and bytes hold. No new piece's name differs only in case from
-another's in its build (10). Finding such a name is proved.
+another's in its build (10). Finding such a name is proved. A piece that's replaced keeps its module and
+what it's for (14).
 
 ### Only tested
 - That a valid request is answered, that a profile and a piece with its module and conditions are

@@ -43,4 +43,6 @@ check "$(status -T "$work/byte" "$pieces/8.APK")" 403 "a name that's taken, over
 check "$(status -T "$work/byte" "$url/builds/$(new_build 2)/pieces/base.apk")" 201 "another build"
 check "$(status -T "$work/byte" "$pieces/8.apk?density=8")" 200 "a smaller piece in a full build"
 check "$(status -T "$work/byte" "$pieces/base.apk")" 201 "a piece in the room that it left"
+check "$(status -T "$work/largest" "$pieces/8.apk?density=9")" 403 "another piece, over the quota"
+check "$(status -T "$work/byte" "$pieces/8.apk?density=9")" 409 "another piece, within the quota"
 echo passed

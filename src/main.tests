@@ -202,19 +202,19 @@ test "of two names that differ only in case and are sent at once, one is kept" {
 
 test "an upload that has another fault gets that error, and not `name_taken`" {
   with_server(() => {
-    build = new_build("1")
-    _ = upload(build, "base.apk")
-    expect upload(build, "Base.apk").text_at("error") == "slot_taken"
-    expect upload(build, "Base.apk?density=480&sha256=00").text_at("error") == "wrong_sha256"
-    expect machine().put("{build}/pieces/Base.apk?density=480", "", :text).text_at("error")
+    (build, name) = (new_build("1"), each("Fr.apk", "fr.apk"))
+    for piece in ["base.apk", "fr.apk?language=fr"] { _ = upload(build, piece) }
+    expect upload(build, name).text_at("error") == "slot_taken"
+    expect upload(build, "{name}?density=480&sha256=00").text_at("error") == "wrong_sha256"
+    expect machine().put("{build}/pieces/{name}?density=480", "", :text).text_at("error")
       == "empty_piece"
 
     for i in 1..200 { _ = upload(build, "{i}.apk?module=m{i}") }
     full = upload(build, "other.apk?module=extra")
-    expect full.status() == 409 and upload(build, "Base.apk?module=extra").body == full.body
+    expect full.status() == 409 and upload(build, "{name}?module=extra").body == full.body
 
     expect publish(build).status() == 200
-    expect upload(build, "Base.apk?density=480").text_at("error") == "published"
+    expect upload(build, "{name}?density=480").text_at("error") == "published"
   })
 }
 
@@ -280,6 +280,26 @@ test "an upload doesn't replace another piece that took its name while it was ar
     expect quick.status() == 201 and slow.status() == 409 and slow.text_at("error") == "name_taken"
     expect tester().get("{build}/pieces").json_at("pieces") == "[{quick.body}]"
     expect tester().get(path).body == "bytes of {path}"
+  })
+}
+
+test "of several different pieces that are sent at once by one name, one is kept" {
+  with_server(() => {
+    (build, sent) = (new_build("1"), ["density=480", "density=320", "module=pay&density=480"])
+    path = "{build}/pieces/a.apk"
+    replies = simulate(only: [], () => {
+      tasks.map_index(3, i => machine().put("{path}?{sent[i]}", sent[i], :text))
+    })
+
+    expect replies.map(reply => reply.status()).sorted() == [201, 409, 409]
+    for i, reply in replies {
+      if reply.status() == 201 {
+        expect tester().get("{build}/pieces").json_at("pieces") == "[{reply.body}]"
+        expect tester().get(path).body == sent[i]
+      } else {
+        expect reply.text_at("error") == "name_taken"
+      }
+    }
   })
 }
 
@@ -392,13 +412,13 @@ test "a piece that's sent again has its new bytes and conditions, unless it's re
   with_server(() => {
     build = new_build("1")
     (path, hash) = ("{build}/pieces/a.apk", codec.hex(sha256.sha256("second")).upper_ascii())
-    _ = machine().put("{path}?language=fr", "first", :text)
-    expect machine().put("{path}?language=de&sha256={hash}", "second", :text).status() == 200
+    _ = machine().put("{path}?min_os=26&hardware=nfc", "first", :text)
+    expect machine().put("{path}?min_os=30&sha256={hash}", "second", :text).status() == 200
     expect machine().put("{path}?sha256={hash}", "third", :text).text_at("error") == "wrong_sha256"
 
     expect tester().get(path).body == "second"
-    expect tester().get("{build}/pieces").text_at("pieces.0.language") == "de"
-    expect upload(build, "b.apk?language=fr").status() == 201
+    listed = tester().get("{build}/pieces")
+    expect listed.int_at("pieces.0.min_os") == 30 and listed.json_at("pieces.0.hardware") == "[]"
   })
 }
 

@@ -18,8 +18,9 @@ pub const max_modules = 200   // in one build
 // Removing a piece takes memory until the change is saved, and a full server has little to spare.
 const max_pieces_removed = 50  // in one change
 
-// An upload knows the rule about names by this message, and gives its own error in its place.
-pub const name_taken_message: Literal = "The build has that name in another case."
+// An upload knows the rules about names by these messages, and gives its own errors in their place.
+pub const namesake_message: Literal = "The build has that name in another case."
+pub const other_piece_message: Literal = "The build has another piece by that name."
 
 pub data Build { app: Label, version: Label, created_at: Moment, published_at: Moment? = none }
 
@@ -145,7 +146,7 @@ fn State.has_namesake(self, build_id: Str, name: Str) -> Bool {
   false
 }
 
-// Adds a piece, or replaces the one that has its name.
+// Adds a piece, or replaces the one that has its name. `rules` says when it may.
 pub fn State.put_piece(edit self, build_id: Str, name: Label, take stored: StoredPiece) {
   @check_is_draft(build_id)
   if @pieces.has_conflict((build_id, name), stored) {
@@ -268,15 +269,20 @@ pub State is saved_state.Stored {
     tx.guard_rule(
       "no new piece's name differs only in case from another's",
       names_differ,
-      message: name_taken_message,
+      message: namesake_message,
     )
 
+    // This is after the limits too.
     same_place = pieces.all_changes(before.pieces, (_, was, new) => {
       (replaced, stored) = (was else return true, new else return true)
       stored.module == replaced.module and stored.target.slot() == replaced.target.slot()
     })
 
-    tx.guard_rule("a piece keeps its module and what it's for", same_place)
+    tx.guard_rule(
+      "a piece keeps its module and what it's for",
+      same_place,
+      message: other_piece_message,
+    )
 
     by_lab_staff =
       devices.all_changes(before.devices, (_, _, _) => tx.role == access.lab_staff_role)
