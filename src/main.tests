@@ -1374,6 +1374,33 @@ test "each list and report takes just its own conditions, and none that's empty"
   })
 }
 
+fn expect_unknown_name(reply: Reply) {
+  expect reply.status() == 400 and reply.text_at("error") == "unknown_name"
+}
+
+test "a stray query doesn't delete a build or a piece, start a build or change a device" {
+  with_server(() => {
+    _ = staff().put("/devices/pixel", pixel)
+    (build, draft) = (published_with("1", ["base.apk"]), draft_with("2", ["base.apk"]))
+    reads: List<Text> = ["/builds", "/devices", "{build}/pieces", "{draft}/pieces"]
+    before = reads.map(path => tester().get(path).body)
+
+    expect_unknown_name(machine().delete("{build}?piece=base.apk"))
+    expect_unknown_name(machine().delete("{draft}/pieces/base.apk?module=pay"))
+    expect_unknown_name(machine().post("/builds?publish=1", `{"app":"maps","version":"3"}`))
+    expect_unknown_name(staff().put("/devices/pixel?hardware=nfc", taipei_pixel))
+    expect_unknown_name(staff().delete("/devices/pixel?x=1"))
+    expect tester().delete("{build}?piece=base.apk").status() == 403
+    expect reads.map(path => tester().get(path).body) == before
+
+    for path in [build, "{build}/pieces/base.apk", "/devices/pixel"] {
+      expect tester().get("{path}?x=1").status() == 200
+    }
+
+    expect machine().delete("{build}?").status() == 204
+  })
+}
+
 // Leaves a published build, a draft and a device, so that each route has something to work on.
 fn set_up_lab(name: Str) -> Customer {
   _ = staff().put("/devices/{name}", pixel)
