@@ -13,10 +13,20 @@ import ./builds
 import ./devices
 import ./downloads
 import ./pieces
+import ./query
 import ./reports
 import ./state { database }
 
 const max_build_bytes = 32 << 30
+
+// No route saves anything until it has refused the names in its query that it doesn't know.
+claim before saved_state.Database.write(_, request, _, _) {
+  query.refuse_unknown_names(request, _) returned _
+}
+
+claim before attachments.receive(request, _, _, _, _, _, _, _) {
+  query.refuse_unknown_names(request, _) returned _
+}
 
 fn add_routes(edit router: http.Router<Text>) {
   builds.add_routes(edit router)

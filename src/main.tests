@@ -1401,6 +1401,30 @@ test "a stray query doesn't delete a build or a piece, start a build or change a
   })
 }
 
+// This finds each route by itself, including any that's added later.
+test "each route that changes something refuses a name that isn't its own" {
+  with_server(() => {
+    _ = staff().put("/devices/base.apk", pixel)
+    id = draft_with("1", ["base.apk"]).trim_prefix("/builds/")
+    before = scenarios.stored_rows()
+    writes = scenarios.served_routes().filter(route => route.0 != "GET")
+    expect writes.size >= 7
+
+    for (method, pattern) in writes {
+      caller = if pattern.starts_with("/devices") { staff() } else { machine() }
+      path = pattern.replace(":id", id).replace(":name", "base.apk")
+      var queries: List<Text> = ["x=1", "x=", "x", "=1", "&x=1", "%78=1", "Module=pay", "limit=1"]
+      is_upload = method == "PUT" and pattern == "/builds/:id/pieces/:name"
+      queries.append(if is_upload { ["module=pay&x=1"] } else { ["module=pay", "hardware=nfc"] })
+      for query in queries {
+        expect_unknown_name(caller.call(method, "{path}?{query}", ""))
+      }
+    }
+
+    expect scenarios.stored_rows() == before
+  })
+}
+
 // Leaves a published build, a draft and a device, so that each route has something to work on.
 fn set_up_lab(name: Str) -> Customer {
   _ = staff().put("/devices/{name}", pixel)
