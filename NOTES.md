@@ -21,6 +21,7 @@
 13. With `only`, I download no feature that my test can do without: just those that I named, and all
     that they depend on, directly or through others.
 14. No upload, even in a race, changes a stored piece's module or what it's for.
+15. A request changes nothing unless its whole query is understood.
 
 ## Other rules
 - The limits are 2,000 devices, 100,000 builds, and in one build 5,000 pieces and 200 modules (409).
@@ -58,8 +59,10 @@
   the 400 for a name that's in both, and before the one for `only` beside either.
 - An `only` that no feature could be called, such as `Pay`, gets `no_such_feature` too. In `with` or
   `without`, that gets the 400 for a malformed value.
-- An upload, or a request for a report or any list, is refused if its query has an unknown name or an
-  empty value. But an empty `from` asks for the first page.
+- A request for a report or any list is refused if its query has an unknown name or an empty value, as
+  one that changes something is. But an empty `from` asks for the first page. Other reads ignore their
+  query.
+- A change's `unknown_name` comes after 401 and 403, and before any fault in its JSON body.
 - A build is complete when a build machine publishes it, and there are no lists before that.
   An upload that's still arriving when its build is published is refused. Publishing again changes
   nothing.

@@ -74,6 +74,9 @@ a full server may answer 503 in place of 507.
 | `GET /builds/ID/report?with=FEATURE&without=FEATURE`, or `?only=FEATURE` | any token | Gives `cannot_run`, `unused_pieces` and `identical_installs`, for the lists that the same query gives |
 | `GET /healthz` | anyone | Says that the server is up |
 
+A request that changes something gets 400 `unknown_name`, and changes nothing, if its query has a name
+that the route doesn't know. Of those requests, only an upload takes any.
+
 The lists of devices and builds come in pages: pass `limit` (up to 200), and the last page's `next`
 as `from`. An error is `{"error": CODE, "message": TEXT}`. A download list has `processor`,
 `total_size`, `left_out`, and `pieces`, each with its `url`, `size` and `sha256`. In its place, a
@@ -172,6 +175,11 @@ Builds:
   is given just when the names differ, lists just the ones that do, and changes nothing.
 - Reading a piece's conditions from its upload's query drops none and adds none.
 - A deleted build's pieces are all marked for removal, which takes at most 50 at a time.
+
+Requests:
+- No request gets to write to the store, or to upload a file, until its query has passed the check for
+  unknown names (15). That covers `database.write` and `attachments.receive`, which are how the routes
+  save. Which names the check refuses is only tested.
 
 What's on a list:
 - A list has exactly one base (1).

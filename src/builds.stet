@@ -67,7 +67,9 @@ fn show(_: SignedIn<Text>, request: Request, id: Str) -> BuildView {
 
 data NewBuild is Json { app: Label, version: Label }
 
-fn create(machine: BuildMachine, request: Request, new: NewBuild) -> Response {
+fn create(machine: BuildMachine, request: Request, body: http.Later<NewBuild>) -> Response {
+  query.refuse_unknown_names(request, [])
+  new = body.read()
   database.write(request, machine.caller, (state, tx) => {
     id = tx.new_id()
     build = Build { app: new.app, version: new.version, created_at: tx.now }
@@ -173,6 +175,7 @@ spec fn agrees(state: State, id: Str, named: Set<Text>?) -> Bool {
 }
 
 fn remove(machine: BuildMachine, request: Request, id: Str) -> Response {
+  query.refuse_unknown_names(request, [])
   database.write(request, machine.caller, (state, tx) => {
     tx.allow_when_full()
     state.remove_build(id, tx.now)

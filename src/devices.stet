@@ -43,7 +43,14 @@ fn view(name: Str, device: Profile) -> DeviceView {
   DeviceView { name, processors, density, languages, os_version, hardware: hardware.keys() }
 }
 
-fn register(staff: LabStaff, request: Request, name: Str, new: NewProfile) -> Response {
+fn register(
+  staff: LabStaff,
+  request: Request,
+  name: Str,
+  body: http.Later<NewProfile>,
+) -> Response {
+  query.refuse_unknown_names(request, [])
+  new = body.read()
   key = error.check_field("name", Label.of(name), "must be 1 to 100 letters, digits or . _ -")
   NewProfile { processors, density, os_version, hardware, .. } = new
   languages = new.languages.map(tag => {
@@ -76,6 +83,7 @@ fn show(_: SignedIn<Text>, request: Request, name: Label) -> DeviceView {
 }
 
 fn remove(staff: LabStaff, request: Request, name: Label) -> Response {
+  query.refuse_unknown_names(request, [])
   database.write(request, staff.caller, (state, _) => {
     _ = state.device(name)
     state.devices.remove(name)

@@ -251,6 +251,7 @@ fn list(_: SignedIn<Text>, request: Request, id: Str) -> PieceList {
 }
 
 fn remove(machine: BuildMachine, request: Request, id: Str, name: Label) -> Response {
+  query.refuse_unknown_names(request, [])
   database.write(request, machine.caller, (state, _) => {
     state.check_is_draft(id)
     _ = state.piece(id, name)
