@@ -1261,6 +1261,53 @@ test "a device whose language has a script also gets the pieces that leave it ou
   })
 }
 
+fn register_with_languages(name: Str, tags: [Text]) -> Reply {
+  staff().put("/devices/{name}", taipei_pixel.replace(`["zh-Hant-TW"]`, json.encode(tags)))
+}
+
+test "a device gets its language's pieces in both the old spelling and the new" {
+  with_server(() => {
+    tags: List<Text> = ["iw", "he", "iw-IL", "in", "inh", "yi", "en-IN"]
+    uploads = tags.map(tag => "{tag.lower_ascii()}.apk?language={tag}")
+    build = published_with("1", ["base.apk?needs=language"] + uploads)
+    for i, tag in ["he-IL", "he-Hebr-IL", "iw", "id-ID", "ji", "en-ID"] {
+      expect register_with_languages("d{i}", [tag]).json_at("languages")
+        == json.encode([tag.lower_ascii()])
+    }
+
+    path = "{build}/installs"
+    for device in ["d0", "d1"] {
+      expect_list("{path}/{device}", ["base", "he", "iw-il", "iw"], [])
+    }
+
+    expect_list("{path}/d2", ["base", "he", "iw"], [])
+    expect_list("{path}/d3", ["base", "in"], [])
+    expect_list("{path}/d4", ["base", "yi"], [])
+    expect_refusal("{path}/d5", ["base has none of the device's languages"], cannot_run_base)
+    expect tester().get("{path}/d5").text_at("reasons.0.code") == "no_language"
+    expect tester().get("{path}/d0").text_at("pieces.3.language") == "iw"
+
+    report = tester().get("{build}/report")
+    expect names_in(report, "unused_pieces") == ["en-in.apk", "inh.apk"]
+    expect report.json_at("identical_installs") == `[["d0","d1"]]`
+  })
+}
+
+test "a region that's written with Android's `r` loses it, in an upload and in a profile" {
+  with_server(() => {
+    build = draft_with("1", ["base.apk"])
+    added = upload(build, "pt.apk?language=pt-rBR")
+    expect added.status() == 201 and added.text_at("language") == "pt-br"
+    expect upload(build, "pt2.apk?language=pt-BR").text_at("error") == "slot_taken"
+    _ = publish(build)
+    _ = register_with_languages("pixel", ["pt-BR"])
+    expect_list("{build}/installs/pixel", ["base", "pt"], [])
+
+    expect register_with_languages("tab", ["zh_rTW", "ru-RU", "en-rUSA"]).json_at("languages")
+      == `["zh-tw","ru-ru","en-rusa"]`
+  })
+}
+
 test "a device that can't run a build gets an explanation and no pieces" {
   with_server(() => {
     _ = staff().put(
