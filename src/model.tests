@@ -14,7 +14,11 @@ import ./samples { art, code, lab_of, main_piece, messages, names_of, words }
 const modules: List<Keyword> = ["base", "ar", "cart", "pay", "video"]
 const processors: List<Keyword> = ["arm64", "armv7", "x86"]
 const densities: List<Dpi> = [160, 320, 480]
-const languages: List<Language> = ["fi", "fil", "pt", "pt-br", "zh-tw", "zh-hant", "zh-hant-tw"]
+
+const languages: List<Language> = [
+  "fi", "fil", "pt", "pt-br", "zh-tw", "zh-hant", "zh-hant-tw", "he-il", "iw",
+]
+
 const hardware: List<Keyword> = ["camera", "nfc"]
 
 // Keeps each item with the given chance, and shuffles them.
@@ -84,9 +88,25 @@ fn modules_of(build: [Piece]) -> List<Keyword> {
   modules.filter(module => module == "base" or build.any(piece => piece.module == module))
 }
 
+table other_spelling(first_part: Str) -> Str? {
+  "iw" => "he"
+  "he" => "iw"
+  "in" => "id"
+  "id" => "in"
+  "ji" => "yi"
+  "yi" => "ji"
+  else => none
+}
+
+// The parts of each way to write the tag.
+fn spellings_of(tag: Str) -> List<List<Text>> {
+  parts = tag.split('-').map(part => "{part}")
+  other = other_spelling(parts[0]) else return [parts]
+  [parts, ["{other}"] + parts[1..]]
+}
+
 fn uses_language(device: Profile, tag: Str) -> Bool {
-  device.languages.any(used => {
-    parts = used.split('-').map(part => "{part}")
+  device.languages.flat_map(used => spellings_of(used)).any(parts => {
     has_script =
       parts.size > 1 and parts[1].size == 4 and parts[1].bytes.all(byte => byte.is_letter())
     widened(parts).has(tag) or (has_script and widened(parts[..1] + parts[2..]).has(tag))
@@ -97,24 +117,59 @@ fn widened(parts: [Text]) -> List<Text> {
   List.filled_by(parts.size, i => parts[..i + 1].join("-"))
 }
 
-// Its later parts are scripts, and others that are nearly like one.
-fn random_tag(edit rng: random.Rng) -> Language {
-  later: List<Text> = ["hant", "latn", "tw", "twn", "han", "hants", "1996", "han1", "x"]
-  first = if rng.below(2) == 0 { "zh" } else { "zha" }
-  var tag = "{first}"
+// Each list has first parts that are one language, or that look as if they might be.
+const first_parts: List<List<Text>> = [
+  ["zh", "zha"],
+  ["he", "iw", "heb", "iwb"],
+  ["id", "in", "idh", "inh"],
+  ["yi", "ji", "yid", "jid"],
+  ["he", "iw", "id", "in", "yi", "ji"],
+]
+
+// Its later parts are scripts, others that are nearly like one, and regions that look like a
+// language.
+fn random_tag(edit rng: random.Rng, firsts: [Text]) -> Language {
+  later: List<Text> = ["hant", "latn", "tw", "twn", "han", "hants", "1996", "han1", "x", "id", "in"]
+  var tag = copy firsts[rng.below(firsts.size)]
   for _ in 0..rng.below(4) { tag.add("-{later[rng.below(later.size)]}") }
   Language.of(tag) else panic("it's a tag")
 }
 
 test "languages are matched as in the plain version" (seed: u32) {
-  var rng = random.new(seed), offered = Set<Language>()
-  for _ in 0..200 { offered.add(random_tag(edit rng)) }
-  build = [main_piece("base")] + offered.keys().map(tag => words("base", tag))
-  for _ in 0..10 {
-    device = Profile { ..samples.phone(), languages: [random_tag(edit rng)] }
-    :ready(ready) = install.plan(Catalog(build), device) else panic("it was refused")
-    expect names_of(ready.pieces).sorted() == expected_answer(build, device, ChoiceQuery {}).pieces
+  var rng = random.new(seed)
+  for firsts in first_parts {
+    var offered = Set<Language>()
+    for _ in 0..200 { offered.add(random_tag(edit rng, firsts)) }
+    build = [main_piece("base")] + offered.keys().map(tag => words("base", tag))
+    for _ in 0..10 {
+      device = Profile { ..samples.phone(), languages: [random_tag(edit rng, firsts)] }
+      :ready(ready) = install.plan(Catalog(build), device) else panic("it was refused")
+      expect names_of(ready.pieces).sorted()
+        == expected_answer(build, device, ChoiceQuery {}).pieces
+    }
   }
+}
+
+test "a tag that's read loses just the `r` of a second part that's `r` and two letters" {
+  (first, dash) = (each("pt", "RU", "rue"), each("-", "_"))
+  (sent, kept) = each(
+    ("rBR", "br"),
+    ("Rbr", "br"),
+    ("rRU", "ru"),
+    ("BR", "br"),
+    ("RU", "ru"),
+    ("r", "r"),
+    ("rUSA", "rusa"),
+    ("r41", "r41"),
+    ("rb1", "rb1"),
+    ("r1b", "r1b"),
+    ("xBR", "xbr"),
+    ("Hant", "hant"),
+  )
+
+  start = "{first.lower_ascii()}-{kept}"
+  expect language.parse("{first}{dash}{sent}") == start
+  expect language.parse("{first}{dash}{sent}{dash}rTW") == "{start}-rtw"
 }
 
 // The names of a module's pieces for a device that's held to one processor, or none if it won't

@@ -33,13 +33,22 @@ pub spec fn runs(module: Module, processor: Str) -> Bool {
     or any piece in module.pieces { targets(piece, processor) }
 }
 
-// The piece is in one of the device's languages, with or without its script, or in a wider one.
+// The piece is in one of the device's languages, in either spelling and with or without its script,
+// or in a wider one.
 pub spec fn speaks(device: Profile, piece: Piece) -> Bool {
   piece.target is :language(tag) and any used in device.languages { is_for(tag, used) }
 }
 
 pub spec fn is_for(tag: Str, used: Str) -> Bool {
-  widens_to(used.bytes, tag.bytes) or widens_to(without_script(used.bytes), tag.bytes)
+  (offered, wanted) = (in_new_spelling(tag.bytes), in_new_spelling(used.bytes))
+  widens_to(wanted, offered) or widens_to(without_script(wanted), offered)
+}
+
+spec fn in_new_spelling(tag: [u8]) -> [u8] {
+  if widens_to(tag, "iw") { return "he".bytes + tag[2..] }
+  if widens_to(tag, "in") { return "id".bytes + tag[2..] }
+  if widens_to(tag, "ji") { return "yi".bytes + tag[2..] }
+  tag
 }
 
 spec fn widens_to(used: [u8], tag: [u8]) -> Bool {
