@@ -7,7 +7,7 @@
    one that gives my device the most features that I insist on, and then the most in all. My device's
    preference settles a tie.
 4. If a piece that I need is missing, I'm told what, and I never get part of a list.
-5. I get just the pieces that fit my device's hardware and languages.
+5. I get just the pieces that fit my device's hardware and languages, in either spelling.
 6. A report agrees with the lists that the same query would really give.
 7. Only build machines change builds, and only lab staff change devices. A deleted build's pieces
    briefly outlast it. Only a build machine, or the service with no caller, may remove them or put
@@ -39,6 +39,9 @@
   can be replaced or removed while it's a draft.
 - A language tag may be in any case and use `_`, and is shown in lower case. A device that lists only
   `pt` doesn't get `pt-BR`.
+- `iw` and `he` are one language only when pieces are chosen, so neither's piece can replace the other's.
+- A tag that's already stored as `pt-rbr` stays so, and isn't `pt-br`. Such a device has to be registered
+  again, and such a piece removed and sent again, or its build made anew if it's published.
 - A language is a required piece only if its module `needs` one. Otherwise the main piece is taken to
   hold default text.
 - Only the base's pieces are always required. A feature that can't work on a device is left out

@@ -153,6 +153,11 @@ the tag without it. So `zh-Hant-TW` gets `zh-TW`, as well as `zh-Hant-TW`, `zh-H
 counts for `needs=language` too. A script is never guessed or added, so a device that lists only
 `zh-TW` doesn't get `zh-Hant` or `zh-Hant-TW`.
 
+As a tag's first part, `iw` and `he` are one language in all of this, and so are `in` and `id`, and `ji`
+and `yi`. Each is still shown as it was sent, so a module may have both, and then gives both. In an
+upload or a profile, a second part that's `r` and two letters loses its `r`, so `pt-rBR` is stored as
+`pt-br`. No other spellings are matched.
+
 ## A small install
 `only=FEATURE` asks for the smallest install on which to test the named features: the base, those
 features, and all that they depend on, directly or through others. The list is chosen as if they were
@@ -190,7 +195,7 @@ What's on a list:
   native code.
 - It has just the features that step 3 gives, so none comes without all that it depends on (11).
 - Each module on it gives just the pieces that step 6 names, once each. So every piece fits the
-  device (5), and none that was uploaded and that the device should get is missing (4).
+  device, in either spelling of a language (5), and none that was uploaded and that the device should get is missing (4).
 - `left_out` has every reason that a feature is off the list, once each, and at least one for each such
   feature (11). A feature that the tester left out has just `unwanted`.
 - A list has every feature that's named in `with` or `only` (12).
@@ -236,7 +241,7 @@ what it's for (14).
   plain version.
 - The codes and wording of reasons and errors, including which `message` a `cannot_install` has.
 - That a query with an unknown name or an empty value is refused.
-- The reading of language tags, the module and conditions shown beside a piece, a list's `device`, and
+- The reading of language tags, including `pt-rBR`, the module and conditions shown beside a piece, a list's `device`, and
   that a report lists no device, piece or group twice.
 - That publishing is refused as `incomplete` just when a module lacks a piece or a dependency.
   Finding those is proved.

@@ -4,16 +4,44 @@ import ./terms
 // Tags don't depend on case, so they're kept in lower case.
 pub type Language = Text where is_tag(it)
 
-// Reads a tag in any case, with dashes or underscores, as in "pt-BR" or "pt_BR".
-pub fn parse(text: Str) -> Language? { Language.of(text.lower_ascii().replace("_", "-")) }
+// Reads a tag in any case, with dashes or underscores, as in "pt-BR" or "pt_BR". Android's "pt-rBR"
+// loses its "r" here, though a tag that's already stored may have one.
+pub fn parse(text: Str) -> Language? {
+  var parts = text.lower_ascii().replace("_", "-").split('-').map(part => "{part}")
+  if parts.get(1)?.strip_prefix("r") is some(region) and is_region(region) { parts[1] = region }
+  Language.of(parts.join("-"))
+}
+
+fn is_region(text: Str) -> Bool { text.size == 2 and text.bytes.all(byte => byte.is_letter()) }
 
 // Returns true if a piece in the language `offered` suits someone who uses `used`. It does if it's
 // the same one or a wider one, as "pt" is for "pt-br", or would be if `used` had no script, as
-// "zh-tw" is for "zh-hant-tw". A report asks this millions of times, so it builds no text.
+// "zh-tw" is for "zh-hant-tw". Either may be in an old spelling, as "iw" is of "he". A report asks
+// this millions of times, so it builds no text.
 pub fn covers(offered: Language, used: Language) -> Bool {
   claim result == terms.is_for(offered, used)
 
   (wanted, tag) = (used.bytes, offered.bytes)
+  if tag[..2] == wanted[..2] { return covers_as_spelled(tag, wanted) }
+  are_two_spellings(tag, wanted) and covers_as_spelled(tag[2..], wanted[2..])
+}
+
+// Whether the tags' first parts are the old and the new code of one language, in either order.
+fn are_two_spellings(a: [u8], b: [u8]) -> Bool {
+  other = match (a[0], a[1]) {
+    ('i', 'w') => "he"
+    ('h', 'e') => "iw"
+    ('i', 'n') => "id"
+    ('i', 'd') => "in"
+    ('j', 'i') => "yi"
+    ('y', 'i') => "ji"
+    else => return false
+  }
+
+  begins_with_parts(b, other) and (a.size == 2 or a[2] == '-')
+}
+
+fn covers_as_spelled(tag: [u8], wanted: [u8]) -> Bool {
   if begins_with_parts(wanted, tag) { return true }
   if wanted.size - script_size < tag.size { return false }  // This spares most tags the search.
   start = script_start(wanted) else return false
