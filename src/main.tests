@@ -5,7 +5,7 @@ import sha256
 import tasks
 import server/access_test { Customer }
 import server/request_search
-import server/scenarios { Reply, anonymous, kill, power_loss, start, wait }
+import server/scenarios { Reply, TestClient, anonymous, kill, power_loss, start, wait }
 import ./lab {
   machine, maps_build, maps_draft, messages_in, names_in, new_build, pixel, publish, publish_naming,
   signed_in, staff, tester, upload,
@@ -155,6 +155,73 @@ test "a piece is kept byte for byte through a power loss, and goes with its buil
     expect anonymous().get(path).status() == 401
     expect machine().delete(build).status() == 204
     expect tester().get(path).status() == 404 and upload(build, "base.apk").status() == 404
+  })
+}
+
+// Starts a draft whose base has the ten digits, and returns the paths of both.
+fn draft_of_digits() -> (Text, Text) {
+  build = new_build("1")
+  path = "{build}/pieces/base.apk"
+  expect machine().put(path, "0123456789", :text).status() == 201
+  (build, path)
+}
+
+fn asking_for(range: Str) -> TestClient { tester().with_header("range", "bytes={range}") }
+
+test "a download can be resumed without If-Range once its build is published" {
+  with_server(() => {
+    (build, path) = draft_of_digits()
+    early = asking_for("4-").get(path)
+    expect early.status() == 200 and early.body == "0123456789"
+
+    _ = publish(build)
+    rest = asking_for("4-").get(path)
+    expect rest.status() == 206 and rest.body == "456789"
+    expect rest.header("content-range") == "bytes 4-9/10"
+    end = asking_for("-3").get(path)
+    expect end.status() == 206 and end.body == "789"
+    expect asking_for("10-").get(path).status() == 416
+
+    stale = asking_for("4-").with_header("if-range", `"other"`).get(path)
+    expect stale.status() == 200 and stale.body == "0123456789"
+  })
+}
+
+// All of a reply but its date, with the headers in a fixed order.
+fn essence(reply: Reply) -> (Int, List<Text>, Text) {
+  headers = reply.header_text.lines().filter(line => not line.starts_with("date:"))
+  (reply.status(), headers.map(line => "{line}").sorted(), reply.body)
+}
+
+// A draft's downloads are the library's own, so they show what each answer should be.
+test "a published piece is sent as a draft's is, as if any Range had a matching If-Range" {
+  with_server(() => {
+    (build, path) = draft_of_digits()
+    (method, etag) = (each("GET", "HEAD"), tester().get(path).header("etag"))
+    var clients: List<TestClient> = [tester()], resuming = List<TestClient>()
+    for name in ["if-range", "if-match", "if-none-match"] {
+      for value in [etag, `"other"`, "W/{etag}", "Mon, 01 Mar 2027 09:00:00 GMT"] {
+        clients.push(tester().with_header(name, value))
+        if name == "if-range" { clients.push(asking_for("4-").with_header(name, value)) }
+      }
+    }
+
+    for range in [
+      "0-", "4-", "9-", "10-", "2-5", "5-2", "4-99", "-3", "-0", "-99", "0-1,4-5", "x",
+    ] {
+      resuming.push(asking_for(range))
+    }
+
+    guarded = resuming.map(client => client.with_header("if-range", etag))
+    expected = (clients + guarded).map(client => essence(client.call(method, path, "")))
+    _ = publish(build)
+    for i, client in clients + guarded {
+      expect essence(client.call(method, path, "")) == expected[i]
+    }
+
+    for i, client in clients + resuming {
+      expect essence(client.call(method, path, "")) == expected[i]
+    }
   })
 }
 
