@@ -71,6 +71,8 @@
   nothing.
 - The 5,000 names that publishing takes are counted without repeats, and its body may have 1 MiB
   (413). It compares only names, so it doesn't notice that a piece's replacement is still arriving.
+- A download that began while its build was a draft, and is resumed without `If-Range` after publishing,
+  can join two versions of a piece that was replaced in between. The list's `sha256` shows that.
 - A deleted build's version can be used again, but its id can't, so old links get 404. The room that
   it took comes back shortly afterward.
 - An upload gets 507 if the server's memory or disk is full. Deleting builds makes room.

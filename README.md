@@ -88,6 +88,9 @@ device that can't run the build gets a 409:
 If the device can run the base, and is refused for a feature that the tester insists on, the `message`
 is "the device can't get every feature that was asked for".
 
+A published build's download can be resumed with a plain `Range`, as by `curl -C -`. A draft's pieces can
+be replaced, so there a `Range` counts only with an `If-Range` that has the piece's `etag`.
+
 ## Publishing
 Name all of the build's pieces when you publish it, as the example does. The body has 1 to 5,000
 names in any order, and a repeat counts once. Unless they're exactly the stored pieces, nothing
@@ -249,7 +252,7 @@ what it's for (14).
 - The order of reasons and of `depends_on`, that `wrong_pieces` has each name once and in byte order,
   and which error an upload gets when it has several faults.
 - Sign-in, which decides each caller's role, and the other rules in NOTES.md.
-- That a download has the bytes that were uploaded. Uploading, publishing and deleting are tried in
+- That a download has the bytes that were uploaded, or the range of them that was asked for. Uploading, publishing and deleting are tried in
   races, and uploading and deleting in crashes too.
 - That a deleted build's pieces do get removed, and that a server whose memory is full can delete
   its largest builds (test/full.stet).

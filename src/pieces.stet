@@ -2,6 +2,7 @@
 import error
 import json { Json }
 import server/attachments
+import server/blobs
 import server/http { Request, Response, SignedIn }
 import server/rules
 import server/verbs { Verbs }
@@ -228,15 +229,20 @@ fn check_contents(file: attachments.File, sha256: Str?) {
 }
 
 fn download(_: SignedIn<Text>, edit out: http.Stream, request: Request, id: Str, name: Label) {
-  file = database.read(request, state => state.piece(id, name).file)
-  attachments.send(
-    request,
-    database.upload_folder(),
-    file,
-    "application/octet-stream",
-    name,
-    edit out,
-  )
+  (file, is_published) = database.read(request, state => {
+    (state.piece(id, name).file, state.build(id).is_published())
+  })
+
+  (folder, media_type) = (database.upload_folder(), "application/octet-stream")
+
+  // A draft's piece can be replaced, so a resumed download could join two versions of it. This
+  // sends a range only if If-Range names the file.
+  if not is_published {
+    return attachments.send(request, folder, file, media_type, name, edit out)
+  }
+
+  head = http.user_file_download(media_type, name, [])
+  blobs.send_with_headers(request, folder, file.blob, head, edit out)
 }
 
 data PieceList is Json { pieces: List<PieceView> }
