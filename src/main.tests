@@ -129,6 +129,42 @@ test "a page has 50 builds unless it asks for up to 200, and the next one has th
   })
 }
 
+test "a `next` outlasts its row and a restart, and no other `from` is taken" {
+  with_server(() => {
+    for name in ["a", "b", "c"] {
+      _ = staff().put("/devices/{name}", pixel)
+      _ = new_build(name)
+    }
+
+    (devices, builds) = (tester().get("/devices?limit=2"), tester().get("/builds?limit=2"))
+    expect names_in(devices, "devices") == ["a", "b"]
+    (next_device, next_build) = (devices.text_at("next"), builds.text_at("next"))
+    for (list, own, other) in [
+      ("/devices", next_device, next_build),
+      ("/builds", next_build, next_device),
+    ] {
+      for from in ["null", "zzz", "b", own[..own.size - 1], other] {
+        refused = tester().get("{list}?from={from}")
+        expect refused.status() == 400 and refused.text_at("field") == "from"
+      }
+
+      expect tester().get("{list}?from=").body == tester().get(list).body
+    }
+
+    for _ in 0..2 {
+      last = tester().get("/devices?from={next_device}")
+      expect names_in(last, "devices") == ["c"] and last.json_at("next") == "null"
+      oldest = tester().get("/builds?from={next_build}")
+      expect oldest.int_at("builds.size") == 1 and oldest.text_at("builds.0.version") == "a"
+
+      _ = staff().delete("/devices/b")
+      _ = machine().delete("/builds/{builds.text_at("builds.1.id")}")
+      kill()
+      start([])
+    }
+  })
+}
+
 test "when two machines start the same version, only one build is made" {
   with_server(() => {
     statuses = simulate(only: [], () => {
