@@ -165,6 +165,48 @@ test "a `next` outlasts its row and a restart, and no other `from` is taken" {
   })
 }
 
+// The text with an end cut off, or with a byte dropped, changed or added at any one place.
+fn damaged(text: Str, letter: Str) -> List<Text> {
+  var all = List<Text>()
+  for at in 0..text.size {
+    (start, rest) = (text[..at], text[at + 1..])
+    all.append([
+      "{start}",
+      "{rest}",
+      start + rest,
+      start + letter + rest,
+      start + letter + text[at..],
+    ])
+  }
+
+  (all + [text + letter]).filter(each => each != text and each != "")
+}
+
+// Each name begins the next one, so a cursor that's cut short may look like another row's.
+test "paging gives each row once and ends, and refuses a `next` that's damaged in any way" {
+  with_server(() => {
+    (list, field) = each(("devices", "name"), ("builds", "version"))
+    names = List.filled_by(4, i => "a".repeat(i + 1))
+    for name in names { _ = staff().put("/devices/{name}", pixel) }
+    for name in names.reversed() { _ = new_build(name) }
+
+    var from = "", letter = each("A", "0", ".")
+    for name in names {
+      page = tester().get("/{list}?limit=1&from={from}")
+      expect page.int_at("{list}.size") == 1 and page.text_at("{list}.0.{field}") == name
+      if name == names.last() {
+        expect page.json_at("next") == "null"
+        break
+      }
+
+      from = page.text_at("next")
+      for wrong in damaged(from, letter) {
+        expect tester().get("/{list}?from={wrong}").status() == 400
+      }
+    }
+  })
+}
+
 test "when two machines start the same version, only one build is made" {
   with_server(() => {
     statuses = simulate(only: [], () => {
