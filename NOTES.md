@@ -65,6 +65,8 @@
 - A request for a report or any list is refused if its query has an unknown name or an empty value, as
   one that changes something is. But an empty `from` asks for the first page. Other reads ignore their
   query.
+- A `next` marks a place in its list. It works with any `limit` or filter, after a restart, and after its
+  row is deleted.
 - A change's `unknown_name` comes after 401 and 403, and before any fault in its JSON body.
 - A build is complete when a build machine publishes it, and there are no lists before that.
   An upload that's still arriving when its build is published is refused. Publishing again changes

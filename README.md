@@ -78,7 +78,9 @@ A request that changes something gets 400 `unknown_name`, and changes nothing, i
 that the route doesn't know. Of those requests, only an upload takes any.
 
 The lists of devices and builds come in pages: pass `limit` (up to 200), and the last page's `next`
-as `from`. An error is `{"error": CODE, "message": TEXT}`. A download list has `processor`,
+as `from`, until `next` is null. Any other `from` gets 400, unless it's empty.
+
+An error is `{"error": CODE, "message": TEXT}`. A download list has `processor`,
 `total_size`, `left_out`, and `pieces`, each with its `url`, `size` and `sha256`. In its place, a
 device that can't run the build gets a 409:
 
@@ -243,7 +245,7 @@ what it's for (14).
   builds and labs to the real server, and compares its lists, reports and refusals to publish with a
   plain version.
 - The codes and wording of reasons and errors, including which `message` a `cannot_install` has.
-- That a query with an unknown name or an empty value is refused.
+- That a query with an unknown name or an empty value is refused, and so is a bad `from`.
 - The reading of language tags, including `pt-rBR`, the module and conditions shown beside a piece, a list's `device`, and
   that a report lists no device, piece or group twice.
 - That publishing is refused as `incomplete` just when a module lacks a piece or a dependency.

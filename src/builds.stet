@@ -7,7 +7,7 @@ import server/saved_state { Tx }
 import server/verbs { Verbs }
 import ./access { BuildMachine }
 import ./names { Label }
-import ./paging { PageSize }
+import ./paging { Listing, PageSize }
 import ./query
 import ./reason { Reason }
 import ./refusal
@@ -52,12 +52,13 @@ BuildList is Json { writes_null = true }
 // The newest is first. A filter can scan, because there are at most `max_builds` rows.
 fn list(_: SignedIn<Text>, request: Request, wanted: Wanted) -> BuildList {
   query.refuse_unknown_names(request, ["app", "version", "from", "limit"])
+  last = Listing.builds.last_key(wanted.from)
   database.read(request, state => {
-    page = state.builds.all().reversed().page(wanted.from, wanted.limit, (id, build) => {
+    page = state.builds.all().before(last).reversed().page("", wanted.limit, (id, build) => {
       if wanted.matches(build) { some(view(id, build)) } else { none }
     })
 
-    BuildList { builds: page.items, next: page.next }
+    BuildList { builds: page.items, next: Listing.builds.next(page, build => build.id) }
   })
 }
 

@@ -6,7 +6,7 @@ import server/verbs { Verbs }
 import ./access { LabStaff }
 import ./language
 import ./names { Keyword, Label }
-import ./paging { PageSize }
+import ./paging { Listing, PageSize }
 import ./profile { Dpi, OsVersion, Processors, Profile }
 import ./query
 import ./state { database }
@@ -72,9 +72,11 @@ DeviceList is Json { writes_null = true }
 
 fn list(_: SignedIn<Text>, request: Request, wanted: Wanted) -> DeviceList {
   query.refuse_unknown_names(request, ["from", "limit"])
+  last = Listing.devices.last_key(wanted.from)
   database.read(request, state => {
-    page = state.devices.all().page(wanted.from, wanted.limit, (name, row) => some(view(name, row)))
-    DeviceList { devices: page.items, next: page.next }
+    page =
+      state.devices.all().after(last).page("", wanted.limit, (name, row) => some(view(name, row)))
+    DeviceList { devices: page.items, next: Listing.devices.next(page, device => device.name) }
   })
 }
 

@@ -186,7 +186,7 @@ fn damaged(text: Str, letter: Str) -> List<Text> {
 test "paging gives each row once and ends, and refuses a `next` that's damaged in any way" {
   with_server(() => {
     (list, field) = each(("devices", "name"), ("builds", "version"))
-    names = List.filled_by(4, i => "a".repeat(i + 1))
+    names: List<Text> = ["a", "a.", "a.0", "a.0_", "a.0_-"]
     for name in names { _ = staff().put("/devices/{name}", pixel) }
     for name in names.reversed() { _ = new_build(name) }
 
@@ -204,6 +204,22 @@ test "paging gives each row once and ends, and refuses a `next` that's damaged i
         expect tester().get("/{list}?from={wrong}").status() == 400
       }
     }
+  })
+}
+
+test "a filtered list of builds comes in pages too" {
+  with_server(() => {
+    for version in ["1", "2", "3"] {
+      _ = machine()
+        .post("/builds", json.object().put("app", "mail").put("version", version).finish())
+      _ = new_build(version)
+    }
+
+    first = tester().get("/builds?app=maps&limit=2")
+    expect first.int_at("builds.size") == 2 and first.text_at("builds.1.version") == "2"
+    last = tester().get("/builds?app=maps&limit=1&from={first.text_at("next")}")
+    expect last.text_at("builds.0.app") == "maps" and last.text_at("builds.0.version") == "1"
+    expect last.json_at("next") == "null"
   })
 }
 
@@ -1540,8 +1556,8 @@ test "a name that's repeated in a profile or an upload gives its reason once" {
 // A condition that's dropped gives an answer that looks right, to a question that nobody asked.
 test "each list and report takes just its own conditions, and none that's empty" {
   with_server(() => {
-    _ = staff().put("/devices/pixel", pixel)
-    build = maps_build("1")
+    for name in ["pixel", "tab"] { _ = staff().put("/devices/{name}", pixel) }
+    (build, _) = (maps_build("1"), new_build("2"))
     routes: List<(Text, List<Text>)> = [
       ("/builds", ["app", "version", "from", "limit"]),
       ("/devices", ["from", "limit"]),
@@ -1551,8 +1567,15 @@ test "each list and report takes just its own conditions, and none that's empty"
     ]
 
     for (path, own) in routes {
+      from = if own.has("from") { tester().get("{path}?limit=1").text_at("next") } else { "a" }
       for sent in [
-        "app=maps", "version=1", "from=a", "limit=1", "with=ar", "without=ar", "only=ar",
+        "app=maps",
+        "version=1",
+        "from={from}",
+        "limit=1",
+        "with=ar",
+        "without=ar",
+        "only=ar",
         "module=ar",
       ] {
         name = sent.cut('=').0
