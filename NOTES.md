@@ -77,7 +77,8 @@
   can join two versions of a piece that was replaced in between. The list's `sha256` shows that.
 - A deleted build's version can be used again, but its id can't, so old links get 404. The room that
   it took comes back shortly afterward.
-- An upload gets 507 if the server's memory or disk is full. Deleting builds makes room.
+- An upload gets 507 if the server's memory or disk is full. Deleting builds makes room, but on a disk
+  that stays full it may be refused too.
 - A report uses the devices as they are now, and works on a draft too. Devices that are refused a list
   receive nothing, and are in no group of identical installs. It shows up to 10 reasons for each, and
   `reason_count`.

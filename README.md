@@ -80,9 +80,9 @@ that the route doesn't know. Of those requests, only an upload takes any.
 The lists of devices and builds come in pages: pass `limit` (up to 200), and the last page's `next`
 as `from`, until `next` is null. Any other `from` gets 400, unless it's empty.
 
-An error is `{"error": CODE, "message": TEXT}`. A download list has `processor`,
-`total_size`, `left_out`, and `pieces`, each with its `url`, `size` and `sha256`. In its place, a
-device that can't run the build gets a 409:
+An error is `{"error": CODE, "message": TEXT}`. A download list has `processor`, `total_size`,
+`left_out`, and `pieces`, each with its `url`, `size` and `sha256`. In its place, a device that can't
+run the build gets a 409:
 
     {"error": "cannot_install", "message": "the device can't run this build",
      "reasons": [{"module": "base", "code": "no_code", "message": "base has no code for x86"}]}
@@ -173,6 +173,14 @@ has just the reason `unwanted`, and has no say in the processor type.
 of the build's features gets 400 `no_such_feature`. An empty value gets 400, and so does `only` together
 with `with` or `without`.
 
+## Limits to know of
+- Of overlapping uploads of one piece, the last to finish wins. Uploads ignore `If-Match` and
+  `If-None-Match`.
+- Names that Windows can't keep, such as `CON` and `a.apk.`, are allowed.
+- A full or busy server may refuse publishing and large answers. On a disk that stays full, it may refuse
+  deleting too.
+- A piece whose file is lost is still listed, and its download gets 503, so the data needs a backup.
+
 ## What's proved, and what's tested
 The numbers are those of the rules in NOTES.md.
 
@@ -236,8 +244,8 @@ Where the proofs stop:
 Only build machines change builds, though the service itself removes a deleted build's pieces, and
 only lab staff change devices (7). No module has two pieces for the same thing, and the limits on
 devices, builds, pieces, modules and bytes hold. No new piece's name differs only in case from
-another's in its build (10). Finding such a name is proved. A piece that's replaced keeps its module and
-what it's for (14).
+another's in its build (10). Finding such a name is proved. A piece that's replaced keeps its module
+and what it's for (14).
 
 ### Only tested
 - That a valid request is answered, that a profile and a piece with its module and conditions are
@@ -245,7 +253,8 @@ what it's for (14).
   builds and labs to the real server, and compares its lists, reports and refusals to publish with a
   plain version.
 - The codes and wording of reasons and errors, including which `message` a `cannot_install` has.
-- That a query with an unknown name or an empty value is refused, and so is a bad `from`.
+- That a query with an unknown name or an empty value is refused, and so is a bad `from`. That a list's
+  pages have each row once.
 - The reading of language tags, including `pt-rBR`, the module and conditions shown beside a piece, a list's `device`, and
   that a report lists no device, piece or group twice.
 - That publishing is refused as `incomplete` just when a module lacks a piece or a dependency.
@@ -254,8 +263,8 @@ what it's for (14).
 - The order of reasons and of `depends_on`, that `wrong_pieces` has each name once and in byte order,
   and which error an upload gets when it has several faults.
 - Sign-in, which decides each caller's role, and the other rules in NOTES.md.
-- That a download has the bytes that were uploaded, or the range of them that was asked for. Uploading, publishing and deleting are tried in
-  races, and uploading and deleting in crashes too.
+- That a download has the bytes that were uploaded, or the range of them that was asked for. Uploading,
+  publishing and deleting are tried in races, and uploading and deleting in crashes too.
 - That a deleted build's pieces do get removed, and that a server whose memory is full can delete
   its largest builds (test/full.stet).
 - The sizes. The gate's tests announce uploads at the limits of 4 GiB and 32 GiB without sending

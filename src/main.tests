@@ -444,6 +444,22 @@ test "an upload doesn't replace another piece that took its name while it was ar
   })
 }
 
+test "of overlapping uploads of one piece the last to finish wins, whatever its preconditions" {
+  with_server(() => {
+    path = "{new_build("1")}/pieces/base.apk"
+    (header, value) = each(("if-none-match", "*"), ("if-match", `"other"`))
+    (slow, quick) = tasks.all(
+      () => machine().with_header(header, value).with_slow_body(10s).put(path, "slow", :text),
+      () => {
+        wait(5s)
+        machine().put(path, "quick", :text)
+      },
+    )
+
+    expect quick.status() == 201 and slow.status() == 200 and tester().get(path).body == "slow"
+  })
+}
+
 test "of several different pieces that are sent at once by one name, one is kept" {
   with_server(() => {
     (build, sent) = (new_build("1"), ["density=480", "density=320", "module=pay&density=480"])

@@ -2,7 +2,8 @@
 
 const label_bytes = ascii_set_where(c => c is 'a'..='z' | 'A'..='Z' | '0'..='9' | '.' | '_' | '-')
 
-// Names an app, a version, a piece or a device. It's safe as part of a URL and as a file's name.
+// Names an app, a version, a piece or a device. It's safe as part of a URL and as a file's name,
+// though Windows can't keep some, such as "CON".
 pub type Label = Text
   where is_label(it),
     "must be 1 to 100 letters, digits, dots, dashes or underscores, starting with a letter or digit"
