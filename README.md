@@ -208,7 +208,8 @@ What's on a list:
   native code.
 - It has just the features that step 3 gives, so none comes without all that it depends on (11).
 - Each module on it gives just the pieces that step 6 names, once each. So every piece fits the
-  device, in either spelling of a language (5), and none that was uploaded and that the device should get is missing (4).
+  device, in either spelling of a language (5), and none that was uploaded and that the device should
+  get is missing (4).
 - `left_out` has every reason that a feature is off the list, once each, and at least one for each such
   feature (11). A feature that the tester left out has just `unwanted`.
 - A list has every feature that's named in `with` or `only` (12).
@@ -255,8 +256,8 @@ and what it's for (14).
 - The codes and wording of reasons and errors, including which `message` a `cannot_install` has.
 - That a query with an unknown name or an empty value is refused, and so is a bad `from`. That a list's
   pages have each row once.
-- The reading of language tags, including `pt-rBR`, the module and conditions shown beside a piece, a list's `device`, and
-  that a report lists no device, piece or group twice.
+- The reading of language tags, including `pt-rBR`, the module and conditions shown beside a piece, a
+  list's `device`, and that a report lists no device, piece or group twice.
 - That publishing is refused as `incomplete` just when a module lacks a piece or a dependency.
   Finding those is proved.
 - Which `depends_on` an upload is refused for, other than one on a piece that isn't a main one.
