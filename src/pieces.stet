@@ -241,6 +241,8 @@ fn download(_: SignedIn<Text>, edit out: http.Stream, request: Request, id: Str,
     return attachments.send(request, folder, file, media_type, name, edit out)
   }
 
+  // server/blobs has no page here, but `stet doc attachments.send` names this call for plain
+  // ranges.
   head = http.user_file_download(media_type, name, [])
   blobs.send_with_headers(request, folder, file.blob, head, edit out)
 }
