@@ -262,24 +262,7 @@ fn draft_of_digits() -> (Text, Text) {
 
 fn asking_for(range: Str) -> TestClient { tester().with_header("range", "bytes={range}") }
 
-test "a download can be resumed without If-Range once its build is published" {
-  with_server(() => {
-    (build, path) = draft_of_digits()
-    early = asking_for("4-").get(path)
-    expect early.status() == 200 and early.body == "0123456789"
-
-    _ = publish(build)
-    rest = asking_for("4-").get(path)
-    expect rest.status() == 206 and rest.body == "456789"
-    expect rest.header("content-range") == "bytes 4-9/10"
-    end = asking_for("-3").get(path)
-    expect end.status() == 206 and end.body == "789"
-    expect asking_for("10-").get(path).status() == 416
-
-    stale = asking_for("4-").with_header("if-range", `"other"`).get(path)
-    expect stale.status() == 200 and stale.body == "0123456789"
-  })
-}
+fn resuming(range: Str, etag: Str) -> TestClient { asking_for(range).with_header("if-range", etag) }
 
 // All of a reply but its date, with the headers in a fixed order.
 fn essence(reply: Reply) -> (Int, List<Text>, Text) {
@@ -287,34 +270,65 @@ fn essence(reply: Reply) -> (Int, List<Text>, Text) {
   (reply.status(), headers.map(line => "{line}").sorted(), reply.body)
 }
 
-// A draft's downloads are the library's own, so they show what each answer should be.
-test "a published piece is sent as a draft's is, as if any Range had a matching If-Range" {
+fn expect_part(reply: Reply, body: Str, range: Str) {
+  expect reply.status() == 206 and reply.body == body
+  expect reply.header("content-range") == "bytes {range}"
+}
+
+test "a download that began on a draft isn't resumed from the piece that replaced it" {
+  with_server(() => {
+    (build, path) = draft_of_digits()
+    old_etag = tester().get(path).header("etag")
+    expect_part(resuming("4-", old_etag).get(path), "456789", "4-9/10")
+    early = asking_for("4-").get(path)
+    expect early.status() == 200 and early.body == "0123456789"
+
+    expect machine().put(path, "abcdefghij", :text).status() == 200
+    new_etag = tester().get(path).header("etag")
+    expect publish(build).status() == 200
+    for is_restarted in [false, true] {
+      if is_restarted {
+        kill()
+        start([])
+      }
+
+      whole = tester().get(path)
+      expect whole.status() == 200 and whole.body == "abcdefghij"
+      expect whole.header("etag") == new_etag
+      expect essence(resuming("4-", old_etag).get(path)) == essence(whole)
+      for range in ["4-", "-3", "10-"] {
+        expect essence(asking_for(range).get(path)) == essence(whole)
+      }
+
+      expect_part(resuming("4-", new_etag).get(path), "efghij", "4-9/10")
+      expect_part(resuming("-3", new_etag).get(path), "hij", "7-9/10")
+      expect resuming("10-", new_etag).get(path).status() == 416
+    }
+  })
+}
+
+test "publishing changes no answer to a download, and a Range with no If-Range changes none" {
   with_server(() => {
     (build, path) = draft_of_digits()
     (method, etag) = (each("GET", "HEAD"), tester().get(path).header("etag"))
-    var clients: List<TestClient> = [tester()], resuming = List<TestClient>()
+    var clients: List<TestClient> = [tester()]
     for name in ["if-range", "if-match", "if-none-match"] {
       for value in [etag, `"other"`, "W/{etag}", "Mon, 01 Mar 2027 09:00:00 GMT"] {
         clients.push(tester().with_header(name, value))
-        if name == "if-range" { clients.push(asking_for("4-").with_header(name, value)) }
+        if name == "if-range" { clients.push(resuming("4-", value)) }
       }
     }
 
-    for range in [
-      "0-", "4-", "9-", "10-", "2-5", "5-2", "4-99", "-3", "-0", "-99", "0-1,4-5", "x",
-    ] {
-      resuming.push(asking_for(range))
-    }
+    ranges = ["0-", "4-", "9-", "10-", "2-5", "5-2", "4-99", "-3", "-0", "-99", "0-1,4-5", "x"]
+    for range in ranges { clients += [resuming(range, etag), asking_for(range)] }
 
-    guarded = resuming.map(client => client.with_header("if-range", etag))
-    expected = (clients + guarded).map(client => essence(client.call(method, path, "")))
-    _ = publish(build)
-    for i, client in clients + guarded {
-      expect essence(client.call(method, path, "")) == expected[i]
-    }
+    expected = clients.map(client => essence(client.call(method, path, "")))
+    expect publish(build).status() == 200
+    for i, client in clients { expect essence(client.call(method, path, "")) == expected[i] }
 
-    for i, client in clients + resuming {
-      expect essence(client.call(method, path, "")) == expected[i]
+    whole = essence(tester().call(method, path, ""))
+    for range in ranges {
+      expect essence(asking_for(range).call(method, path, "")) == whole
     }
   })
 }
