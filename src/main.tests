@@ -333,6 +333,76 @@ test "publishing changes no answer to a download, and a Range with no If-Range c
   })
 }
 
+type PieceEvent = replaced | removed_and_sent | published | restarted
+type BytesKept = Int where 1 <= it <= 9
+
+// Resumes a download that broke off after `kept` bytes of the reply `first`. Returns whether the
+// server went on from there, in which case the file has to be just what `first` would have been.
+fn is_resumed(client: TestClient, path: Str, first: Reply, kept: Int) -> Bool {
+  rest = client.with_header("range", "bytes={kept}-").get(path)
+  if rest.status() != 206 {
+    expect essence(rest) == essence(tester().get(path))
+    return false
+  }
+
+  expect "{first.body[..kept]}{rest.body}" == first.body
+  true
+}
+
+test "whatever has happened to a piece, a download is resumed just from the version that it began" (
+  events: [PieceEvent; 6],
+  kept: BytesKept,
+) {
+  with_server(() => {
+    (build, path) = draft_of_digits()
+    var begun: List<Reply> = [tester().get(path)]
+    for i, event in events {
+      contents = "{Char(u8('a') + u8(i))}".repeat(10)
+      match event {
+        :replaced => _ = machine().put(path, contents, :text)
+        :removed_and_sent => {
+          _ = machine().delete(path)
+          _ = machine().put(path, contents, :text)
+        }
+        :published => expect publish(build).status() == 200
+        :restarted => {
+          power_loss()
+          start([])
+        }
+      }
+
+      now = tester().get(path)
+      expect now.status() == 200
+      begun.push(now)
+      for first in begun {
+        careful = tester().with_header("if-range", first.header("etag"))
+        expect is_resumed(careful, path, first, kept) == (first.body == now.body)
+        expect not is_resumed(tester(), path, first, kept)
+      }
+    }
+  })
+}
+
+test "a download that's resumed while its piece is replaced and published has just one version" {
+  with_server(() => {
+    (build, path) = draft_of_digits()
+    client = each(asking_for("4-"), resuming("4-", tester().get(path).header("etag")))
+    (replies, _) = simulate(only: [], () => {
+      tasks.all(
+        () => List.filled_by(8, _ => client.get(path)),
+        () => {
+          expect machine().put(path, "abcdefghij", :text).status() == 200
+          expect publish(build).status() == 200
+        },
+      )
+    })
+
+    for rest in replies {
+      expect (rest.status(), rest.body) is (206, "456789") | (200, "0123456789" | "abcdefghij")
+    }
+  })
+}
+
 test "a piece can be sent again by its name, but two names can't fill one slot" {
   with_server(() => {
     build = new_build("1")
