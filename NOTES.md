@@ -1,5 +1,10 @@
 # Notes
 
+## Open question
+- Is 400 right for a download whose `If-Range` is sent twice, or isn't UTF-8? You asked for 200 with any
+  `If-Range` but the `etag`. The one documented way to send a piece refuses these as malformed, and has no
+  setting for it. They get no part of the piece, so rule 16 holds.
+
 ## Rules that must always hold
 1. My download list has exactly one base.
 2. Every piece on my list is from the build that I picked, and a published build never changes.
@@ -22,6 +27,8 @@
     that they depend on, directly or through others.
 14. No upload, even in a race, changes a stored piece's module or what it's for.
 15. A request changes nothing unless its whole query is understood.
+16. A download that I resume never joins two versions of a piece.
+17. With a piece's `etag`, I can resume its download, from a draft or a published build.
 
 ## Other rules
 - The limits are 2,000 devices, 100,000 builds, and in one build 5,000 pieces and 200 modules (409).
@@ -73,8 +80,9 @@
   nothing.
 - The 5,000 names that publishing takes are counted without repeats, and its body may have 1 MiB
   (413). It compares only names, so it doesn't notice that a piece's replacement is still arriving.
-- A download that began while its build was a draft, and is resumed without `If-Range` after publishing,
-  can join two versions of a piece that was replaced in between. The list's `sha256` shows that.
+- Each upload gives its piece a new `etag`, even if the bytes are the same. Only that exact `etag` makes
+  a `Range` count, so a date or a `W/` form doesn't.
+- A download that begins just as its piece is replaced may get 503, and can be sent again at once.
 - A deleted build's version can be used again, but its id can't, so old links get 404. The room that
   it took comes back shortly afterward.
 - An upload gets 507 if the server's memory or disk is full. Deleting builds makes room, but on a disk

@@ -90,8 +90,10 @@ run the build gets a 409:
 If the device can run the base, and is refused for a feature that the tester insists on, the `message`
 is "the device can't get every feature that was asked for".
 
-A published build's download can be resumed with a plain `Range`, as by `curl -C -`. A draft's pieces can
-be replaced, so there a `Range` counts only with an `If-Range` that has the piece's `etag`.
+## Resuming a download
+A `Range` counts only with an `If-Range` that has the piece's `etag`, whether the build is a draft or
+published. With no `If-Range`, or any other, you get 200 and the whole piece. A piece keeps its `etag`
+through publishing and a restart, and gets a new one when it's replaced.
 
 ## Publishing
 Name all of the build's pieces when you publish it, as the example does. The body has 1 to 5,000
@@ -266,6 +268,8 @@ and what it's for (14).
 - Sign-in, which decides each caller's role, and the other rules in NOTES.md.
 - That a download has the bytes that were uploaded, or the range of them that was asked for. Uploading,
   publishing and deleting are tried in races, and uploading and deleting in crashes too.
+- That a resumed download never joins two versions of a piece (16), and that the piece's `etag` resumes
+  it (17). Both are tried after random replacements, publishing and restarts, and the first in a race too.
 - That a deleted build's pieces do get removed, and that a server whose memory is full can delete
   its largest builds (test/full.stet).
 - The sizes. The gate's tests announce uploads at the limits of 4 GiB and 32 GiB without sending

@@ -397,8 +397,17 @@ test "a download that's resumed while its piece is replaced and published has ju
       )
     })
 
-    for rest in replies {
-      expect (rest.status(), rest.body) is (206, "456789") | (200, "0123456789" | "abcdefghij")
+    // The old file can go between a request's finding it and opening it. That one is told to try
+    // again, and those after it get the new piece.
+    overtaken = replies.find_where(rest => rest.status() == 503) else replies.size
+    for i, rest in replies {
+      if i < overtaken {
+        expect (rest.status(), rest.body) is (206, "456789") | (200, "0123456789" | "abcdefghij")
+      } else if i == overtaken {
+        expect rest.header("retry-after") == "1"
+      } else {
+        expect rest.status() == 200 and rest.body == "abcdefghij"
+      }
     }
   })
 }

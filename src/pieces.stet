@@ -2,7 +2,6 @@
 import error
 import json { Json }
 import server/attachments
-import server/blobs
 import server/http { Request, Response, SignedIn }
 import server/rules
 import server/verbs { Verbs }
@@ -229,22 +228,18 @@ fn check_contents(file: attachments.File, sha256: Str?) {
 }
 
 fn download(_: SignedIn<Text>, edit out: http.Stream, request: Request, id: Str, name: Label) {
-  (file, is_published) = database.read(request, state => {
-    (state.piece(id, name).file, state.build(id).is_published())
-  })
+  file = database.read(request, state => state.piece(id, name).file)
 
-  (folder, media_type) = (database.upload_folder(), "application/octet-stream")
-
-  // A draft's piece can be replaced, so a resumed download could join two versions of it. This
-  // sends a range only if If-Range names the file.
-  if not is_published {
-    return attachments.send(request, folder, file, media_type, name, edit out)
-  }
-
-  // server/blobs has no page here, but `stet doc attachments.send` names this call for plain
-  // ranges.
-  head = http.user_file_download(media_type, name, [])
-  blobs.send_with_headers(request, folder, file.blob, head, edit out)
+  // This sends a range only if If-Range names the file. A published build needs that too, since a
+  // download may have begun on its draft, before the piece was replaced.
+  attachments.send(
+    request,
+    database.upload_folder(),
+    file,
+    "application/octet-stream",
+    name,
+    edit out,
+  )
 }
 
 data PieceList is Json { pieces: List<PieceView> }
