@@ -95,6 +95,23 @@ A `Range` counts only with an `If-Range` that has the piece's `etag`, whether th
 published. With no `If-Range`, or any other, you get 200 and the whole piece. A piece keeps its `etag`
 through publishing and a restart, and gets a new one when it's replaced.
 
+So keep the first try's `etag`. With `url`, `id` and `tester` as in the example:
+
+    # Start a download. An older file goes first, so that it's never paired with the new etag.
+    rm -f base.apk
+    curl -f $url/builds/$id/pieces/base.apk -H "$tester" -o base.apk --etag-save base.etag
+
+If that breaks off, run this, as many times as it takes:
+
+    # Resume it.
+    curl -f $url/builds/$id/pieces/base.apk -H "$tester" -o base.apk -C - -H "If-Range: $(cat base.etag)"
+
+- `curl -C -` alone fails with exit 33, and leaves the file as it was.
+- Exit 33 with the kept `etag` means that the piece was replaced, so you must start again.
+- Exit 22 is an HTTP error, which curl shows. 416 means that you already have the whole piece.
+- At the end, compare `sha256sum base.apk` with the piece's `sha256`. If a replacement has exactly as many
+  bytes as you already have, curl takes the download to be finished, and exits with 0 without adding any.
+
 ## Publishing
 Name all of the build's pieces when you publish it, as the example does. The body has 1 to 5,000
 names in any order, and a repeat counts once. Unless they're exactly the stored pieces, nothing
@@ -270,6 +287,7 @@ and what it's for (14).
   publishing and deleting are tried in races, and uploading and deleting in crashes too.
 - That a resumed download never joins two versions of a piece (16), and that the piece's `etag` resumes
   it (17). Both are tried after random replacements, publishing and restarts, and the first in a race too.
+  test/resume.sh runs this page's commands for resuming, on a piece of 100 MiB.
 - That a deleted build's pieces do get removed, and that a server whose memory is full can delete
   its largest builds (test/full.stet).
 - The sizes. The gate's tests announce uploads at the limits of 4 GiB and 32 GiB without sending

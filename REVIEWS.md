@@ -1,6 +1,7 @@
 # Reviews
-The owner has settled questions 1 to 14. Those numbered 1, 7, 10, 12 and 13 were mended, and the others
-change no behavior. README.md and NOTES.md say what holds today.
+The owner has settled questions 1 to 14. Those numbered 1, 10, 12 and 13 were mended, and the others
+change no behavior. For 7, README.md shows how to resume with `If-Range`. README.md and NOTES.md say what
+holds today.
 
 ## 2027-01-07, at 07e476d
 **No bug found.**
