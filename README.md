@@ -92,8 +92,9 @@ is "the device can't get every feature that was asked for".
 
 ## Resuming a download
 A `Range` counts only with an `If-Range` that has the piece's `etag`, whether the build is a draft or
-published. With no `If-Range`, or any other, you get 200 and the whole piece. A piece keeps its `etag`
-through publishing and a restart, and gets a new one when it's replaced.
+published. With no `If-Range`, or any other, you get 200 and the whole piece. But an `If-Range` that's
+sent twice, or isn't UTF-8, gets 400. A piece keeps its `etag` through publishing and a restart, and gets
+a new one when it's replaced.
 
 So keep the first try's `etag`. With `url`, `id` and `tester` as in the example:
 
@@ -231,14 +232,14 @@ What's on a list:
   get is missing (4).
 - `left_out` has every reason that a feature is off the list, once each, and at least one for each such
   feature (11). A feature that the tester left out has just `unwanted`.
-- A list has every feature that's named in `with` or `only` (12).
+- A list has every feature that's named in `with` or `only` (9).
 - With `only`, it has no feature but those and all that they depend on (13). Its `left_out` has one
   `unwanted` for each of the others, and nothing else.
 
 When there's no list:
 - A device that can't run the base is told all that's in the base's way, and nothing else (4).
 - A device that can run the base gets a list, unless the tester insists on a feature (9). It's then
-  refused just when no processor type gives it the base and all the named features (12), which is the
+  refused just when no processor type gives it the base and all the named features (9), which is the
   same for `only` as for `with`. It's told just the reasons that step 5 names, and at least one.
 - No explanation gives a reason twice.
 - A well-formed query is itself refused just when it names something that isn't one of the build's
@@ -286,7 +287,7 @@ and what it's for (14).
 - That a download has the bytes that were uploaded, or the range of them that was asked for. Uploading,
   publishing and deleting are tried in races, and uploading and deleting in crashes too.
 - That a resumed download never joins two versions of a piece (16), and that the piece's `etag` resumes
-  it (17). Both are tried after random replacements, publishing and restarts, and the first in a race too.
+  it (16). Both are tried after random replacements, publishing and restarts, and the first in a race too.
   test/resume.sh runs this page's commands for resuming, on a piece of 100 MiB.
 - That a deleted build's pieces do get removed, and that a server whose memory is full can delete
   its largest builds (test/full.stet).
