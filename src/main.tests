@@ -6,14 +6,15 @@ import tasks
 import server/access_test { Customer }
 import server/request_search
 import server/scenarios { Reply, TestClient, anonymous, kill, power_loss, start, wait }
-import ./lab {
-  machine, maps_build, maps_draft, messages_in, names_in, new_build, pixel, publish, publish_naming,
-  signed_in, staff, tester, upload,
+import ./scenes/callers { machine, pixel, signed_in, staff, tester, with_server }
+import ./scenes/replies { cannot_run_base, expect_list, expect_refusal, messages_in, names_in }
+import ./scenes/sample_builds {
+  arcade, base_and_french, base_and_pay, clashing_features, lone_cart, many_pieces, maps, shop,
+  split_shop, without_nfc,
 }
+import ./scenes/steps { draft_with, new_build, publish, publish_naming, published_with, upload }
 
 with scenarios
-
-fn with_server(scene: fn()) { scenarios.run(main, settings: lab.token_settings, scene) }
 
 test "lab staff register a device, and replace its profile" {
   with_server(() => {
@@ -99,8 +100,8 @@ test "builds are listed newest first, and found by app and version" {
     expect machine().post("/builds", `{"app":"mail","version":"1.0"}`).status() == 201
     expect tester().get(second).text_at("version") == "1.1"
 
-    maps = tester().get("/builds?app=maps")
-    expect maps.int_at("builds.size") == 2 and maps.text_at("builds.0.version") == "1.1"
+    of_app = tester().get("/builds?app=maps")
+    expect of_app.int_at("builds.size") == 2 and of_app.text_at("builds.0.version") == "1.1"
     found = tester().get("/builds?app=maps&version=1.0")
     expect found.int_at("builds.size") == 1 and "/builds/{found.text_at("builds.0.id")}" == first
 
@@ -430,8 +431,7 @@ test "a piece can be sent again by its name, but two names can't fill one slot" 
 
 test "a name that differs only in case from another piece's is refused" {
   with_server(() => {
-    build = new_build("1")
-    _ = upload(build, "base.apk")
+    build = draft_with("1", ["base.apk"])
     refused = upload(build, "Base.apk?density=480")
     expect refused.status() == 409 and refused.text_at("error") == "name_taken"
     expect upload(build, "BASE.APK?module=ar").text_at("error") == "name_taken"
@@ -456,8 +456,7 @@ test "of two names that differ only in case and are sent at once, one is kept" {
 
 test "an upload that has another fault gets that error, and not `name_taken`" {
   with_server(() => {
-    (build, name) = (new_build("1"), each("Fr.apk", "fr.apk"))
-    for piece in ["base.apk", "fr.apk?language=fr"] { _ = upload(build, piece) }
+    (build, name) = (draft_with("1", base_and_french), each("Fr.apk", "fr.apk"))
     expect upload(build, name).text_at("error") == "slot_taken"
     expect upload(build, "{name}?density=480&sha256=00").text_at("error") == "wrong_sha256"
     expect machine().put("{build}/pieces/{name}?density=480", "", :text).text_at("error")
@@ -470,14 +469,6 @@ test "an upload that has another fault gets that error, and not `name_taken`" {
     expect publish(build).status() == 200
     expect upload(build, "{name}?density=480").text_at("error") == "published"
   })
-}
-
-const base_and_pay: List<Text> = ["base.apk", "arm64.apk?processor=arm64-v8a", "pay.apk?module=pay"]
-
-fn draft_with(version: Str, uploads: [Text]) -> Text {
-  build = new_build(version)
-  for piece in uploads { expect upload(build, piece).status() == 201 }
-  build
 }
 
 test "an upload can't replace a piece of another module, or one that's for something else" {
@@ -638,8 +629,7 @@ test "a piece's conditions are shown as they were sent, with up to 16 kinds of h
 
 test "only a feature's main piece has dependencies, which are up to 16 other features" {
   with_server(() => {
-    (build, others) = (new_build("1"), List.filled_by(17, i => "f{i.zero_pad(2)}"))
-    _ = upload(build, "base.apk")
+    (build, others) = (draft_with("1", ["base.apk"]), List.filled_by(17, i => "f{i.zero_pad(2)}"))
     for sent in [
       "base.apk?depends_on=pay",
       "x.apk?module=cart&density=480&depends_on=pay",
@@ -722,8 +712,7 @@ test "each build has a quota of 32 GiB" {
 
 test "a draft's pieces can change, and a published build's can't" {
   with_server(() => {
-    build = new_build("1")
-    for name in ["base.apk", "fr.apk?language=fr", "de.apk?language=de"] { _ = upload(build, name) }
+    build = draft_with("1", ["base.apk", "fr.apk?language=fr", "de.apk?language=de"])
     expect machine().delete("{build}/pieces/de.apk").status() == 204
     expect machine().delete("{build}/pieces/de.apk").status() == 404
     expect tester().get(build).json_at("published_at") == "null"
@@ -741,8 +730,7 @@ test "a draft's pieces can change, and a published build's can't" {
 
 test "an upload that's still arriving when the build is published is refused" {
   with_server(() => {
-    build = new_build("1")
-    _ = upload(build, "base.apk")
+    build = draft_with("1", ["base.apk"])
     replies = tasks.map_index(2, i => {
       if i == 0 {
         return machine().with_slow_body(10s).put("{build}/pieces/base.apk", "late", :text)
@@ -805,9 +793,7 @@ test "a build isn't published until it has the pieces that it says it needs" {
 
 test "a build isn't published until it has the features that others depend on" {
   with_server(() => {
-    build = new_build("1")
-    _ = upload(build, "base.apk")
-    _ = upload(build, "cart.apk?module=cart&depends_on=pay&depends_on=login&depends_on=pay")
+    build = draft_with("1", lone_cart)
     refused = publish(build)
     expect refused.status() == 409 and refused.text_at("error") == "incomplete"
     expect messages_in(refused, "reasons")
@@ -822,8 +808,7 @@ test "a build isn't published until it has the features that others depend on" {
 
 test "a build isn't published without a piece that's being removed at the same time" {
   with_server(() => {
-    build = new_build("1")
-    for name in ["base.apk?needs=processor", "x86.apk?processor=x86"] { _ = upload(build, name) }
+    build = draft_with("1", ["base.apk?needs=processor", "x86.apk?processor=x86"])
     (published, removed) = simulate(only: [], () => {
       tasks.all(() => publish(build), () => machine().delete("{build}/pieces/x86.apk"))
     })
@@ -846,8 +831,7 @@ fn expect_wrong_pieces(reply: Reply, missing: [Text], unexpected: [Text]) {
 
 test "a build isn't published while a piece that's named is still arriving" {
   with_server(() => {
-    build = new_build("1")
-    for name in ["base.apk", "fr.apk?language=fr"] { _ = upload(build, name) }
+    build = draft_with("1", base_and_french)
     (uploaded, early) = tasks.all(
       () => {
         path = "{build}/pieces/arm64.apk?processor=arm64-v8a"
@@ -876,8 +860,7 @@ test "a build isn't published while a piece that's named is still arriving" {
 
 test "a doubtful request to publish is refused, and the names are checked before the gaps" {
   with_server(() => {
-    build = new_build("1")
-    _ = upload(build, "base.apk?needs=processor")
+    build = draft_with("1", ["base.apk?needs=processor"])
     for body in [
       `{}`,
       `{"pieces": []}`,
@@ -903,8 +886,8 @@ test "a doubtful request to publish is refused, and the names are checked before
 
 test "up to 5,000 different pieces may be named, and the wrong ones come once each in byte order" {
   with_server(() => {
-    build = new_build("1")
-    for i, name in ["b", "a_", "Z", "a-", "9"] { _ = upload(build, "{name}?density={i + 1}") }
+    build =
+      draft_with("1", ["b?density=1", "a_?density=2", "Z?density=3", "a-?density=4", "9?density=5"])
     expect_wrong_pieces(
       publish_naming(build, ["y", "x_", "b", "X", "y", "x.", "10"]),
       missing: ["10", "X", "x.", "x_", "y"],
@@ -919,8 +902,7 @@ test "up to 5,000 different pieces may be named, and the wrong ones come once ea
 
 test "a build that's published by naming its pieces has just those, whatever it races with" {
   with_server(() => {
-    build = new_build("1")
-    for name in ["base.apk", "fr.apk?language=fr"] { _ = upload(build, name) }
+    build = draft_with("1", base_and_french)
     named: List<Text> = ["base.apk", "fr.apk"]
     replies = simulate(only: [], () => tasks.map_index(3, i => match i {
       0 => upload(build, "de.apk?language=de")
@@ -941,13 +923,8 @@ test "whatever fails while a build is deleted, its list is whole or gone, and an
   set_time_limit(120s)
   with_server(() => {
     _ = staff().put("/devices/pixel", pixel)
-    (doomed, other) = (new_build("1"), new_build("2"))
+    (doomed, other) = (published_with("1", base_and_french), published_with("2", base_and_french))
     whole: List<Text> = ["base.apk", "fr.apk"]
-    for build in [doomed, other] {
-      for name in ["base.apk", "fr.apk?language=fr"] { _ = upload(build, name) }
-      _ = publish(build)
-    }
-
     (deleted, during) = simulate(() => {
       tasks.all(() => machine().delete(doomed), () => tester().get("{doomed}/installs/pixel"))
     })
@@ -968,21 +945,11 @@ test "whatever fails while a build is deleted, its list is whole or gone, and an
   })
 }
 
-// Publishes a build with more pieces than the 50 that a change may remove. The last to go is
-// base.apk.
-fn large_build(version: Str, piece_count: Int) -> Text {
-  build = new_build(version)
-  _ = upload(build, "base.apk")
-  for dpi in 1..piece_count { _ = upload(build, "{dpi}.apk?density={dpi}") }
-  expect publish(build).status() == 200
-  build
-}
-
 test "whatever fails while a large build is deleted, it stays whole or all of it goes" {
   set_time_limit(5m)
   with_server(() => {
-    (doomed, other) = (large_build("1", 51), new_build("2"))
-    _ = upload(other, "base.apk")
+    // One change may remove 50 pieces, so this takes two.
+    (doomed, other) = (published_with("1", many_pieces(51)), draft_with("2", ["base.apk"]))
     (deleted, during) = simulate(() => {
       replies = tasks.all(() => machine().delete(doomed), () => tester().get("{doomed}/pieces"))
       wait(1s)
@@ -1001,7 +968,7 @@ test "whatever fails while a large build is deleted, it stays whole or all of it
 test "no route reaches a deleted build's pieces while they wait to be removed" {
   with_server(() => {
     _ = staff().put("/devices/pixel", pixel)
-    build = large_build("1", 200)
+    build = published_with("1", many_pieces(200))
     scenarios.set_disk_fault(:slow(1s))
     expect machine().delete(build).status() == 204
     for route in ["", "/pieces", "/pieces/base.apk", "/installs/pixel", "/report"] {
@@ -1016,7 +983,7 @@ test "no route reaches a deleted build's pieces while they wait to be removed" {
 
 test "the service goes on removing a deleted build's pieces after a restart" {
   with_server(() => {
-    build = large_build("1", 200)
+    build = published_with("1", many_pieces(200))
     scenarios.set_disk_fault(:slow(1s))
     expect machine().delete(build).status() == 204
     kill()
@@ -1033,7 +1000,7 @@ test "the service goes on removing a deleted build's pieces after a restart" {
 test "a download list has the pieces that fit, and all are from the chosen build" {
   with_server(() => {
     _ = staff().put("/devices/pixel", pixel)
-    for build in [maps_build("1"), maps_build("2")] {
+    for build in [published_with("1", maps), published_with("2", maps)] {
       list = tester().get("{build}/installs/pixel")
       names = names_in(list)
       expect names == ["base.apk", "armv7.apk", "xxhdpi.apk", "fr.apk", "ar.apk", "ar-armv7.apk"]
@@ -1055,7 +1022,7 @@ test "a download list has the pieces that fit, and all are from the chosen build
 test "a tester can leave out a feature, but not the base" {
   with_server(() => {
     _ = staff().put("/devices/pixel", pixel)
-    path = "{maps_build("1")}/installs/pixel"
+    path = "{published_with("1", maps)}/installs/pixel"
     list = tester().get("{path}?without=ar")
     expect names_in(list) == ["base.apk", "arm64.apk", "xxhdpi.apk", "fr.apk"]
     expect list.text_at("left_out.0.module") == "ar"
@@ -1068,8 +1035,7 @@ test "a tester can leave out a feature, but not the base" {
 
 test "a module goes only to a device that has all of its hardware" {
   with_server(() => {
-    build = new_build("1")
-    _ = upload(build, "base.apk")
+    build = draft_with("1", ["base.apk"])
     added = upload(build, "pay.apk?module=pay&hardware=camera&hardware=nfc&hardware=gps")
     expect added.json_at("hardware") == `["camera","nfc","gps"]`
     _ = publish(build)
@@ -1092,11 +1058,14 @@ test "a module goes only to a device that has all of its hardware" {
 test "a list heeds every `without`, and gives every reason for what it leaves out" {
   with_server(() => {
     _ = staff().put("/devices/pixel", pixel)
-    build = maps_draft("1")
-    _ = upload(build, "chat.apk?module=chat")
-    _ = upload(build, "pay.apk?module=pay&hardware=nfc&hardware=gps&min_os=35")
-    _ = upload(build, "video.apk?module=video")
-    _ = publish(build)
+    build = published_with(
+      "1",
+      maps + [
+        "chat.apk?module=chat",
+        "pay.apk?module=pay&hardware=nfc&hardware=gps&min_os=35",
+        "video.apk?module=video",
+      ],
+    )
 
     list = tester().get("{build}/installs/pixel?without=video&without=ar&without=video")
     expect names_in(list) == ["base.apk", "arm64.apk", "xxhdpi.apk", "fr.apk", "chat.apk"]
@@ -1119,20 +1088,6 @@ const taipei_pixel = """
   \{"processors":["arm64-v8a","armeabi-v7a"],"density":420,"languages":["zh-Hant-TW"],
    "os_version":34}
   """
-
-fn published_with(version: Str, uploads: [Text]) -> Text {
-  build = draft_with(version, uploads)
-  expect publish(build).status() == 200
-  build
-}
-
-const clashing_features: List<Text> = [
-  "base.apk",
-  "ar.apk?module=ar",
-  "ar64.apk?module=ar&processor=arm64-v8a",
-  "scan.apk?module=scan",
-  "scan32.apk?module=scan&processor=armeabi-v7a",
-]
 
 test "features that share no processor type don't stop an install, and the device breaks a tie" {
   with_server(() => {
@@ -1168,40 +1123,12 @@ test "the processor type that the most features run on is chosen" {
   })
 }
 
-const shop: List<Text> = [
-  "base.apk",
-  "b64.apk?processor=arm64-v8a",
-  "b32.apk?processor=armeabi-v7a",
-  "gift.apk?module=gift&depends_on=cart",
-  "cart.apk?module=cart&depends_on=pay",
-  "pay.apk?module=pay&hardware=nfc",
-]
-
-// In this one, cart is only 32-bit, and ar is only 64-bit.
-const split_shop: List<Text> = shop + [
-  "cart32.apk?module=cart&processor=armeabi-v7a",
-  "ar.apk?module=ar",
-  "ar64.apk?module=ar&processor=arm64-v8a",
-]
-
-const without_nfc: List<Text> = [
-  "cart can't work without pay",
-  "gift can't work without cart",
-  "pay needs nfc, which the device lacks",
-]
-
 // Only pixel has NFC.
 fn register_pixel_and_tab() {
   tab =
     `{"processors":["arm64-v8a","armeabi-v7a"],"density":420,"languages":["en"],"os_version":34}`
   expect staff().put("/devices/tab", tab).status() == 201
   expect staff().put("/devices/pixel", tab.replace("}", `,"hardware":["nfc"]}`)).status() == 201
-}
-
-fn expect_list(path: Str, pieces: [Text], left_out: [Text]) {
-  list = tester().get(path)
-  expect names_in(list) == pieces.map(name => "{name}.apk")
-  expect messages_in(list, "left_out") == left_out
 }
 
 test "a feature only comes with all that it depends on" {
@@ -1263,16 +1190,6 @@ test "features that depend on each other in a circle come or go as one" {
   })
 }
 
-const cannot_run_base = "the device can't run this build"
-const cannot_get_features = "the device can't get every feature that was asked for"
-
-fn expect_refusal(path: Str, reasons: [Text], message: Str = cannot_get_features) {
-  refused = tester().get(path)
-  expect refused.status() == 409 and refused.text_at("error") == "cannot_install"
-  expect refused.text_at("message") == message
-  expect messages_in(refused, "reasons") == reasons and not refused.contains(".apk")
-}
-
 test "the features that a tester insists on come first in choosing the processor type" {
   with_server(() => {
     register_pixel_and_tab()
@@ -1326,9 +1243,7 @@ test "a tester can only insist on one of the build's features, and not also leav
 test "in a draft's report, a dependency that has no piece is off every list" {
   with_server(() => {
     register_pixel_and_tab()
-    build = new_build("1")
-    _ = upload(build, "base.apk")
-    _ = upload(build, "cart.apk?module=cart&depends_on=pay&depends_on=login&depends_on=pay")
+    build = draft_with("1", lone_cart)
     report = tester().get("{build}/report")
     expect names_in(report, "unused_pieces") == ["cart.apk"]
     expect report.json_at("unused_pieces.0.depends_on") == `["login","pay"]`
@@ -1365,23 +1280,6 @@ test "a report is about the lists that its `with` and `without` give" {
       == ["b32.apk", "cart.apk", "cart32.apk", "gift.apk", "pay.apk"]
   })
 }
-
-// In this one, ar is only 64-bit, and game and map are only 32-bit.
-const arcade: List<Text> = [
-  "base.apk",
-  "b64.apk?processor=arm64-v8a",
-  "b32.apk?processor=armeabi-v7a",
-  "en.apk?language=en",
-  "ar.apk?module=ar",
-  "ar64.apk?module=ar&processor=arm64-v8a",
-  "game.apk?module=game",
-  "game32.apk?module=game&processor=armeabi-v7a",
-  "map.apk?module=map",
-  "map32.apk?module=map&processor=armeabi-v7a",
-  "pay.apk?module=pay&hardware=nfc",
-  "pay-en.apk?module=pay&language=en",
-  "pay-fr.apk?module=pay&language=fr",
-]
 
 // Registers pixel, tab and an x86 emulator, and returns the path of the published build.
 fn set_up_arcade() -> Text {
@@ -1584,7 +1482,7 @@ test "a device that can't run a build gets an explanation and no pieces" {
       "/devices/old",
       `{"processors":["x86"],"density":160,"languages":["de"],"os_version":25}`,
     )
-    refused = tester().get("{maps_build("1")}/installs/old")
+    refused = tester().get("{published_with("1", maps)}/installs/old")
     expect refused.status() == 409 and refused.text_at("error") == "cannot_install"
     expect refused.text_at("reasons.0.message") == "base needs OS version 26 or later"
     expect refused.text_at("reasons.1.message") == "base has no code for x86"
@@ -1595,15 +1493,16 @@ test "a device that can't run a build gets an explanation and no pieces" {
 test "there's no list for a draft, or for a build or a device that isn't there" {
   with_server(() => {
     _ = staff().put("/devices/pixel", pixel)
-    expect tester().get("{maps_draft("1")}/installs/pixel").text_at("error") == "not_published"
-    expect tester().get("{maps_build("2")}/installs/nokia").status() == 404
+    expect tester().get("{draft_with("1", maps)}/installs/pixel").text_at("error")
+      == "not_published"
+    expect tester().get("{published_with("2", maps)}/installs/nokia").status() == 404
     expect tester().get("/builds/none/installs/pixel").status() == 404
   })
 }
 
 test "a report covers the lab as it is now" {
   with_server(() => {
-    build = maps_draft("1")
+    build = draft_with("1", maps)
     for name in ["a", "b"] { _ = staff().put("/devices/{name}", pixel) }
     _ = staff().put("/devices/old", pixel.replace("34", "25"))
 
@@ -1628,9 +1527,8 @@ test "a report shows a device's first ten reasons, and counts all that its list 
   with_server(() => {
     _ = staff().put("/devices/pixel", pixel)
     for count in [9, 10, 11, 16] {
-      (build, sensors) = (new_build("{count}"), List.filled_by(count, i => "sensor{i}"))
-      _ = upload(build, "base.apk?hardware={sensors.join("&hardware=")}")
-      _ = publish(build)
+      sensors = List.filled_by(count, i => "sensor{i}")
+      build = published_with("{count}", ["base.apk?hardware={sensors.join("&hardware=")}"])
 
       reasons = sensors.map(sensor => "base needs {sensor}, which the device lacks")
       expect messages_in(tester().get("{build}/installs/pixel"), "reasons") == reasons
@@ -1644,10 +1542,8 @@ test "a report shows a device's first ten reasons, and counts all that its list 
 test "a name that's repeated in a profile or an upload gives its reason once" {
   with_server(() => {
     _ = staff().put("/devices/pixel", pixel.replace(`"armv7"`, `"armv7","arm64"`))
-    build = new_build("1")
-    _ = upload(build, "base.apk?{"hardware=nfc&".repeat(10)}min_os=35")
-    _ = upload(build, "x86.apk?processor=x86")
-    _ = publish(build)
+    base = "base.apk?{"hardware=nfc&".repeat(10)}min_os=35"
+    build = published_with("1", [base, "x86.apk?processor=x86"])
 
     reasons: List<Text> = [
       "base needs nfc, which the device lacks",
@@ -1666,7 +1562,7 @@ test "a name that's repeated in a profile or an upload gives its reason once" {
 test "each list and report takes just its own conditions, and none that's empty" {
   with_server(() => {
     for name in ["pixel", "tab"] { _ = staff().put("/devices/{name}", pixel) }
-    (build, _) = (maps_build("1"), new_build("2"))
+    (build, _) = (published_with("1", maps), new_build("2"))
     routes: List<(Text, List<Text>)> = [
       ("/builds", ["app", "version", "from", "limit"]),
       ("/devices", ["from", "limit"]),
@@ -1752,7 +1648,7 @@ test "each route that changes something refuses a name that isn't its own" {
 // Leaves a published build, a draft and a device, so that each route has something to work on.
 fn set_up_lab(name: Str) -> Customer {
   _ = staff().put("/devices/{name}", pixel)
-  (build, draft) = (maps_build("{name}-1"), maps_draft("{name}-2"))
+  (build, draft) = (published_with("{name}-1", maps), draft_with("{name}-2", maps))
   _ = publish_naming(build, names_in(tester().get("{build}/pieces")))
   _ = tester().get("{build}/installs/{name}")
   _ = tester().get("{build}/pieces/base.apk")
@@ -1780,7 +1676,7 @@ test "no sequence of requests breaks a rule" (seed: request_search.Seed) {
 }
 
 test "the server won't start if one name or token has two jobs" {
-  scenarios.run(main, autostart: false, settings: lab.token_settings, () => {
+  scenarios.run(main, autostart: false, settings: callers.token_settings, () => {
     for clash in [
       "BUILD_TOKENS=ci:tom-token-for-tests-only",
       "BUILD_TOKENS=lena:another-token-for-tests",
@@ -1795,7 +1691,7 @@ test "the server won't start if one name or token has two jobs" {
 
 test "the server won't start unless all three lists of tokens are set" {
   missing = each("BUILD_TOKENS", "LAB_TOKENS", "TESTER_TOKENS")
-  others = lab.token_settings.filter(setting => not setting.starts_with(missing))
+  others = callers.token_settings.filter(setting => not setting.starts_with(missing))
   scenarios.run(main, autostart: false, settings: others, () => {
     ended = scenarios.run_command("")
     expect ended.exit_code == 2 and ended.stderr.contains(missing)

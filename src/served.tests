@@ -6,11 +6,12 @@ import random
 import sha256
 import server/scenarios { Reply }
 import ./choices { ChoiceQuery }
-import ./lab { messages_in, names_in, new_build, publish, staff, tester, upload }
-import ./main
 import ./model { expected_answer, expected_findings, expected_gaps }
 import ./piece { Piece }
 import ./profile { Profile }
+import ./scenes/callers { staff, tester, with_server }
+import ./scenes/replies { messages_in, names_in }
+import ./scenes/steps { draft_with, publish }
 
 with scenarios
 
@@ -92,7 +93,7 @@ fn check_list(path: Str, build: [Piece], name: Str, device: Profile, choices: Ch
 
 test "the server's lists and reports agree with the plain version" (seed: u32) {
   set_time_limit(120s)
-  scenarios.run(main.main, settings: lab.token_settings, () => {
+  with_server(() => {
     var rng = random.new(seed), devices = List<(Text, Profile)>()
     for i in 0..5 {
       var device = model.random_device(edit rng)
@@ -103,11 +104,8 @@ test "the server's lists and reports agree with the plain version" (seed: u32) {
 
     var builds = List<(Text, List<Piece>)>()
     for version in 0..3 {
-      (path, build) = (new_build("{version}"), model.random_build(edit rng))
-      for piece in build {
-        expect upload(path, "{piece.name}?{query_for(piece)}").status() == 201
-      }
-
+      build = model.random_build(edit rng)
+      path = draft_with("{version}", build.map(piece => "{piece.name}?{query_for(piece)}"))
       builds.push((path, build))
     }
 
