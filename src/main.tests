@@ -6,50 +6,54 @@ import tasks
 import server/access_test { Customer }
 import server/request_search
 import server/scenarios { Reply, TestClient, anonymous, kill, power_loss, start, wait }
-import ./scenes/callers { machine, pixel, signed_in, staff, tester, with_server }
+import ./scenes/callers { machine, signed_in, staff, tester, with_server }
 import ./scenes/replies { cannot_run_base, expect_list, expect_refusal, messages_in, names_in }
 import ./scenes/sample_builds {
   arcade, base_and_french, base_and_pay, clashing_features, lone_cart, many_pieces, maps, shop,
   split_shop, without_nfc,
 }
-import ./scenes/steps { draft_with, new_build, publish, publish_naming, published_with, upload }
+import ./scenes/sample_devices { Device, camera_phone, emulator, nfc_phone, tablet }
+import ./scenes/steps {
+  add_devices, add_plain_devices, draft_with, new_build, publish, publish_naming, published_with,
+  register, upload,
+}
 
 with scenarios
 
 test "lab staff register a device, and replace its profile" {
   with_server(() => {
-    added = staff().put("/devices/pixel", pixel)
+    added = register(camera_phone)
     expect added.status() == 201 and added.json_at("languages") == `["en-gb","fr"]`
-    replaced = staff().put("/devices/pixel", pixel.replace("34", "35"))
+    replaced = register(Device { ..camera_phone, os_version: 35 })
     expect replaced.status() == 200 and replaced.int_at("os_version") == 35
   })
 }
 
 test "nobody else registers a device" {
   with_server(() => {
+    (path, profile) = ("/devices/camera_phone", camera_phone.profile())
     for stranger in [anonymous(), signed_in("eve")] {
-      expect stranger.put("/devices/pixel", pixel).status() == 401
+      expect stranger.put(path, profile).status() == 401
     }
 
-    for other in [machine(), tester()] { expect other.put("/devices/pixel", pixel).status() == 403 }
+    for other in [machine(), tester()] { expect other.put(path, profile).status() == 403 }
   })
 }
 
 test "a bad profile is refused, and the field is named" {
   with_server(() => {
-    for (good, bad, field) in [
-      (`["arm64","armv7"]`, "[]", "processors"),
-      ("armv7", "ARMv7", "processors[1]"),
-      ("420", "0", "density"),
-      ("en-GB", "English", "languages"),
-      (`["en-GB","fr"]`, "[]", "languages"),
-      ("34", "-1", "os_version"),
+    for (device, field) in [
+      (Device { processors: [] }, "processors"),
+      (Device { processors: ["arm64", "ARMv7"] }, "processors[1]"),
+      (Device { density: 0 }, "density"),
+      (Device { languages: ["English", "fr"] }, "languages"),
+      (Device { languages: [] }, "languages"),
+      (Device { os_version: -1 }, "os_version"),
+      (Device { name: "my%20phone" }, "name"),
     ] {
-      reply = staff().put("/devices/pixel", pixel.replace(good, bad))
+      reply = register(device)
       expect reply.status() == 400 and reply.text_at("field") == field
     }
-
-    expect staff().put("/devices/my%20pixel", pixel).text_at("field") == "name"
   })
 }
 
@@ -62,21 +66,21 @@ test "a profile is kept whole up to its limits, and refused past them" {
     ] {
       items = List.filled_by(limit + 1, i => "{prefix}{i}")
       (longest, too_long) = (json.encode(items[..limit]), json.encode(items))
-      expect staff().put("/devices/{field}", pixel.replace(usual, longest)).status() == 201
-      expect staff().put("/devices/{field}", pixel.replace(usual, too_long)).text_at("field")
-        == field
-      expect tester().get("/devices/{field}").json_at(field) == longest
+      (path, profile) = ("/devices/{field}", camera_phone.profile())
+      expect staff().put(path, profile.replace(usual, longest)).status() == 201
+      expect staff().put(path, profile.replace(usual, too_long)).text_at("field") == field
+      expect tester().get(path).json_at(field) == longest
     }
 
-    for (density, status) in [("1", 201), ("10000", 201), ("10001", 400)] {
-      expect staff().put("/devices/{density}", pixel.replace("420", density)).status() == status
+    for (density, status) in [(1, 201), (10_000, 201), (10_001, 400)] {
+      expect register(Device { name: "{density}", density }).status() == status
     }
   })
 }
 
 test "devices are listed in pages, outlast a crash, and can be removed" {
   with_server(() => {
-    for name in ["c", "a", "b"] { expect staff().put("/devices/{name}", pixel).status() == 201 }
+    add_plain_devices(["c", "a", "b"])
     kill()
     start([])
 
@@ -132,10 +136,8 @@ test "a page has 50 builds unless it asks for up to 200, and the next one has th
 
 test "a `next` outlasts its row and a restart, and no other `from` is taken" {
   with_server(() => {
-    for name in ["a", "b", "c"] {
-      _ = staff().put("/devices/{name}", pixel)
-      _ = new_build(name)
-    }
+    add_plain_devices(["a", "b", "c"])
+    for version in ["a", "b", "c"] { _ = new_build(version) }
 
     (devices, builds) = (tester().get("/devices?limit=2"), tester().get("/builds?limit=2"))
     expect names_in(devices, "devices") == ["a", "b"]
@@ -188,7 +190,7 @@ test "paging gives each row once and ends, and refuses a `next` that's damaged i
   with_server(() => {
     (list, field) = each(("devices", "name"), ("builds", "version"))
     names: List<Text> = ["a", "a.", "a.0", "a.0_", "a.0_-"]
-    for name in names { _ = staff().put("/devices/{name}", pixel) }
+    add_plain_devices(names)
     for name in names.reversed() { _ = new_build(name) }
 
     var from = "", letter = each("A", "0", ".")
@@ -922,22 +924,25 @@ test "a build that's published by naming its pieces has just those, whatever it 
 test "whatever fails while a build is deleted, its list is whole or gone, and another's is whole" {
   set_time_limit(120s)
   with_server(() => {
-    _ = staff().put("/devices/pixel", pixel)
+    add_devices([camera_phone])
     (doomed, other) = (published_with("1", base_and_french), published_with("2", base_and_french))
     whole: List<Text> = ["base.apk", "fr.apk"]
     (deleted, during) = simulate(() => {
-      tasks.all(() => machine().delete(doomed), () => tester().get("{doomed}/installs/pixel"))
+      tasks.all(
+        () => machine().delete(doomed),
+        () => tester().get("{doomed}/installs/camera_phone"),
+      )
     })
 
     if during.end is :status(200) { expect names_in(during) == whole }
     is_gone = tester().get(doomed).status() == 404
     if deleted.end is :status(204) { expect is_gone }
     if is_gone {
-      expect tester().get("{doomed}/installs/pixel").status() == 404
+      expect tester().get("{doomed}/installs/camera_phone").status() == 404
     }
 
     for build in [doomed, other].filter(each => each == other or not is_gone) {
-      expect names_in(tester().get("{build}/installs/pixel")) == whole
+      expect names_in(tester().get("{build}/installs/camera_phone")) == whole
       for name in whole {
         expect tester().get("{build}/pieces/{name}").body == "bytes of {build}/pieces/{name}"
       }
@@ -967,11 +972,11 @@ test "whatever fails while a large build is deleted, it stays whole or all of it
 
 test "no route reaches a deleted build's pieces while they wait to be removed" {
   with_server(() => {
-    _ = staff().put("/devices/pixel", pixel)
+    add_devices([camera_phone])
     build = published_with("1", many_pieces(200))
     scenarios.set_disk_fault(:slow(1s))
     expect machine().delete(build).status() == 204
-    for route in ["", "/pieces", "/pieces/base.apk", "/installs/pixel", "/report"] {
+    for route in ["", "/pieces", "/pieces/base.apk", "/installs/camera_phone", "/report"] {
       expect tester().get("{build}{route}").status() == 404
     }
 
@@ -999,9 +1004,9 @@ test "the service goes on removing a deleted build's pieces after a restart" {
 
 test "a download list has the pieces that fit, and all are from the chosen build" {
   with_server(() => {
-    _ = staff().put("/devices/pixel", pixel)
+    add_devices([camera_phone])
     for build in [published_with("1", maps), published_with("2", maps)] {
-      list = tester().get("{build}/installs/pixel")
+      list = tester().get("{build}/installs/camera_phone")
       names = names_in(list)
       expect names == ["base.apk", "armv7.apk", "xxhdpi.apk", "fr.apk", "ar.apk", "ar-armv7.apk"]
       expect list.text_at("processor") == "armv7" and list.json_at("left_out") == "[]"
@@ -1021,8 +1026,8 @@ test "a download list has the pieces that fit, and all are from the chosen build
 
 test "a tester can leave out a feature, but not the base" {
   with_server(() => {
-    _ = staff().put("/devices/pixel", pixel)
-    path = "{published_with("1", maps)}/installs/pixel"
+    add_devices([camera_phone])
+    path = "{published_with("1", maps)}/installs/camera_phone"
     list = tester().get("{path}?without=ar")
     expect names_in(list) == ["base.apk", "arm64.apk", "xxhdpi.apk", "fr.apk"]
     expect list.text_at("left_out.0.module") == "ar"
@@ -1040,11 +1045,10 @@ test "a module goes only to a device that has all of its hardware" {
     expect added.json_at("hardware") == `["camera","nfc","gps"]`
     _ = publish(build)
 
-    kinds = ["camera", "nfc", "gps"]
+    kinds: List<Text> = ["camera", "nfc", "gps"]
     for lacking in ["camera", "nfc", "gps", "nothing"] {
-      present = json.encode(kinds.filter(kind => kind != lacking))
-      _ = staff().put("/devices/pixel", pixel.replace(`["camera"]`, present))
-      list = tester().get("{build}/installs/pixel")
+      _ = register(Device { name: "rig", hardware: kinds.filter(kind => kind != lacking) })
+      list = tester().get("{build}/installs/rig")
       if lacking == "nothing" {
         expect names_in(list) == ["base.apk", "pay.apk"] and list.json_at("left_out") == "[]"
       } else {
@@ -1057,7 +1061,7 @@ test "a module goes only to a device that has all of its hardware" {
 
 test "a list heeds every `without`, and gives every reason for what it leaves out" {
   with_server(() => {
-    _ = staff().put("/devices/pixel", pixel)
+    add_devices([camera_phone])
     build = published_with(
       "1",
       maps + [
@@ -1067,7 +1071,7 @@ test "a list heeds every `without`, and gives every reason for what it leaves ou
       ],
     )
 
-    list = tester().get("{build}/installs/pixel?without=video&without=ar&without=video")
+    list = tester().get("{build}/installs/camera_phone?without=video&without=ar&without=video")
     expect names_in(list) == ["base.apk", "arm64.apk", "xxhdpi.apk", "fr.apk", "chat.apk"]
     expect messages_in(list, "left_out") == [
       "ar was left out on request",
@@ -1077,24 +1081,18 @@ test "a list heeds every `without`, and gives every reason for what it leaves ou
       "video was left out on request",
     ]
 
-    expect tester().get("{build}/installs/pixel?without=ar&without=vr").text_at("error")
+    expect tester().get("{build}/installs/camera_phone?without=ar&without=vr").text_at("error")
       == "no_such_feature"
-    expect tester().get("{build}/installs/pixel?without=ar&witout=chat").text_at("error")
+    expect tester().get("{build}/installs/camera_phone?without=ar&witout=chat").text_at("error")
       == "unknown_name"
   })
 }
 
-const taipei_pixel = """
-  \{"processors":["arm64-v8a","armeabi-v7a"],"density":420,"languages":["zh-Hant-TW"],
-   "os_version":34}
-  """
-
 test "features that share no processor type don't stop an install, and the device breaks a tie" {
   with_server(() => {
-    _ = staff().put("/devices/pixel", taipei_pixel)
-    _ = staff().put("/devices/tablet", taipei_pixel.replace(`"arm64-v8a"`, `"x86","arm64-v8a"`))
+    add_devices([tablet, Device { name: "laptop", processors: ["x86"] + tablet.processors }])
     build = published_with("1", clashing_features)
-    for device in ["pixel", "tablet"] {
+    for device in ["tablet", "laptop"] {
       list = tester().get("{build}/installs/{device}")
       expect list.status() == 200 and list.text_at("processor") == "arm64-v8a"
       expect names_in(list) == ["base.apk", "ar.apk", "ar64.apk"]
@@ -1102,49 +1100,41 @@ test "features that share no processor type don't stop an install, and the devic
       expect list.text_at("left_out.0.code") == "no_code"
     }
 
-    expect names_in(tester().get("{build}/installs/pixel?without=ar"))
+    expect names_in(tester().get("{build}/installs/tablet?without=ar"))
       == ["base.apk", "scan.apk", "scan32.apk"]
 
     report = tester().get("{build}/report")
     expect report.json_at("cannot_run") == "[]"
     expect names_in(report, "unused_pieces") == ["scan.apk", "scan32.apk"]
-    expect report.json_at("identical_installs") == `[["pixel","tablet"]]`
+    expect report.json_at("identical_installs") == `[["laptop","tablet"]]`
   })
 }
 
 test "the processor type that the most features run on is chosen" {
   with_server(() => {
-    _ = staff().put("/devices/pixel", taipei_pixel)
+    add_devices([tablet])
     pay: List<Text> = ["pay.apk?module=pay", "pay32.apk?module=pay&processor=armeabi-v7a"]
-    list = tester().get("{published_with("1", clashing_features + pay)}/installs/pixel")
+    list = tester().get("{published_with("1", clashing_features + pay)}/installs/tablet")
     expect list.status() == 200 and list.text_at("processor") == "armeabi-v7a"
     expect names_in(list) == ["base.apk", "pay.apk", "pay32.apk", "scan.apk", "scan32.apk"]
     expect messages_in(list, "left_out") == ["ar has no code for armeabi-v7a"]
   })
 }
 
-// Only pixel has NFC.
-fn register_pixel_and_tab() {
-  tab =
-    `{"processors":["arm64-v8a","armeabi-v7a"],"density":420,"languages":["en"],"os_version":34}`
-  expect staff().put("/devices/tab", tab).status() == 201
-  expect staff().put("/devices/pixel", tab.replace("}", `,"hardware":["nfc"]}`)).status() == 201
-}
-
 test "a feature only comes with all that it depends on" {
   with_server(() => {
-    register_pixel_and_tab()
+    add_devices([nfc_phone, tablet])
     path = "{published_with("1", shop)}/installs"
-    expect_list("{path}/pixel", ["base", "b64", "cart", "gift", "pay"], [])
-    expect_list("{path}/tab", ["base", "b64"], without_nfc)
+    expect_list("{path}/nfc_phone", ["base", "b64", "cart", "gift", "pay"], [])
+    expect_list("{path}/tablet", ["base", "b64"], without_nfc)
     expect_list(
-      "{path}/pixel?without=cart",
+      "{path}/nfc_phone?without=cart",
       ["base", "b64", "pay"],
       ["cart was left out on request", "gift can't work without cart"],
     )
 
     expect_list(
-      "{path}/tab?without=gift&without=cart",
+      "{path}/tablet?without=gift&without=cart",
       ["base", "b64"],
       [
         "cart was left out on request",
@@ -1153,37 +1143,37 @@ test "a feature only comes with all that it depends on" {
       ],
     )
 
-    expect tester().get("{path}/pixel").json_at("pieces.2.depends_on") == `["pay"]`
+    expect tester().get("{path}/nfc_phone").json_at("pieces.2.depends_on") == `["pay"]`
   })
 }
 
 test "only the features that would really be on the list count in choosing the processor type" {
   with_server(() => {
-    register_pixel_and_tab()
+    add_devices([nfc_phone, tablet])
     build = published_with("1", split_shop)
-    (on_pixel, on_tab) = ("{build}/installs/pixel", "{build}/installs/tab")
+    (on_phone, on_tablet) = ("{build}/installs/nfc_phone", "{build}/installs/tablet")
     expect_list(
-      on_pixel,
+      on_phone,
       ["base", "b32", "cart", "cart32", "gift", "pay"],
       ["ar has no code for armeabi-v7a"],
     )
 
     reasons = ["cart has no code for arm64-v8a"] + without_nfc
-    expect_list(on_tab, ["base", "b64", "ar", "ar64"], reasons)
-    expect tester().get(on_pixel).text_at("processor") == "armeabi-v7a"
-    expect tester().get(on_tab).text_at("processor") == "arm64-v8a"
+    expect_list(on_tablet, ["base", "b64", "ar", "ar64"], reasons)
+    expect tester().get(on_phone).text_at("processor") == "armeabi-v7a"
+    expect tester().get(on_tablet).text_at("processor") == "arm64-v8a"
   })
 }
 
 test "features that depend on each other in a circle come or go as one" {
   with_server(() => {
-    register_pixel_and_tab()
+    add_devices([nfc_phone, tablet])
     build = published_with("1", [
       "base.apk", "a.apk?module=a&depends_on=b", "b.apk?module=b&depends_on=a&hardware=nfc",
     ])
-    expect_list("{build}/installs/pixel", ["base", "a", "b"], [])
+    expect_list("{build}/installs/nfc_phone", ["base", "a", "b"], [])
     expect_list(
-      "{build}/installs/tab",
+      "{build}/installs/tablet",
       ["base"],
       ["a can't work without b", "b needs nfc, which the device lacks", "b can't work without a"],
     )
@@ -1192,8 +1182,8 @@ test "features that depend on each other in a circle come or go as one" {
 
 test "the features that a tester insists on come first in choosing the processor type" {
   with_server(() => {
-    register_pixel_and_tab()
-    path = "{published_with("1", split_shop)}/installs/pixel"
+    add_devices([nfc_phone, tablet])
+    path = "{published_with("1", split_shop)}/installs/nfc_phone"
     with_ar: List<Text> = ["base", "b64", "ar", "ar64", "pay"]
     no_cart = "cart has no code for arm64-v8a"
     expect_list("{path}?with=ar", with_ar, [no_cart, "gift can't work without cart"])
@@ -1210,14 +1200,14 @@ test "the features that a tester insists on come first in choosing the processor
 
 test "a tester who insists in vain is told about just that feature and what it depends on" {
   with_server(() => {
-    register_pixel_and_tab()
+    add_devices([nfc_phone, tablet])
     path = "{published_with("1", shop)}/installs"
-    expect_refusal("{path}/tab?with=cart", [
+    expect_refusal("{path}/tablet?with=cart", [
       "cart can't work without pay",
       "pay needs nfc, which the device lacks",
     ])
 
-    expect_refusal("{path}/pixel?with=gift&without=pay", [
+    expect_refusal("{path}/nfc_phone?with=gift&without=pay", [
       "cart can't work without pay",
       "gift can't work without cart",
       "pay was left out on request",
@@ -1227,8 +1217,8 @@ test "a tester who insists in vain is told about just that feature and what it d
 
 test "a tester can only insist on one of the build's features, and not also leave it out" {
   with_server(() => {
-    register_pixel_and_tab()
-    path = "{published_with("1", shop)}/{each("installs/pixel", "report")}"
+    add_devices([nfc_phone, tablet])
+    path = "{published_with("1", shop)}/{each("installs/nfc_phone", "report")}"
     for query in ["with=base", "with=nope", "with=pay&with=nope", "without=nope"] {
       refused = tester().get("{path}?{query}")
       expect refused.status() == 400 and refused.text_at("error") == "no_such_feature"
@@ -1242,7 +1232,7 @@ test "a tester can only insist on one of the build's features, and not also leav
 
 test "in a draft's report, a dependency that has no piece is off every list" {
   with_server(() => {
-    register_pixel_and_tab()
+    add_devices([nfc_phone, tablet])
     build = draft_with("1", lone_cart)
     report = tester().get("{build}/report")
     expect names_in(report, "unused_pieces") == ["cart.apk"]
@@ -1260,7 +1250,7 @@ test "in a draft's report, a dependency that has no piece is off every list" {
 
 test "a report is about the lists that its `with` and `without` give" {
   with_server(() => {
-    register_pixel_and_tab()
+    add_devices([nfc_phone, tablet])
     path = "{published_with("1", split_shop)}/report"
     plain = tester().get(path)
     for list in ["cannot_run", "unused_pieces", "identical_installs"] {
@@ -1269,32 +1259,30 @@ test "a report is about the lists that its `with` and `without` give" {
 
     with_gift = tester().get("{path}?with=gift")
     expect with_gift.int_at("cannot_run.size") == 1
-    expect with_gift.text_at("cannot_run.0.device") == "tab"
+    expect with_gift.text_at("cannot_run.0.device") == "tablet"
     expect messages_in(with_gift, "cannot_run.0.reasons")
       == ["cart has no code for arm64-v8a"] + without_nfc
     expect names_in(with_gift, "unused_pieces").sorted() == ["ar.apk", "ar64.apk", "b64.apk"]
 
     without_pay = tester().get("{path}?without=pay")
-    expect without_pay.json_at("identical_installs") == `[["pixel","tab"]]`
+    expect without_pay.json_at("identical_installs") == `[["nfc_phone","tablet"]]`
     expect names_in(without_pay, "unused_pieces").sorted()
       == ["b32.apk", "cart.apk", "cart32.apk", "gift.apk", "pay.apk"]
   })
 }
 
-// Registers pixel, tab and an x86 emulator, and returns the path of the published build.
+// Returns the path of the published build.
 fn set_up_arcade() -> Text {
-  register_pixel_and_tab()
-  emu = `{"processors":["x86"],"density":420,"languages":["en"],"os_version":34}`
-  expect staff().put("/devices/emu", emu).status() == 201
+  add_devices([emulator, nfc_phone, tablet])
   published_with("1", arcade)
 }
 
 test "a refusal's message says whether it's for the base or for a feature" {
   with_server(() => {
     path = "{set_up_arcade()}/installs"
-    expect_refusal("{path}/tab?with=pay", ["pay needs nfc, which the device lacks"])
+    expect_refusal("{path}/tablet?with=pay", ["pay needs nfc, which the device lacks"])
     for query in ["", "with=pay", "only=pay", "only=base"] {
-      expect_refusal("{path}/emu?{query}", ["base has no code for x86"], cannot_run_base)
+      expect_refusal("{path}/emulator?{query}", ["base has no code for x86"], cannot_run_base)
     }
   })
 }
@@ -1305,7 +1293,7 @@ fn on_request(features: [Text]) -> List<Text> {
 
 test "`only` leaves out the other features, which have no say in the processor type" {
   with_server(() => {
-    path = "{set_up_arcade()}/installs/pixel"
+    path = "{set_up_arcade()}/installs/nfc_phone"
     expect_list(
       path,
       ["base", "b32", "en", "game", "game32", "map", "map32", "pay", "pay-en"],
@@ -1327,7 +1315,7 @@ test "`only` leaves out the other features, which have no say in the processor t
 
 test "`only=base` gives the base alone, and changes nothing beside other names" {
   with_server(() => {
-    path = "{set_up_arcade()}/installs/tab"
+    path = "{set_up_arcade()}/installs/tablet"
     expect_list("{path}?only=base", ["base", "b64", "en"], on_request(["ar", "game", "map", "pay"]))
     for query in ["only=base&only=ar", "only=ar"] {
       expect_list("{path}?{query}", ["base", "b64", "en", "ar", "ar64"], on_request([
@@ -1340,34 +1328,40 @@ test "`only=base` gives the base alone, and changes nothing beside other names" 
 test "a device that can't get all that `only` names is told about just those" {
   with_server(() => {
     path = "{set_up_arcade()}/installs"
-    expect_refusal("{path}/tab?only=pay", ["pay needs nfc, which the device lacks"])
-    expect_refusal("{path}/pixel?only=ar&only=game", ["game has no code for arm64-v8a"])
-    expect_refusal("{path}/pixel?only=ar&only=game&only=map", ["ar has no code for armeabi-v7a"])
-    expect_refusal("{path}/pixel?only=ar&only=game&only=game", ["game has no code for arm64-v8a"])
+    expect_refusal("{path}/tablet?only=pay", ["pay needs nfc, which the device lacks"])
+    expect_refusal("{path}/nfc_phone?only=ar&only=game", ["game has no code for arm64-v8a"])
+    expect_refusal("{path}/nfc_phone?only=ar&only=game&only=map", [
+      "ar has no code for armeabi-v7a",
+    ])
+    expect_refusal("{path}/nfc_phone?only=ar&only=game&only=game", [
+      "game has no code for arm64-v8a",
+    ])
   })
 }
 
 test "`only` brings what a feature depends on, and not what depends on it" {
   with_server(() => {
-    register_pixel_and_tab()
+    add_devices([nfc_phone, tablet])
     path = "{published_with("1", split_shop)}/installs"
     expect_list(
-      "{path}/pixel?only=gift",
+      "{path}/nfc_phone?only=gift",
       ["base", "b32", "cart", "cart32", "gift", "pay"],
       on_request(["ar"]),
     )
 
-    expect_list("{path}/pixel?only=pay", ["base", "b64", "pay"], on_request(["ar", "cart", "gift"]))
-    expect_refusal("{path}/tab?only=gift", ["cart has no code for arm64-v8a"] + without_nfc)
+    expect_list("{path}/nfc_phone?only=pay", ["base", "b64", "pay"], on_request([
+      "ar", "cart", "gift",
+    ]))
+    expect_refusal("{path}/tablet?only=gift", ["cart has no code for arm64-v8a"] + without_nfc)
 
     // Each type gives one named feature, and 32-bit code gives more of what they depend on.
-    expect_refusal("{path}/pixel?only=ar&only=gift", ["ar has no code for armeabi-v7a"])
+    expect_refusal("{path}/nfc_phone?only=ar&only=gift", ["ar has no code for armeabi-v7a"])
   })
 }
 
 test "`only` names the base or the build's features, and goes with no other choice" {
   with_server(() => {
-    path = "{set_up_arcade()}/{each("installs/pixel", "report")}"
+    path = "{set_up_arcade()}/{each("installs/nfc_phone", "report")}"
     for query in [
       "only=nope", "only=base&only=nope", "only=Pay", "only=ar,pay", "only=nope&with=pay",
       "with=base",
@@ -1393,14 +1387,15 @@ test "a report is about the lists that its `only` gives" {
   with_server(() => {
     path = "{set_up_arcade()}/report"
     pay = tester().get("{path}?only=pay")
-    expect unable_in(pay) == ["emu", "tab"] and pay.json_at("identical_installs") == "[]"
+    expect unable_in(pay) == ["emulator", "tablet"] and pay.json_at("identical_installs") == "[]"
     expect names_in(pay, "unused_pieces").sorted() == [
       "ar.apk", "ar64.apk", "b32.apk", "game.apk", "game32.apk", "map.apk", "map32.apk",
       "pay-fr.apk",
     ]
 
     ar = tester().get("{path}?only=ar")
-    expect unable_in(ar) == ["emu"] and ar.json_at("identical_installs") == `[["pixel","tab"]]`
+    expect unable_in(ar) == ["emulator"]
+      and ar.json_at("identical_installs") == `[["nfc_phone","tablet"]]`
     expect names_in(ar, "unused_pieces").sorted() == [
       "b32.apk", "game.apk", "game32.apk", "map.apk", "map32.apk", "pay-en.apk", "pay-fr.apk",
       "pay.apk",
@@ -1412,25 +1407,24 @@ test "a device whose language has a script also gets the pieces that leave it ou
   with_server(() => {
     tags: List<Text> = ["zh", "zh-CN", "zh-TW", "zh-Hant", "zh-Hant-TW"]
     build = published_with("1", ["base.apk"] + tags.map(tag => "{tag}?language={tag}"))
-    for languages in [`"zh-Hant-TW"`, `"zh-Hant-TW","zh-TW"`] {
-      _ = staff().put("/devices/pixel", taipei_pixel.replace(`"zh-Hant-TW"`, languages))
-      expect names_in(tester().get("{build}/installs/pixel"))
+    added = register(Device { name: "script", languages: ["zh-Hant-TW"] })
+    expect added.json_at("languages") == `["zh-hant-tw"]`
+    add_devices([
+      Device { name: "both", languages: ["zh-Hant-TW", "zh-TW"] },
+      Device { name: "no_script", languages: ["zh-TW"] },
+    ])
+    for device in ["script", "both"] {
+      expect names_in(tester().get("{build}/installs/{device}"))
         == ["base.apk", "zh", "zh-Hant", "zh-Hant-TW", "zh-TW"]
     }
 
-    _ = staff().put("/devices/older", taipei_pixel.replace("zh-Hant-TW", "zh-TW"))
-    expect names_in(tester().get("{build}/installs/older")) == ["base.apk", "zh", "zh-TW"]
+    expect names_in(tester().get("{build}/installs/no_script")) == ["base.apk", "zh", "zh-TW"]
 
-    expect staff().put("/devices/pixel", taipei_pixel).json_at("languages") == `["zh-hant-tw"]`
     needy = published_with("2", [
       "base.apk?needs=language", "zh-CN?language=zh-CN", "zh-TW?language=zh-TW",
     ])
-    expect names_in(tester().get("{needy}/installs/pixel")) == ["base.apk", "zh-TW"]
+    expect names_in(tester().get("{needy}/installs/script")) == ["base.apk", "zh-TW"]
   })
-}
-
-fn register_with_languages(name: Str, tags: [Text]) -> Reply {
-  staff().put("/devices/{name}", taipei_pixel.replace(`["zh-Hant-TW"]`, json.encode(tags)))
 }
 
 test "a device gets its language's pieces in both the old spelling and the new" {
@@ -1439,7 +1433,7 @@ test "a device gets its language's pieces in both the old spelling and the new" 
     uploads = tags.map(tag => "{tag.lower_ascii()}.apk?language={tag}")
     build = published_with("1", ["base.apk?needs=language"] + uploads)
     for i, tag in ["he-IL", "he-Hebr-IL", "iw", "id-ID", "ji", "en-ID"] {
-      expect register_with_languages("d{i}", [tag]).json_at("languages")
+      expect register(Device { name: "d{i}", languages: [tag] }).json_at("languages")
         == json.encode([tag.lower_ascii()])
     }
 
@@ -1468,20 +1462,19 @@ test "a region that's written with Android's `r` loses it, in an upload and in a
     expect added.status() == 201 and added.text_at("language") == "pt-br"
     expect upload(build, "pt2.apk?language=pt-BR").text_at("error") == "slot_taken"
     _ = publish(build)
-    _ = register_with_languages("pixel", ["pt-BR"])
-    expect_list("{build}/installs/pixel", ["base", "pt"], [])
+    add_devices([Device { name: "brazilian", languages: ["pt-BR"] }])
+    expect_list("{build}/installs/brazilian", ["base", "pt"], [])
 
-    expect register_with_languages("tab", ["zh_rTW", "ru-RU", "en-rUSA"]).json_at("languages")
+    expect register(Device { languages: ["zh_rTW", "ru-RU", "en-rUSA"] }).json_at("languages")
       == `["zh-tw","ru-ru","en-rusa"]`
   })
 }
 
 test "a device that can't run a build gets an explanation and no pieces" {
   with_server(() => {
-    _ = staff().put(
-      "/devices/old",
-      `{"processors":["x86"],"density":160,"languages":["de"],"os_version":25}`,
-    )
+    add_devices([
+      Device { ..emulator, name: "old", density: 160, languages: ["de"], os_version: 25 },
+    ])
     refused = tester().get("{published_with("1", maps)}/installs/old")
     expect refused.status() == 409 and refused.text_at("error") == "cannot_install"
     expect refused.text_at("reasons.0.message") == "base needs OS version 26 or later"
@@ -1492,19 +1485,22 @@ test "a device that can't run a build gets an explanation and no pieces" {
 
 test "there's no list for a draft, or for a build or a device that isn't there" {
   with_server(() => {
-    _ = staff().put("/devices/pixel", pixel)
-    expect tester().get("{draft_with("1", maps)}/installs/pixel").text_at("error")
+    add_devices([camera_phone])
+    expect tester().get("{draft_with("1", maps)}/installs/camera_phone").text_at("error")
       == "not_published"
     expect tester().get("{published_with("2", maps)}/installs/nokia").status() == 404
-    expect tester().get("/builds/none/installs/pixel").status() == 404
+    expect tester().get("/builds/none/installs/camera_phone").status() == 404
   })
 }
 
 test "a report covers the lab as it is now" {
   with_server(() => {
     build = draft_with("1", maps)
-    for name in ["a", "b"] { _ = staff().put("/devices/{name}", pixel) }
-    _ = staff().put("/devices/old", pixel.replace("34", "25"))
+    add_devices([
+      Device { ..camera_phone, name: "a" },
+      Device { ..camera_phone, name: "b" },
+      Device { ..camera_phone, name: "old", os_version: 25 },
+    ])
 
     report = tester().get("{build}/report")
     expect report.json_at("is_published") == "false" and report.int_at("device_count") == 3
@@ -1513,7 +1509,7 @@ test "a report covers the lab as it is now" {
     expect report.json_at("identical_installs") == `[["a","b"]]`
     expect names_in(report, "unused_pieces") == ["arm64.apk", "de.apk", "xhdpi.apk"]
 
-    _ = staff().put("/devices/b", pixel.replace("fr", "de"))
+    _ = register(Device { ..camera_phone, name: "b", languages: ["en-GB", "de"] })
     later = tester().get("{build}/report")
     expect later.json_at("identical_installs") == "[]"
     expect names_in(later, "unused_pieces") == ["arm64.apk", "xhdpi.apk"]
@@ -1525,13 +1521,13 @@ test "a report covers the lab as it is now" {
 
 test "a report shows a device's first ten reasons, and counts all that its list gives" {
   with_server(() => {
-    _ = staff().put("/devices/pixel", pixel)
+    add_devices([camera_phone])
     for count in [9, 10, 11, 16] {
       sensors = List.filled_by(count, i => "sensor{i}")
       build = published_with("{count}", ["base.apk?hardware={sensors.join("&hardware=")}"])
 
       reasons = sensors.map(sensor => "base needs {sensor}, which the device lacks")
-      expect messages_in(tester().get("{build}/installs/pixel"), "reasons") == reasons
+      expect messages_in(tester().get("{build}/installs/camera_phone"), "reasons") == reasons
       report = tester().get("{build}/report")
       expect messages_in(report, "cannot_run.0.reasons") == reasons.first_items(10)
       expect report.int_at("cannot_run.0.reason_count") == count
@@ -1541,7 +1537,7 @@ test "a report shows a device's first ten reasons, and counts all that its list 
 
 test "a name that's repeated in a profile or an upload gives its reason once" {
   with_server(() => {
-    _ = staff().put("/devices/pixel", pixel.replace(`"armv7"`, `"armv7","arm64"`))
+    add_devices([Device { name: "repeats", processors: ["arm64", "armv7", "arm64"] }])
     base = "base.apk?{"hardware=nfc&".repeat(10)}min_os=35"
     build = published_with("1", [base, "x86.apk?processor=x86"])
 
@@ -1554,21 +1550,21 @@ test "a name that's repeated in a profile or an upload gives its reason once" {
     report = tester().get("{build}/report")
     expect report.int_at("cannot_run.0.reason_count") == 4
     expect messages_in(report, "cannot_run.0.reasons") == reasons
-    expect messages_in(tester().get("{build}/installs/pixel"), "reasons") == reasons
+    expect messages_in(tester().get("{build}/installs/repeats"), "reasons") == reasons
   })
 }
 
 // A condition that's dropped gives an answer that looks right, to a question that nobody asked.
 test "each list and report takes just its own conditions, and none that's empty" {
   with_server(() => {
-    for name in ["pixel", "tab"] { _ = staff().put("/devices/{name}", pixel) }
+    add_devices([camera_phone, tablet])
     (build, _) = (published_with("1", maps), new_build("2"))
     routes: List<(Text, List<Text>)> = [
       ("/builds", ["app", "version", "from", "limit"]),
       ("/devices", ["from", "limit"]),
       ("{build}/pieces", []),
       ("{build}/report", ["with", "without", "only"]),
-      ("{build}/installs/pixel", ["with", "without", "only"]),
+      ("{build}/installs/camera_phone", ["with", "without", "only"]),
     ]
 
     for (path, own) in routes {
@@ -1600,7 +1596,7 @@ fn expect_unknown_name(reply: Reply) {
 
 test "a stray query doesn't delete a build or a piece, start a build or change a device" {
   with_server(() => {
-    _ = staff().put("/devices/pixel", pixel)
+    add_devices([camera_phone])
     (build, draft) = (published_with("1", ["base.apk"]), draft_with("2", ["base.apk"]))
     reads: List<Text> = ["/builds", "/devices", "{build}/pieces", "{draft}/pieces"]
     before = reads.map(path => tester().get(path).body)
@@ -1608,12 +1604,12 @@ test "a stray query doesn't delete a build or a piece, start a build or change a
     expect_unknown_name(machine().delete("{build}?piece=base.apk"))
     expect_unknown_name(machine().delete("{draft}/pieces/base.apk?module=pay"))
     expect_unknown_name(machine().post("/builds?publish=1", `{"app":"maps","version":"3"}`))
-    expect_unknown_name(staff().put("/devices/pixel?hardware=nfc", taipei_pixel))
-    expect_unknown_name(staff().delete("/devices/pixel?x=1"))
+    expect_unknown_name(staff().put("/devices/camera_phone?hardware=nfc", tablet.profile()))
+    expect_unknown_name(staff().delete("/devices/camera_phone?x=1"))
     expect tester().delete("{build}?piece=base.apk").status() == 403
     expect reads.map(path => tester().get(path).body) == before
 
-    for path in [build, "{build}/pieces/base.apk", "/devices/pixel"] {
+    for path in [build, "{build}/pieces/base.apk", "/devices/camera_phone"] {
       expect tester().get("{path}?x=1").status() == 200
     }
 
@@ -1624,7 +1620,7 @@ test "a stray query doesn't delete a build or a piece, start a build or change a
 // This finds each route by itself, including any that's added later.
 test "each route that changes something refuses a name that isn't its own" {
   with_server(() => {
-    _ = staff().put("/devices/base.apk", pixel)
+    add_plain_devices(["base.apk"])
     id = draft_with("1", ["base.apk"]).trim_prefix("/builds/")
     before = scenarios.stored_rows()
     writes = scenarios.served_routes().filter(route => route.0 != "GET")
@@ -1647,7 +1643,7 @@ test "each route that changes something refuses a name that isn't its own" {
 
 // Leaves a published build, a draft and a device, so that each route has something to work on.
 fn set_up_lab(name: Str) -> Customer {
-  _ = staff().put("/devices/{name}", pixel)
+  _ = register(Device { ..camera_phone, name })
   (build, draft) = (published_with("{name}-1", maps), draft_with("{name}-2", maps))
   _ = publish_naming(build, names_in(tester().get("{build}/pieces")))
   _ = tester().get("{build}/installs/{name}")

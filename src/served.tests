@@ -9,9 +9,10 @@ import ./choices { ChoiceQuery }
 import ./model { expected_answer, expected_findings, expected_gaps }
 import ./piece { Piece }
 import ./profile { Profile }
-import ./scenes/callers { staff, tester, with_server }
+import ./scenes/callers { tester, with_server }
 import ./scenes/replies { messages_in, names_in }
-import ./scenes/steps { draft_with, publish }
+import ./scenes/sample_devices { Device }
+import ./scenes/steps { add_devices, draft_with, publish }
 
 with scenarios
 
@@ -36,14 +37,9 @@ fn query_of(choices: ChoiceQuery) -> Text {
   params.join("&")
 }
 
-fn register(name: Str, device: Profile) {
-  profile = json.object()
-    .put("processors", device.processors)
-    .put("density", device.density)
-    .put("languages", device.languages)
-    .put("os_version", device.os_version)
-    .put("hardware", device.hardware.keys())
-  expect staff().put("/devices/{name}", profile.finish()).status() == 201
+fn as_sent(name: Str, device: Profile) -> Device {
+  Profile { processors, density, languages, os_version, hardware } = device
+  Device { name, processors, density, languages, os_version, hardware: hardware.keys() }
 }
 
 fn check_report(path: Str, build: [Piece], devices: [(Text, Profile)], choices: ChoiceQuery) {
@@ -98,7 +94,7 @@ test "the server's lists and reports agree with the plain version" (seed: u32) {
     for i in 0..5 {
       var device = model.random_device(edit rng)
       device.languages.push("ja")  // A profile has to list one, and no build has this one.
-      register("d{i}", device)
+      add_devices([as_sent("d{i}", device)])
       devices.push(("d{i}", device))
     }
 

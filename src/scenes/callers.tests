@@ -17,8 +17,3 @@ pub fn signed_in(name: Str) -> TestClient {
 pub fn machine() -> TestClient { signed_in("ci") }
 pub fn staff() -> TestClient { signed_in("lena") }
 pub fn tester() -> TestClient { signed_in("tom") }
-
-pub const pixel = """
-  \{"processors":["arm64","armv7"],"density":420,"languages":["en-GB","fr"],"os_version":34,
-   "hardware":["camera"]}
-  """

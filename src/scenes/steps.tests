@@ -1,7 +1,17 @@
-// What a build machine does in the scenes.
+// What lab staff and build machines do in the scenes.
 import json
 import server/scenarios { Reply }
-import ./callers { machine }
+import ./callers { machine, staff }
+import ./sample_devices { Device }
+
+pub fn register(device: Device) -> Reply { staff().put("/devices/{device.name}", device.profile()) }
+
+pub fn add_devices(devices: [Device]) {
+  for device in devices { expect register(device).status() == 201 }
+}
+
+// Adds a plain device by each of these names.
+pub fn add_plain_devices(names: [Text]) { add_devices(names.map(name => Device { name })) }
 
 // Starts a build of the app "maps", and returns its path.
 pub fn new_build(version: Str) -> Text {
