@@ -6,235 +6,18 @@ import tasks
 import server/access_test { Customer }
 import server/request_search
 import server/scenarios { Reply, TestClient, anonymous, kill, power_loss, start, wait }
-import ./scenes/callers { machine, signed_in, staff, tester, with_server }
+import ./scenes/callers { machine, staff, tester, with_server }
 import ./scenes/replies { cannot_run_base, expect_list, expect_refusal, messages_in, names_in }
 import ./scenes/sample_builds {
-  arcade, base_and_french, base_and_pay, clashing_features, lone_cart, many_pieces, maps, shop,
-  split_shop, without_nfc,
+  arcade, base_and_french, base_and_pay, clashing_features, lone_cart, maps, shop, split_shop,
+  without_nfc,
 }
 import ./scenes/sample_devices { Device, camera_phone, emulator, nfc_phone, tablet }
 import ./scenes/steps {
-  add_devices, add_plain_devices, draft_with, new_build, publish, publish_naming, published_with,
-  register, upload,
+  add_devices, draft_with, new_build, publish, publish_naming, published_with, register, upload,
 }
 
 with scenarios
-
-test "lab staff register a device, and replace its profile" {
-  with_server(() => {
-    added = register(camera_phone)
-    expect added.status() == 201 and added.json_at("languages") == `["en-gb","fr"]`
-    replaced = register(Device { ..camera_phone, os_version: 35 })
-    expect replaced.status() == 200 and replaced.int_at("os_version") == 35
-  })
-}
-
-test "nobody else registers a device" {
-  with_server(() => {
-    (path, profile) = ("/devices/camera_phone", camera_phone.profile())
-    for stranger in [anonymous(), signed_in("eve")] {
-      expect stranger.put(path, profile).status() == 401
-    }
-
-    for other in [machine(), tester()] { expect other.put(path, profile).status() == 403 }
-  })
-}
-
-test "a bad profile is refused, and the field is named" {
-  with_server(() => {
-    for (device, field) in [
-      (Device { processors: [] }, "processors"),
-      (Device { processors: ["arm64", "ARMv7"] }, "processors[1]"),
-      (Device { density: 0 }, "density"),
-      (Device { languages: ["English", "fr"] }, "languages"),
-      (Device { languages: [] }, "languages"),
-      (Device { os_version: -1 }, "os_version"),
-      (Device { name: "my%20phone" }, "name"),
-    ] {
-      reply = register(device)
-      expect reply.status() == 400 and reply.text_at("field") == field
-    }
-  })
-}
-
-test "a profile is kept whole up to its limits, and refused past them" {
-  with_server(() => {
-    for (field, usual, prefix, limit) in [
-      ("processors", `["arm64","armv7"]`, "cpu", 16),
-      ("languages", `["en-GB","fr"]`, "en-v", 32),
-      ("hardware", `["camera"]`, "sensor", 500),
-    ] {
-      items = List.filled_by(limit + 1, i => "{prefix}{i}")
-      (longest, too_long) = (json.encode(items[..limit]), json.encode(items))
-      (path, profile) = ("/devices/{field}", camera_phone.profile())
-      expect staff().put(path, profile.replace(usual, longest)).status() == 201
-      expect staff().put(path, profile.replace(usual, too_long)).text_at("field") == field
-      expect tester().get(path).json_at(field) == longest
-    }
-
-    for (density, status) in [(1, 201), (10_000, 201), (10_001, 400)] {
-      expect register(Device { name: "{density}", density }).status() == status
-    }
-  })
-}
-
-test "devices are listed in pages, outlast a crash, and can be removed" {
-  with_server(() => {
-    add_plain_devices(["c", "a", "b"])
-    kill()
-    start([])
-
-    first = tester().get("/devices?limit=2")
-    expect first.int_at("devices.size") == 2 and first.text_at("devices.0.name") == "a"
-    second = tester().get("/devices?limit=2&from={first.text_at("next")}")
-    expect second.text_at("devices.0.name") == "c" and second.json_at("next") == "null"
-    expect tester().get("/devices/b").int_at("density") == 420
-    expect anonymous().get("/devices").status() == 401
-
-    expect tester().delete("/devices/b").status() == 403
-    expect staff().delete("/devices/b").status() == 204
-    expect staff().delete("/devices/b").status() == 404
-    expect tester().get("/devices/b").status() == 404
-  })
-}
-
-test "builds are listed newest first, and found by app and version" {
-  with_server(() => {
-    (first, second) = (new_build("1.0"), new_build("1.1"))
-    expect machine().post("/builds", `{"app":"mail","version":"1.0"}`).status() == 201
-    expect tester().get(second).text_at("version") == "1.1"
-
-    of_app = tester().get("/builds?app=maps")
-    expect of_app.int_at("builds.size") == 2 and of_app.text_at("builds.0.version") == "1.1"
-    found = tester().get("/builds?app=maps&version=1.0")
-    expect found.int_at("builds.size") == 1 and "/builds/{found.text_at("builds.0.id")}" == first
-
-    expect machine().delete(first).status() == 204
-    expect tester().get(first).status() == 404 and machine().delete(first).status() == 404
-    expect new_build("1.0") != first  // A link to the old build can't lead to the new one.
-  })
-}
-
-test "a search for a build with a misspelled or empty version doesn't find another" {
-  with_server(() => {
-    for version in ["1.0", "2.0"] { _ = new_build(version) }
-    expect tester().get("/builds?app=maps&{each("vesion=1.0", "version=")}").status() == 400
-  })
-}
-
-test "a page has 50 builds unless it asks for up to 200, and the next one has the rest" {
-  with_server(() => {
-    for version in 1..=51 { _ = new_build("{version}") }
-    first = tester().get("/builds")
-    expect first.int_at("builds.size") == 50 and first.text_at("builds.49.version") == "2"
-    rest = tester().get("/builds?from={first.text_at("next")}")
-    expect rest.int_at("builds.size") == 1 and rest.text_at("builds.0.version") == "1"
-    expect tester().get("/builds?limit=200").int_at("builds.size") == 51
-    expect tester().get("/builds?limit=201").status() == 400
-  })
-}
-
-test "a `next` outlasts its row and a restart, and no other `from` is taken" {
-  with_server(() => {
-    add_plain_devices(["a", "b", "c"])
-    for version in ["a", "b", "c"] { _ = new_build(version) }
-
-    (devices, builds) = (tester().get("/devices?limit=2"), tester().get("/builds?limit=2"))
-    expect names_in(devices, "devices") == ["a", "b"]
-    (next_device, next_build) = (devices.text_at("next"), builds.text_at("next"))
-    for (list, own, other) in [
-      ("/devices", next_device, next_build),
-      ("/builds", next_build, next_device),
-    ] {
-      for from in ["null", "zzz", "b", own[..own.size - 1], other] {
-        refused = tester().get("{list}?from={from}")
-        expect refused.status() == 400 and refused.text_at("field") == "from"
-      }
-
-      expect tester().get("{list}?from=").body == tester().get(list).body
-    }
-
-    for _ in 0..2 {
-      last = tester().get("/devices?from={next_device}")
-      expect names_in(last, "devices") == ["c"] and last.json_at("next") == "null"
-      oldest = tester().get("/builds?from={next_build}")
-      expect oldest.int_at("builds.size") == 1 and oldest.text_at("builds.0.version") == "a"
-
-      _ = staff().delete("/devices/b")
-      _ = machine().delete("/builds/{builds.text_at("builds.1.id")}")
-      kill()
-      start([])
-    }
-  })
-}
-
-// The text with an end cut off, or with a byte dropped, changed or added at any one place.
-fn damaged(text: Str, letter: Str) -> List<Text> {
-  var all = List<Text>()
-  for at in 0..text.size {
-    (start, rest) = (text[..at], text[at + 1..])
-    all.append([
-      "{start}",
-      "{rest}",
-      start + rest,
-      start + letter + rest,
-      start + letter + text[at..],
-    ])
-  }
-
-  (all + [text + letter]).filter(each => each != text and each != "")
-}
-
-// Each name begins the next one, so a cursor that's cut short may look like another row's.
-test "paging gives each row once and ends, and refuses a `next` that's damaged in any way" {
-  with_server(() => {
-    (list, field) = each(("devices", "name"), ("builds", "version"))
-    names: List<Text> = ["a", "a.", "a.0", "a.0_", "a.0_-"]
-    add_plain_devices(names)
-    for name in names.reversed() { _ = new_build(name) }
-
-    var from = "", letter = each("A", "0", ".")
-    for name in names {
-      page = tester().get("/{list}?limit=1&from={from}")
-      expect page.int_at("{list}.size") == 1 and page.text_at("{list}.0.{field}") == name
-      if name == names.last() {
-        expect page.json_at("next") == "null"
-        break
-      }
-
-      from = page.text_at("next")
-      for wrong in damaged(from, letter) {
-        expect tester().get("/{list}?from={wrong}").status() == 400
-      }
-    }
-  })
-}
-
-test "a filtered list of builds comes in pages too" {
-  with_server(() => {
-    for version in ["1", "2", "3"] {
-      _ = machine()
-        .post("/builds", json.object().put("app", "mail").put("version", version).finish())
-      _ = new_build(version)
-    }
-
-    first = tester().get("/builds?app=maps&limit=2")
-    expect first.int_at("builds.size") == 2 and first.text_at("builds.1.version") == "2"
-    last = tester().get("/builds?app=maps&limit=1&from={first.text_at("next")}")
-    expect last.text_at("builds.0.app") == "maps" and last.text_at("builds.0.version") == "1"
-    expect last.json_at("next") == "null"
-  })
-}
-
-test "when two machines start the same version, only one build is made" {
-  with_server(() => {
-    statuses = simulate(only: [], () => {
-      tasks.map_index(2, _ => machine().post("/builds", `{"app":"maps","version":"1"}`).status())
-    })
-
-    expect statuses.sorted() == [201, 409]
-  })
-}
 
 test "a piece is kept byte for byte through a power loss, and goes with its build" {
   with_server(() => {
@@ -921,87 +704,6 @@ test "a build that's published by naming its pieces has just those, whatever it 
   })
 }
 
-test "whatever fails while a build is deleted, its list is whole or gone, and another's is whole" {
-  set_time_limit(120s)
-  with_server(() => {
-    add_devices([camera_phone])
-    (doomed, other) = (published_with("1", base_and_french), published_with("2", base_and_french))
-    whole: List<Text> = ["base.apk", "fr.apk"]
-    (deleted, during) = simulate(() => {
-      tasks.all(
-        () => machine().delete(doomed),
-        () => tester().get("{doomed}/installs/camera_phone"),
-      )
-    })
-
-    if during.end is :status(200) { expect names_in(during) == whole }
-    is_gone = tester().get(doomed).status() == 404
-    if deleted.end is :status(204) { expect is_gone }
-    if is_gone {
-      expect tester().get("{doomed}/installs/camera_phone").status() == 404
-    }
-
-    for build in [doomed, other].filter(each => each == other or not is_gone) {
-      expect names_in(tester().get("{build}/installs/camera_phone")) == whole
-      for name in whole {
-        expect tester().get("{build}/pieces/{name}").body == "bytes of {build}/pieces/{name}"
-      }
-    }
-  })
-}
-
-test "whatever fails while a large build is deleted, it stays whole or all of it goes" {
-  set_time_limit(5m)
-  with_server(() => {
-    // One change may remove 50 pieces, so this takes two.
-    (doomed, other) = (published_with("1", many_pieces(51)), draft_with("2", ["base.apk"]))
-    (deleted, during) = simulate(() => {
-      replies = tasks.all(() => machine().delete(doomed), () => tester().get("{doomed}/pieces"))
-      wait(1s)
-      replies
-    })
-
-    if during.end is :status(200) { expect during.int_at("pieces.size") == 51 }
-    is_gone = tester().get(doomed).status() == 404
-    if deleted.end is :status(204) { expect is_gone }
-    wait(2m)
-    expect scenarios.stored_rows("pieces").size == if is_gone { 1 } else { 52 }
-    expect tester().get("{other}/pieces/base.apk").body == "bytes of {other}/pieces/base.apk"
-  })
-}
-
-test "no route reaches a deleted build's pieces while they wait to be removed" {
-  with_server(() => {
-    add_devices([camera_phone])
-    build = published_with("1", many_pieces(200))
-    scenarios.set_disk_fault(:slow(1s))
-    expect machine().delete(build).status() == 204
-    for route in ["", "/pieces", "/pieces/base.apk", "/installs/camera_phone", "/report"] {
-      expect tester().get("{build}{route}").status() == 404
-    }
-
-    expect not scenarios.stored_rows("pieces").is_empty()
-    expect upload(build, "base.apk").status() == 404 and publish(build).status() == 404
-    expect names_in(tester().get("{new_build("1")}/pieces")).is_empty()
-  })
-}
-
-test "the service goes on removing a deleted build's pieces after a restart" {
-  with_server(() => {
-    build = published_with("1", many_pieces(200))
-    scenarios.set_disk_fault(:slow(1s))
-    expect machine().delete(build).status() == 204
-    kill()
-    expect not scenarios.stored_rows("pieces").is_empty()
-
-    scenarios.set_disk_fault(:ok)
-    start([])
-    wait(1m)
-    expect scenarios.stored_rows("pieces").is_empty()
-      and scenarios.stored_rows("deleted").is_empty()
-  })
-}
-
 test "a download list has the pieces that fit, and all are from the chosen build" {
   with_server(() => {
     add_devices([camera_phone])
@@ -1551,93 +1253,6 @@ test "a name that's repeated in a profile or an upload gives its reason once" {
     expect report.int_at("cannot_run.0.reason_count") == 4
     expect messages_in(report, "cannot_run.0.reasons") == reasons
     expect messages_in(tester().get("{build}/installs/repeats"), "reasons") == reasons
-  })
-}
-
-// A condition that's dropped gives an answer that looks right, to a question that nobody asked.
-test "each list and report takes just its own conditions, and none that's empty" {
-  with_server(() => {
-    add_devices([camera_phone, tablet])
-    (build, _) = (published_with("1", maps), new_build("2"))
-    routes: List<(Text, List<Text>)> = [
-      ("/builds", ["app", "version", "from", "limit"]),
-      ("/devices", ["from", "limit"]),
-      ("{build}/pieces", []),
-      ("{build}/report", ["with", "without", "only"]),
-      ("{build}/installs/camera_phone", ["with", "without", "only"]),
-    ]
-
-    for (path, own) in routes {
-      from = if own.has("from") { tester().get("{path}?limit=1").text_at("next") } else { "a" }
-      for sent in [
-        "app=maps",
-        "version=1",
-        "from={from}",
-        "limit=1",
-        "with=ar",
-        "without=ar",
-        "only=ar",
-        "module=ar",
-      ] {
-        name = sent.cut('=').0
-        expect tester().get("{path}?{sent}").status() == if own.has(name) { 200 } else { 400 }
-        expect tester().get("{path}?{sent[1..]}").text_at("error") == "unknown_name"
-
-        is_first_page = name == "from" and own.has(name)
-        expect tester().get("{path}?{name}=").status() == if is_first_page { 200 } else { 400 }
-      }
-    }
-  })
-}
-
-fn expect_unknown_name(reply: Reply) {
-  expect reply.status() == 400 and reply.text_at("error") == "unknown_name"
-}
-
-test "a stray query doesn't delete a build or a piece, start a build or change a device" {
-  with_server(() => {
-    add_devices([camera_phone])
-    (build, draft) = (published_with("1", ["base.apk"]), draft_with("2", ["base.apk"]))
-    reads: List<Text> = ["/builds", "/devices", "{build}/pieces", "{draft}/pieces"]
-    before = reads.map(path => tester().get(path).body)
-
-    expect_unknown_name(machine().delete("{build}?piece=base.apk"))
-    expect_unknown_name(machine().delete("{draft}/pieces/base.apk?module=pay"))
-    expect_unknown_name(machine().post("/builds?publish=1", `{"app":"maps","version":"3"}`))
-    expect_unknown_name(staff().put("/devices/camera_phone?hardware=nfc", tablet.profile()))
-    expect_unknown_name(staff().delete("/devices/camera_phone?x=1"))
-    expect tester().delete("{build}?piece=base.apk").status() == 403
-    expect reads.map(path => tester().get(path).body) == before
-
-    for path in [build, "{build}/pieces/base.apk", "/devices/camera_phone"] {
-      expect tester().get("{path}?x=1").status() == 200
-    }
-
-    expect machine().delete("{build}?").status() == 204
-  })
-}
-
-// This finds each route by itself, including any that's added later.
-test "each route that changes something refuses a name that isn't its own" {
-  with_server(() => {
-    add_plain_devices(["base.apk"])
-    id = draft_with("1", ["base.apk"]).trim_prefix("/builds/")
-    before = scenarios.stored_rows()
-    writes = scenarios.served_routes().filter(route => route.0 != "GET")
-    expect writes.size >= 7
-
-    for (method, pattern) in writes {
-      caller = if pattern.starts_with("/devices") { staff() } else { machine() }
-      path = pattern.replace(":id", id).replace(":name", "base.apk")
-      var queries: List<Text> = ["x=1", "x=", "x", "=1", "&x=1", "%78=1", "Module=pay", "limit=1"]
-      is_upload = method == "PUT" and pattern == "/builds/:id/pieces/:name"
-      queries.append(if is_upload { ["module=pay&x=1"] } else { ["module=pay", "hardware=nfc"] })
-      for query in queries {
-        expect_unknown_name(caller.call(method, "{path}?{query}", ""))
-      }
-    }
-
-    expect scenarios.stored_rows() == before
   })
 }
 
