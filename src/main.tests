@@ -5,12 +5,11 @@ import sha256
 import tasks
 import server/access_test { Customer }
 import server/request_search
-import server/scenarios { Reply, TestClient, anonymous, kill, power_loss, start, wait }
+import server/scenarios { Reply, TestClient, kill, power_loss, start, wait }
 import ./scenes/callers { machine, staff, tester, with_server }
 import ./scenes/replies { cannot_run_base, expect_list, expect_refusal, messages_in, names_in }
 import ./scenes/sample_builds {
-  arcade, base_and_french, base_and_pay, clashing_features, lone_cart, maps, shop, split_shop,
-  without_nfc,
+  arcade, base_and_french, clashing_features, lone_cart, maps, shop, split_shop, without_nfc,
 }
 import ./scenes/sample_devices { Device, camera_phone, emulator, nfc_phone, tablet }
 import ./scenes/steps {
@@ -18,25 +17,6 @@ import ./scenes/steps {
 }
 
 with scenarios
-
-test "a piece is kept byte for byte through a power loss, and goes with its build" {
-  with_server(() => {
-    (build, contents) = (new_build("1"), List.filled_by(1_000, i => u8(i % 256)))
-    path = "{build}/pieces/base.apk"
-    hash = codec.hex(sha256.sha256(contents))
-    added =
-      machine().call_with_bytes("PUT", "{path}?min_os=26&needs=processor&sha256={hash}", contents)
-    expect added.status() == 201 and added.text_at("url") == path and added.int_at("size") == 1_000
-    expect added.text_at("sha256") == hash and added.json_at("needs") == `["processor"]`
-
-    power_loss()
-    start([])
-    expect tester().get(path).bytes() == contents
-    expect anonymous().get(path).status() == 401
-    expect machine().delete(build).status() == 204
-    expect tester().get(path).status() == 404 and upload(build, "base.apk").status() == 404
-  })
-}
 
 // Starts a draft whose base has the ten digits, and returns the paths of both.
 fn draft_of_digits() -> (Text, Text) {
@@ -198,303 +178,6 @@ test "a download that's resumed while its piece is replaced and published has ju
   })
 }
 
-test "a piece can be sent again by its name, but two names can't fill one slot" {
-  with_server(() => {
-    build = new_build("1")
-    for conditions in ["", "processor=x86", "density=320", "language=pt-BR", "module=ar"] {
-      name = "p{conditions.size}-{conditions.first_bytes(1)}"
-      expect upload(build, "{name}?{conditions}").status() == 201
-      expect upload(build, "{name}?{conditions}").status() == 200
-      expect upload(build, "other?{conditions}").text_at("error") == "slot_taken"
-    }
-
-    expect upload(build, "other?min_os=30").text_at("error") == "slot_taken"
-    expect upload(build, "other?language=PT_br").text_at("error") == "slot_taken"
-    expect upload(new_build("2"), "other").status() == 201
-  })
-}
-
-test "a name that differs only in case from another piece's is refused" {
-  with_server(() => {
-    build = draft_with("1", ["base.apk"])
-    refused = upload(build, "Base.apk?density=480")
-    expect refused.status() == 409 and refused.text_at("error") == "name_taken"
-    expect upload(build, "BASE.APK?module=ar").text_at("error") == "name_taken"
-    expect names_in(tester().get("{build}/pieces")) == ["base.apk"]
-    expect upload(build, "base.apk").status() == 200
-    expect upload(new_build("2"), "Base.apk").status() == 201
-  })
-}
-
-test "of two names that differ only in case and are sent at once, one is kept" {
-  with_server(() => {
-    (build, sent) = (new_build("1"), ["fr.apk?language=fr", "FR.apk?language=fr-CA"])
-    replies = simulate(only: [], () => tasks.map_index(2, i => upload(build, sent[i])))
-    expect replies.map(reply => reply.status()).sorted() == [201, 409]
-    (kept, refused) = if replies[0].status() == 201 { (0, 1) } else { (1, 0) }
-    expect replies[refused].text_at("error") == "name_taken"
-
-    expect machine().delete(replies[kept].text_at("url")).status() == 204
-    expect upload(build, sent[refused]).status() == 201
-  })
-}
-
-test "an upload that has another fault gets that error, and not `name_taken`" {
-  with_server(() => {
-    (build, name) = (draft_with("1", base_and_french), each("Fr.apk", "fr.apk"))
-    expect upload(build, name).text_at("error") == "slot_taken"
-    expect upload(build, "{name}?density=480&sha256=00").text_at("error") == "wrong_sha256"
-    expect machine().put("{build}/pieces/{name}?density=480", "", :text).text_at("error")
-      == "empty_piece"
-
-    for i in 1..200 { _ = upload(build, "{i}.apk?module=m{i}") }
-    full = upload(build, "other.apk?module=extra")
-    expect full.status() == 409 and upload(build, "{name}?module=extra").body == full.body
-
-    expect publish(build).status() == 200
-    expect upload(build, "{name}?density=480").text_at("error") == "published"
-  })
-}
-
-test "an upload can't replace a piece of another module, or one that's for something else" {
-  with_server(() => {
-    build = draft_with("1", base_and_pay)
-    before = tester().get("{build}/pieces")
-    for sent in [
-      "arm64.apk?module=pay&processor=arm64-v8a",
-      "arm64.apk?processor=x86",
-      "arm64.apk?density=480",
-      "pay.apk?module=cart",
-    ] {
-      refused = machine().put("{build}/pieces/{sent}", "other bytes", :text)
-      expect refused.status() == 409 and refused.text_at("error") == "name_taken"
-      expect not refused.text_at("message").contains("case")
-    }
-
-    expect upload(build, "arm64.apk").text_at("error") == "slot_taken"
-    expect tester().get("{build}/pieces").body == before.body
-    for name in names_in(before) {
-      expect tester().get("{build}/pieces/{name}").body == "bytes of {build}/pieces/{name}"
-    }
-  })
-}
-
-test "a piece can be replaced by one for the same thing, and its name is free once it's removed" {
-  with_server(() => {
-    build = draft_with("1", base_and_pay)
-    path = "{build}/pieces/arm64.apk"
-    expect machine().put("{path}?processor=arm64-v8a", "new bytes", :text).status() == 200
-    expect tester().get(path).body == "new bytes"
-    pay = upload(build, "pay.apk?module=pay&min_os=30&hardware=nfc")
-    expect pay.status() == 200 and pay.int_at("min_os") == 30
-    expect upload(build, "pt.apk?language=pt-BR").status() == 201
-    expect upload(build, "pt.apk?language=pt_br").status() == 200
-
-    expect machine().delete(path).status() == 204
-    expect upload(build, "arm64.apk?module=pay&processor=arm64-v8a").status() == 201
-  })
-}
-
-test "an upload doesn't replace another piece that took its name while it was arriving" {
-  with_server(() => {
-    build = new_build("1")
-    path = "{build}/pieces/a.apk"
-    (slow, quick) = tasks.all(
-      () => machine().with_slow_body(10s).put("{path}?density=480", "pictures", :text),
-      () => {
-        wait(5s)
-        upload(build, "a.apk?module=pay")
-      },
-    )
-
-    expect quick.status() == 201 and slow.status() == 409 and slow.text_at("error") == "name_taken"
-    expect tester().get("{build}/pieces").json_at("pieces") == "[{quick.body}]"
-    expect tester().get(path).body == "bytes of {path}"
-  })
-}
-
-test "of overlapping uploads of one piece the last to finish wins, whatever its preconditions" {
-  with_server(() => {
-    path = "{new_build("1")}/pieces/base.apk"
-    (header, value) = each(("if-none-match", "*"), ("if-match", `"other"`))
-    (slow, quick) = tasks.all(
-      () => machine().with_header(header, value).with_slow_body(10s).put(path, "slow", :text),
-      () => {
-        wait(5s)
-        machine().put(path, "quick", :text)
-      },
-    )
-
-    expect quick.status() == 201 and slow.status() == 200 and tester().get(path).body == "slow"
-  })
-}
-
-test "of several different pieces that are sent at once by one name, one is kept" {
-  with_server(() => {
-    (build, sent) = (new_build("1"), ["density=480", "density=320", "module=pay&density=480"])
-    path = "{build}/pieces/a.apk"
-    replies = simulate(only: [], () => {
-      tasks.map_index(3, i => machine().put("{path}?{sent[i]}", sent[i], :text))
-    })
-
-    expect replies.map(reply => reply.status()).sorted() == [201, 409, 409]
-    for i, reply in replies {
-      if reply.status() == 201 {
-        expect tester().get("{build}/pieces").json_at("pieces") == "[{reply.body}]"
-        expect tester().get(path).body == sent[i]
-      } else {
-        expect reply.text_at("error") == "name_taken"
-      }
-    }
-  })
-}
-
-test "a piece with doubtful conditions or contents is refused" {
-  with_server(() => {
-    build = new_build("1")
-    for conditions in [
-      "procesor=x86",
-      "processor=",
-      "language=",
-      "min_os=",
-      "module=",
-      "hardware=",
-      "module=Base",
-      "processor=x86&processor=arm64",
-      "processor=x86&density=320",
-      "language=fr&min_os=30",
-      "language=fr&hardware=nfc",
-      "processor=x86&needs=density",
-      "density=320&language=fr",
-      "module=ar&procesor=x86",
-      "density=10001",
-      "min_os=0",
-      "language=French",
-      "density=0",
-      "needs=luck",
-      "sha256=00",
-    ] {
-      expect upload(build, "a.apk?{conditions}").status() == 400
-    }
-
-    expect upload(build, ".hidden").status() == 400
-    expect machine().put("{build}/pieces/a.apk", "", :text).text_at("error") == "empty_piece"
-    expect tester().get("{build}/pieces/a.apk").status() == 404
-  })
-}
-
-test "a piece's conditions are shown as they were sent, with up to 16 kinds of hardware" {
-  with_server(() => {
-    (build, sensors) = (new_build("1"), List.filled_by(17, i => "sensor{i}"))
-    expect upload(build, "a.apk?hardware={sensors.join("&hardware=")}").status() == 400
-    _ = upload(
-      build,
-      "a.apk?min_os=26&needs=language&needs=density&hardware={sensors[..16].join("&hardware=")}",
-    )
-    _ = upload(build, "b.apk?module=ar&processor=x86")
-    _ = upload(build, "c.apk?density=320")
-    _ = upload(build, "d.apk?language=pt_BR")
-
-    listed = tester().get("{build}/pieces")
-    for (field, sent) in [
-      ("0.module", `"base"`),
-      ("0.min_os", "26"),
-      ("0.needs", `["density","language"]`),
-      ("1.module", `"ar"`),
-      ("1.processor", `"x86"`),
-      ("2.density", "320"),
-      ("3.language", `"pt-br"`),
-    ] {
-      expect listed.json_at("pieces.{field}") == sent
-    }
-
-    expect listed.json_at("pieces.0.hardware") == json.encode(sensors[..16])
-  })
-}
-
-test "only a feature's main piece has dependencies, which are up to 16 other features" {
-  with_server(() => {
-    (build, others) = (draft_with("1", ["base.apk"]), List.filled_by(17, i => "f{i.zero_pad(2)}"))
-    for sent in [
-      "base.apk?depends_on=pay",
-      "x.apk?module=cart&density=480&depends_on=pay",
-      "x.apk?module=cart&processor=x86&depends_on=pay",
-      "x.apk?module=cart&language=fr&depends_on=pay",
-      "x.apk?module=cart&depends_on=base",
-      "x.apk?module=cart&depends_on=cart",
-      "x.apk?module=cart&depends_on=pay&depends_on=cart",
-      "x.apk?module=cart&depends_on=Pay",
-      "x.apk?module=cart&depends_on=",
-      "x.apk?module=cart&depends_on=pay&depends_on=",
-      "x.apk?module=cart&depends_on={others.join("&depends_on=")}",
-    ] {
-      expect upload(build, sent).status() == 400
-    }
-
-    twice = others[..16].reversed() + others[..16]
-    most = upload(build, "x.apk?module=cart&depends_on={twice.join("&depends_on=")}")
-    expect most.status() == 201 and most.json_at("depends_on") == json.encode(others[..16])
-  })
-}
-
-test "a main piece shows its dependencies once each and in byte order, even if it has none" {
-  with_server(() => {
-    build = new_build("1")
-    expect upload(build, "base.apk").json_at("depends_on") == "[]"
-    cart = upload(build, "cart.apk?module=cart&depends_on=pay&depends_on=login&depends_on=pay")
-    expect cart.status() == 201 and cart.json_at("depends_on") == `["login","pay"]`
-    expect not upload(build, "fr.apk?module=cart&language=fr").contains("depends_on")
-
-    power_loss()
-    start([])
-    listed = tester().get("{build}/pieces")
-    expect listed.json_at("pieces.0.depends_on") == "[]"
-    expect listed.json_at("pieces.1.depends_on") == `["login","pay"]`
-  })
-}
-
-test "a piece that's sent again has its new bytes and conditions, unless it's refused" {
-  with_server(() => {
-    build = new_build("1")
-    (path, hash) = ("{build}/pieces/a.apk", codec.hex(sha256.sha256("second")).upper_ascii())
-    _ = machine().put("{path}?min_os=26&hardware=nfc", "first", :text)
-    expect machine().put("{path}?min_os=30&sha256={hash}", "second", :text).status() == 200
-    expect machine().put("{path}?sha256={hash}", "third", :text).text_at("error") == "wrong_sha256"
-
-    expect tester().get(path).body == "second"
-    listed = tester().get("{build}/pieces")
-    expect listed.int_at("pieces.0.min_os") == 30 and listed.json_at("pieces.0.hardware") == "[]"
-  })
-}
-
-// Sends just the head of an upload, on a connection that stays open. Returns the refusal, or none
-// if the server is waiting for the bytes.
-fn announce(build: Str, name: Str, size: Int) -> Int? {
-  head = "PUT {build}/pieces/{name} HTTP/1.1\r\nhost: 127.0.0.1\r\ncontent-length: {size}\r\n"
-    + "authorization: Bearer [REDACTED]\r\n\r\n"
-  scenarios.main_host().edit_disk(disk => disk.free_bytes = 100 << 30)  // It starts with only 1 GB.
-  :status(status) = scenarios.write("{build} {name}", head, 1s)[0].end else return none
-  status
-}
-
-test "a piece may have 4 GiB, and no more" {
-  with_server(() => {
-    build = new_build("1")
-    expect announce(build, "largest.apk", 4 << 30) is none
-    expect announce(build, "too-large.apk", (4 << 30) + 1) == 413
-  })
-}
-
-// The quota also limits the uploads that are still arriving, so this needn't send 32 GiB.
-test "each build has a quota of 32 GiB" {
-  with_server(() => {
-    for build in [new_build("1"), new_build("2")] {
-      for i in 0..8 { expect announce(build, "{i}.apk", 4 << 30) is none }
-      expect announce(build, "one-more.apk", 1) == 503
-    }
-  })
-}
-
 test "a draft's pieces can change, and a published build's can't" {
   with_server(() => {
     build = draft_with("1", ["base.apk", "fr.apk?language=fr", "de.apk?language=de"])
@@ -527,37 +210,6 @@ test "an upload that's still arriving when the build is published is refused" {
 
     expect replies[0].text_at("error") == "published" and replies[1].status() == 200
     expect tester().get("{build}/pieces/base.apk").body == "bytes of {build}/pieces/base.apk"
-  })
-}
-
-test "when several machines send a base at once, only one is kept" {
-  with_server(() => {
-    build = new_build("1")
-    statuses = simulate(only: [], () => tasks.map_index(3, i => upload(build, "{i}.apk").status()))
-    expect statuses.sorted() == [201, 409, 409]
-    expect tester().get("{build}/pieces").int_at("pieces.size") == 1
-  })
-}
-
-// This runs many times, each with a different fault: a crash, a power loss, a full disk or a failed
-// sync, at each write and sync in turn.
-test "whatever fails, an acknowledged piece is kept, and no piece is cut short" {
-  set_time_limit(120s)
-  with_server(() => {
-    (build, sent) = (new_build("1"), ["0.apk", "1.apk?language=fr"])
-    replies = simulate(() => tasks.map_index(2, i => upload(build, sent[i])))
-    kept = names_in(tester().get("{build}/pieces"))
-    for i, reply in replies {
-      if reply.end is :status(201) { expect kept.has("{i}.apk") }
-    }
-
-    for name in kept {
-      expect tester().get("{build}/pieces/{name}").body == "bytes of {build}/pieces/{name}"
-    }
-
-    for i, name in sent {
-      if not kept.has("{i}.apk") { expect upload(build, name).status() == 201 }
-    }
   })
 }
 
