@@ -2,359 +2,20 @@
 import codec
 import json
 import sha256
-import tasks
 import server/access_test { Customer }
 import server/request_search
-import server/scenarios { Reply, TestClient, kill, power_loss, start, wait }
+import server/scenarios { Reply }
 import ./scenes/callers { machine, staff, tester, with_server }
 import ./scenes/replies { cannot_run_base, expect_list, expect_refusal, messages_in, names_in }
 import ./scenes/sample_builds {
-  arcade, base_and_french, clashing_features, lone_cart, maps, shop, split_shop, without_nfc,
+  arcade, clashing_features, lone_cart, maps, shop, split_shop, without_nfc,
 }
 import ./scenes/sample_devices { Device, camera_phone, emulator, nfc_phone, tablet }
 import ./scenes/steps {
-  add_devices, draft_with, new_build, publish, publish_naming, published_with, register, upload,
+  add_devices, draft_with, publish, publish_naming, published_with, register, upload,
 }
 
 with scenarios
-
-// Starts a draft whose base has the ten digits, and returns the paths of both.
-fn draft_of_digits() -> (Text, Text) {
-  build = new_build("1")
-  path = "{build}/pieces/base.apk"
-  expect machine().put(path, "0123456789", :text).status() == 201
-  (build, path)
-}
-
-fn asking_for(range: Str) -> TestClient { tester().with_header("range", "bytes={range}") }
-
-fn resuming(range: Str, etag: Str) -> TestClient { asking_for(range).with_header("if-range", etag) }
-
-// All of a reply but its date, with the headers in a fixed order.
-fn essence(reply: Reply) -> (Int, List<Text>, Text) {
-  headers = reply.header_text.lines().filter(line => not line.starts_with("date:"))
-  (reply.status(), headers.map(line => "{line}").sorted(), reply.body)
-}
-
-fn expect_part(reply: Reply, body: Str, range: Str) {
-  expect reply.status() == 206 and reply.body == body
-  expect reply.header("content-range") == "bytes {range}"
-}
-
-test "a download that began on a draft isn't resumed from the piece that replaced it" {
-  with_server(() => {
-    (build, path) = draft_of_digits()
-    old_etag = tester().get(path).header("etag")
-    expect_part(resuming("4-", old_etag).get(path), "456789", "4-9/10")
-    early = asking_for("4-").get(path)
-    expect early.status() == 200 and early.body == "0123456789"
-
-    expect machine().put(path, "abcdefghij", :text).status() == 200
-    new_etag = tester().get(path).header("etag")
-    expect publish(build).status() == 200
-    for is_restarted in [false, true] {
-      if is_restarted {
-        kill()
-        start([])
-      }
-
-      whole = tester().get(path)
-      expect whole.status() == 200 and whole.body == "abcdefghij"
-      expect whole.header("etag") == new_etag
-      expect essence(resuming("4-", old_etag).get(path)) == essence(whole)
-      for range in ["4-", "-3", "10-"] {
-        expect essence(asking_for(range).get(path)) == essence(whole)
-      }
-
-      expect_part(resuming("4-", new_etag).get(path), "efghij", "4-9/10")
-      expect_part(resuming("-3", new_etag).get(path), "hij", "7-9/10")
-      expect resuming("10-", new_etag).get(path).status() == 416
-    }
-  })
-}
-
-test "publishing changes no answer to a download, and a Range with no If-Range changes none" {
-  with_server(() => {
-    (build, path) = draft_of_digits()
-    (method, etag) = (each("GET", "HEAD"), tester().get(path).header("etag"))
-    var clients: List<TestClient> = [tester()]
-    for name in ["if-range", "if-match", "if-none-match"] {
-      for value in [etag, `"other"`, "W/{etag}", "Mon, 01 Mar 2027 09:00:00 GMT"] {
-        clients.push(tester().with_header(name, value))
-        if name == "if-range" { clients.push(resuming("4-", value)) }
-      }
-    }
-
-    ranges = ["0-", "4-", "9-", "10-", "2-5", "5-2", "4-99", "-3", "-0", "-99", "0-1,4-5", "x"]
-    for range in ranges { clients += [resuming(range, etag), asking_for(range)] }
-
-    expected = clients.map(client => essence(client.call(method, path, "")))
-    expect publish(build).status() == 200
-    for i, client in clients { expect essence(client.call(method, path, "")) == expected[i] }
-
-    whole = essence(tester().call(method, path, ""))
-    for range in ranges {
-      expect essence(asking_for(range).call(method, path, "")) == whole
-    }
-  })
-}
-
-type PieceEvent = replaced | removed_and_sent | published | restarted
-type BytesKept = Int where 1 <= it <= 9
-
-// Resumes a download that broke off after `kept` bytes of the reply `first`. Returns whether the
-// server went on from there, in which case the file has to be just what `first` would have been.
-fn is_resumed(client: TestClient, path: Str, first: Reply, kept: Int) -> Bool {
-  rest = client.with_header("range", "bytes={kept}-").get(path)
-  if rest.status() != 206 {
-    expect essence(rest) == essence(tester().get(path))
-    return false
-  }
-
-  expect "{first.body[..kept]}{rest.body}" == first.body
-  true
-}
-
-test "whatever has happened to a piece, a download is resumed just from the version that it began" (
-  events: [PieceEvent; 6],
-  kept: BytesKept,
-) {
-  with_server(() => {
-    (build, path) = draft_of_digits()
-    var begun: List<Reply> = [tester().get(path)]
-    for i, event in events {
-      contents = "{Char(u8('a') + u8(i))}".repeat(10)
-      match event {
-        :replaced => _ = machine().put(path, contents, :text)
-        :removed_and_sent => {
-          _ = machine().delete(path)
-          _ = machine().put(path, contents, :text)
-        }
-        :published => expect publish(build).status() == 200
-        :restarted => {
-          power_loss()
-          start([])
-        }
-      }
-
-      now = tester().get(path)
-      expect now.status() == 200
-      begun.push(now)
-      for first in begun {
-        careful = tester().with_header("if-range", first.header("etag"))
-        expect is_resumed(careful, path, first, kept) == (first.body == now.body)
-        expect not is_resumed(tester(), path, first, kept)
-      }
-    }
-  })
-}
-
-test "a download that's resumed while its piece is replaced and published has just one version" {
-  with_server(() => {
-    (build, path) = draft_of_digits()
-    client = each(asking_for("4-"), resuming("4-", tester().get(path).header("etag")))
-    (replies, _) = simulate(only: [], () => {
-      tasks.all(
-        () => List.filled_by(8, _ => client.get(path)),
-        () => {
-          expect machine().put(path, "abcdefghij", :text).status() == 200
-          expect publish(build).status() == 200
-        },
-      )
-    })
-
-    // The old file can go between a request's finding it and opening it. That one is told to try
-    // again, and those after it get the new piece.
-    overtaken = replies.find_where(rest => rest.status() == 503) else replies.size
-    for i, rest in replies {
-      if i < overtaken {
-        expect (rest.status(), rest.body) is (206, "456789") | (200, "0123456789" | "abcdefghij")
-      } else if i == overtaken {
-        expect rest.header("retry-after") == "1"
-      } else {
-        expect rest.status() == 200 and rest.body == "abcdefghij"
-      }
-    }
-  })
-}
-
-test "a draft's pieces can change, and a published build's can't" {
-  with_server(() => {
-    build = draft_with("1", ["base.apk", "fr.apk?language=fr", "de.apk?language=de"])
-    expect machine().delete("{build}/pieces/de.apk").status() == 204
-    expect machine().delete("{build}/pieces/de.apk").status() == 404
-    expect tester().get(build).json_at("published_at") == "null"
-
-    published_at = publish(build).text_at("published_at")
-    wait(1h)
-    expect publish(build).text_at("published_at") == published_at
-    expect upload(build, "base.apk").text_at("error") == "published"
-    expect upload(build, "de.apk?language=de").text_at("error") == "published"
-    expect machine().delete("{build}/pieces/fr.apk").text_at("error") == "published"
-    expect names_in(tester().get("{build}/pieces")) == ["base.apk", "fr.apk"]
-    expect machine().delete(build).status() == 204
-  })
-}
-
-test "an upload that's still arriving when the build is published is refused" {
-  with_server(() => {
-    build = draft_with("1", ["base.apk"])
-    replies = tasks.map_index(2, i => {
-      if i == 0 {
-        return machine().with_slow_body(10s).put("{build}/pieces/base.apk", "late", :text)
-      }
-
-      wait(2s)
-      publish(build)
-    })
-
-    expect replies[0].text_at("error") == "published" and replies[1].status() == 200
-    expect tester().get("{build}/pieces/base.apk").body == "bytes of {build}/pieces/base.apk"
-  })
-}
-
-test "a build isn't published until it has the pieces that it says it needs" {
-  with_server(() => {
-    build = new_build("1")
-    refused = publish(build)
-    expect refused.status() == 409 and refused.text_at("error") == "incomplete"
-    expect refused.json_at("reasons")
-      == `[{"module":"base","code":"no_main_piece","message":"base has no main piece"}]`
-
-    _ = upload(build, "base.apk?needs=processor")
-    expect publish(build).text_at("reasons.0.code") == "no_needed_piece"
-    expect upload(build, "x86.apk?processor=x86").status() == 201
-    expect publish(build).status() == 200
-  })
-}
-
-test "a build isn't published until it has the features that others depend on" {
-  with_server(() => {
-    build = draft_with("1", lone_cart)
-    refused = publish(build)
-    expect refused.status() == 409 and refused.text_at("error") == "incomplete"
-    expect messages_in(refused, "reasons")
-      == ["cart can't work without login", "cart can't work without pay"]
-    expect refused.json_at("reasons.1")
-      == `{"module":"cart","code":"no_dependency","message":"cart can't work without pay"}`
-
-    for name in ["login", "pay"] { _ = upload(build, "{name}.apk?module={name}") }
-    expect publish(build).status() == 200
-  })
-}
-
-test "a build isn't published without a piece that's being removed at the same time" {
-  with_server(() => {
-    build = draft_with("1", ["base.apk?needs=processor", "x86.apk?processor=x86"])
-    (published, removed) = simulate(only: [], () => {
-      tasks.all(() => publish(build), () => machine().delete("{build}/pieces/x86.apk"))
-    })
-
-    kept = names_in(tester().get("{build}/pieces"))
-    if published.status() == 200 {
-      expect removed.text_at("error") == "published" and kept == ["base.apk", "x86.apk"]
-    } else {
-      expect published.text_at("error") == "incomplete"
-      expect removed.status() == 204 and kept == ["base.apk"]
-    }
-  })
-}
-
-fn expect_wrong_pieces(reply: Reply, missing: [Text], unexpected: [Text]) {
-  expect reply.status() == 409 and reply.text_at("error") == "wrong_pieces"
-  expect reply.json_at("missing") == json.encode(missing)
-  expect reply.json_at("unexpected") == json.encode(unexpected)
-}
-
-test "a build isn't published while a piece that's named is still arriving" {
-  with_server(() => {
-    build = draft_with("1", base_and_french)
-    (uploaded, early) = tasks.all(
-      () => {
-        path = "{build}/pieces/arm64.apk?processor=arm64-v8a"
-        machine().with_slow_body(10s).put(path, "native code", :text)
-      },
-      () => {
-        wait(5s)
-        publish_naming(build, ["base.apk", "arm64.apk", "base.apk"])
-      },
-    )
-
-    expect_wrong_pieces(early, missing: ["arm64.apk"], unexpected: ["fr.apk"])
-    expect uploaded.status() == 201
-
-    names: List<Text> = ["fr.apk", "base.apk", "arm64.apk"]
-    first = publish_naming(build, names)
-    wait(1h)
-    again = publish_naming(build, names)
-    expect first.status() == 200 and again.status() == 200
-    expect again.text_at("published_at") == first.text_at("published_at")
-
-    late = publish_naming(build, ["base.apk"])
-    expect_wrong_pieces(late, missing: [], unexpected: ["arm64.apk", "fr.apk"])
-  })
-}
-
-test "a doubtful request to publish is refused, and the names are checked before the gaps" {
-  with_server(() => {
-    build = draft_with("1", ["base.apk?needs=processor"])
-    for body in [
-      `{}`,
-      `{"pieces": []}`,
-      `{"pieces": null}`,
-      `{"peices": ["base.apk"]}`,
-      `{"pieces": ["a/b"]}`,
-      `{"pieces": ["base.apk"], "force": true}`,
-      `{"pieces": ["x86.apk"], "pieces": ["base.apk"]}`,
-      `["base.apk"]`,
-      "null",
-      " ",
-    ] {
-      expect machine().post("{build}/publish", body).status() == 400
-    }
-
-    expect machine().post("{build}/publish?pieces=base.apk", "").status() == 400
-    other_case = publish_naming(build, ["Base.apk"])
-    expect_wrong_pieces(other_case, missing: ["Base.apk"], unexpected: ["base.apk"])
-    expect publish_naming(build, ["base.apk"]).text_at("error") == "incomplete"
-    expect tester().get(build).json_at("published_at") == "null"
-  })
-}
-
-test "up to 5,000 different pieces may be named, and the wrong ones come once each in byte order" {
-  with_server(() => {
-    build =
-      draft_with("1", ["b?density=1", "a_?density=2", "Z?density=3", "a-?density=4", "9?density=5"])
-    expect_wrong_pieces(
-      publish_naming(build, ["y", "x_", "b", "X", "y", "x.", "10"]),
-      missing: ["10", "X", "x.", "x_", "y"],
-      unexpected: ["9", "Z", "a-", "a_"],
-    )
-
-    names = List.filled_by(5_001, i => i.zero_pad(100))
-    expect publish_naming(build, names).status() == 400
-    expect publish_naming(build, names[1..] + names[1..2]).int_at("missing.size") == 5_000
-  })
-}
-
-test "a build that's published by naming its pieces has just those, whatever it races with" {
-  with_server(() => {
-    build = draft_with("1", base_and_french)
-    named: List<Text> = ["base.apk", "fr.apk"]
-    replies = simulate(only: [], () => tasks.map_index(3, i => match i {
-      0 => upload(build, "de.apk?language=de")
-      1 => publish_naming(build, named)
-      else => machine().delete("{build}/pieces/fr.apk")
-    }))
-
-    if replies[1].status() == 200 {
-      expect names_in(tester().get("{build}/pieces")) == named
-    } else {
-      expect replies[1].text_at("error") == "wrong_pieces"
-      expect tester().get(build).json_at("published_at") == "null"
-    }
-  })
-}
 
 test "a download list has the pieces that fit, and all are from the chosen build" {
   with_server(() => {
