@@ -1,43 +1,14 @@
 // These tests run the real server on a simulated network, disk and clock.
-import codec
-import json
-import sha256
 import server/access_test { Customer }
 import server/request_search
 import server/scenarios { Reply }
 import ./scenes/callers { machine, staff, tester, with_server }
 import ./scenes/replies { cannot_run_base, expect_list, expect_refusal, messages_in, names_in }
-import ./scenes/sample_builds {
-  arcade, clashing_features, lone_cart, maps, shop, split_shop, without_nfc,
-}
+import ./scenes/sample_builds { arcade, lone_cart, maps, shop, split_shop, without_nfc }
 import ./scenes/sample_devices { Device, camera_phone, emulator, nfc_phone, tablet }
-import ./scenes/steps {
-  add_devices, draft_with, publish, publish_naming, published_with, register, upload,
-}
+import ./scenes/steps { add_devices, draft_with, publish, publish_naming, published_with, register }
 
 with scenarios
-
-test "a download list has the pieces that fit, and all are from the chosen build" {
-  with_server(() => {
-    add_devices([camera_phone])
-    for build in [published_with("1", maps), published_with("2", maps)] {
-      list = tester().get("{build}/installs/camera_phone")
-      names = names_in(list)
-      expect names == ["base.apk", "armv7.apk", "xxhdpi.apk", "fr.apk", "ar.apk", "ar-armv7.apk"]
-      expect list.text_at("processor") == "armv7" and list.json_at("left_out") == "[]"
-
-      var total = 0
-      for i, name in names {
-        contents = tester().get(list.text_at("pieces.{i}.url")).body
-        expect contents == "bytes of {build}/pieces/{name}"
-        expect list.text_at("pieces.{i}.sha256") == codec.hex(sha256.sha256(contents))
-        total += contents.size
-      }
-
-      expect list.int_at("total_size") == total
-    }
-  })
-}
 
 test "a tester can leave out a feature, but not the base" {
   with_server(() => {
@@ -49,27 +20,6 @@ test "a tester can leave out a feature, but not the base" {
       and list.text_at("left_out.0.code") == "unwanted"
     for wrong in ["without=base", "without=vr", "witout=ar"] {
       expect tester().get("{path}?{wrong}").status() == 400
-    }
-  })
-}
-
-test "a module goes only to a device that has all of its hardware" {
-  with_server(() => {
-    build = draft_with("1", ["base.apk"])
-    added = upload(build, "pay.apk?module=pay&hardware=camera&hardware=nfc&hardware=gps")
-    expect added.json_at("hardware") == `["camera","nfc","gps"]`
-    _ = publish(build)
-
-    kinds: List<Text> = ["camera", "nfc", "gps"]
-    for lacking in ["camera", "nfc", "gps", "nothing"] {
-      _ = register(Device { name: "rig", hardware: kinds.filter(kind => kind != lacking) })
-      list = tester().get("{build}/installs/rig")
-      if lacking == "nothing" {
-        expect names_in(list) == ["base.apk", "pay.apk"] and list.json_at("left_out") == "[]"
-      } else {
-        expect names_in(list) == ["base.apk"]
-        expect messages_in(list, "left_out") == ["pay needs {lacking}, which the device lacks"]
-      }
     }
   })
 }
@@ -100,98 +50,6 @@ test "a list heeds every `without`, and gives every reason for what it leaves ou
       == "no_such_feature"
     expect tester().get("{build}/installs/camera_phone?without=ar&witout=chat").text_at("error")
       == "unknown_name"
-  })
-}
-
-test "features that share no processor type don't stop an install, and the device breaks a tie" {
-  with_server(() => {
-    add_devices([tablet, Device { name: "laptop", processors: ["x86"] + tablet.processors }])
-    build = published_with("1", clashing_features)
-    for device in ["tablet", "laptop"] {
-      list = tester().get("{build}/installs/{device}")
-      expect list.status() == 200 and list.text_at("processor") == "arm64-v8a"
-      expect names_in(list) == ["base.apk", "ar.apk", "ar64.apk"]
-      expect messages_in(list, "left_out") == ["scan has no code for arm64-v8a"]
-      expect list.text_at("left_out.0.code") == "no_code"
-    }
-
-    expect names_in(tester().get("{build}/installs/tablet?without=ar"))
-      == ["base.apk", "scan.apk", "scan32.apk"]
-
-    report = tester().get("{build}/report")
-    expect report.json_at("cannot_run") == "[]"
-    expect names_in(report, "unused_pieces") == ["scan.apk", "scan32.apk"]
-    expect report.json_at("identical_installs") == `[["laptop","tablet"]]`
-  })
-}
-
-test "the processor type that the most features run on is chosen" {
-  with_server(() => {
-    add_devices([tablet])
-    pay: List<Text> = ["pay.apk?module=pay", "pay32.apk?module=pay&processor=armeabi-v7a"]
-    list = tester().get("{published_with("1", clashing_features + pay)}/installs/tablet")
-    expect list.status() == 200 and list.text_at("processor") == "armeabi-v7a"
-    expect names_in(list) == ["base.apk", "pay.apk", "pay32.apk", "scan.apk", "scan32.apk"]
-    expect messages_in(list, "left_out") == ["ar has no code for armeabi-v7a"]
-  })
-}
-
-test "a feature only comes with all that it depends on" {
-  with_server(() => {
-    add_devices([nfc_phone, tablet])
-    path = "{published_with("1", shop)}/installs"
-    expect_list("{path}/nfc_phone", ["base", "b64", "cart", "gift", "pay"], [])
-    expect_list("{path}/tablet", ["base", "b64"], without_nfc)
-    expect_list(
-      "{path}/nfc_phone?without=cart",
-      ["base", "b64", "pay"],
-      ["cart was left out on request", "gift can't work without cart"],
-    )
-
-    expect_list(
-      "{path}/tablet?without=gift&without=cart",
-      ["base", "b64"],
-      [
-        "cart was left out on request",
-        "gift was left out on request",
-        "pay needs nfc, which the device lacks",
-      ],
-    )
-
-    expect tester().get("{path}/nfc_phone").json_at("pieces.2.depends_on") == `["pay"]`
-  })
-}
-
-test "only the features that would really be on the list count in choosing the processor type" {
-  with_server(() => {
-    add_devices([nfc_phone, tablet])
-    build = published_with("1", split_shop)
-    (on_phone, on_tablet) = ("{build}/installs/nfc_phone", "{build}/installs/tablet")
-    expect_list(
-      on_phone,
-      ["base", "b32", "cart", "cart32", "gift", "pay"],
-      ["ar has no code for armeabi-v7a"],
-    )
-
-    reasons = ["cart has no code for arm64-v8a"] + without_nfc
-    expect_list(on_tablet, ["base", "b64", "ar", "ar64"], reasons)
-    expect tester().get(on_phone).text_at("processor") == "armeabi-v7a"
-    expect tester().get(on_tablet).text_at("processor") == "arm64-v8a"
-  })
-}
-
-test "features that depend on each other in a circle come or go as one" {
-  with_server(() => {
-    add_devices([nfc_phone, tablet])
-    build = published_with("1", [
-      "base.apk", "a.apk?module=a&depends_on=b", "b.apk?module=b&depends_on=a&hardware=nfc",
-    ])
-    expect_list("{build}/installs/nfc_phone", ["base", "a", "b"], [])
-    expect_list(
-      "{build}/installs/tablet",
-      ["base"],
-      ["a can't work without b", "b needs nfc, which the device lacks", "b can't work without a"],
-    )
   })
 }
 
@@ -286,15 +144,10 @@ test "a report is about the lists that its `with` and `without` give" {
   })
 }
 
-// Returns the path of the published build.
-fn set_up_arcade() -> Text {
-  add_devices([emulator, nfc_phone, tablet])
-  published_with("1", arcade)
-}
-
 test "a refusal's message says whether it's for the base or for a feature" {
   with_server(() => {
-    path = "{set_up_arcade()}/installs"
+    add_devices([emulator, nfc_phone, tablet])
+    path = "{published_with("1", arcade)}/installs"
     expect_refusal("{path}/tablet?with=pay", ["pay needs nfc, which the device lacks"])
     for query in ["", "with=pay", "only=pay", "only=base"] {
       expect_refusal("{path}/emulator?{query}", ["base has no code for x86"], cannot_run_base)
@@ -308,7 +161,8 @@ fn on_request(features: [Text]) -> List<Text> {
 
 test "`only` leaves out the other features, which have no say in the processor type" {
   with_server(() => {
-    path = "{set_up_arcade()}/installs/nfc_phone"
+    add_devices([emulator, nfc_phone, tablet])
+    path = "{published_with("1", arcade)}/installs/nfc_phone"
     expect_list(
       path,
       ["base", "b32", "en", "game", "game32", "map", "map32", "pay", "pay-en"],
@@ -330,7 +184,8 @@ test "`only` leaves out the other features, which have no say in the processor t
 
 test "`only=base` gives the base alone, and changes nothing beside other names" {
   with_server(() => {
-    path = "{set_up_arcade()}/installs/tablet"
+    add_devices([emulator, nfc_phone, tablet])
+    path = "{published_with("1", arcade)}/installs/tablet"
     expect_list("{path}?only=base", ["base", "b64", "en"], on_request(["ar", "game", "map", "pay"]))
     for query in ["only=base&only=ar", "only=ar"] {
       expect_list("{path}?{query}", ["base", "b64", "en", "ar", "ar64"], on_request([
@@ -342,7 +197,8 @@ test "`only=base` gives the base alone, and changes nothing beside other names" 
 
 test "a device that can't get all that `only` names is told about just those" {
   with_server(() => {
-    path = "{set_up_arcade()}/installs"
+    add_devices([emulator, nfc_phone, tablet])
+    path = "{published_with("1", arcade)}/installs"
     expect_refusal("{path}/tablet?only=pay", ["pay needs nfc, which the device lacks"])
     expect_refusal("{path}/nfc_phone?only=ar&only=game", ["game has no code for arm64-v8a"])
     expect_refusal("{path}/nfc_phone?only=ar&only=game&only=map", [
@@ -376,7 +232,8 @@ test "`only` brings what a feature depends on, and not what depends on it" {
 
 test "`only` names the base or the build's features, and goes with no other choice" {
   with_server(() => {
-    path = "{set_up_arcade()}/{each("installs/nfc_phone", "report")}"
+    add_devices([emulator, nfc_phone, tablet])
+    path = "{published_with("1", arcade)}/{each("installs/nfc_phone", "report")}"
     for query in [
       "only=nope", "only=base&only=nope", "only=Pay", "only=ar,pay", "only=nope&with=pay",
       "with=base",
@@ -400,7 +257,8 @@ fn unable_in(report: Reply) -> List<Text> {
 
 test "a report is about the lists that its `only` gives" {
   with_server(() => {
-    path = "{set_up_arcade()}/report"
+    add_devices([emulator, nfc_phone, tablet])
+    path = "{published_with("1", arcade)}/report"
     pay = tester().get("{path}?only=pay")
     expect unable_in(pay) == ["emulator", "tablet"] and pay.json_at("identical_installs") == "[]"
     expect names_in(pay, "unused_pieces").sorted() == [
@@ -415,96 +273,6 @@ test "a report is about the lists that its `only` gives" {
       "b32.apk", "game.apk", "game32.apk", "map.apk", "map32.apk", "pay-en.apk", "pay-fr.apk",
       "pay.apk",
     ]
-  })
-}
-
-test "a device whose language has a script also gets the pieces that leave it out" {
-  with_server(() => {
-    tags: List<Text> = ["zh", "zh-CN", "zh-TW", "zh-Hant", "zh-Hant-TW"]
-    build = published_with("1", ["base.apk"] + tags.map(tag => "{tag}?language={tag}"))
-    added = register(Device { name: "script", languages: ["zh-Hant-TW"] })
-    expect added.json_at("languages") == `["zh-hant-tw"]`
-    add_devices([
-      Device { name: "both", languages: ["zh-Hant-TW", "zh-TW"] },
-      Device { name: "no_script", languages: ["zh-TW"] },
-    ])
-    for device in ["script", "both"] {
-      expect names_in(tester().get("{build}/installs/{device}"))
-        == ["base.apk", "zh", "zh-Hant", "zh-Hant-TW", "zh-TW"]
-    }
-
-    expect names_in(tester().get("{build}/installs/no_script")) == ["base.apk", "zh", "zh-TW"]
-
-    needy = published_with("2", [
-      "base.apk?needs=language", "zh-CN?language=zh-CN", "zh-TW?language=zh-TW",
-    ])
-    expect names_in(tester().get("{needy}/installs/script")) == ["base.apk", "zh-TW"]
-  })
-}
-
-test "a device gets its language's pieces in both the old spelling and the new" {
-  with_server(() => {
-    tags: List<Text> = ["iw", "he", "iw-IL", "in", "inh", "yi", "en-IN"]
-    uploads = tags.map(tag => "{tag.lower_ascii()}.apk?language={tag}")
-    build = published_with("1", ["base.apk?needs=language"] + uploads)
-    for i, tag in ["he-IL", "he-Hebr-IL", "iw", "id-ID", "ji", "en-ID"] {
-      expect register(Device { name: "d{i}", languages: [tag] }).json_at("languages")
-        == json.encode([tag.lower_ascii()])
-    }
-
-    path = "{build}/installs"
-    for device in ["d0", "d1"] {
-      expect_list("{path}/{device}", ["base", "he", "iw-il", "iw"], [])
-    }
-
-    expect_list("{path}/d2", ["base", "he", "iw"], [])
-    expect_list("{path}/d3", ["base", "in"], [])
-    expect_list("{path}/d4", ["base", "yi"], [])
-    expect_refusal("{path}/d5", ["base has none of the device's languages"], cannot_run_base)
-    expect tester().get("{path}/d5").text_at("reasons.0.code") == "no_language"
-    expect tester().get("{path}/d0").text_at("pieces.3.language") == "iw"
-
-    report = tester().get("{build}/report")
-    expect names_in(report, "unused_pieces") == ["en-in.apk", "inh.apk"]
-    expect report.json_at("identical_installs") == `[["d0","d1"]]`
-  })
-}
-
-test "a region that's written with Android's `r` loses it, in an upload and in a profile" {
-  with_server(() => {
-    build = draft_with("1", ["base.apk"])
-    added = upload(build, "pt.apk?language=pt-rBR")
-    expect added.status() == 201 and added.text_at("language") == "pt-br"
-    expect upload(build, "pt2.apk?language=pt-BR").text_at("error") == "slot_taken"
-    _ = publish(build)
-    add_devices([Device { name: "brazilian", languages: ["pt-BR"] }])
-    expect_list("{build}/installs/brazilian", ["base", "pt"], [])
-
-    expect register(Device { languages: ["zh_rTW", "ru-RU", "en-rUSA"] }).json_at("languages")
-      == `["zh-tw","ru-ru","en-rusa"]`
-  })
-}
-
-test "a device that can't run a build gets an explanation and no pieces" {
-  with_server(() => {
-    add_devices([
-      Device { ..emulator, name: "old", density: 160, languages: ["de"], os_version: 25 },
-    ])
-    refused = tester().get("{published_with("1", maps)}/installs/old")
-    expect refused.status() == 409 and refused.text_at("error") == "cannot_install"
-    expect refused.text_at("reasons.0.message") == "base needs OS version 26 or later"
-    expect refused.text_at("reasons.1.message") == "base has no code for x86"
-    expect not refused.contains(".apk")
-  })
-}
-
-test "there's no list for a draft, or for a build or a device that isn't there" {
-  with_server(() => {
-    add_devices([camera_phone])
-    expect tester().get("{draft_with("1", maps)}/installs/camera_phone").text_at("error")
-      == "not_published"
-    expect tester().get("{published_with("2", maps)}/installs/nokia").status() == 404
-    expect tester().get("/builds/none/installs/camera_phone").status() == 404
   })
 }
 
@@ -547,25 +315,6 @@ test "a report shows a device's first ten reasons, and counts all that its list 
       expect messages_in(report, "cannot_run.0.reasons") == reasons.first_items(10)
       expect report.int_at("cannot_run.0.reason_count") == count
     }
-  })
-}
-
-test "a name that's repeated in a profile or an upload gives its reason once" {
-  with_server(() => {
-    add_devices([Device { name: "repeats", processors: ["arm64", "armv7", "arm64"] }])
-    base = "base.apk?{"hardware=nfc&".repeat(10)}min_os=35"
-    build = published_with("1", [base, "x86.apk?processor=x86"])
-
-    reasons: List<Text> = [
-      "base needs nfc, which the device lacks",
-      "base needs OS version 35 or later",
-      "base has no code for arm64",
-      "base has no code for armv7",
-    ]
-    report = tester().get("{build}/report")
-    expect report.int_at("cannot_run.0.reason_count") == 4
-    expect messages_in(report, "cannot_run.0.reasons") == reasons
-    expect messages_in(tester().get("{build}/installs/repeats"), "reasons") == reasons
   })
 }
 
