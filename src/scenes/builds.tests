@@ -123,3 +123,12 @@ test "the service goes on removing a deleted build's pieces after a restart" {
       and scenarios.stored_rows("deleted").is_empty()
   })
 }
+
+test "an app has one build of each version, and its name is matched exactly" {
+  with_server(() => {
+    _ = new_build("1")
+    again = machine().post("/builds", `{"app":"maps","version":"1"}`)
+    expect again.status() == 409 and again.text_at("error") == "version_taken"
+    expect machine().post("/builds", `{"app":"Maps","version":"1"}`).status() == 201
+  })
+}

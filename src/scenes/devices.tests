@@ -2,6 +2,7 @@
 import json
 import server/scenarios { anonymous, kill, start }
 import ./callers { machine, signed_in, staff, tester, with_server }
+import ./replies { expect_bad_name }
 import ./sample_devices { Device, camera_phone }
 import ./steps { add_plain_devices, register }
 
@@ -82,5 +83,32 @@ test "devices are listed in pages, outlast a crash, and can be removed" {
     expect staff().delete("/devices/b").status() == 204
     expect staff().delete("/devices/b").status() == 404
     expect tester().get("/devices/b").status() == 404
+  })
+}
+
+test "a device can't be given a bad name, though a bad profile is refused first" {
+  with_server(() => {
+    expect_bad_name(register(Device { name: "-a" }))
+    expect tester().get("/devices/-a").status() == 404
+    expect staff().delete("/devices/-a").status() == 404
+
+    empty = staff().put("/devices/-a", "\{}")
+    expect empty.status() == 400 and empty.text_at("field") == "processors"
+  })
+}
+
+test "a profile is shown in the order that it was sent, and only its hardware loses repeats" {
+  with_server(() => {
+    added = register(Device {
+      processors: ["x86", "arm64-v8a", "x86"],
+      languages: ["fr", "EN", "fr"],
+      hardware: ["nfc", "camera", "nfc"],
+    })
+
+    for shown in [added, tester().get("/devices/plain")] {
+      expect shown.json_at("processors") == `["x86","arm64-v8a","x86"]`
+      expect shown.json_at("languages") == `["fr","en","fr"]`
+      expect shown.json_at("hardware") == `["nfc","camera"]`
+    }
   })
 }

@@ -165,3 +165,15 @@ test "a download that's resumed while its piece is replaced and published has ju
     }
   })
 }
+
+test "an If-Range that isn't UTF-8 is refused" {
+  with_server(() => {
+    (_, path) = draft_of_digits()
+    head = "GET {path} HTTP/1.1\r\nhost: 127.0.0.1\r\nrange: bytes=4-\r\n"
+      + "authorization: Bearer [REDACTED]\r\nif-range: "
+
+    // A TestClient's headers are text, so this writes the request and reads the reply as bytes.
+    raw = scenarios.write_bytes("tester", concat([head, [u8(0xFF)], "\r\n\r\n"]), 1s).bytes()
+    expect raw.starts_with("HTTP/1.1 400 ") and raw.contains(`"field":"if-range"`)
+  })
+}

@@ -6,7 +6,9 @@ import ./callers { tester, with_server }
 import ./replies { expect_list, messages_in, names_in }
 import ./sample_builds { clashing_features, maps, shop, split_shop, without_nfc }
 import ./sample_devices { Device, camera_phone, emulator, nfc_phone, tablet }
-import ./steps { add_devices, draft_with, publish, published_with, register, upload }
+import ./steps {
+  add_devices, add_plain_devices, draft_with, publish, published_with, register, upload,
+}
 
 with scenarios
 
@@ -184,5 +186,22 @@ test "a name that's repeated in a profile or an upload gives its reason once" {
     expect report.int_at("cannot_run.0.reason_count") == 4
     expect messages_in(report, "cannot_run.0.reasons") == reasons
     expect messages_in(tester().get("{build}/installs/repeats"), "reasons") == reasons
+  })
+}
+
+test "a list is refused for its build, its device, being a draft and its query, in that order" {
+  with_server(() => {
+    add_plain_devices(["a"])
+    draft = draft_with("1", ["base.apk"])
+    for (build, message) in [
+      ("/builds/none", "there's no such build"),
+      (draft[..], "there's no such device"),
+    ] {
+      missing = tester().get("{build}/installs/nokia?with=nope")
+      expect missing.status() == 404 and missing.text_at("message") == message
+    }
+
+    early = tester().get("{draft}/installs/a?with=nope")
+    expect early.status() == 409 and early.text_at("error") == "not_published"
   })
 }

@@ -110,3 +110,11 @@ test "a filtered list of builds comes in pages too" {
     expect last.json_at("next") == "null"
   })
 }
+
+test "a `next` that a script already holds still works" {
+  with_server(() => {
+    add_plain_devices(["a", "b", "c"])
+    expect tester().get("/devices?limit=2").text_at("next") == "b.eab335e6"
+    expect names_in(tester().get("/devices?limit=2&from=b.eab335e6"), "devices") == ["c"]
+  })
+}

@@ -183,3 +183,17 @@ test "when several machines send a base at once, only one is kept" {
     expect tester().get("{build}/pieces").int_at("pieces.size") == 1
   })
 }
+
+test "`name_taken` says whether the name differs only in case, or is another piece's" {
+  with_server(() => {
+    build = draft_with("1", base_and_french)
+    for (name, message) in [
+      ("FR.apk", "another piece's name differs from that one only in case"),
+      ("fr.apk", "the piece by that name is in another module, or is for something else"),
+    ] {
+      refused = upload(build, "{name}?language=de")
+      expect refused.status() == 409 and refused.text_at("error") == "name_taken"
+      expect refused.text_at("message") == message
+    }
+  })
+}

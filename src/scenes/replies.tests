@@ -12,6 +12,11 @@ pub fn messages_in(reply: Reply, list: Str) -> List<Text> {
   List.filled_by(reply.int_at("{list}.size"), i => reply.text_at("{list}.{i}.message"))
 }
 
+pub fn expect_bad_name(reply: Reply) {
+  expect reply.status() == 400 and reply.text_at("field") == "name"
+  expect reply.text_at("message") == "name: must be 1 to 100 letters, digits or . _ -"
+}
+
 // Expects a download list of these pieces, which are named without their ".apk".
 pub fn expect_list(path: Str, pieces: [Text], left_out: [Text]) {
   list = tester().get(path)

@@ -4,7 +4,7 @@ import ./callers { tester, with_server }
 import ./replies { messages_in, names_in }
 import ./sample_builds { arcade, lone_cart, maps, split_shop, without_nfc }
 import ./sample_devices { Device, camera_phone, emulator, nfc_phone, tablet }
-import ./steps { add_devices, draft_with, publish, published_with, register }
+import ./steps { add_devices, add_plain_devices, draft_with, publish, published_with, register }
 
 with scenarios
 
@@ -113,5 +113,24 @@ test "a report is about the lists that its `only` gives" {
       "b32.apk", "game.apk", "game32.apk", "map.apk", "map32.apk", "pay-en.apk", "pay-fr.apk",
       "pay.apk",
     ]
+  })
+}
+
+test "unused pieces are in order of module, with the base first, and a build's are in byte order" {
+  with_server(() => {
+    add_plain_devices(["a"])
+    build = draft_with("1", [
+      "base.apk",
+      "z.apk?language=de",
+      "a.apk?module=pay&hardware=gps",
+      "m.apk?module=ar&hardware=gps",
+      "b.apk?module=ar&density=480",
+      "Y.apk?language=ja",
+    ])
+
+    expect names_in(tester().get("{build}/report"), "unused_pieces")
+      == ["Y.apk", "z.apk", "b.apk", "m.apk", "a.apk"]
+    expect names_in(tester().get("{build}/pieces"))
+      == ["Y.apk", "a.apk", "b.apk", "base.apk", "m.apk", "z.apk"]
   })
 }

@@ -5,8 +5,8 @@ import sha256
 import tasks
 import server/scenarios { anonymous, power_loss, start }
 import ./callers { machine, tester, with_server }
-import ./replies { names_in }
-import ./steps { draft_with, new_build, upload }
+import ./replies { expect_bad_name, names_in }
+import ./steps { draft_with, new_build, published_with, upload }
 
 with scenarios
 
@@ -179,6 +179,31 @@ test "whatever fails, an acknowledged piece is kept, and no piece is cut short" 
 
     for i, name in sent {
       if not kept.has("{i}.apk") { expect upload(build, name).status() == 201 }
+    }
+  })
+}
+
+test "a piece can't be given a bad name" {
+  with_server(() => {
+    build = new_build("1")
+    expect_bad_name(upload(build, "-a.apk"))
+    expect tester().get("{build}/pieces/-a.apk").status() == 404
+    expect machine().delete("{build}/pieces/-a.apk").status() == 404
+  })
+}
+
+test "an upload that has several faults is told of the first, before its build is looked at" {
+  with_server(() => {
+    build = each(new_build("1"), published_with("2", ["base.apk"]), "/builds/none")
+    unknown = upload(build, "-a.apk?x=1")
+    expect unknown.status() == 400 and unknown.text_at("error") == "unknown_name"
+    expect_bad_name(upload(build, "-a.apk?density=480&language=fr"))
+    for (others, message) in [
+      ("language=fr&min_os=30", "give only one of processor, density and language"),
+      ("min_os=30&depends_on=pay", "min_os, hardware and needs belong on the module's main piece"),
+    ] {
+      refused = upload(build, "a.apk?density=480&{others}")
+      expect refused.status() == 400 and refused.text_at("message") == message
     }
   })
 }
