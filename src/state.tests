@@ -28,17 +28,23 @@ fn sample() -> State {
   state
 }
 
-// Returns whether the rules let someone in this role make this edit to the sample.
-fn is_allowed(role: Int, make_edit: fn(edit State)) -> Bool {
-  is_allowed_for("someone", role, make_edit)
-}
-
-fn is_allowed_for(caller: Str, role: Int, make_edit: fn(edit State)) -> Bool {
-  before = sample()
+// Returns whether the rules let this caller make this edit to `before`.
+fn is_allowed_on(before: State, caller: Str, role: Int, make_edit: fn(edit State)) -> Bool {
   var after = copy before, tx = saved_state.fake_tx(caller, Moment.epoch(), role)
   make_edit(edit after)
   saved_state.run_rules(before, after, edit tx)
   tx.broken_rule is none
+}
+
+fn is_allowed(role: Int, make_edit: fn(edit State)) -> Bool {
+  is_allowed_on(sample(), "someone", role, make_edit)
+}
+
+// The service's own jobs have no caller, and the store gives them this role.
+const service_role = 0
+
+fn is_allowed_for_service(make_edit: fn(edit State)) -> Bool {
+  is_allowed_on(sample(), "", service_role, make_edit)
 }
 
 test "only lab staff change devices" {
@@ -98,9 +104,7 @@ fn Edit.make(self, edit state: State) {
 test "a build machine may make any edit to builds, the service only cleans up, and others make none" {
   change = each(Edit.all)
   expect is_allowed(build_machine_role, state => change.make(edit state))
-
-  // as a job does
-  expect is_allowed_for("", 0, state => change.make(edit state)) == change.is_cleanup
+  expect is_allowed_for_service(state => change.make(edit state)) == change.is_cleanup
   expect not is_allowed(each(tester_role, lab_staff_role), state => change.make(edit state))
 }
 
@@ -125,7 +129,7 @@ test "every piece belongs to a build" {
 
 test "a deleted build's pieces can only be removed, which needs no caller" {
   (role, now) = (build_machine_role, Moment.epoch())
-  expect is_allowed_for("", 0, state => state.sweep("gone", now))
+  expect is_allowed_for_service(state => state.sweep("gone", now))
   expect not is_allowed(tester_role, state => state.deleted.put("other", now))
   expect not is_allowed(role, state => state.deleted.remove("gone"))
   expect not is_allowed(role, state => state.deleted.put("draft", now))
@@ -176,15 +180,13 @@ test "a stored pair of such names can be replaced, published and installed, or r
   before.pieces.put(("draft", "base.apk"), stored("base", :main(piece.Conditions {})))
   before.pieces.put(("draft", "Base.apk"), stored("base", :density(320)))
 
-  var after = copy before, tx = saved_state.fake_tx("ci", Moment.epoch(), build_machine_role)
-  match each(0..3) {
-    0 => after.put_piece("draft", "Base.apk", with_new_bytes(stored("base", :density(320))))
-    1 => after.pieces.remove(("draft", "Base.apk"))
-    else => after.builds.put("draft", Build { ..draft("1"), published_at: Moment.epoch() })
-  }
+  choice = each(0..3)
+  expect is_allowed_on(before, "ci", build_machine_role, state => match choice {
+    0 => state.put_piece("draft", "Base.apk", with_new_bytes(stored("base", :density(320))))
+    1 => state.pieces.remove(("draft", "Base.apk"))
+    else => state.builds.put("draft", Build { ..draft("1"), published_at: Moment.epoch() })
+  })
 
-  saved_state.run_rules(before, after, edit tx)
-  expect tx.broken_rule is none
   device = Profile { ..phone(), processors: ["x86"] }
   expect install.plan(before.catalog("draft"), device) is :ready(ready)
     and names_of(ready.pieces) == ["base.apk", "x86", "Base.apk"]
@@ -210,10 +212,11 @@ test "a piece can be replaced just by one of its module that's for the same thin
   var before = sample()
   before.pieces.put(("draft", "a.apk"), stored("pay", targets[a]))
 
-  var after = copy before, tx = saved_state.fake_tx("ci", Moment.epoch(), build_machine_role)
-  after.pieces.put(("draft", "a.apk"), with_new_bytes(stored(module, targets[b])))
-  saved_state.run_rules(before, after, edit tx)
-  expect (tx.broken_rule is none) == (module == "pay" and (a == b or max(a, b) < 2))
+  is_kept = is_allowed_on(before, "ci", build_machine_role, state => {
+    state.pieces.put(("draft", "a.apk"), with_new_bytes(stored(module, targets[b])))
+  })
+
+  expect is_kept == (module == "pay" and (a == b or max(a, b) < 2))
 }
 
 test "a published build never changes" {
@@ -233,8 +236,9 @@ test "a change removes at most 50 pieces" {
     before.pieces.put(("draft", "{dpi}"), stored("base", :density(dpi)))
   }
 
-  var after = copy before, tx = saved_state.fake_tx("ci", Moment.epoch(), build_machine_role)
-  for dpi in 1..=total { after.pieces.remove(("draft", "{dpi}")) }
-  saved_state.run_rules(before, after, edit tx)
-  expect (tx.broken_rule is none) == (total == 50)
+  is_kept = is_allowed_on(before, "ci", build_machine_role, state => {
+    for dpi in 1..=total { state.pieces.remove(("draft", "{dpi}")) }
+  })
+
+  expect is_kept == (total == 50)
 }
