@@ -6,7 +6,7 @@ limits src/main.stet
   may read $BACKUP_SENT
   // `including` lets an operator link a subfolder to another disk, which they name in MORE_DATA.
   may edit ($DATA or data) including $MORE_DATA
-  // No change is let off the rules that src/state.stet proves.
+  // No change is let off the rules that src/state_rules.stet proves.
   nobody may use saved_state.Tx.skip_proof
   // Rule 7 lets the service clean up with no caller, so only the store's upkeep and that job have none.
   only src/builds, src/main may use server/rules.no_caller

@@ -34,7 +34,7 @@ test "each route refuses strangers, and those whose job it isn't" {
   access_test.run(with_server, set_up_lab, [:shared("/*")])
 }
 
-// This sends thousands of generated requests, and fails if one breaks a rule in state.stet, causes
+// This sends thousands of generated requests, and fails if one breaks one of `State.rules`, causes
 // a panic or gets a 500.
 test "no sequence of requests breaks a rule" (seed: request_search.Seed) {
   request_search.run(with_server, seed, set_up_lab)

@@ -1,4 +1,6 @@
-// The stored data, and the rules that every change to it has to follow.
+// The stored data. state_rules.stet has the rules that every change to it has to follow.
+part state_rules
+
 import error
 import server/attachments
 import server/saved_state { Tx }
@@ -123,29 +125,6 @@ pub fn State.pieces_of(self, build_id: Str) -> List<Piece> {
   rows.map((((_, name), row)) => Piece { name, module: row.module, target: row.target })
 }
 
-fn State.module_count(self, build_id: Str) -> Size {
-  var modules = Set<Text>()
-  for row in @pieces.all().under(build_id) { modules.add(row.value().module) }
-  modules.size
-}
-
-// Whether the build has another piece that would be the same file on macOS or Windows. This scans,
-// since an index would take more memory than a server that's already full has to spare.
-fn State.has_namesake(self, build_id: Str, name: Str) -> Bool {
-  claim result == any other: Text {
-    other != name
-      and other.equals_no_case_ascii(name)
-      and @pieces.row((build_id, other)) is not none
-  }
-
-  for row in @pieces.all().under(build_id) {
-    other = row.key().1
-    if other != name and other.equals_no_case_ascii(name) { return true }
-  }
-
-  false
-}
-
 // Adds a piece, or replaces the one that has its name. `rules` says when it may.
 pub fn State.put_piece(edit self, build_id: Str, name: Label, take stored: StoredPiece) {
   @check_is_draft(build_id)
@@ -179,119 +158,4 @@ pub fn State.sweep(edit self, id: Str, next_time: Moment) {
   }
 
   if @pieces.count_under(id) == 0 { @deleted.remove(id) } else { @deleted.put(id, next_time) }
-}
-
-pub State is saved_state.Stored {
-  keeps_files = true
-
-  fn rules(before: State, after: State, edit tx: Tx) {
-    // A new table won't compile until it's listed here.
-    State { builds, pieces, devices, deleted } = after
-
-    // The service removes a deleted build's pieces in a job, which has no caller. A role can't show
-    // that, since a job has the same one as a tester.
-    (is_machine, is_service) = (tx.role == access.build_machine_role, tx.caller_id.is_empty())
-    by_machine = builds.all_changes(before.builds, (_, _, _) => is_machine)
-      and deleted.all_changes(
-        before.deleted,
-        (_, was, _) => is_machine or (is_service and was is not none),
-      )
-      and pieces.all_changes(before.pieces, ((id, _), _, new) => {
-        is_machine or (is_service and new is none and before.deleted.has(id))
-      })
-
-    tx.guard_rule("only build machines change builds", by_machine)
-
-    tx.guard_rule(
-      "there's a limited number of builds",
-      builds.size() <= max_builds,
-      message: "There are too many builds. Delete some old ones.",
-    )
-
-    build_exists =
-      pieces.all_changes(before.pieces, ((id, _), _, new) => { new is none or builds.has(id) })
-
-    none_left = builds.all_changes(before.builds, (id, _, new) => {
-      new is not none or pieces.count_under(id) == 0 or deleted.has(id)
-    })
-
-    all_swept = deleted.all_changes(before.deleted, (id, _, new) => {
-      new is not none or pieces.count_under(id) == 0
-    })
-
-    kept_owned = tx.keeps_rule(
-      "every piece belongs to a build, or is due to be removed",
-      build_exists and none_left and all_swept,
-    )
-    proved require kept_owned
-
-    stays_gone = builds.all_changes(
-      before.builds,
-      (id, _, new) => new is none or not deleted.has(id),
-    ) and deleted.all_changes(before.deleted, (id, _, new) => new is none or not builds.has(id))
-    tx.guard_rule("only a deleted build's pieces are due to be removed", stays_gone)
-
-    // A published build can only be deleted, and then whole.
-    same_build = builds.all_changes(before.builds, (_, was, new) => {
-      new is none or was?.published_at is none or new == was
-    })
-
-    same_pieces = pieces.all_changes(before.pieces, ((id, _), _, _) => {
-      before.builds.get(id)?.published_at is none or not builds.has(id)
-    })
-
-    kept_frozen = tx.keeps_rule("a published build never changes", same_build and same_pieces)
-    proved require kept_frozen
-
-    removes_few = before.pieces.size() - pieces.size() <= max_pieces_removed
-    kept_small = tx.keeps_rule("a change removes only a few pieces", removes_few)
-    proved require kept_small
-
-    // Counting the modules takes a scan, so it's left until a piece is the first in its module.
-    within_limits = pieces.all_changes(before.pieces, ((id, _), _, new) => {
-      stored = new else return true
-      is_known = before.pieces.count_by(it => it.module, (id, stored.module)) > 0
-      pieces.count_under(id) <= max_pieces and (is_known or after.module_count(id) <= max_modules)
-    })
-
-    tx.guard_rule(
-      "a build has a limited number of pieces and modules",
-      within_limits,
-      message: "The build has as many pieces or modules as it may.",
-    )
-
-    // Builds from before this rule may have such a pair, whose pieces can still be replaced. It's
-    // after the limits, since an upload is told only the first rule that it breaks.
-    names_differ = pieces.all_changes(before.pieces, ((id, name), was, new) => {
-      was is not none or new is none or not after.has_namesake(id, name)
-    })
-
-    tx.guard_rule(
-      "no new piece's name differs only in case from another's",
-      names_differ,
-      message: namesake_message,
-    )
-
-    // This is after the limits too.
-    same_place = pieces.all_changes(before.pieces, (_, was, new) => {
-      (replaced, stored) = (was else return true, new else return true)
-      stored.module == replaced.module and stored.target.slot() == replaced.target.slot()
-    })
-
-    tx.guard_rule(
-      "a piece keeps its module and what it's for",
-      same_place,
-      message: other_piece_message,
-    )
-
-    by_lab_staff =
-      devices.all_changes(before.devices, (_, _, _) => tx.role == access.lab_staff_role)
-    tx.guard_rule("only lab staff change devices", by_lab_staff)
-
-    tx.guard_rule(
-      "the lab has a limited number of devices",
-      devices.size() <= max_devices,
-      message: "The lab has as many devices as it may.",
-    )
-  }
 }
