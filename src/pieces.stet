@@ -11,7 +11,7 @@ import ./names { Keyword, Label }
 import ./piece { Conditions, Dependencies, Kind, NeededHardware, Target }
 import ./profile { Dpi, OsVersion }
 import ./query
-import ./state { database, namesake_message, other_piece_message, State, StoredPiece }
+import ./state { database, with_error_code, State, StoredPiece }
 
 const max_piece_bytes = 4 << 30
 
@@ -196,23 +196,7 @@ fn upload(
       http.json_of(if is_new { 201 } else { 200 }, view(id, label, stored))
     },
   ) catch e {
-    // These refusals are left to `State.rules`, so that the quota and the limits come before them.
-    // A rule can't give a code.
-    if e.public_message() == namesake_message {
-      fail error.conflict(
-        "another piece's name differs from that one only in case",
-        code: "name_taken",
-      )
-    }
-
-    if e.public_message() == other_piece_message {
-      fail error.conflict(
-        "the piece by that name is in another module, or is for something else",
-        code: "name_taken",
-      )
-    }
-
-    fail e
+    fail with_error_code(e)
   }
 }
 

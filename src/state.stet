@@ -20,10 +20,6 @@ pub const max_modules = 200   // in one build
 // Removing a piece takes memory until the change is saved, and a full server has little to spare.
 const max_pieces_removed = 50  // in one change
 
-// An upload knows the rules about names by these messages, and gives its own errors in their place.
-pub const namesake_message: Literal = "The build has that name in another case."
-pub const other_piece_message: Literal = "The build has another piece by that name."
-
 pub data Build { app: Label, version: Label, created_at: Moment, published_at: Moment? = none }
 
 // Until then it's a draft, whose pieces may still be arriving.

@@ -6,8 +6,7 @@ pub State is saved_state.Stored {
   keeps_files = true
 
   // A change is told only the first rule that it breaks, so their order decides its error. An
-  // upload hears of the limits before either rule about its name, and the quota is checked before
-  // them all.
+  // upload hears of its build's quota and limits before either rule about its name.
   fn rules(before: State, after: State, edit tx: Tx) {
     // A new table won't compile until it's listed here.
     State { builds, pieces, devices, deleted: _ } = after
@@ -47,12 +46,12 @@ pub State is saved_state.Stored {
     tx.guard_rule(
       "no new piece's name differs only in case from another's",
       adds_no_namesake(before, after),
-      message: namesake_message,
+      message: NameTaken.namesake.message,
     )
     tx.guard_rule(
       "a piece keeps its module and what it's for",
       keeps_pieces_in_place(before, after),
-      message: other_piece_message,
+      message: NameTaken.other_piece.message,
     )
 
     tx.guard_rule("only lab staff change devices", may_change_devices(before, after, tx))
@@ -62,6 +61,20 @@ pub State is saved_state.Stored {
       message: "The lab has as many devices as it may.",
     )
   }
+}
+
+// What an upload is told if it breaks a rule about its name. Its route could test those first, but
+// then they'd come before the quota and the limits.
+table NameTaken | message: Literal {
+  namesake      | "another piece's name differs from that one only in case"
+  other_piece   | "the piece by that name is in another module, or is for something else"
+}
+
+// A rule can give a message but no code, so this adds the code to a change's failure.
+pub fn with_error_code(take failure: error.Error) -> error.Error {
+  taken =
+    NameTaken.all.first_where(each => each.message == failure.public_message()) else return failure
+  error.conflict("{taken.message}", code: "name_taken")
 }
 
 fn may_change_builds(before: State, after: State, tx: Tx) -> Bool {
