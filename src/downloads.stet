@@ -6,7 +6,7 @@ import server/verbs { Verbs }
 import ./choices { ChoiceQuery, query_names }
 import ./install { Install, Shortfall }
 import ./names { Label }
-import ./pieces { PieceView }
+import ./piece_view { PieceView }
 import ./query
 import ./reason { Reason, ReasonView }
 import ./refusal
@@ -92,14 +92,14 @@ spec fn shows(list: DownloadList, ready: Install, state: State, build_id: Str) -
   list.build == build_id
     and list.processor == ready.processor
     and list.total_size == list.pieces.sum(view => view.size)
-    and pieces.are_shown(list.pieces, state, build_id, ready.pieces.map(piece => piece.name))
+    and piece_view.are_shown(list.pieces, state, build_id, ready.pieces.map(piece => piece.name))
     and reason.are_shown(list.left_out, ready.left_out)
 }
 
 fn download_list(state: State, build_id: Str, device: Str, ready: Install) -> DownloadList {
   claim shows(result, ready, state, build_id)
 
-  views = pieces.views(state, build_id, ready.pieces.map(piece => piece.name))
+  views = piece_view.views(state, build_id, ready.pieces.map(piece => piece.name))
   DownloadList {
     build: build_id,
     device,

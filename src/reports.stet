@@ -3,7 +3,7 @@ import json { Json }
 import server/http { Request, SignedIn }
 import server/verbs { Verbs }
 import ./choices { ChoiceQuery, query_names }
-import ./pieces { PieceView }
+import ./piece_view { PieceView }
 import ./query
 import ./reason { ReasonView }
 import ./report { Report }
@@ -59,14 +59,14 @@ fn view(state: State, id: Str, sent: ChoiceQuery) -> ReportView {
       reasons: reason.views(unable.reasons),
       reason_count: unable.reason_count,
     }),
-    unused_pieces: pieces.views(state, id, found.unused_pieces),
+    unused_pieces: piece_view.views(state, id, found.unused_pieces),
     identical_installs: found.identical_installs,
   }
 }
 
 spec fn shows(shown: ReportView, found: Report, state: State, id: Str) -> Bool {
   shown.identical_installs == found.identical_installs
-    and pieces.are_shown(shown.unused_pieces, state, id, found.unused_pieces)
+    and piece_view.are_shown(shown.unused_pieces, state, id, found.unused_pieces)
     and shown.cannot_run.size == found.cannot_run.size
     and every at, unable in found.cannot_run {
       shown.cannot_run[at].device == unable.device
