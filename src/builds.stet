@@ -51,7 +51,7 @@ BuildList is Json { writes_null = true }
 
 // The newest is first. A filter can scan, because there are at most `max_builds` rows.
 fn list(_: SignedIn<Text>, request: Request, wanted: Wanted) -> BuildList {
-  query.refuse_unknown_names(request, ["app", "version", "from", "limit"])
+  query.refuse_unknown_names(request, query.names_in<Wanted>)
   last = Listing.builds.last_key(wanted.from)
   database.read(request, state => {
     page = state.builds.all().before(last).reversed().page("", wanted.limit, (id, build) => {

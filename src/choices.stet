@@ -23,8 +23,6 @@ pub data ChoiceQuery {
 
 pub ChoiceQuery is http.Query { wanted as "with" }
 
-pub const query_names: [Str] = ["with", "without", "only"]
-
 // `only` insists on the features that it names, and leaves out all that those can do without.
 pub fn ChoiceQuery.choices(self, catalog: Catalog) -> Choices {
   claim if @only.is_empty() {

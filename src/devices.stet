@@ -71,7 +71,7 @@ data DeviceList { devices: List<DeviceView>, next: Text? }
 DeviceList is Json { writes_null = true }
 
 fn list(_: SignedIn<Text>, request: Request, wanted: Wanted) -> DeviceList {
-  query.refuse_unknown_names(request, ["from", "limit"])
+  query.refuse_unknown_names(request, query.names_in<Wanted>)
   last = Listing.devices.last_key(wanted.from)
   database.read(request, state => {
     page =

@@ -3,7 +3,7 @@ import error
 import json { Json }
 import server/http { Request, Response, SignedIn }
 import server/verbs { Verbs }
-import ./choices { ChoiceQuery, query_names }
+import ./choices { ChoiceQuery }
 import ./install { Install, Shortfall }
 import ./names { Label }
 import ./piece_view { PieceView }
@@ -41,7 +41,7 @@ fn show(
   device: Label,
   sent: ChoiceQuery,
 ) -> Response {
-  query.refuse_unknown_names(request, query_names)
+  query.refuse_unknown_names(request, query.names_in<ChoiceQuery>)
   database.read(request, state => match answer(state, id, device, sent) {
     :list(list) => http.json_of(200, list)
     :explanation(shortfall, reasons) =>

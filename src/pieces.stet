@@ -10,7 +10,7 @@ import ./names { Label }
 import ./piece_view { PieceView }
 import ./query
 import ./state { database, with_error_code, StoredPiece }
-import ./upload_query { UploadQuery, upload_names }
+import ./upload_query { UploadQuery }
 
 const max_piece_bytes = 4 << 30
 
@@ -32,7 +32,7 @@ fn upload(
   name: Str,
   sent: UploadQuery,
 ) {
-  query.refuse_unknown_names(request, upload_names)
+  query.refuse_unknown_names(request, query.names_in<UploadQuery>)
   label = error.check_field("name", Label.of(name), "must be 1 to 100 letters, digits or . _ -")
   target = sent.target()
   attachments.receive(

@@ -1,7 +1,12 @@
 // A stricter reading of query strings than the library's.
 import error
+import format
 import url
 import server/http { Request }
+
+// The names that a query of this type may have. They follow its fields, as they're spelled in a
+// URL.
+pub const names_in<T: http.Query>: List<Str> = format.names_of<T, http.InQuery>()
 
 // The library ignores a name that it doesn't know, which would turn a misspelled condition into no
 // condition at all.

@@ -2,7 +2,7 @@
 import json { Json }
 import server/http { Request, SignedIn }
 import server/verbs { Verbs }
-import ./choices { ChoiceQuery, query_names }
+import ./choices { ChoiceQuery }
 import ./piece_view { PieceView }
 import ./query
 import ./reason { ReasonView }
@@ -26,7 +26,7 @@ data ReportView is Json {
 }
 
 fn show(_: SignedIn<Text>, request: Request, id: Str, sent: ChoiceQuery) -> ReportView {
-  query.refuse_unknown_names(request, query_names)
+  query.refuse_unknown_names(request, query.names_in<ChoiceQuery>)
   database.read(request, state => view(state, id, sent))
 }
 

@@ -21,11 +21,6 @@ pub data UploadQuery {
 // An empty value, as from a script's unset variable, mustn't pass for one that was left out.
 pub UploadQuery is http.Query { null_is_none = false }
 
-pub const upload_names: [Str] = [
-  "module", "processor", "density", "language", "min_os", "hardware", "needs", "depends_on",
-  "sha256",
-]
-
 pub fn UploadQuery.target(self) -> Target {
   // No condition in the query is dropped, and none is made up.
   claim if succeeds { @says(result) }
