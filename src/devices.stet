@@ -51,7 +51,7 @@ fn register(
 ) -> Response {
   query.refuse_unknown_names(request, [])
   new = body.read()
-  key = error.check_field("name", Label.of(name), "must be 1 to 100 letters, digits or . _ -")
+  key = names.check_new_name(name)
   NewProfile { processors, density, os_version, hardware, .. } = new
   languages = new.languages.map(tag => {
     error.check_field("languages", language.parse(tag), "must be tags such as en or pt-BR")

@@ -1,4 +1,5 @@
 // The kinds of name that callers choose.
+import error
 
 const label_bytes = ascii_set_where(c => c is 'a'..='z' | 'A'..='Z' | '0'..='9' | '.' | '_' | '-')
 
@@ -13,6 +14,12 @@ pub type Label = Text
 pub type Keyword = Text
   where is_keyword(it),
     "must be 1 to 100 small letters, digits, dots, dashes or underscores, starting with a letter or digit"
+
+// Reads the name that a path gives to a new device or piece. A bad one gets 400, where a handler's
+// Label parameter would give 404.
+pub fn check_new_name(name: Str) -> Label {
+  error.check_field("name", Label.of(name), "must be 1 to 100 letters, digits or . _ -")
+}
 
 fn is_label(text: Str) -> Bool {
   first = text.get(0) else return false

@@ -33,7 +33,7 @@ fn upload(
   sent: UploadQuery,
 ) {
   query.refuse_unknown_names(request, query.names_in<UploadQuery>)
-  label = error.check_field("name", Label.of(name), "must be 1 to 100 letters, digits or . _ -")
+  label = names.check_new_name(name)
   target = sent.target()
   attachments.receive(
     request,
