@@ -9,4 +9,4 @@ limits src/main.stet
   // No change is let off the rules that src/state_rules.stet proves.
   nobody may use saved_state.Tx.skip_proof
   // Rule 7 lets the service clean up with no caller, so only the store's upkeep and that job have none.
-  only src/builds, src/main may use server/rules.no_caller
+  only src/build_routes, src/main may use server/rules.no_caller

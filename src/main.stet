@@ -9,12 +9,12 @@ import server/config
 import server/http
 import server/saved_state
 import ./access
-import ./builds
-import ./devices
-import ./downloads
-import ./pieces
+import ./build_routes
+import ./device_routes
+import ./install_routes
+import ./piece_routes
 import ./query
-import ./reports
+import ./report_routes
 import ./state { database }
 
 const max_build_bytes = 32 << 30
@@ -29,11 +29,11 @@ claim before attachments.receive(request, _, _, _, _, _, _, _) {
 }
 
 fn add_routes(edit router: http.Router<Text>) {
-  builds.add_routes(edit router)
-  devices.add_routes(edit router)
-  downloads.add_routes(edit router)
-  pieces.add_routes(edit router)
-  reports.add_routes(edit router)
+  build_routes.add_routes(edit router)
+  device_routes.add_routes(edit router)
+  install_routes.add_routes(edit router)
+  piece_routes.add_routes(edit router)
+  report_routes.add_routes(edit router)
   router.health("/healthz", () => true)
 }
 
