@@ -37,12 +37,17 @@ fn view(id: Str, build: Build) -> BuildView {
   BuildView { id, app, version, created_at, published_at }
 }
 
-data Wanted { app: Label?, version: Label?, from: Text = "", limit: PageSize = paging.default_size }
+data BuildQuery {
+  app: Label?,
+  version: Label?,
+  from: Text = "",
+  limit: PageSize = paging.default_size,
+}
 
 // An empty version, as from a script's unset variable, mustn't find every build.
-Wanted is http.Query { null_is_none = false }
+BuildQuery is http.Query { null_is_none = false }
 
-fn Wanted.matches(self, build: Build) -> Bool {
+fn BuildQuery.matches(self, build: Build) -> Bool {
   (@app is none or @app == build.app) and (@version is none or @version == build.version)
 }
 
@@ -50,12 +55,12 @@ data BuildList { builds: List<BuildView>, next: Text? }
 BuildList is Json { writes_null = true }
 
 // The newest is first. A filter can scan, because there are at most `max_builds` rows.
-fn list(_: SignedIn<Text>, request: Request, wanted: Wanted) -> BuildList {
-  query.refuse_unknown_names(request, query.names_in<Wanted>)
-  last = Listing.builds.last_key(wanted.from)
+fn list(_: SignedIn<Text>, request: Request, sent: BuildQuery) -> BuildList {
+  query.refuse_unknown_names(request, query.names_in<BuildQuery>)
+  last = Listing.builds.last_key(sent.from)
   database.read(request, state => {
-    page = state.builds.all().before(last).reversed().page("", wanted.limit, (id, build) => {
-      if wanted.matches(build) { some(view(id, build)) } else { none }
+    page = state.builds.all().before(last).reversed().page("", sent.limit, (id, build) => {
+      if sent.matches(build) { some(view(id, build)) } else { none }
     })
 
     BuildList { builds: page.items, next: Listing.builds.next(page, build => build.id) }

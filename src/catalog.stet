@@ -15,7 +15,7 @@ pub type Module { pub readonly name: Keyword, pub readonly pieces: List<Piece> }
 pub type Catalog {
   pub readonly base: Module,
   pub readonly features: List<Module>,
-  positions: Positions,
+  positions: FeaturePositions,
   requirements: List<Requirements>,  // of each feature
 }
   claim @base.name == base_module
@@ -58,7 +58,7 @@ pub fn Catalog.new(pieces: [Piece]) -> Catalog {
   sorted = features.sorted_by(feature => feature.name[..])
   prove every feature in unsorted { sorted.has(feature) }
   proof permutation_distinct(sorted, unsorted, each => each.name)
-  positions = positions_of(sorted)
+  positions = feature_positions(sorted)
   requirements = sorted.map(feature => requirements_of(feature.name, sorted, positions))
   Catalog { base, features: sorted, positions, requirements }
 }

@@ -3,22 +3,23 @@
 // and kept by the features' positions.
 part of catalog
 
-type Positions = Map<Keyword, Size>
+// Where each feature is in the catalog's list of them, by name.
+type FeaturePositions = Map<Keyword, Size>
 
 // The positions of all that one feature requires, with none for a name that has no piece.
 type Requirements = List<Size?>
 
-fn positions_of(features: [Module]) -> Positions {
+fn feature_positions(features: [Module]) -> FeaturePositions {
   proved require features.all_distinct(each => each.name)
   claim are_positions(result, features)
 
-  var positions = Positions()
+  var positions = FeaturePositions()
   for at, feature in features { positions[feature.name] = at }
 
   positions
 }
 
-fn requirements_of(name: Keyword, features: [Module], positions: Positions) -> Requirements {
+fn requirements_of(name: Keyword, features: [Module], positions: FeaturePositions) -> Requirements {
   proved require are_positions(positions, features)
   claim are_requirements(result, name, features, positions)
 
@@ -34,7 +35,7 @@ pub fn Catalog.required_by(self, names: Set<Keyword>) -> Set<Keyword> {
   follow(names.keys(), @features, @positions)
 }
 
-fn follow(names: [Keyword], features: [Module], positions: Positions) -> Set<Keyword> {
+fn follow(names: [Keyword], features: [Module], positions: FeaturePositions) -> Set<Keyword> {
   proved require are_positions(positions, features)
   claim every to: Keyword {
     result.has(to) == any from in names { terms.requires(features, from, to) }
@@ -57,7 +58,11 @@ fn follow(names: [Keyword], features: [Module], positions: Positions) -> Set<Key
   found
 }
 
-fn dependencies_of(name: Keyword, features: [Module], positions: Positions) -> List<Keyword> {
+fn dependencies_of(
+  name: Keyword,
+  features: [Module],
+  positions: FeaturePositions,
+) -> List<Keyword> {
   proved require are_positions(positions, features)
   claim every to: Keyword { result.has(to) == terms.is_link(features, name, to) }
 
@@ -86,7 +91,7 @@ pub fn Catalog.is_marked(self, marks: [Bool], name: Keyword) -> Bool {
   @positions.get(name) is some(at) and marks[at]
 }
 
-spec fn are_positions(positions: Positions, features: [Module]) -> Bool {
+spec fn are_positions(positions: FeaturePositions, features: [Module]) -> Bool {
   (every name, at in positions { at < features.size and features[at].name == name })
     and every at, feature in features { positions.get(feature.name) == at }
 }
@@ -95,7 +100,7 @@ spec fn are_requirements(
   required: [Size?],
   from: Keyword,
   features: [Module],
-  positions: Positions,
+  positions: FeaturePositions,
 ) -> Bool {
   has_all = every to: Keyword {
     if terms.requires(features, from, to) { required.has(positions.get(to)) }

@@ -65,17 +65,17 @@ fn register(
   })
 }
 
-data Wanted is http.Query { from: Text = "", limit: PageSize = paging.default_size }
+data DeviceQuery is http.Query { from: Text = "", limit: PageSize = paging.default_size }
 
 data DeviceList { devices: List<DeviceView>, next: Text? }
 DeviceList is Json { writes_null = true }
 
-fn list(_: SignedIn<Text>, request: Request, wanted: Wanted) -> DeviceList {
-  query.refuse_unknown_names(request, query.names_in<Wanted>)
-  last = Listing.devices.last_key(wanted.from)
+fn list(_: SignedIn<Text>, request: Request, sent: DeviceQuery) -> DeviceList {
+  query.refuse_unknown_names(request, query.names_in<DeviceQuery>)
+  last = Listing.devices.last_key(sent.from)
   database.read(request, state => {
     page =
-      state.devices.all().after(last).page("", wanted.limit, (name, row) => some(view(name, row)))
+      state.devices.all().after(last).page("", sent.limit, (name, row) => some(view(name, row)))
     DeviceList { devices: page.items, next: Listing.devices.next(page, device => device.name) }
   })
 }

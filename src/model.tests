@@ -175,12 +175,12 @@ test "a tag that's read loses just the `r` of a second part that's `r` and two l
 // The names of a module's pieces for a device that's held to one processor, or none if it won't
 // work.
 fn module_with(build: [Piece], module: Str, device: Profile, processor: Str) -> List<Text>? {
-  var names = List<Text>(), wanted: Conditions? = none, dpis = List<Int>()
+  var names = List<Text>(), declared: Conditions? = none, dpis = List<Int>()
   var has_code = false, got = List<Kind>()
   for piece in build.filter(each => each.module == module) {
     match piece.target {
       :main(conditions) => {
-        wanted = conditions
+        declared = conditions
         names.push(piece.name)
       }
       :processor(name) => {
@@ -203,7 +203,7 @@ fn module_with(build: [Piece], module: Str, device: Profile, processor: Str) -> 
     got.push(:density)
   }
 
-  asked = try wanted
+  asked = try declared
   works = device.os_version >= asked.min_os
     and asked.hardware.all(name => device.hardware.has(name))
     and asked.needs.all(kind => got.has(kind))
@@ -254,10 +254,10 @@ fn listed_with(build: [Piece], tried: [Keyword], device: Profile, processor: Str
 // What a module lacks on a device, leaving processors aside. With no device, it's what it lacks on
 // all.
 fn lacks(build: [Piece], module: Str, on: Profile?) -> List<Text> {
-  var wanted: Conditions? = none, kinds = List<Kind>(), has_language = false
+  var declared: Conditions? = none, kinds = List<Kind>(), has_language = false
   for piece in build.filter(each => each.module == module) {
     match piece.target {
-      :main(conditions) => wanted = conditions
+      :main(conditions) => declared = conditions
       :processor(_) => kinds.push(:processor)
       :density(_) => kinds.push(:density)
       :language(tag) => {
@@ -267,7 +267,7 @@ fn lacks(build: [Piece], module: Str, on: Profile?) -> List<Text> {
     }
   }
 
-  asked = wanted else return ["{module} has no main piece"]
+  asked = declared else return ["{module} has no main piece"]
   var found = List<Text>()
   for kind in asked.needs {
     if not kinds.has(kind) {

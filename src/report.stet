@@ -22,7 +22,7 @@ pub data Report {
 }
 
 // Numbers the build's pieces, by name.
-type Positions = Map<Text, Size>
+type PieceNumbers = Map<Text, Size>
 
 // The devices that get a list, by whether they get each of the build's pieces. That takes far less
 // memory than the pieces' names.
@@ -65,29 +65,29 @@ pub fn survey(catalog: Catalog, lab: Lab, choices: Choices = Choices {}) -> Repo
     }
   }
 
-  positions = positions_of(catalog)
-  (cannot_run, groups) = sort_devices(catalog, choices, lab, positions)
-  proof groups_show_what_is_unused(groups, positions, catalog, choices, lab)
-  proof groups_show_who_is_alike(groups, positions, catalog, choices, lab)
+  numbers = number_pieces(catalog)
+  (cannot_run, groups) = sort_devices(catalog, choices, lab, numbers)
+  proof groups_show_what_is_unused(groups, numbers, catalog, choices, lab)
+  proof groups_show_who_is_alike(groups, numbers, catalog, choices, lab)
   identical_installs = groups.values().filter(group => group.size >= 2)
-  Report { cannot_run, unused_pieces: unmarked(positions, groups), identical_installs }
+  Report { cannot_run, unused_pieces: unmarked(numbers, groups), identical_installs }
 }
 
-fn positions_of(catalog: Catalog) -> Positions {
-  claim numbers_pieces(result, catalog)
+fn number_pieces(catalog: Catalog) -> PieceNumbers {
+  claim has_every_piece(result, catalog)
 
   all_pieces = catalog.base.pieces + catalog.features.flat_map(feature => feature.pieces)
-  var positions = Positions()
+  var numbers = PieceNumbers()
   for at, piece in all_pieces {
-    invariant is_numbered(positions)
+    invariant is_numbered(numbers)
     invariant every name: Text {
-      positions.has(name) == any each in all_pieces[..at] { each.name == name }
+      numbers.has(name) == any each in all_pieces[..at] { each.name == name }
     }
 
-    if not positions.has(piece.name) { positions[piece.name] = positions.size }
+    if not numbers.has(piece.name) { numbers[piece.name] = numbers.size }
   }
 
-  positions
+  numbers
 }
 
 // Returns the devices that are refused a list, and the groups of the others.
@@ -95,9 +95,9 @@ fn sort_devices(
   catalog: Catalog,
   choices: Choices,
   lab: Lab,
-  positions: Positions,
+  numbers: PieceNumbers,
 ) -> (List<Unable>, Groups) {
-  proved require is_numbered(positions)
+  proved require is_numbered(numbers)
   claim every unable in result.0 {
     is_refused(catalog, choices, lab, unable.device, unable.reasons, unable.reason_count)
   }
@@ -108,7 +108,7 @@ fn sort_devices(
     }
   }
 
-  claim are_sound(result.1, positions, catalog, choices, lab)
+  claim are_sound(result.1, numbers, catalog, choices, lab)
     and are_complete(result.1, catalog, choices, lab)
   claim every _, group in result.1 { group.all_distinct(name => name) }
 
@@ -118,7 +118,7 @@ fn sort_devices(
       is_refused(catalog, choices, lab, unable.device, unable.reasons, unable.reason_count)
     }
 
-    invariant are_sound(groups, positions, catalog, choices, lab)
+    invariant are_sound(groups, numbers, catalog, choices, lab)
     invariant every _, group in groups {
       group.all_distinct(name => name) and every name in group { not _rest.rows_left().has(name) }
     }
@@ -135,7 +135,7 @@ fn sort_devices(
 
     name = row.key()
     match install.plan(catalog, row.value(), choices) {
-      :ready(ready) => groups.get_or_insert(marks_of(ready.pieces, positions), []).push(name)
+      :ready(ready) => groups.get_or_insert(marks_of(ready.pieces, numbers), []).push(name)
       :refused(_, reasons) => {
         shown = reasons.first_items(max_reasons_shown)
         cannot_run.push(Unable { device: name, reasons: shown, reason_count: reasons.size })
@@ -147,27 +147,27 @@ fn sort_devices(
 }
 
 // Says whether an install has each of the build's pieces.
-fn marks_of(pieces: [Piece], positions: Positions) -> List<Bool> {
-  proved require is_numbered(positions)
-  claim result.size == positions.size
-  claim every at, entry in positions.entry_list() {
+fn marks_of(pieces: [Piece], numbers: PieceNumbers) -> List<Bool> {
+  proved require is_numbered(numbers)
+  claim result.size == numbers.size
+  claim every at, entry in numbers.entry_list() {
     result[at] == any piece in pieces { piece.name == entry.key }
   }
 
-  var is_received = List.filled(positions.size, false)
+  var is_received = List.filled(numbers.size, false)
   for piece in pieces {
-    is_received[positions.get(piece.name) else panic("the piece is from this build")] = true
+    is_received[numbers.get(piece.name) else panic("the piece is from this build")] = true
   }
 
   is_received
 }
 
 // Returns the names of the pieces that no group gets.
-fn unmarked(positions: Positions, groups: Groups) -> List<Text> {
-  claim every name: Text { result.has(name) == is_unmarked(name, positions, groups) }
+fn unmarked(numbers: PieceNumbers, groups: Groups) -> List<Text> {
+  claim every name: Text { result.has(name) == is_unmarked(name, numbers, groups) }
 
   var names = List<Text>()
-  for name, at in positions {
+  for name, at in numbers {
     if not groups.any((is_received, _) => is_received[at]) { names.push(name) }
   }
 

@@ -196,7 +196,7 @@ pub spec fn has_module(list: [Piece], name: Keyword) -> Bool {
 
 pub spec fn is_base(piece: Piece) -> Bool { piece.module == base_module and is_main(piece) }
 
-// The tester wants the feature, and it can work beside the base on this device.
+// The tester hasn't left the feature out, and it can work beside the base on this device.
 pub spec fn is_candidate(feature: Module, base: Module, device: Profile, choices: Choices) -> Bool {
   not choices.unwanted.has(feature.name)
     and suits(feature, device)
@@ -437,8 +437,8 @@ pub spec fn lacks_code(reason: Reason, feature: Module, processor: Keyword) -> B
     and not runs(feature, processor)
 }
 
-// The reason is that the feature depends on one that's off the list. If the tester didn't want the
-// feature, it has no such reason.
+// The reason is that the feature depends on one that's off the list. If the tester left the
+// feature out, it has no such reason.
 pub spec fn lacks_dependency(
   reason: Reason,
   feature: Module,

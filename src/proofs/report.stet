@@ -1,25 +1,25 @@
 // Why the marks that a report keeps for each group say as much as the devices' lists do.
 part of report
 
-spec fn is_numbered(positions: Positions) -> Bool {
-  every at, entry in positions.entry_list() { entry.value == at }
+spec fn is_numbered(numbers: PieceNumbers) -> Bool {
+  every at, entry in numbers.entry_list() { entry.value == at }
 }
 
-spec fn numbers_pieces(positions: Positions, catalog: Catalog) -> Bool {
-  is_numbered(positions) and every name: Text { positions.has(name) == has_piece(catalog, name) }
+spec fn has_every_piece(numbers: PieceNumbers, catalog: Catalog) -> Bool {
+  is_numbered(numbers) and every name: Text { numbers.has(name) == has_piece(catalog, name) }
 }
 
 // The device gets a list, and the marks say which pieces are on it.
 spec fn describes(
   marks: [Bool],
-  positions: Positions,
+  numbers: PieceNumbers,
   catalog: Catalog,
   choices: Choices,
   device: Profile,
 ) -> Bool {
   can_run(catalog, choices, device)
-    and marks.size == positions.size
-    and every at, entry in positions.entry_list() {
+    and marks.size == numbers.size
+    and every at, entry in numbers.entry_list() {
       marks[at] == receives(catalog, choices, device, entry.key)
     }
 }
@@ -27,14 +27,14 @@ spec fn describes(
 // Each group has devices, and its marks describe them all.
 spec fn are_sound(
   groups: Groups,
-  positions: Positions,
+  numbers: PieceNumbers,
   catalog: Catalog,
   choices: Choices,
   lab: Lab,
 ) -> Bool {
   every marks, group in groups {
     not group.is_empty() and every name in group {
-      lab.row(name) is some(device) and describes(marks, positions, catalog, choices, device)
+      lab.row(name) is some(device) and describes(marks, numbers, catalog, choices, device)
     }
   }
 }
@@ -52,8 +52,8 @@ spec fn are_complete(groups: Groups, catalog: Catalog, choices: Choices, lab: La
   }
 }
 
-spec fn is_unmarked(name: Text, positions: Positions, groups: Groups) -> Bool {
-  positions.get(name) is some(at) and every marks, _ in groups { marks.get(at) != true }
+spec fn is_unmarked(name: Text, numbers: PieceNumbers, groups: Groups) -> Bool {
+  numbers.get(name) is some(at) and every marks, _ in groups { marks.get(at) != true }
 }
 
 proof fn lists_have_only_the_builds_pieces(catalog: Catalog, choices: Choices, device: Profile) {
@@ -65,15 +65,15 @@ proof fn lists_have_only_the_builds_pieces(catalog: Catalog, choices: Choices, d
 proof fn equal_marks_mean_equal_lists(
   catalog: Catalog,
   choices: Choices,
-  positions: Positions,
+  numbers: PieceNumbers,
   a: Profile,
   a_marks: [Bool],
   b: Profile,
   b_marks: [Bool],
 ) {
-  require numbers_pieces(positions, catalog)
-  require describes(a_marks, positions, catalog, choices, a)
-    and describes(b_marks, positions, catalog, choices, b)
+  require has_every_piece(numbers, catalog)
+  require describes(a_marks, numbers, catalog, choices, a)
+    and describes(b_marks, numbers, catalog, choices, b)
   claim (a_marks == b_marks) == get_the_same(catalog, choices, a, b)
 
   lists_have_only_the_builds_pieces(catalog, choices, a)
@@ -82,28 +82,28 @@ proof fn equal_marks_mean_equal_lists(
 
 proof fn groups_show_what_is_unused(
   groups: Groups,
-  positions: Positions,
+  numbers: PieceNumbers,
   catalog: Catalog,
   choices: Choices,
   lab: Lab,
 ) {
-  require numbers_pieces(positions, catalog)
-  require are_sound(groups, positions, catalog, choices, lab)
+  require has_every_piece(numbers, catalog)
+  require are_sound(groups, numbers, catalog, choices, lab)
     and are_complete(groups, catalog, choices, lab)
   claim every piece: Text {
-    is_unmarked(piece, positions, groups) == is_unused(catalog, choices, lab, piece)
+    is_unmarked(piece, numbers, groups) == is_unused(catalog, choices, lab, piece)
   }
 }
 
 proof fn groups_show_who_is_alike(
   groups: Groups,
-  positions: Positions,
+  numbers: PieceNumbers,
   catalog: Catalog,
   choices: Choices,
   lab: Lab,
 ) {
-  require numbers_pieces(positions, catalog)
-  require are_sound(groups, positions, catalog, choices, lab)
+  require has_every_piece(numbers, catalog)
+  require are_sound(groups, numbers, catalog, choices, lab)
     and are_complete(groups, catalog, choices, lab)
   claim every a: Text {
     every b: Text {
@@ -118,21 +118,21 @@ proof fn groups_show_who_is_alike(
         == any _, group in groups { group.has(a) and group.has(b) }
     }
   } by {
-    pair_is_alike_in_one_group(groups, positions, catalog, choices, lab, a, b)
+    pair_is_alike_in_one_group(groups, numbers, catalog, choices, lab, a, b)
   }
 }
 
 proof fn pair_is_alike_in_one_group(
   groups: Groups,
-  positions: Positions,
+  numbers: PieceNumbers,
   catalog: Catalog,
   choices: Choices,
   lab: Lab,
   a: Text,
   b: Text,
 ) {
-  require numbers_pieces(positions, catalog)
-  require are_sound(groups, positions, catalog, choices, lab)
+  require has_every_piece(numbers, catalog)
+  require are_sound(groups, numbers, catalog, choices, lab)
     and are_complete(groups, catalog, choices, lab)
   claim are_alike(catalog, choices, lab, a, b)
     == any _, group in groups { group.has(a) and group.has(b) }
@@ -145,7 +145,7 @@ proof fn pair_is_alike_in_one_group(
     }
   } by {
     if lab.row(a) is some(first) and lab.row(b) is some(second) {
-      equal_marks_mean_equal_lists(catalog, choices, positions, first, x.key, second, y.key)
+      equal_marks_mean_equal_lists(catalog, choices, numbers, first, x.key, second, y.key)
     }
   }
 }
