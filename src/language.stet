@@ -21,9 +21,14 @@ fn is_region(text: Str) -> Bool { text.size == 2 and text.bytes.all(byte => byte
 pub fn covers(offered: Language, used: Language) -> Bool {
   claim result == terms.is_for(offered, used)
 
-  (wanted, tag) = (used.bytes, offered.bytes)
-  if tag[..2] == wanted[..2] { return covers_as_spelled(tag, wanted) }
-  are_two_spellings(tag, wanted) and covers_as_spelled(tag[2..], wanted[2..])
+  // A tag's first part has two letters or three, so both have these bytes. A language's old and new
+  // codes differ in them, so tags that agree there can only match as they're spelled.
+  if offered.bytes[..2] == used.bytes[..2] { return covers_as_spelled(offered.bytes, used.bytes) }
+
+  // Both codes have just two letters, so skipping those skips each tag's whole first part, and
+  // leaves nothing or a dash.
+  are_two_spellings(offered.bytes, used.bytes)
+    and covers_as_spelled(offered.bytes[2..], used.bytes[2..])
 }
 
 // Whether the tags' first parts are the old and the new code of one language, in either order.
@@ -41,16 +46,18 @@ fn are_two_spellings(a: [u8], b: [u8]) -> Bool {
   begins_with_parts(b, other) and (a.size == 2 or a[2] == '-')
 }
 
-fn covers_as_spelled(tag: [u8], wanted: [u8]) -> Bool {
-  if begins_with_parts(wanted, tag) { return true }
-  if wanted.size - script_size < tag.size { return false }  // This spares most tags the search.
-  start = script_start(wanted) else return false
-  tag.starts_with(wanted[..start])
-    and begins_with_parts(wanted[start + script_size..], tag[start..])
+// As `covers`, but it knows only one spelling. The tags may both have lost their first parts.
+fn covers_as_spelled(offered: [u8], used: [u8]) -> Bool {
+  if begins_with_parts(used, offered) { return true }
+  if used.size - script_size < offered.size { return false }  // This spares most tags the search.
+  start = script_start(used) else return false
+  offered.starts_with(used[..start])
+    and begins_with_parts(used[start + script_size..], offered[start..])
 }
 
-fn begins_with_parts(tag: [u8], parts: [u8]) -> Bool {
-  tag.starts_with(parts) and (tag.size == parts.size or tag[parts.size] == '-')
+// "pt-br" begins with the parts "pt", but "fil" doesn't begin with "fi".
+fn begins_with_parts(whole: [u8], parts: [u8]) -> Bool {
+  whole.starts_with(parts) and (whole.size == parts.size or whole[parts.size] == '-')
 }
 
 const script_size = 5  // with the dash before it

@@ -39,9 +39,9 @@ pub spec fn speaks(device: Profile, piece: Piece) -> Bool {
   piece.target is :language(tag) and any used in device.languages { is_for(tag, used) }
 }
 
-pub spec fn is_for(tag: Str, used: Str) -> Bool {
-  (offered, wanted) = (in_new_spelling(tag.bytes), in_new_spelling(used.bytes))
-  widens_to(wanted, offered) or widens_to(without_script(wanted), offered)
+pub spec fn is_for(offered: Str, used: Str) -> Bool {
+  (new_offered, new_used) = (in_new_spelling(offered.bytes), in_new_spelling(used.bytes))
+  widens_to(new_used, new_offered) or widens_to(without_script(new_used), new_offered)
 }
 
 spec fn in_new_spelling(tag: [u8]) -> [u8] {
