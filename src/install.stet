@@ -142,7 +142,8 @@ pub fn plan(catalog: Catalog, device: Profile, choices: Choices = Choices {}) ->
   if not base_obstacles.is_empty() { return :refused(:base, base_obstacles) }
 
   usable = device.processors.filter(processor => fit.runs_on(catalog.base, processor))
-  (ruled_out, is_viable) = find_viable(catalog, device, usable, choices)
+  ruled_out = rule_out(catalog, device, usable, choices)
+  is_viable = mark_viable(catalog, proof_only(device), proof_only(choices), ruled_out)
   processor = choose_processor(catalog, proof_only(device), choices, is_viable, usable)
   prove best == processor
   is_included =
@@ -258,18 +259,17 @@ pub proof fn only_is_refused_as_with_is(catalog: Catalog, device: Profile, choic
   }
 }
 
-// Returns each feature's reasons for not being a candidate, and whether it's viable, which it is if
-// all that it requires are candidates. `usable` is the device's processors that the base runs on.
-fn find_viable(
+// Returns each feature's reasons for not being a candidate. `usable` is the device's processors
+// that the base runs on.
+fn rule_out(
   catalog: Catalog,
   device: Profile,
   usable: [Keyword],
   choices: Choices,
-) -> (List<List<Reason>>, List<Bool>) {
+) -> List<List<Reason>> {
   proved require not usable.is_empty()
   proved require identical(usable, terms.usable_processors(catalog.base, device))
-  claim are_ruled_out(result.0, catalog, device, choices)
-  claim marks_viable(result.1, catalog, device, choices)
+  claim are_ruled_out(result, catalog, device, choices)
 
   var ruled_out = List<List<Reason>>()
   for at, feature in catalog.features {
@@ -286,6 +286,19 @@ fn find_viable(
     ruled_out.push(reasons)
   }
 
+  ruled_out
+}
+
+// Says of each feature whether it's viable, which it is if all that it requires are candidates.
+fn mark_viable(
+  catalog: Catalog,
+  device: ProofOnly<Profile>,
+  choices: ProofOnly<Choices>,
+  ruled_out: [List<Reason>],
+) -> List<Bool> {
+  proved require are_ruled_out(ruled_out, catalog, device, choices)
+  claim marks_viable(result, catalog, device, choices)
+
   is_candidate = ruled_out.map(reasons => reasons.is_empty())
   prove every name: Keyword {
     terms.is_marked(catalog.features, is_candidate, name) == any each in catalog.features {
@@ -293,7 +306,7 @@ fn find_viable(
     }
   }
 
-  (ruled_out, catalog.prune(is_candidate))
+  catalog.prune(is_candidate)
 }
 
 // Returns the processor that gives the most wanted features, and then the most in all, or the first
@@ -331,8 +344,9 @@ fn score(
   processor: Keyword,
 ) -> (Int, Int) {
   proved require marks_viable(is_viable, catalog, device, choices)
-  claim result.0 == terms.wanted_count(processor, catalog, device, choices)
-  claim result.1 == terms.feature_count(processor, catalog, device, choices)
+  claim result is (wanted, total)
+    and wanted == terms.wanted_count(processor, catalog, device, choices)
+    and total == terms.feature_count(processor, catalog, device, choices)
 
   is_included = mark_included(catalog, device, proof_only(choices), is_viable, processor)
   var wanted = 0, total = 0
@@ -444,7 +458,7 @@ fn explain(
     feature = catalog.features[at]
     proof terms.included_by_its_links(feature, catalog, device, choices, processor)
     if is_included[at] { continue }
-    reasons = complete(own, feature, catalog, device, choices, is_included, processor)
+    reasons = add_list_reasons(own, feature, catalog, device, choices, is_included, processor)
     prove if reasons.first() is some(first) { reasons.has(first) and first.module == feature.name }
     prove every reason in reasons { reasons.has(reason) and reason.module == feature.name }
     prove every reason in left_out { reason.module != feature.name }
@@ -456,7 +470,7 @@ fn explain(
 
 // Adds to a feature's own reasons the ones that come from the list: that it has no code for the
 // processor, if nothing else is wrong with it, and then the dependencies that it lacks.
-fn complete(
+fn add_list_reasons(
   take own: List<Reason>,
   feature: Module,
   catalog: Catalog,
@@ -542,16 +556,4 @@ fn gather(
   }
 
   pieces
-}
-
-// Modules have no pieces in common, so another module's can't be rivals or repeats.
-proof fn joining_a_new_module(list: [Piece], added: [Piece], name: Keyword) {
-  require every piece in list { piece.module != name }
-  require every piece in added { piece.module == name }
-  require every module: Keyword { terms.has_no_rivals(list, module) }
-  require terms.has_no_rivals(added, name)
-    and terms.has_no_repeats(list)
-    and terms.has_no_repeats(added)
-  claim every module: Keyword { terms.has_no_rivals(list + added, module) }
-  claim terms.has_no_repeats(list + added)
 }

@@ -339,28 +339,6 @@ pub spec fn leaves_out_the_rest(catalog: Catalog, choices: Choices) -> Bool {
   }
 }
 
-// If any processor is fully available, the best is the device's first such. So a feature is never
-// given up while there's a way to keep them all.
-pub proof fn best_is_fully_available(catalog: Catalog, device: Profile, choices: Choices) {
-  spec first =
-    device.processors.first_where(each => is_fully_available(each, catalog, device, choices))
-  claim if first is not none { best_processor(catalog, device, choices) == first }
-
-  spec usable = usable_processors(catalog.base, device)
-  prove every each in usable {
-    every rival in usable {
-      if is_fully_available(rival, catalog, device, choices) {
-        is_as_good(rival, each, catalog, device, choices)
-          and is_as_good(each, rival, catalog, device, choices)
-            == is_fully_available(each, catalog, device, choices)
-      }
-    }
-  } by {
-    viable_is_the_most(catalog, device, choices, each)
-    viable_is_the_most(catalog, device, choices, rival)
-  }
-}
-
 pub spec fn all_run(base: Module, features: [read Module], processor: Str) -> Bool {
   runs(base, processor) and every feature in features { runs(feature, processor) }
 }

@@ -44,3 +44,15 @@ spec fn marks_included(
     marks[at] == terms.is_included(feature, catalog, device, choices, processor)
   }
 }
+
+// Modules have no pieces in common, so another module's can't be rivals or repeats.
+proof fn joining_a_new_module(list: [Piece], added: [Piece], name: Keyword) {
+  require every piece in list { piece.module != name }
+  require every piece in added { piece.module == name }
+  require every module: Keyword { terms.has_no_rivals(list, module) }
+  require terms.has_no_rivals(added, name)
+    and terms.has_no_repeats(list)
+    and terms.has_no_repeats(added)
+  claim every module: Keyword { terms.has_no_rivals(list + added, module) }
+  claim terms.has_no_repeats(list + added)
+}

@@ -1,4 +1,4 @@
-// What follows from the terms about dependencies.
+// What follows from the terms about dependencies and the choice of processor.
 part of terms
 
 // A name requires itself, and whatever its direct dependencies require.
@@ -274,6 +274,28 @@ pub proof fn viable_is_the_most(
     }
   } by {
     included_among_viable(feature, catalog, device, choices, processor)
+  }
+}
+
+// If any processor is fully available, the best is the device's first such. So a feature is never
+// given up while there's a way to keep them all.
+pub proof fn best_is_fully_available(catalog: Catalog, device: Profile, choices: Choices) {
+  spec first =
+    device.processors.first_where(each => is_fully_available(each, catalog, device, choices))
+  claim if first is not none { best_processor(catalog, device, choices) == first }
+
+  spec usable = usable_processors(catalog.base, device)
+  prove every each in usable {
+    every rival in usable {
+      if is_fully_available(rival, catalog, device, choices) {
+        is_as_good(rival, each, catalog, device, choices)
+          and is_as_good(each, rival, catalog, device, choices)
+            == is_fully_available(each, catalog, device, choices)
+      }
+    }
+  } by {
+    viable_is_the_most(catalog, device, choices, each)
+    viable_is_the_most(catalog, device, choices, rival)
   }
 }
 
