@@ -24,7 +24,8 @@ pub data Install {
 
 // The install has the base, and as many features as can work beside it on this device with one
 // processor type, apart from those that are unwanted. A feature only comes with all that it depends
-// on, and there's no install without all that are wanted.
+// on, and there's no install without all that are wanted. The numbered steps are those of
+// README.md's "How a list is chosen".
 pub fn plan(catalog: Catalog, device: Profile, choices: Choices = Choices {}) -> Outcome {
   spec best = terms.best_processor(catalog, device, choices)
   spec runs_base = terms.can_run_base(catalog.base, device)
@@ -138,66 +139,33 @@ pub fn plan(catalog: Catalog, device: Profile, choices: Choices = Choices {}) ->
     }
   }
 
+  // 1. The base has to suit the device.
   base_obstacles = fit.obstacles(catalog.base, device, device.processors)
   if not base_obstacles.is_empty() { return :refused(:base, base_obstacles) }
 
+  // 2. A feature is a candidate if nothing rules it out.
   usable = device.processors.filter(processor => fit.runs_on(catalog.base, processor))
   ruled_out = rule_out(catalog, device, usable, choices)
+
+  // 3. A processor type can only give a feature if all that it requires are candidates.
   is_viable = mark_viable(catalog, proof_only(device), proof_only(choices), ruled_out)
+
+  // 4. The type that gives the most is chosen, and the features that it doesn't give are left out.
   processor = choose_processor(catalog, proof_only(device), choices, is_viable, usable)
-  prove best == processor
   is_included =
     mark_included(catalog, proof_only(device), proof_only(choices), is_viable, processor)
-  var left_out = explain(catalog, proof_only(device), choices, ruled_out, is_included, processor)
-  prove every name: Keyword {
-    terms.is_marked(catalog.features, is_included, name)
-      == terms.is_listed(name, catalog, device, choices, processor)
-  }
+  left_out = explain(catalog, proof_only(device), choices, ruled_out, is_included, processor)
 
+  // 5. There's no list unless it has every feature that the tester insists on.
   if not choices.wanted.all(name => catalog.is_marked(is_included, name)) {
-    prove every rival in usable { not terms.gives_all_wanted(rival, catalog, device, choices) } by {
-      if terms.gives_all_wanted(rival, catalog, device, choices) {
-        terms.as_good_gives_all_wanted(processor, rival, catalog, device, choices)
-      }
-    }
-
-    prove every name in choices.wanted { terms.requires(catalog.features, name, name) } by {
-      terms.requires_by_a_link(catalog.features, name, name)
-    }
-
-    insisted_on = catalog.required_by(choices.wanted)
-    left_out.retain(reason => insisted_on.has(reason.module))
-    return :refused(:feature, left_out)
+    proof no_other_processor_would_do(catalog, device, choices, processor)
+    return :refused(:feature, about_wanted(left_out, catalog, choices))
   }
 
+  // 6. Each included module gives the pieces that fit the device.
   features = marked(catalog.features, is_included)
-  prove every feature in features {
-    catalog.features.has(feature)
-      and terms.is_included(feature, catalog, device, choices, processor)
-  }
-
-  prove every feature in catalog.features {
-    if terms.is_included(feature, catalog, device, choices, processor) {
-      features.has(feature)
-        and terms.is_whole(feature)
-        and terms.runs(feature, processor)
-        and every name: Keyword {
-          if terms.depends_on(feature, name) {
-            terms.is_listed(name, catalog, device, choices, processor)
-          }
-        }
-    }
-  } by {
-    terms.included_by_its_links(feature, catalog, device, choices, processor)
-  }
-
+  proof marked_are_the_included(features, is_included, catalog, device, choices, processor)
   pieces = gather(catalog.base, features, device, processor)
-  prove every name: Keyword {
-    if name != base_module {
-      terms.has_module(pieces, name) == terms.is_listed(name, catalog, device, choices, processor)
-    }
-  }
-
   has_code = pieces.any(piece => piece.target is :processor(_))
   :ready(Install { processor: if has_code { processor } else { none }, pieces, left_out })
 }

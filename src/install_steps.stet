@@ -111,6 +111,10 @@ fn mark_included(
 ) -> List<Bool> {
   proved require marks_viable(is_viable, catalog, device, choices)
   claim marks_included(result, catalog, device, choices, processor)
+  claim every name: Keyword {
+    terms.is_marked(catalog.features, result, name)
+      == terms.is_listed(name, catalog, device, choices, processor)
+  }
 
   works = List.filled_by(catalog.features.size, at => {
     is_viable[at] and fit.runs_on(catalog.features[at], processor)
@@ -137,13 +141,7 @@ fn mark_included(
 fn marked(features: [Module], marks: [Bool]) -> List<read Module> {
   proved require marks.size == features.size and features.all_distinct(each => each.name)
   claim result.all_distinct(each => each.name)
-  claim every at, feature in features {
-    if marks[at] { result.has(feature) }
-  }
-
-  claim every each in result {
-    any at, feature in features { marks[at] and identical(each, feature) }
-  }
+  claim are_the_marked(result, features, marks)
 
   var found = List<read Module>()
   for at, feature in features {
@@ -250,6 +248,19 @@ fn add_list_reasons(
   own
 }
 
+// Keeps the reasons that are about a wanted feature, or about one that it depends on.
+fn about_wanted(take reasons: List<Reason>, catalog: Catalog, choices: Choices) -> List<Reason> {
+  claim every reason: Reason {
+    result.has(reason)
+      == ((old reasons).has(reason) and terms.is_insisted_on(reason.module, catalog, choices))
+  }
+
+  insisted_on = catalog.required_by(choices.wanted)
+  reasons.retain(reason => insisted_on.has(reason.module))
+  reasons
+}
+
+// Joins the pieces that the base and each of these features give the device.
 fn gather(
   base: Module,
   features: [read Module],
@@ -274,6 +285,11 @@ fn gather(
 
   claim terms.has_all_of(result, base, device)
   claim every feature in features { terms.has_all_of(result, feature, device) }
+  claim every name: Keyword {
+    if name != base_module {
+      terms.has_module(result, name) == any feature in features { feature.name == name }
+    }
+  }
 
   var pieces = fit.pieces_for(base, device, processor)
   for at, feature in features {

@@ -45,6 +45,75 @@ spec fn marks_included(
   }
 }
 
+// `found` has each of the features whose mark is set, and no other.
+spec fn are_the_marked(found: [read Module], features: [Module], marks: [Bool]) -> Bool {
+  (every at, feature in features {
+    if marks.get(at) == true { found.has(feature) }
+  })
+    and every each in found {
+      any at, feature in features { marks.get(at) == true and identical(each, feature) }
+    }
+}
+
+// If the best processor doesn't give all that the tester insists on, none does. The refusal then
+// covers the wanted features themselves.
+proof fn no_other_processor_would_do(
+  catalog: Catalog,
+  device: Profile,
+  choices: Choices,
+  processor: Keyword,
+) {
+  require terms.best_processor(catalog, device, choices) == processor
+  require not terms.gives_all_wanted(processor, catalog, device, choices)
+
+  spec usable = terms.usable_processors(catalog.base, device)
+  claim every rival in usable { not terms.gives_all_wanted(rival, catalog, device, choices) }
+  claim every name in choices.wanted { terms.requires(catalog.features, name, name) }
+
+  prove every rival in usable { not terms.gives_all_wanted(rival, catalog, device, choices) } by {
+    if terms.gives_all_wanted(rival, catalog, device, choices) {
+      terms.as_good_gives_all_wanted(processor, rival, catalog, device, choices)
+    }
+  }
+
+  prove every name in choices.wanted { terms.requires(catalog.features, name, name) } by {
+    terms.requires_by_a_link(catalog.features, name, name)
+  }
+}
+
+// The marked features are just the included ones. Each is whole, runs on the processor, and has all
+// that it depends on beside it.
+proof fn marked_are_the_included(
+  features: [read Module],
+  marks: [Bool],
+  catalog: Catalog,
+  device: Profile,
+  choices: Choices,
+  processor: Keyword,
+) {
+  require marks_included(marks, catalog, device, choices, processor)
+  require are_the_marked(features, catalog.features, marks)
+  claim every feature in features {
+    catalog.features.has(feature)
+      and terms.is_included(feature, catalog, device, choices, processor)
+  }
+
+  claim every feature in catalog.features {
+    if terms.is_included(feature, catalog, device, choices, processor) {
+      features.has(feature)
+        and terms.is_whole(feature)
+        and terms.runs(feature, processor)
+        and every name: Keyword {
+          if terms.depends_on(feature, name) {
+            terms.is_listed(name, catalog, device, choices, processor)
+          }
+        }
+    }
+  } by {
+    terms.included_by_its_links(feature, catalog, device, choices, processor)
+  }
+}
+
 // Modules have no pieces in common, so another module's can't be rivals or repeats.
 proof fn joining_a_new_module(list: [Piece], added: [Piece], name: Keyword) {
   require every piece in list { piece.module != name }
