@@ -63,6 +63,7 @@ fn choose_processor(
   proved require not usable.is_empty() and marks_viable(is_viable, catalog, device, choices)
   proved require identical(usable, terms.usable_processors(catalog.base, device))
   claim result == terms.best_processor(catalog, device, choices)
+  claim usable.has(result)
 
   // One usually serves them all, and then the later ones needn't be tried.
   viable = marked(catalog.features, is_viable)
@@ -250,6 +251,10 @@ fn add_list_reasons(
 
 // Keeps the reasons that are about a wanted feature, or about one that it depends on.
 fn about_wanted(take reasons: List<Reason>, catalog: Catalog, choices: Choices) -> List<Reason> {
+  claim result.is_empty()
+    == every reason in old reasons { not terms.is_insisted_on(reason.module, catalog, choices) }
+
+  claim if (old reasons).all_distinct(each => each) { result.all_distinct(each => each) }
   claim every reason: Reason {
     result.has(reason)
       == ((old reasons).has(reason) and terms.is_insisted_on(reason.module, catalog, choices))

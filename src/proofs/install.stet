@@ -55,8 +55,7 @@ spec fn are_the_marked(found: [read Module], features: [Module], marks: [Bool]) 
     }
 }
 
-// If the best processor doesn't give all that the tester insists on, none does. The refusal then
-// covers the wanted features themselves.
+// If the best processor doesn't give all that the tester insists on, none does.
 proof fn no_other_processor_would_do(
   catalog: Catalog,
   device: Profile,
@@ -68,15 +67,32 @@ proof fn no_other_processor_would_do(
 
   spec usable = terms.usable_processors(catalog.base, device)
   claim every rival in usable { not terms.gives_all_wanted(rival, catalog, device, choices) }
-  claim every name in choices.wanted { terms.requires(catalog.features, name, name) }
 
   prove every rival in usable { not terms.gives_all_wanted(rival, catalog, device, choices) } by {
     if terms.gives_all_wanted(rival, catalog, device, choices) {
       terms.as_good_gives_all_wanted(processor, rival, catalog, device, choices)
     }
   }
+}
 
-  prove every name in choices.wanted { terms.requires(catalog.features, name, name) } by {
+// A wanted feature that's off the list has a reason, which a refusal keeps.
+proof fn a_reason_is_about_wanted(
+  left_out: [Reason],
+  catalog: Catalog,
+  device: Profile,
+  choices: Choices,
+  processor: Keyword,
+) {
+  require not terms.gives_all_wanted(processor, catalog, device, choices)
+  require every feature in catalog.features {
+    terms.is_included(feature, catalog, device, choices, processor)
+      or any reason in left_out { reason.module == feature.name }
+  }
+
+  claim (any name in choices.wanted { not terms.has_feature(catalog.features, name) })
+    or any reason in left_out { terms.is_insisted_on(reason.module, catalog, choices) }
+
+  prove every name in choices.wanted { terms.is_insisted_on(name, catalog, choices) } by {
     terms.requires_by_a_link(catalog.features, name, name)
   }
 }
@@ -111,6 +127,11 @@ proof fn marked_are_the_included(
     }
   } by {
     terms.included_by_its_links(feature, catalog, device, choices, processor)
+  }
+
+  claim every name: Keyword {
+    terms.is_listed(name, catalog, device, choices, processor)
+      == any feature in features { feature.name == name }
   }
 }
 

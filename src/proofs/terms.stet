@@ -341,3 +341,31 @@ pub proof fn includes_just_the_insisted_on(
     requires_through(features, wanted, feature.name, name)
   }
 }
+
+// So every other feature is left out, and just for being unwanted.
+pub proof fn only_leaves_out_just_the_rest(
+  catalog: Catalog,
+  device: Profile,
+  choices: Choices,
+  processor: Keyword,
+) {
+  require leaves_out_the_rest(catalog, choices)
+  require gives_all_wanted(processor, catalog, device, choices)
+  claim every feature in catalog.features {
+    is_included(feature, catalog, device, choices, processor)
+      == is_insisted_on(feature.name, catalog, choices)
+  } by {
+    includes_just_the_insisted_on(feature, catalog, device, choices, processor)
+  }
+
+  claim every feature in catalog.features {
+    every reason: Reason {
+      is_left_out_for(reason, feature, catalog, device, choices, processor)
+        == (reason.module == feature.name
+          and reason.cause is :unwanted
+          and choices.unwanted.has(feature.name))
+    }
+  } by {
+    included_by_its_links(feature, catalog, device, choices, processor)
+  }
+}
