@@ -42,12 +42,7 @@ fn mark_viable(
   claim marks_viable(result, catalog, device, choices)
 
   is_candidate = ruled_out.map(reasons => reasons.is_empty())
-  prove every name: Keyword {
-    terms.is_marked(catalog.features, is_candidate, name) == any each in catalog.features {
-      each.name == name and terms.is_candidate(each, catalog.base, device, choices)
-    }
-  }
-
+  proof marks_show_candidates(is_candidate, catalog, device, choices)
   catalog.prune(is_candidate)
 }
 
@@ -67,12 +62,7 @@ fn choose_processor(
 
   // One usually serves them all, and then the later ones needn't be tried.
   viable = marked(catalog.features, is_viable)
-  prove every each in usable {
-    (every feature in viable { terms.runs(feature, each) })
-      == terms.is_fully_available(each, catalog, device, choices)
-  }
-
-  proof terms.best_is_fully_available(catalog, device, choices)
+  proof first_to_serve_all_is_best(viable, is_viable, catalog, device, choices)
   usable.first_where(processor => viable.all(feature => fit.runs_on(feature, processor)))
     else usable.max_by(processor => score(catalog, device, choices, is_viable, processor))
     else panic("there's a usable processor")
@@ -121,22 +111,8 @@ fn mark_included(
     is_viable[at] and fit.runs_on(catalog.features[at], processor)
   })
 
-  prove every name: Keyword {
-    terms.is_marked(catalog.features, works, name) == any each in catalog.features {
-      each.name == name
-        and terms.is_viable(each, catalog, device, choices)
-        and terms.runs(each, processor)
-    }
-  }
-
-  marks = catalog.prune(works)
-  prove every at, feature in catalog.features {
-    marks[at] == terms.is_included(feature, catalog, device, choices, processor)
-  } by {
-    terms.included_among_viable(feature, catalog, device, choices, processor)
-  }
-
-  marks
+  proof pruning_leaves_the_included(works, catalog, device, choices, processor)
+  catalog.prune(works)
 }
 
 fn marked(features: [Module], marks: [Bool]) -> List<read Module> {
@@ -200,9 +176,7 @@ fn explain(
     proof terms.included_by_its_links(feature, catalog, device, choices, processor)
     if is_included[at] { continue }
     reasons = add_list_reasons(own, feature, catalog, device, choices, is_included, processor)
-    prove if reasons.first() is some(first) { reasons.has(first) and first.module == feature.name }
-    prove every reason in reasons { reasons.has(reason) and reason.module == feature.name }
-    prove every reason in left_out { reason.module != feature.name }
+    proof reasons_are_new(reasons, left_out, feature.name)
     left_out.append(reasons)
   }
 

@@ -1,4 +1,4 @@
-// Why the marks that a plan keeps for the features say what the terms do.
+// Why `plan` keeps its promises: what its marks for the features mean, and lemmas for its steps.
 part of install
 
 // There's a list for each feature, of the reasons that it isn't a candidate.
@@ -55,6 +55,85 @@ spec fn are_the_marked(found: [read Module], features: [Module], marks: [Bool]) 
     }
 }
 
+proof fn marks_show_candidates(marks: [Bool], catalog: Catalog, device: Profile, choices: Choices) {
+  require marks.size == catalog.features.size and every at, feature in catalog.features {
+    marks[at] == terms.is_candidate(feature, catalog.base, device, choices)
+  }
+
+  claim every name: Keyword {
+    terms.is_marked(catalog.features, marks, name) == any each in catalog.features {
+      each.name == name and terms.is_candidate(each, catalog.base, device, choices)
+    }
+  }
+}
+
+// A processor that every viable feature runs on is fully available, so the first such is the best.
+proof fn first_to_serve_all_is_best(
+  viable: [read Module],
+  marks: [Bool],
+  catalog: Catalog,
+  device: Profile,
+  choices: Choices,
+) {
+  require marks_viable(marks, catalog, device, choices)
+  require are_the_marked(viable, catalog.features, marks)
+
+  spec usable = terms.usable_processors(catalog.base, device)
+  spec first = usable.first_where(each => every feature in viable { terms.runs(feature, each) })
+  claim if first is not none { terms.best_processor(catalog, device, choices) == first }
+
+  prove every each in usable {
+    (every feature in viable { terms.runs(feature, each) })
+      == terms.is_fully_available(each, catalog, device, choices)
+  }
+
+  terms.best_is_fully_available(catalog, device, choices)
+}
+
+// `works` marks the viable features that run on the processor. A feature is included just when all
+// that it requires have that mark.
+proof fn pruning_leaves_the_included(
+  works: [Bool],
+  catalog: Catalog,
+  device: Profile,
+  choices: Choices,
+  processor: Keyword,
+) {
+  require works.size == catalog.features.size and every at, feature in catalog.features {
+    works[at]
+      == (terms.is_viable(feature, catalog, device, choices) and terms.runs(feature, processor))
+  }
+
+  claim every feature in catalog.features {
+    terms.is_included(feature, catalog, device, choices, processor) == every name: Keyword {
+      if terms.requires(catalog.features, feature.name, name) {
+        terms.is_marked(catalog.features, works, name)
+      }
+    }
+  } by {
+    terms.included_among_viable(feature, catalog, device, choices, processor)
+  }
+
+  prove every name: Keyword {
+    terms.is_marked(catalog.features, works, name) == any each in catalog.features {
+      each.name == name
+        and terms.is_viable(each, catalog, device, choices)
+        and terms.runs(each, processor)
+    }
+  }
+}
+
+// Reasons about one module can't repeat those about others.
+proof fn reasons_are_new(added: [Reason], earlier: [Reason], name: Keyword) {
+  require every reason: Reason {
+    if added.has(reason) { reason.module == name }
+  }
+
+  require every reason in earlier { reason.module != name }
+  claim every reason in added { reason.module == name and not earlier.has(reason) }
+  claim added.is_empty() or any reason in added { reason.module == name }
+}
+
 // If the best processor doesn't give all that the tester insists on, none does.
 proof fn no_other_processor_would_do(
   catalog: Catalog,
@@ -92,9 +171,7 @@ proof fn a_reason_is_about_wanted(
   claim (any name in choices.wanted { not terms.has_feature(catalog.features, name) })
     or any reason in left_out { terms.is_insisted_on(reason.module, catalog, choices) }
 
-  prove every name in choices.wanted { terms.is_insisted_on(name, catalog, choices) } by {
-    terms.requires_by_a_link(catalog.features, name, name)
-  }
+  prove every name in choices.wanted { terms.is_insisted_on(name, catalog, choices) }
 }
 
 // The marked features are just the included ones. Each is whole, runs on the processor, and has all
