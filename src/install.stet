@@ -51,7 +51,7 @@ pub fn plan(catalog: Catalog, device: Profile, choices: Choices = Choices {}) ->
 
   // 2. A feature is a candidate if nothing rules it out.
   usable = device.processors.filter(processor => fit.runs_on(catalog.base, processor))
-  ruled_out = rule_out(catalog, device, usable, choices)
+  ruled_out = find_ruled_out(catalog, device, usable, choices)
 
   // 3. A processor type can only give a feature if all that it requires are candidates.
   is_viable = mark_viable(catalog, proof_only(device), proof_only(choices), ruled_out)

@@ -127,8 +127,8 @@ pub spec fn has_what_fits(
     }
 }
 
-// `left_out` has every reason that a feature is off the list, and nothing else. No
-// feature goes missing without a word.
+// `left_out` has every reason that a feature is off the list, and nothing else. No feature goes
+// missing without a word.
 pub spec fn explains_the_rest(
   install: Install,
   catalog: Catalog,

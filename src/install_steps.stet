@@ -3,7 +3,7 @@ part of install
 
 // Returns each feature's reasons for not being a candidate. `usable` is the device's processors
 // that the base runs on.
-fn rule_out(
+fn find_ruled_out(
   catalog: Catalog,
   device: Profile,
   usable: [Keyword],
