@@ -46,8 +46,8 @@ of 16.
   Those of processor types, hardware and modules have no capitals, and have to match exactly. No
   processor type is taken to run another's code, so a profile lists all that the device can run.
 - A language tag may be in any case and use `_`, and is shown in lower case.
-- A device or a piece that an earlier version stored with `pt-rbr` has to be sent again to match `pt-br`.
-- The server won't start unless all three lists of tokens are set, and no name or token is in two.
+- A device or a piece that an earlier version stored with `pt-rbr` doesn't match `pt-br`. Such a device
+  has to be registered again, and such a piece removed and sent again, in a new build if its own is published.
 
 ### Builds and their pieces
 - An empty piece is refused, and so is an upload that's still arriving when its build is published.
