@@ -1,8 +1,7 @@
 # Notes
 
 ## Rules that must always hold
-README.md and package.stet cite these by number, so a rule keeps its number. 12 is now part of 9, and 17
-of 16.
+A rule keeps its number, since package.stet and the commits cite them. 12 is now part of 9, and 17 of 16.
 
 - **1.** My download list has exactly one base.
 - **2.** Every piece on my list is from the build that I picked, and a published build never changes.

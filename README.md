@@ -249,95 +249,104 @@ If that breaks off, run this, as many times as it takes:
 - A piece whose file is lost is still listed, and its download gets 503, so the data needs a backup.
 
 ## What's proved, and what's tested
-The numbers are those of the rules in NOTES.md.
+The program's promises are kept in three ways. Some are *proved*: the compiler has shown that they hold for
+every build and device. Some are *checked* by the server each time that it saves a change. The rest are
+only *tested*, on examples and random inputs. `stet prove --thorough` runs the proofs, and
+`stet test --thorough --scripts` runs the tests.
 
 ### Proved
-These hold for every build and device. The steps are those of "How a list is chosen".
+**A download list has the right pieces.**
+- It has exactly one base.
+- Its pieces are chosen from all that the build has, and from no other build. Each link, size and hash
+  on it belongs to that build.
+- Its processor type, its features and its pieces are just those that "How a list is chosen" describes.
+  So every piece fits the device, none comes twice, and no uploaded piece that the device should get is
+  missing. Languages are matched as "Languages" describes.
+- All of its native code is for one processor type, which the list names. If some types would lose the
+  device no feature, it's the one of those that the device prefers.
+- It never has a feature without all that the feature depends on.
+- It has every feature that the tester named in `with` or `only`. With `only`, it has no others, apart from
+  those that they depend on.
 
-Builds:
-- A published build never changes, though it can be deleted, and a draft gives no list (2).
-- A build that's published by naming its pieces has pieces of exactly those names (8). `wrong_pieces`
-  is given just when the names differ, lists just the ones that do, and changes nothing.
+**A tester is told why something is missing.**
+- Each feature that's off a list has at least one reason in `left_out`, and all of its reasons are there.
+  If the tester left it out, by `without` or by `only`, its one reason is `unwanted`.
+- A device that can't run the base is told everything that's in the way of that, and nothing else.
+- A device that can run the base gets a list, unless no processor type could give it all the features that
+  the tester insists on. That's the same for `only` as for `with`. The refusal then has at least one reason,
+  and has just the reasons about those features and what they depend on.
+- No reason is given twice.
+
+**A sensible question gets an answer.**
+- A well-formed choice of features is refused in just three cases: it names something that isn't one of the
+  build's features (though `only=base` is allowed), it has a feature in both `with` and `without`, or it
+  has `only` beside either of those.
+- For any other choice, a published build has a list or an explanation for every registered device, and
+  every build has a report. A draft never gives a list.
+
+**A report agrees with the lists that the same query gives.**
+- `cannot_run` has just the devices that would be refused, each with its first ten reasons and their full count.
+- `unused_pieces` has just the pieces that are on no device's list.
+- Two devices share a group in `identical_installs` just when their lists have the same pieces.
+- `is_published` and `device_count` are right.
+
+**A build is what its machine meant it to be.**
 - Reading a piece's conditions from its upload's query drops none and adds none.
-- A deleted build's pieces are all marked for removal, which takes at most 50 at a time.
+- A build that's published by naming its pieces has pieces of exactly those names. The error `wrong_pieces`
+  is given just when the names differ. It lists just the ones that do, and nothing changes.
+- A published build never changes, though it can be deleted.
+- When a build is deleted, all of its pieces are removed or marked for removal, and no one change removes
+  more than 50.
+- No request writes to the store or uploads a file until its query has passed the check for unknown names.
+  That covers `database.write` and `attachments.receive`, which are how the routes save. Which names the
+  check refuses is only tested.
 
-Requests:
-- No request gets to write to the store, or to upload a file, until its query has passed the check for
-  unknown names (15). That covers `database.write` and `attachments.receive`, which are how the routes
-  save. Which names the check refuses is only tested.
-
-What's on a list:
-- A list has exactly one base (1).
-- It's chosen from all of that build's pieces and no others, and each link, size and hash on it is
-  that build's (2).
-- All its native code is for the one processor type that step 4 chooses (3). So if some types lose no
-  feature, it's the one of those that the device prefers. The list names the type, unless it has no
-  native code.
-- It has just the features that step 3 gives, so none comes without all that it depends on (11).
-- Each module on it gives just the pieces that step 6 names, once each. So every piece fits the
-  device, in either spelling of a language (5), and none that was uploaded and that the device should
-  get is missing (4).
-- `left_out` has every reason that a feature is off the list, once each, and at least one for each such
-  feature (11). A feature that the tester left out has just `unwanted`.
-- A list has every feature that's named in `with` or `only` (9).
-- With `only`, it has no feature but those and all that they depend on (13). Its `left_out` has one
-  `unwanted` for each of the others, and nothing else.
-
-When there's no list:
-- A device that can't run the base is told all that's in the base's way, and nothing else (4).
-- A device that can run the base gets a list, unless the tester insists on a feature (9). It's then
-  refused just when no processor type gives it the base and all the named features (9), which is the
-  same for `only` as for `with`. It's told just the reasons that step 5 names, and at least one.
-- No explanation gives a reason twice.
-- A well-formed query is itself refused just when it names something that isn't one of the build's
-  features (`only=base` is allowed), has a feature in both `with` and `without`, or has `only` beside
-  either. With any other, a published build has a list or an explanation for every registered device,
-  and every build has a report.
-
-Reports:
-- A report agrees with the lists that the same query gives (6). `cannot_run` has just the devices that
-  would be refused, with their first ten reasons and the full count. `unused_pieces` has just the
-  pieces that are on no list. Two devices share a group just when their lists have the same pieces.
-- Its `is_published` and `device_count` are right.
-
-Where the proofs stop:
-- They know a build only by the names and conditions that were uploaded, since nothing looks inside a
-  piece. If a module's native code was never uploaded, its list can still lack it (see "Publishing").
-- They take the store's word for its tables. They begin once a request has been read, and end before
+### What the proofs don't cover
+- Nothing looks inside a piece, so the proofs know a build only by the names and conditions that were
+  uploaded. If a module's native code was never uploaded, a list can still lack it, as "Publishing" warns.
+- The proofs trust the store to keep its tables. They begin once a request has been read, and end before
   the answer is put into words and written as JSON.
 - They don't rule out a panic, a request that runs out of time or memory, or one that a busy server
   turns away.
 
 ### Checked on every change
-Only build machines change builds, though the service itself removes a deleted build's pieces, and
-only lab staff change devices (7). No module has two pieces for the same thing, and the limits on
-devices, builds, pieces, modules and bytes hold. No new piece's name differs only in case from
-another's in its build (10). Finding such a name is proved. A piece that's replaced keeps its module
-and what it's for (14).
+The server refuses to save a change that would break one of these rules.
+- Only lab staff change devices, and only build machines change builds. The service itself may remove a
+  deleted build's pieces.
+- No module has two pieces for the same thing.
+- A piece that's replaced stays in its module, and is still for the same thing.
+- No new piece's name differs only in case from another's in its build. The search for such a name is proved.
+- There are at most 2,000 devices and 100,000 builds. A build has at most 5,000 pieces, 200 modules and
+  32 GiB, and a piece at most 4 GiB.
 
 ### Only tested
-- That a valid request is answered, that a profile and a piece with its module and conditions are
-  stored as they were sent, and that an answer is written whole. src/served.tests sends random
-  builds and labs to the real server, and compares its lists, reports and refusals to publish with a
-  plain version.
-- The codes and wording of reasons and errors, including which `message` a `cannot_install` has.
-- That a query with an unknown name or an empty value is refused, and so is a bad `from`. That a list's
-  pages have each row once.
-- The reading of language tags, including `pt-rBR`, the module and conditions shown beside a piece, a
-  list's `device`, and that a report lists no device, piece or group twice.
-- That publishing is refused as `incomplete` just when a module lacks a piece or a dependency.
-  Finding those is proved.
-- Which `depends_on` an upload is refused for, other than one on a piece that isn't a main one.
-- The order of reasons and of `depends_on`, that `wrong_pieces` has each name once and in byte order,
-  and which error an upload gets when it has several faults.
-- Sign-in, which decides each caller's role, and the other rules in NOTES.md.
-- That a download has the bytes that were uploaded, or the range of them that was asked for. Uploading,
-  publishing and deleting are tried in races, and uploading and deleting in crashes too.
-- That a resumed download never joins two versions of a piece (16), and that the piece's `etag` resumes
-  it (16). Both are tried after random replacements, publishing and restarts, and the first in a race too.
-  test/resume.sh runs this page's commands for resuming, on a piece of 100 MiB.
-- That a deleted build's pieces do get removed, and that a server whose memory is full can delete
-  its largest builds (test/full.stet).
-- The sizes. The gate's tests announce uploads at the limits of 4 GiB and 32 GiB without sending
-  them, and test/largest.stet runs the most pieces, devices and dependencies through the built server.
-  slow/quota.sh really fills a build. It needs 40 GiB of free disk, so run it by hand.
+**The way from a request to its answer.** src/served.tests sends random builds and labs to the real server,
+and compares its lists, reports and refusals to publish with those of a slow, plain version of the rules.
+That and the other tests cover these things:
+- Each caller's token gives them the right role.
+- A valid request is answered, and the answer is written whole. Profiles and pieces are stored as they were
+  sent, and a piece is shown with its own module and conditions. A list names the right device.
+- Language tags, including `pt-rBR`, are read correctly.
+- Errors and reasons have the right codes and wording. Reasons and names come in the right order, and a
+  report or `wrong_pieces` lists nothing twice. An upload that has several faults is told of the right one.
+- A query is refused if it has an unknown name, an empty value or a bad `from`. A `depends_on` is refused if it
+  names the base, its own feature or too many others.
+- The pages of devices or builds have each one once.
+- Publishing is refused as `incomplete` just when a module lacks a piece or a dependency. The search for
+  what's lacking is proved.
+
+**Files, races and crashes.**
+- A download has the bytes that were uploaded, or the range of them that was asked for.
+- A piece's `etag` resumes its download, and a resumed download never joins two versions of a piece. Both
+  are tried after random replacements, publishing and restarts, and the second in a race too.
+- Uploading, publishing and deleting are tried in races, and uploading and deleting in crashes too.
+- A deleted build's pieces do get removed, and a server whose memory is full can delete its largest builds.
+
+**Sizes, and this page.**
+- test/largest.stet runs the most pieces, devices and dependencies through the built server.
+- The usual tests announce uploads at the limits of 4 GiB and 32 GiB without sending them. slow/quota.sh
+  really fills a build. It needs 40 GiB of free disk, so run it by hand.
+- test/example.sh runs this page's example, and test/resume.sh runs its commands for resuming, on a piece of
+  100 MiB.
+
+Any other behavior that this page or NOTES.md describes is only tested too.
