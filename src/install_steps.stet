@@ -157,6 +157,7 @@ fn explain(
 
   var left_out = List<Reason>()
   for at, own in take ruled_out {
+    // Each feature's reasons are distinct, and none repeats an earlier feature's.
     invariant left_out.all_distinct(each => each)
     invariant every reason: Reason {
       left_out.has(reason) == any i in 0..at {
@@ -164,6 +165,7 @@ fn explain(
       }
     }
 
+    // No reason can repeat, since those so far are all about earlier features.
     invariant every reason in left_out {
       any i in 0..at { catalog.features[i].name == reason.module }
     }

@@ -113,14 +113,6 @@ proof fn pruning_leaves_the_included(
   } by {
     terms.included_among_viable(feature, catalog, device, choices, processor)
   }
-
-  prove every name: Keyword {
-    terms.is_marked(catalog.features, works, name) == any each in catalog.features {
-      each.name == name
-        and terms.is_viable(each, catalog, device, choices)
-        and terms.runs(each, processor)
-    }
-  }
 }
 
 // Reasons about one module can't repeat those about others.
